@@ -1,0 +1,29 @@
+# Notes
+
+## Open questions
+- **Which units?** The brief names none. Temperatures are whole degrees Celsius from −30 to 30, and prices are in dollars, for the whole load.
+- **Who may see a trip's range?** The brief shows it to the trip's shippers. Every signed-in shipper sees it here, along with the spaces that are left, so that they can tell where to offer. With one load on board, those two figures give away that load's range and pallets, though never whose it is, what it is or what it pays.
+- **Is an accepted load binding?** The brief doesn't say. Until the trip leaves, its shipper can withdraw it and a dispatcher can take it off.
+
+## Rules that must always hold
+What rides together:
+1. The accepted loads of a trip share at least one whole degree, which is also in the range that the trip was posted with.
+2. They never take more pallet spaces than the trip has.
+3. Goods that give off odors never ride with goods that absorb them.
+4. All of that holds when dispatchers accept at once, and when a trip is edited.
+
+Who sees what:
+
+5. A shipper never sees another shipper's goods or prices.
+6. A shipper sees the open trips, with the range and the spaces that are left on each, and their own offers.
+7. Dispatchers see every trip and every offer. A visitor who isn't signed in sees nothing.
+
+Who does what:
+
+8. Only a dispatcher posts, edits or cancels a trip, and accepts, declines or takes off a load.
+9. Only its shipper makes, changes or withdraws an offer.
+10. A load is only accepted while it's on offer, and on the terms that the dispatcher saw. Those can't change while it's on board.
+11. Nothing about a trip or its offers changes once it has left or been canceled.
+
+## Other rules
+- Everyone who joins is a shipper. An admin is a dispatcher who can also give out roles. Dispatchers don't make offers.
