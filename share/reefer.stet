@@ -20,3 +20,82 @@ pub type Odor = neutral | gives | absorbs
 // A trailer as its dispatcher posts it. The range and the odor allow for the carrier's own freight,
 // which fills the rest of it.
 pub data Trailer { spaces: Pallets, range: Range, odor: Odor }
+
+// What a load needs from a trailer.
+pub data Load { pallets: Pallets, range: Range, odor: Odor }
+
+// What a trailer has left for the next load. `odor` is that of whatever on board isn't neutral.
+pub data Room { spaces: Int, range: Range, odor: Odor }
+
+// A reason why a load can't join those on board.
+pub type Clash = temperature | odor | space
+
+// The brief's rule, in its own terms. No code calls this, and the claims below hold the code to it.
+pub spec fn can_ride_together(trailer: Trailer, loads: [Load]) -> Bool {
+  (any degree in coldest..=warmest { suits_all(degree, trailer, loads) })
+    and loads.sum(load => load.pallets) <= trailer.spaces
+    and not (carries(:gives, trailer, loads) and carries(:absorbs, trailer, loads))
+}
+
+pub spec fn suits_all(degree: Int, trailer: Trailer, loads: [Load]) -> Bool {
+  trailer.range.low <= degree <= trailer.range.high
+    and every load in loads { load.range.low <= degree <= load.range.high }
+}
+
+pub spec fn carries(odor: Odor, trailer: Trailer, loads: [Load]) -> Bool {
+  trailer.odor == odor or any load in loads { load.odor == odor }
+}
+
+// Returns what's left once all of these are on board, or none if they can't ride together.
+pub fn Trailer.room_left(self, loads: [Load]) -> Room? {
+  claim (result is not none) == can_ride_together(self, loads)
+  claim if result is some(room) { is_room_left(room, self, loads) }
+
+  var room = Room { spaces: @spaces, range: @range, odor: @odor }
+  for load in loads { room = try room.after(load) }
+  prove suits_all(room.range.low, self, loads)
+  room
+}
+
+// The range has every degree that suits everything on board, and no other.
+pub spec fn is_room_left(room: Room, trailer: Trailer, loads: [Load]) -> Bool {
+  (every degree: Int {
+    (room.range.low <= degree <= room.range.high) == suits_all(degree, trailer, loads)
+  })
+    and room.spaces == trailer.spaces - loads.sum(load => load.pallets)
+    and room.spaces >= 0
+    and (room.odor == :gives) == carries(:gives, trailer, loads)
+    and (room.odor == :absorbs) == carries(:absorbs, trailer, loads)
+}
+
+// Returns what's left with this load on board too, or none if it can't join.
+pub fn Room.after(self, load: Load) -> Room? {
+  claim (result is none) == not @clashes(load).is_empty()
+
+  if load.pallets > @spaces or @odor.clashes_with(load.odor) { return none }
+  Room {
+    spaces: @spaces - load.pallets,
+    range: try @range.shared_with(load.range),
+    odor: if load.odor is :neutral { @odor } else { load.odor },
+  }
+}
+
+// Returns every reason why this load can't join.
+pub fn Room.clashes(self, load: Load) -> List<Clash> {
+  var found = List<Clash>()
+  if @range.shared_with(load.range) is none { found.push(:temperature) }
+  if @odor.clashes_with(load.odor) { found.push(:odor) }
+  if load.pallets > @spaces { found.push(:space) }
+  found
+}
+
+pub fn Range.shared_with(self, other: Range) -> Range? {
+  (low, high) = (max(@low, other.low), min(@high, other.high))
+  if low <= high { Range { low, high } } else { none }
+}
+
+pub table Odor.clashes_with(self, other: Odor) -> Bool {
+  :gives   | :absorbs => true
+  :absorbs | :gives   => true
+  _        | _        => false
+}
