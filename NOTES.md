@@ -15,7 +15,7 @@ What rides together:
 Who sees what:
 
 5. A shipper never sees another shipper's goods or prices.
-6. A shipper sees the open trips, with the range and the spaces that are left on each, and their own offers.
+6. A shipper sees the trips, with the range and the spaces that are left on each, and their own offers.
 7. Dispatchers see every trip and every offer. A visitor who isn't signed in sees nothing.
 
 Who does what:
@@ -27,3 +27,5 @@ Who does what:
 
 ## Other rules
 - Everyone who joins is a shipper. An admin is a dispatcher who can also give out roles. Dispatchers don't make offers.
+- A shipper can make up to 20 offers on a trip. One that's withdrawn still counts, and can be changed and offered again.
+- A trip has to leave within a year of being posted. Times are shown in each reader's own time zone.

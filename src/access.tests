@@ -2,8 +2,11 @@ import server/access_test { Customer }
 import server/scenarios { anonymous }
 import server/two_worlds
 import ./account { joined, signed_in }
+import ./fixtures { offer, post, terms }
 import ./main { play }
 import ./people { invited }
+import ./state { Goods }
+import ./offers
 
 // This fails if a user can see or change what's another's, or use what's only for staff. It finds
 // each export by itself. What the app is meant to share is listed here.
@@ -13,6 +16,8 @@ test "each route keeps users apart" with scenarios {
     :shared("/_calls/account/join"),
     :shared("/_calls/reset/*"),
     :shared("/_calls/trips/upcoming"),
+    :shared_input("/_calls/trips/one", "id"),
+    :shared_input("/_calls/offers/make", "trip_id"),
   ])
 }
 
@@ -44,6 +49,10 @@ fn set_up_users(name: Str) -> Customer {
   expect signed_out.post("/_calls/sign_out", "").status() == 204
   ((clerk, _), (leaver, leaver_id)) =
     (invited("clerk-{name}", :dispatcher), invited("left-{name}", :dispatcher))
+  trip = post(clerk)
+  milk = offer(user, trip, terms("Milk"))
+  cream = terms(Goods.of("Cream of {name}") else panic("that's short enough"))
+  _ = user.send(Server.offers.revise(milk.id, calls.Edit.of(milk.terms, cream)))
   Customer {
     people: [user],
     staff: [copy admin, copy clerk],  // They may see every user's data.

@@ -1,9 +1,10 @@
-// The people and the trips that scenes begin with.
+// The people, the trips and the offers that scenes begin with.
 import time
 import server/scenarios { TestClient }
-import ../share/reefer { Degrees, Odor, Pallets, Range, Trailer }
+import ../share/reefer { Degrees, Load, Odor, Pallets, Range, Trailer }
+import ./offers { Offer, Terms }
 import ./people { invited }
-import ./state { Place, Plan }
+import ./state { Goods, Place, Plan, Price }
 import ./trips
 
 pub fn dispatcher(name: Str = "dana") -> TestClient { invited(name, :dispatcher).0 }
@@ -25,4 +26,25 @@ pub fn plan(
 
 pub fn post(poster: TestClient, posted: Plan = plan()) -> Text {
   poster.send(Server.trips.post(posted))
+}
+
+pub fn terms(
+  goods: Goods,
+  pallets: Pallets = 2,
+  low: Degrees = 0,
+  high: Degrees = 4,
+  odor: Odor = :neutral,
+  price: Price = 500,
+) -> Terms {
+  Terms { goods, price, load: Load { pallets, range: Range { low, high }, odor }, note: "" }
+}
+
+// Makes an offer, and returns it as its shipper then sees it.
+pub fn offer(shipper: TestClient, trip_id: Str, offered: Terms) -> Offer {
+  shipper.send(Server.offers.make(trip_id, offered))
+  copy (offers_seen_by(shipper, trip_id).last() else panic("it has just been made"))
+}
+
+pub fn offers_seen_by(user: TestClient, trip_id: Str) -> List<Offer> {
+  user.send(Server.trips.one(trip_id)).offers.map(listed => copy listed.offer)
 }

@@ -1,9 +1,10 @@
 // What the server saves, and the rules that it follows. Rows are held in memory, and each change is
 // synced to a log on disk before the reply is sent.
 import server/members
+import server/private_rows { Private }
 import server/saved_state
 import server/store
-import ../share/reefer { Trailer }
+import ../share/reefer { Load, Trailer }
 import ./roles { Role }
 
 // A form shows the message that follows each `where`.
@@ -13,6 +14,12 @@ pub type UserName = Text
 pub type Place = Text
   where not it.is_blank() and it.char_count() <= 60, "Enter a place of up to 60 characters."
 
+pub type Goods = Text
+  where not it.is_blank() and it.char_count() <= 60, "Name the goods in up to 60 characters."
+
+pub type Dollars = Decimal(2)
+pub type Price = Dollars where 0 < it <= 1_000_000, "Enter a price from $0.01 to $1,000,000."
+
 pub type Note = Text where it.char_count() <= 500, "Keep the note to 500 characters."
 
 // What a dispatcher posts. Every shipper may see all of it.
@@ -20,16 +27,40 @@ pub data Plan { origin: Place, destination: Place, departs: Moment, trailer: Tra
 
 pub data Trip { plan: Plan }
 
+pub fn Trip.is_open(self, now: Moment) -> Bool { now < @plan.departs }
+
 pub data TripIndexes { departs: store.Index<Moment> }
 
 pub TripIndexes is store.Indexes<Text, Trip> {
   fn add_keys(edit self, _id: Text, trip: Trip) { @departs.add(trip.plan.departs) }
 }
 
+pub type Status = waiting | withdrawn
+
+// `contact` is the shipper's email address, which tells dispatchers who they're dealing with.
+pub data Offer { trip_id: Text, shipper_id: Text, contact: Text, load: Load, status: Status }
+
+pub data OfferIndexes { trip: store.Index<Text>, shipper: store.Index<Text> }
+
+pub OfferIndexes is store.Indexes<Text, Offer> {
+  fn add_keys(edit self, _id: Text, offer: Offer) {
+    @trip.add(offer.trip_id)
+    @shipper.add(offer.shipper_id)
+  }
+}
+
+// The part of an offer that a competitor would most like to see. No rule about the trailer needs
+// it, so it's kept apart, where only access.stet can read it.
+pub data Deal { goods: Goods, price: Price, note: Note }
+
 pub type State {
   // By user id.
   pub names: store.Table<Text, UserName> = store.Table(),
   pub trips: store.Table<Text, Trip, store.InMemory, TripIndexes> = store.Table(),
+  pub offers: store.Table<Text, Offer, store.InMemory, OfferIndexes> = store.Table(),
+
+  // By the offer's id. The owner is its shipper.
+  pub deals: store.Table<Text, Private<Deal>> = store.Table(),
 }
 
 pub State is store.Tables
@@ -56,7 +87,7 @@ pub State is saved_state.Stored {
   // nothing is saved. state.tests breaks each one on purpose.
   fn rules(before: State, after: State, edit tx: saved_state.Tx) {
     // A new table won't compile until it's listed here. Give it a rule, or write `name: _`.
-    State { names, trips } = after
+    State { names, trips, offers, deals } = after
 
     only_own_name = names.all_changes(before.names, (member_id, _, _) => member_id == tx.user_id)
     tx.guard_rule(
@@ -70,5 +101,39 @@ pub State is saved_state.Stored {
     })
 
     tx.guard_rule("only a dispatcher posts or edits a trip", is_dispatcher or keeps_plans)
+
+    only_own_offers = offers.all_changes(before.offers, (_, old_offer, new_offer) => {
+      may_change_offer(tx.user_id, old_offer, new_offer)
+    })
+
+    only_own_deals = deals.all_old_rows(before.deals, deal => deal.owner == tx.user_id)
+      and deals.all_new_values(before.deals, deal => deal.owner, id => id == tx.user_id)
+    tx.guard_rule(
+      "only its shipper makes, changes or withdraws an offer",
+      only_own_offers and only_own_deals,
+    )
+
+    only_open_trips = trips.all_old_rows(before.trips, trip => trip.is_open(tx.now))
+      and offers.all_changes(
+        before.offers,
+        (id, _, _) => is_on_open_trip(before, after, id, tx.now),
+      )
+      and deals.all_changes(before.deals, (id, _, _) => is_on_open_trip(before, after, id, tx.now))
+    tx.guard_rule("nothing changes once a trip has closed", only_open_trips)
   }
+}
+
+// An offer is never removed, or moved to another trip or shipper.
+fn may_change_offer(user_id: Str, old_offer: Offer?, new_offer: Offer?) -> Bool {
+  offer = new_offer else return false
+  previous = old_offer else return offer.shipper_id == user_id
+  offer.trip_id == previous.trip_id
+    and offer.shipper_id == previous.shipper_id
+    and offer.shipper_id == user_id
+}
+
+fn is_on_open_trip(before: State, after: State, offer_id: Str, now: Moment) -> Bool {
+  after.offers.get(offer_id) is some(offer)
+    and before.trips.get(offer.trip_id) is some(trip)
+    and trip.is_open(now)
 }

@@ -1,11 +1,28 @@
 // These tests break each rule on purpose. The mutations never do, so nothing else would notice if a
 // rule were weakened or removed.
-import ./fixtures { at, plan }
+import ./fixtures { at, plan, terms }
 
 fn sample_state() -> State {
   var sample = State {}
   sample.trips.insert("denver", Trip { plan: plan() })
+  sample.trips.insert("gone", Trip { plan: plan(departs: "2027-03-01T09:00:00Z") })
+  add_offer(edit sample, "milk", "ann")
+  add_offer(edit sample, "late", "ann", trip_id: "gone")
   sample
+}
+
+fn add_offer(edit db: State, id: Str, shipper_id: Str, trip_id: Str = "denver") {
+  load = terms("Milk").load
+  db.offers.insert(id, Offer { trip_id, shipper_id, contact: "", load, status: :waiting })
+  set_price(edit db, id, shipper_id, 500)
+}
+
+fn set_price(edit db: State, id: Str, owner: Str, price: Price) {
+  db.deals.put(id, Private(owner, Deal { goods: "Milk", price, note: "" }))
+}
+
+fn set_status(edit db: State, id: Str, status: Status) {
+  _ = db.offers.update(id, offer => { offer.status = status })
 }
 
 // Returns the rule that `user_id` would break by this edit. Dana is the only dispatcher.
@@ -30,4 +47,26 @@ test "only a dispatcher posts or edits a trip" {
   expect broken_rule("dana", db => db.trips.put(id, trip)) is none
   expect broken_rule("ann", db => db.trips.put(id, trip))
     == "only a dispatcher posts or edits a trip"
+}
+
+test "only its shipper makes, changes or withdraws an offer" {
+  (rule, other) = ("only its shipper makes, changes or withdraws an offer", each("bo", "dana"))
+  expect broken_rule("ann", db => add_offer(edit db, "new", "ann")) is none
+  expect broken_rule("ann", db => set_price(edit db, "milk", "ann", 1)) is none
+  expect broken_rule("ann", db => set_status(edit db, "milk", :withdrawn)) is none
+  expect broken_rule(other, db => add_offer(edit db, "new", "ann")) == rule
+  expect broken_rule(other, db => set_price(edit db, "milk", "ann", 1)) == rule
+  expect broken_rule(other, db => set_price(edit db, "milk", other, 1)) == rule
+  expect broken_rule(other, db => set_status(edit db, "milk", :withdrawn)) == rule
+  expect broken_rule(other, db => db.offers.remove("milk")) == rule
+  expect broken_rule(other, db => _ = db.offers.update("milk", it => { it.load.pallets = 1 }))
+    == rule
+}
+
+test "nothing changes once a trip has closed" {
+  rule = "nothing changes once a trip has closed"
+  expect broken_rule("dana", db => db.trips.put("gone", Trip { plan: plan() })) == rule
+  expect broken_rule("ann", db => add_offer(edit db, "new", "ann", trip_id: "gone")) == rule
+  expect broken_rule("ann", db => set_price(edit db, "late", "ann", 1)) == rule
+  expect broken_rule("ann", db => set_status(edit db, "late", :withdrawn)) == rule
 }

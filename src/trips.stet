@@ -1,12 +1,17 @@
 // The trips that dispatchers post.
 import calls
 import server/backend { Now, Staff, Tx, User }
+import ./access
+import ./offers { ListedOffer }
 import ./state { State, Trip }
 
 pub type Plan = state.Plan
 
 // A trip as every signed-in user may see it.
 pub data TripCard { key id: Text, plan: Plan }
+
+// `offers` has those that the user may see, oldest first.
+pub data TripPage { trip: TripCard, offers: List<ListedOffer> }
 
 // A departure that's further off than this is taken for a slip of the keyboard.
 const longest_notice = 24h * 366
@@ -17,6 +22,11 @@ export query upcoming(_user: User, db: State, now: Now) -> List<TripCard> {
     .all_by(it => it.departs)
     .after(now)
     .map(row => TripCard { id: row.key(), plan: row.value().plan })
+}
+
+export query one(user: User, db: State, id: Text) -> TripPage {
+  trip = access.trip(db, id)
+  TripPage { trip: TripCard { id, plan: trip.plan }, offers: offers.on_trip(db, user, id) }
 }
 
 // Returns the new trip's id.

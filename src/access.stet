@@ -1,0 +1,52 @@
+// Who may see and do what. Queries and mutations get their rows from these functions, and don't
+// test the user themselves. An export that's only for dispatchers takes `Staff`.
+import calls
+import server/backend { User }
+import server/private_rows { Private }
+import ./roles { Role }
+import ./state { Deal, Offer, State, Trip }
+
+pub fn is_dispatcher(user: User) -> Bool { user.role >= Role.dispatcher.rank() }
+
+// ## Trips
+// Every signed-in user may see a trip's plan.
+
+pub fn trip(db: State, id: Str) -> Trip {
+  db.trips.get(id) else fail calls.not_found("There's no such trip.")
+}
+
+// Returns a trip that can still be changed, or else says why it can't.
+pub fn open_trip(db: State, id: Str, now: Moment) -> Trip {
+  found = trip(db, id)
+  if not found.is_open(now) { fail calls.invalid("This trip has already left.") }
+  found
+}
+
+// ## Offers
+// Dispatchers see them all, and a shipper only their own.
+
+// Returns the offers on a trip that `user` may see, with their ids, oldest first.
+pub fn offers_on(db: State, user: User, trip_id: Str) -> List<(Text, Offer)> {
+  claim is_dispatcher(user) or every entry in result { entry.1.shipper_id == user.id }
+
+  all = db.offers.all_with_key(it => it.trip, trip_id).to_list()
+  all.filter(((_, offer)) => is_dispatcher(user) or offer.shipper_id == user.id)
+}
+
+// Someone else's offer gets the same refusal as one that doesn't exist.
+pub fn own_offer(db: State, user: User, id: Str) -> Offer {
+  if db.offers.get(id) is some(offer) and offer.shipper_id == user.id { return offer }
+  fail calls.not_found("There's no such offer.")
+}
+
+// Dispatchers decide on offers, so they don't make them.
+pub fn check_may_offer(user: User) {
+  if is_dispatcher(user) { fail calls.forbidden("Only shippers can offer loads.") }
+}
+
+// Returns none if the deal is another shipper's.
+pub fn read_deal(user: User, stored: Private<Deal>) -> Deal? {
+  claim (result is not none) == (stored.owner == user.id or user.role >= Role.dispatcher.rank())
+
+  stored.read(private_rows.read_as(if is_dispatcher(user) { stored.owner } else { user.id }))
+}

@@ -1,0 +1,83 @@
+// The loads that shippers offer.
+import calls { Edit, Seen }
+import server/backend { Tx, User }
+import server/private_rows { Private }
+import ../share/reefer { Load }
+import ./access
+import ./account
+import ./state { Deal, Goods, Note, Price, State }
+
+pub type Status = state.Status
+
+// What a shipper fills in.
+pub data Terms { goods: Goods, price: Price, load: Load, note: Note }
+
+// An offer as someone saw it when they decided on it. Their screen may be out of date, so the page
+// passes this back in place of an id, and the mutation refuses if any of it has changed.
+pub data Offer { key id: Text, terms: Terms, status: Status }
+
+pub data ListedOffer { offer: Offer, shipper: Text, contact: Text }
+
+// This keeps one shipper from burying the others' offers.
+const max_offers_per_trip = 20
+
+// Call this only for an offer that access.stet has given to `user`.
+pub fn shown(db: State, user: User, id: Str, saved: state.Offer) -> Offer {
+  stored = db.deals.get(id) else panic("every offer has a deal")
+  Deal { goods, price, note } = access.read_deal(user, stored) else panic("it's another shipper's")
+  Offer { id, terms: Terms { goods, price, load: saved.load, note }, status: saved.status }
+}
+
+pub fn on_trip(db: State, user: User, trip_id: Str) -> List<ListedOffer> {
+  access.offers_on(db, user, trip_id).map(((id, saved)) => ListedOffer {
+    offer: shown(db, user, id, saved),
+    shipper: account.name_of(db, saved.shipper_id),
+    contact: saved.contact,
+  })
+}
+
+// An offer is taken even if it doesn't fit now, since a load on board may yet be taken off.
+export mutation make(user: User, edit db: State, edit tx: Tx, trip_id: Text, terms: Terms) {
+  access.check_may_offer(user)
+  _ = access.open_trip(db, trip_id, tx.now)
+  if access.offers_on(db, user, trip_id).size >= max_offers_per_trip {
+    fail calls.invalid(
+      "You've made {max_offers_per_trip} offers on this trip. Change one of those instead."
+    )
+  }
+
+  id = tx.new_id()
+  contact = tx.members.get(user.id)?.name else panic("whoever is signed in is a member")
+  offer = state.Offer { trip_id, shipper_id: user.id, contact, load: terms.load, status: :waiting }
+  db.offers.insert(id, offer)
+  db.deals.insert(id, deal_of(user, terms))
+}
+
+// Changes an offer's terms, and puts it back on offer if it wasn't waiting.
+export mutation revise(
+  user: User,
+  edit db: State,
+  edit tx: Tx,
+  id: Text,
+  change: Edit<Terms>,
+) -> Terms {
+  saved = access.own_offer(db, user, id)
+  access.check_may_offer(user)
+  _ = access.open_trip(db, saved.trip_id, tx.now)
+  terms = change.over(shown(db, user, id, saved).terms)
+  db.offers.put(id, state.Offer { ..saved, load: terms.load, status: :waiting })
+  db.deals.put(id, deal_of(user, terms))
+  terms
+}
+
+export mutation withdraw(user: User, edit db: State, edit tx: Tx, seen: Seen<Offer>) {
+  id = seen.value.id
+  saved = access.own_offer(db, user, id)
+  _ = access.open_trip(db, saved.trip_id, tx.now)
+  seen.check_unchanged(shown(db, user, id, saved))
+  db.offers.put(id, state.Offer { ..saved, status: :withdrawn })
+}
+
+fn deal_of(shipper: User, terms: Terms) -> Private<Deal> {
+  Private(shipper.id, Deal { goods: terms.goods, price: terms.price, note: terms.note })
+}

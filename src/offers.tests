@@ -1,0 +1,74 @@
+import server/scenarios { TestClient, move_clock }
+import ./account { joined }
+import ./fixtures { dispatcher, offer, offers_seen_by, post, terms }
+import ./main { play }
+
+fn goods_seen_by(user: TestClient, trip: Str) -> List<Text> {
+  offers_seen_by(user, trip).map(seen => copy seen.terms.goods)
+}
+
+test "a dispatcher sees every offer on a trip, and a shipper only their own" with scenarios {
+  play(() => {
+    (dana, ann, bo) = (dispatcher(), joined("ann"), joined("bo"))
+    (trip, other_trip) = (post(dana), post(dana))
+    _ = offer(ann, trip, terms("Milk"))
+    _ = offer(bo, trip, terms("Onions"))
+    _ = offer(ann, other_trip, terms("Butter"))
+    expect goods_seen_by(dana, trip) == ["Milk", "Onions"]
+    expect goods_seen_by(ann, trip) == ["Milk"] and goods_seen_by(bo, trip) == ["Onions"]
+    expect offer(dana, trip, terms("Eggs")) fails e
+      and e.message == "Only shippers can offer loads."
+  })
+}
+
+test "a shipper withdraws an offer, and makes it again on new terms" with scenarios {
+  play(() => {
+    (trip, ann) = (post(dispatcher()), joined("ann"))
+    milk = offer(ann, trip, terms("Milk"))
+    ann.send(Server.offers.withdraw(Seen.of(milk)))
+    expect offers_seen_by(ann, trip)[0].status == :withdrawn
+
+    cream = terms("Cream", pallets: 3, low: 1, high: 2, odor: :absorbs, price: 612.50)
+    _ = ann.send(Server.offers.revise(milk.id, Edit.of(milk.terms, cream)))
+    expect offers_seen_by(ann, trip) == [Offer { id: milk.id, terms: cream, status: :waiting }]
+
+    // These come from a screen that still shows milk.
+    expect ann.send(Server.offers.withdraw(Seen.of(milk))) fails _
+    expect ann.send(Server.offers.revise(milk.id, Edit.of(milk.terms, terms("Eggs")))) fails _
+    expect offers_seen_by(ann, trip) == [Offer { id: milk.id, terms: cream, status: :waiting }]
+  })
+}
+
+test "nobody else can change or withdraw an offer, even a dispatcher" with scenarios {
+  play(() => {
+    dana = dispatcher()
+    milk = offer(joined("ann"), post(dana), terms("Milk"))
+    for other in [joined("bo"), dana] {
+      expect other.send(Server.offers.withdraw(Seen.of(milk))) fails e and e.kind is :not_found
+      expect other.send(Server.offers.revise(milk.id, Edit.of(milk.terms, terms("Eggs")))) fails e
+        and e.kind is :not_found
+    }
+  })
+}
+
+test "offers are closed once the trip has left" with scenarios {
+  play(() => {
+    (trip, ann, refusal) = (post(dispatcher()), joined("ann"), "This trip has already left.")
+    milk = offer(ann, trip, terms("Milk"))
+    move_clock(45h)
+    expect offer(ann, trip, terms("Eggs")) fails e and e.message == refusal
+    expect ann.send(Server.offers.withdraw(Seen.of(milk))) fails e and e.message == refusal
+    expect ann.send(Server.offers.revise(milk.id, Edit.of(milk.terms, terms("Eggs")))) fails e
+      and e.message == refusal
+  })
+}
+
+test "a shipper's twenty offers don't use up anyone else's" with scenarios {
+  play(() => {
+    (trip, ann) = (post(dispatcher()), joined("ann"))
+    for _ in 0..20 { _ = offer(ann, trip, terms("Milk")) }
+    expect offer(ann, trip, terms("Milk")) fails e
+      and e.message.starts_with("You've made 20 offers")
+    expect offer(joined("bo"), trip, terms("Eggs")).status == :waiting
+  })
+}
