@@ -29,3 +29,7 @@ Who does what:
 - Everyone who joins is a shipper. An admin is a dispatcher who can also give out roles. Dispatchers don't make offers.
 - A shipper can make up to 20 offers on a trip. One that's withdrawn still counts, and can be changed and offered again.
 - A trip has to leave within a year of being posted. Times are shown in each reader's own time zone.
+- An offer that doesn't fit can still be made, and waits in case a load comes off. Accepting one load declines no others.
+- A load that's taken off goes back to waiting. One that's declined can't be accepted until its shipper offers it again.
+- A dispatcher declines by picking one of three reasons, and can't write one, since that might name another shipper's goods.
+- Shippers aren't told whether the accepted loads give off or absorb odors.

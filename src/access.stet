@@ -3,16 +3,22 @@
 import calls
 import server/backend { User }
 import server/private_rows { Private }
+import ../share/reefer { Room }
 import ./roles { Role }
 import ./state { Deal, Offer, State, Trip }
 
 pub fn is_dispatcher(user: User) -> Bool { user.role >= Role.dispatcher.rank() }
 
 // ## Trips
-// Every signed-in user may see a trip's plan.
+// Every signed-in user may see a trip's plan, and the range and the spaces that are left.
 
 pub fn trip(db: State, id: Str) -> Trip {
   db.trips.get(id) else fail calls.not_found("There's no such trip.")
+}
+
+// The room includes the odor on board, which would hint at another shipper's goods.
+pub fn room_of(user: User, found: Trip) -> Room? {
+  if is_dispatcher(user) { found.room() } else { none }
 }
 
 // Returns a trip that can still be changed, or else says why it can't.
@@ -37,6 +43,14 @@ pub fn offers_on(db: State, user: User, trip_id: Str) -> List<(Text, Offer)> {
 pub fn own_offer(db: State, user: User, id: Str) -> Offer {
   if db.offers.get(id) is some(offer) and offer.shipper_id == user.id { return offer }
   fail calls.not_found("There's no such offer.")
+}
+
+pub fn offer_to_decide(db: State, user: User, id: Str) -> Offer {
+  if not is_dispatcher(user) {
+    fail calls.forbidden("Only a dispatcher can decide on an offer.")
+  }
+
+  db.offers.get(id) else fail calls.not_found("There's no such offer.")
 }
 
 // Dispatchers decide on offers, so they don't make them.

@@ -1,8 +1,9 @@
+import calls { Edit }
 import server/access_test { Customer }
 import server/scenarios { anonymous }
 import server/two_worlds
 import ./account { joined, signed_in }
-import ./fixtures { offer, post, terms }
+import ./fixtures { accept, offer, post, terms }
 import ./main { play }
 import ./people { invited }
 import ./state { Goods }
@@ -52,11 +53,13 @@ fn set_up_users(name: Str) -> Customer {
   trip = post(clerk)
   milk = offer(user, trip, terms("Milk"))
   cream = terms(Goods.of("Cream of {name}") else panic("that's short enough"))
-  _ = user.send(Server.offers.revise(milk.id, calls.Edit.of(milk.terms, cream)))
+  _ = user.send(Server.offers.revise(milk.id, Edit.of(milk.terms, cream)))
+  accept(clerk, [offer(user, trip, cream)])
+  _ = offer(user, trip, cream)
   Customer {
     people: [user],
     staff: [copy admin, copy clerk],  // They may see every user's data.
-    staff_only: ["/_calls/people/*", "/_calls/trips/post"],
+    staff_only: ["/_calls/people/*", "/_calls/trips/post", "/_calls/decisions/*"],
     refused: [(signed_out, "/_calls/account/my_name"), (clerk, only_for_admins)],
     leavers: [(leaver, admin.new_call(Server.people.set_disabled(leaver_id, true)))],
   }

@@ -1,11 +1,13 @@
 // The people, the trips and the offers that scenes begin with.
+import calls { Seen }
 import time
 import server/scenarios { TestClient }
 import ../share/reefer { Degrees, Load, Odor, Pallets, Range, Trailer }
-import ./offers { Offer, Terms }
+import ./offers { Offer, Status, Terms }
 import ./people { invited }
 import ./state { Goods, Place, Plan, Price }
 import ./trips
+import ./decisions
 
 pub fn dispatcher(name: Str = "dana") -> TestClient { invited(name, :dispatcher).0 }
 
@@ -47,4 +49,12 @@ pub fn offer(shipper: TestClient, trip_id: Str, offered: Terms) -> Offer {
 
 pub fn offers_seen_by(user: TestClient, trip_id: Str) -> List<Offer> {
   user.send(Server.trips.one(trip_id)).offers.map(listed => copy listed.offer)
+}
+
+pub fn accept(decider: TestClient, chosen: [Offer]) {
+  decider.send(Server.decisions.accept(Seen.of(chosen.map(it => copy it))))
+}
+
+pub fn statuses(user: TestClient, trip_id: Str) -> List<Status> {
+  offers_seen_by(user, trip_id).map(seen => seen.status)
 }

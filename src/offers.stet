@@ -64,18 +64,23 @@ export mutation revise(
   saved = access.own_offer(db, user, id)
   access.check_may_offer(user)
   _ = access.open_trip(db, saved.trip_id, tx.now)
+  if saved.status is :accepted {
+    fail calls.invalid("This load has been accepted, so its terms can't change. Withdraw it first.")
+  }
+
   terms = change.over(shown(db, user, id, saved).terms)
   db.offers.put(id, state.Offer { ..saved, load: terms.load, status: :waiting })
   db.deals.put(id, deal_of(user, terms))
   terms
 }
 
+// This also takes an accepted load off its trip.
 export mutation withdraw(user: User, edit db: State, edit tx: Tx, seen: Seen<Offer>) {
   id = seen.value.id
   saved = access.own_offer(db, user, id)
   _ = access.open_trip(db, saved.trip_id, tx.now)
   seen.check_unchanged(shown(db, user, id, saved))
-  db.offers.put(id, state.Offer { ..saved, status: :withdrawn })
+  db.set_status(id, :withdrawn)
 }
 
 fn deal_of(shipper: User, terms: Terms) -> Private<Deal> {

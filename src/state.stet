@@ -4,7 +4,7 @@ import server/members
 import server/private_rows { Private }
 import server/saved_state
 import server/store
-import ../share/reefer { Load, Trailer }
+import ../share/reefer { Load, Room, Trailer }
 import ./roles { Role }
 
 // A form shows the message that follows each `where`.
@@ -25,7 +25,14 @@ pub type Note = Text where it.char_count() <= 500, "Keep the note to 500 charact
 // What a dispatcher posts. Every shipper may see all of it.
 pub data Plan { origin: Place, destination: Place, departs: Moment, trailer: Trailer, note: Note }
 
-pub data Trip { plan: Plan }
+// `aboard` has the accepted loads, by their offers' ids. They're in the trip's own row so that this
+// `where` can see them all, and so a trip whose loads can't ride together can't even be built.
+pub data Trip { plan: Plan, aboard: Map<Text, Load> = Map() }
+  where plan.trailer.room_left(aboard.values()) is not none
+
+pub fn Trip.room(self) -> Room {
+  @plan.trailer.room_left(@aboard.values()) else panic("the type rules that out")
+}
 
 pub fn Trip.is_open(self, now: Moment) -> Bool { now < @plan.departs }
 
@@ -35,7 +42,10 @@ pub TripIndexes is store.Indexes<Text, Trip> {
   fn add_keys(edit self, _id: Text, trip: Trip) { @departs.add(trip.plan.departs) }
 }
 
-pub type Status = waiting | withdrawn
+// A dispatcher picks one of these, and doesn't write a reason, which might name another's goods.
+pub type Reason = price | fit | other
+
+pub type Status = waiting | accepted | declined(Reason) | withdrawn
 
 // `contact` is the shipper's email address, which tells dispatchers who they're dealing with.
 pub data Offer { trip_id: Text, shipper_id: Text, contact: Text, load: Load, status: Status }
@@ -103,15 +113,21 @@ pub State is saved_state.Stored {
     tx.guard_rule("only a dispatcher posts or edits a trip", is_dispatcher or keeps_plans)
 
     only_own_offers = offers.all_changes(before.offers, (_, old_offer, new_offer) => {
-      may_change_offer(tx.user_id, old_offer, new_offer)
+      may_change_offer(tx.user_id, is_dispatcher, old_offer, new_offer)
     })
 
     only_own_deals = deals.all_old_rows(before.deals, deal => deal.owner == tx.user_id)
       and deals.all_new_values(before.deals, deal => deal.owner, id => id == tx.user_id)
     tx.guard_rule(
-      "only its shipper makes, changes or withdraws an offer",
+      "only its shipper sets an offer's terms, and only a dispatcher decides on it",
       only_own_offers and only_own_deals,
     )
+
+    keeps_accepted_deals = deals.all_changes(before.deals, (id, _, _) => {
+      offers.get(id)?.status == :waiting and before.offers.get(id)?.status != :accepted
+    })
+
+    tx.guard_rule("the goods and the price of an accepted load don't change", keeps_accepted_deals)
 
     only_open_trips = trips.all_old_rows(before.trips, trip => trip.is_open(tx.now))
       and offers.all_changes(
@@ -121,19 +137,76 @@ pub State is saved_state.Stored {
       and deals.all_changes(before.deals, (id, _, _) => is_on_open_trip(before, after, id, tx.now))
     tx.guard_rule("nothing changes once a trip has closed", only_open_trips)
   }
+
+  // A release also tests these on the rows that it starts with. Together they say that a trip's
+  // `aboard` is exactly its accepted offers, so what Trip's type says of one is true of the other.
+  fn invariants(before: State, after: State, edit checks: saved_state.Checks) {
+    State { trips, offers, .. } = after
+
+    offers_agree = offers.all_changes(before.offers, (id, _, _) => after.agrees_with_trip(id))
+    checks.guard_rule("a load is on board exactly while its offer is accepted", offers_agree)
+
+    trips_agree = trips.all_changes(before.trips, (trip_id, old_trip, new_trip) => {
+      (was, now) = (old_trip?.aboard else Map(), new_trip?.aboard else Map())
+      new_trip is not none
+        and now.all((id, load) => was.get(id) == load or after.is_settled(id, trip_id))
+        and was.all((id, _) => now.has(id) or after.is_settled(id, trip_id))
+    })
+
+    checks.guard_rule("a load only goes on or off with its offer", trips_agree)
+  }
+}
+
+fn State.agrees_with_trip(self, offer_id: Str) -> Bool {
+  offer = @offers.get(offer_id) else return false
+  trip = @trips.get(offer.trip_id) else return false
+  if offer.status is :accepted {
+    trip.aboard.get(offer_id) == offer.load
+  } else {
+    not trip.aboard.has(offer_id)
+  }
+}
+
+fn State.is_settled(self, offer_id: Str, trip_id: Str) -> Bool {
+  @offers.get(offer_id)?.trip_id == trip_id and @agrees_with_trip(offer_id)
 }
 
 // An offer is never removed, or moved to another trip or shipper.
-fn may_change_offer(user_id: Str, old_offer: Offer?, new_offer: Offer?) -> Bool {
+fn may_change_offer(
+  user_id: Str,
+  is_dispatcher: Bool,
+  old_offer: Offer?,
+  new_offer: Offer?,
+) -> Bool {
   offer = new_offer else return false
-  previous = old_offer else return offer.shipper_id == user_id
-  offer.trip_id == previous.trip_id
-    and offer.shipper_id == previous.shipper_id
-    and offer.shipper_id == user_id
+  is_own = offer.shipper_id == user_id
+  previous = old_offer else return is_own and offer.status is :waiting
+  if offer != (Offer { ..previous, load: offer.load, status: offer.status }) { return false }
+
+  keeps_load = offer.load == previous.load
+  match (previous.status, offer.status) {
+    (:waiting, :accepted | :declined(_)) | (:accepted, :waiting) => is_dispatcher and keeps_load
+    (_, :withdrawn) => is_own and keeps_load
+    (_, :waiting) => is_own
+    else => offer == previous
+  }
 }
 
 fn is_on_open_trip(before: State, after: State, offer_id: Str, now: Moment) -> Bool {
   after.offers.get(offer_id) is some(offer)
     and before.trips.get(offer.trip_id) is some(trip)
     and trip.is_open(now)
+}
+
+// ## Changing rows
+
+// Gives an offer a status, and puts its load on its trip or takes it off to match. To accept one,
+// first make sure that it fits.
+pub fn State.set_status(edit self, id: Str, status: Status) {
+  offer = @offers.get(id) else panic("the caller has found it")
+  trip = @trips.get(offer.trip_id) else panic("a trip is never removed")
+  var aboard = trip.aboard
+  if status is :accepted { aboard[id] = offer.load } else { _ = aboard.swap_remove(id) }
+  @trips.put(offer.trip_id, Trip { ..trip, aboard })
+  @offers.put(id, Offer { ..offer, status })
 }

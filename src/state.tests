@@ -8,6 +8,10 @@ fn sample_state() -> State {
   sample.trips.insert("gone", Trip { plan: plan(departs: "2027-03-01T09:00:00Z") })
   add_offer(edit sample, "milk", "ann")
   add_offer(edit sample, "late", "ann", trip_id: "gone")
+  add_offer(edit sample, "eggs", "ann")
+  sample.set_status("eggs", :accepted)
+  add_offer(edit sample, "old", "ann")
+  sample.set_status("old", :withdrawn)
   sample
 }
 
@@ -21,7 +25,8 @@ fn set_price(edit db: State, id: Str, owner: Str, price: Price) {
   db.deals.put(id, Private(owner, Deal { goods: "Milk", price, note: "" }))
 }
 
-fn set_status(edit db: State, id: Str, status: Status) {
+// This leaves the trip as it is, unlike State.set_status.
+fn force_status(edit db: State, id: Str, status: Status) {
   _ = db.offers.update(id, offer => { offer.status = status })
 }
 
@@ -43,21 +48,25 @@ test "only staff can set someone else's name" {
 }
 
 test "only a dispatcher posts or edits a trip" {
-  (id, trip) = (each("denver", "new"), Trip { plan: plan(spaces: 12) })
+  id = each("denver", "new")
+  trip = Trip { plan: plan(spaces: 12), aboard: sample_state().trips.get(id)?.aboard else Map() }
   expect broken_rule("dana", db => db.trips.put(id, trip)) is none
   expect broken_rule("ann", db => db.trips.put(id, trip))
     == "only a dispatcher posts or edits a trip"
 }
 
+const who_changes_offers =
+  "only its shipper sets an offer's terms, and only a dispatcher decides on it"
+
 test "only its shipper makes, changes or withdraws an offer" {
-  (rule, other) = ("only its shipper makes, changes or withdraws an offer", each("bo", "dana"))
+  (rule, other) = (who_changes_offers, each("bo", "dana"))
   expect broken_rule("ann", db => add_offer(edit db, "new", "ann")) is none
   expect broken_rule("ann", db => set_price(edit db, "milk", "ann", 1)) is none
-  expect broken_rule("ann", db => set_status(edit db, "milk", :withdrawn)) is none
+  expect broken_rule("ann", db => force_status(edit db, "milk", :withdrawn)) is none
   expect broken_rule(other, db => add_offer(edit db, "new", "ann")) == rule
   expect broken_rule(other, db => set_price(edit db, "milk", "ann", 1)) == rule
   expect broken_rule(other, db => set_price(edit db, "milk", other, 1)) == rule
-  expect broken_rule(other, db => set_status(edit db, "milk", :withdrawn)) == rule
+  expect broken_rule(other, db => force_status(edit db, "milk", :withdrawn)) == rule
   expect broken_rule(other, db => db.offers.remove("milk")) == rule
   expect broken_rule(other, db => _ = db.offers.update("milk", it => { it.load.pallets = 1 }))
     == rule
@@ -68,5 +77,41 @@ test "nothing changes once a trip has closed" {
   expect broken_rule("dana", db => db.trips.put("gone", Trip { plan: plan() })) == rule
   expect broken_rule("ann", db => add_offer(edit db, "new", "ann", trip_id: "gone")) == rule
   expect broken_rule("ann", db => set_price(edit db, "late", "ann", 1)) == rule
-  expect broken_rule("ann", db => set_status(edit db, "late", :withdrawn)) == rule
+  expect broken_rule("ann", db => force_status(edit db, "late", :withdrawn)) == rule
+}
+
+test "only a dispatcher decides on an offer, and only as it was offered" {
+  (id, status) =
+    each(("milk", Status.accepted), ("milk", Status.declined(:price)), ("eggs", Status.waiting))
+  expect broken_rule("dana", db => db.set_status(id, status)) is none
+  expect broken_rule("ann", db => db.set_status(id, status)) == who_changes_offers
+  expect broken_rule("dana", db => db.set_status("old", status)) == who_changes_offers
+  expect broken_rule("dana", db => {
+    _ = db.offers.update(id, it => { it.load.range.high = 9 })
+    db.set_status(id, status)
+  }) == who_changes_offers
+}
+
+test "the goods and the price of an accepted load don't change" {
+  expect broken_rule("ann", db => set_price(edit db, "eggs", "ann", 1))
+    == "the goods and the price of an accepted load don't change"
+}
+
+test "a load is on board exactly while its offer is accepted" {
+  rule = "a load is on board exactly while its offer is accepted"
+  expect broken_rule("dana", db => force_status(edit db, "milk", :accepted)) == rule
+  expect broken_rule("ann", db => force_status(edit db, "eggs", :withdrawn)) == rule
+}
+
+test "a load only goes on or off with its offer" {
+  (eggs, smaller) = (terms("Eggs").load, terms("Eggs", pallets: 1).load)
+  loads: List<(Str, Load)> = each(
+    [],
+    [("eggs", smaller)],
+    [("eggs", eggs), ("milk", eggs)],
+    [("eggs", eggs), ("late", eggs)],
+  )
+  trip = Trip { plan: plan(), aboard: Map.of(loads, ((id, load)) => (Text(id), load)) }
+  expect broken_rule("bo", db => db.trips.put("denver", trip))
+    == "a load only goes on or off with its offer"
 }

@@ -1,0 +1,138 @@
+import calls { Edit }
+import tasks
+import server/scenarios { TestClient, kill, move_clock, power_loss, start }
+import ./account { joined }
+import ./fixtures { accept, dispatcher, offer, offers_seen_by, plan, post, statuses, terms }
+import ./main { play }
+import ./trips
+
+fn left(user: TestClient, trip: Str) -> (Int, Int, Int) {
+  card = user.send(Server.trips.one(trip)).trip
+  (card.range.low, card.range.high, card.spaces_left)
+}
+
+test "each accepted load narrows the range, and it widens again as they come off" with scenarios {
+  play(() => {
+    (dana, ann, bo) = (dispatcher(), joined("ann"), joined("bo"))
+    trip = post(dana, plan(spaces: 10, low: -5, high: 20))
+    milk = offer(ann, trip, terms("Milk", pallets: 3, low: 1, high: 6))
+    wine = offer(bo, trip, terms("Wine", pallets: 4, low: 4, high: 16))
+    expect left(ann, trip) == (-5, 20, 10)
+    accept(dana, [milk, wine])
+    power_loss()
+    start([])
+    expect left(ann, trip) == (4, 6, 3) and left(bo, trip) == (4, 6, 3)
+
+    dana.send(Server.decisions.take_off(Seen.of(offers_seen_by(ann, trip)[0])))
+    expect left(bo, trip) == (4, 16, 6)
+    bo.send(Server.offers.withdraw(Seen.of(offers_seen_by(bo, trip)[0])))
+    expect left(ann, trip) == (-5, 20, 10) and statuses(dana, trip) == [:waiting, :withdrawn]
+  })
+}
+
+// Each of these clashes with butter in one way.
+fn rivals() -> List<(Terms, Text)> {
+  [
+    (
+      terms("Wine", low: 5, high: 16),
+      "It needs 5 to 16 °C, and the trailer has to stay at 0 to 4 °C.",
+    ),
+    (terms("Leeks", odor: :gives), "It gives off odors, and goods on board absorb them."),
+    (terms("Juice", pallets: 9), "It needs 9 spaces, and the trailer has 8 spaces left."),
+  ]
+}
+
+test "a load that clashes is refused with the reason, and so is its whole batch" with scenarios {
+  play(() => {
+    (dana, ann) = (dispatcher(), joined("ann"))
+    for rival in rivals() {
+      trip = post(dana)
+      (butter, other) =
+        (offer(ann, trip, terms("Butter", odor: :absorbs)), offer(ann, trip, rival.0))
+      refusal = "“{other.terms.goods}” can't go on board. {rival.1}"
+      expect accept(dana, [butter, other]) fails e and e.message == refusal
+      expect statuses(dana, trip) == [:waiting, :waiting]
+      accept(dana, [butter])
+      expect accept(dana, [other]) fails e and e.message == refusal
+    }
+  })
+}
+
+test "of two loads that clash and are accepted at once, just one goes on board" with scenarios {
+  set_time_limit(2m)
+  rival = rivals()[each(0..3)].0
+  simulate(only: [], () => play(() => {
+    (deciders, ann) = ([dispatcher("dana"), dispatcher("dev")], joined("ann"))
+    trip = post(deciders[0])
+    made = [offer(ann, trip, terms("Butter", odor: :absorbs)), offer(ann, trip, rival)]
+    went_on = tasks.map_index(2, i => not (accept(deciders[i], [made[i]]) fails _))
+    expect went_on[0] != went_on[1]
+    expect statuses(ann, trip).map(status => status is :accepted) == went_on
+  }))
+}
+
+test "an offer that's changed as it's accepted never rides on the new terms" with scenarios {
+  set_time_limit(2m)
+  simulate(only: [], () => play(() => {
+    (dana, ann) = (dispatcher(), joined("ann"))
+    trip = post(dana)
+    (milk, cheaper) = (offer(ann, trip, terms("Milk")), terms("Milk", price: 1))
+    _ = tasks.all(
+      () => dana.post_call(Server.decisions.accept(Seen.of([copy milk]))),
+      () => ann.post_call(Server.offers.revise(milk.id, Edit.of(milk.terms, cheaper))),
+    )
+    outcome = offers_seen_by(ann, trip)[0]
+    expect outcome == Offer { ..milk, status: :accepted }
+      or outcome == Offer { ..milk, terms: cheaper }
+  }))
+}
+
+test "a decision from an old screen is refused with what has happened" with scenarios {
+  play(() => {
+    (dana, ann) = (dispatcher(), joined("ann"))
+    trip = post(dana)
+    made =
+      [terms("Milk"), terms("Eggs"), terms("Ham"), terms("Jam")].map(it => offer(ann, trip, it))
+    accept(dana, [made[0]])
+    dana.send(Server.decisions.decline(Seen.of(made[1]), :price))
+    ann.send(Server.offers.withdraw(Seen.of(made[2])))
+    _ = ann.send(Server.offers.revise(made[3].id, Edit.of(made[3].terms, terms("Jam", price: 5))))
+    for i, news in ["already been accepted", "already been declined", "withdrawn", "has changed"] {
+      expect accept(dana, [made[i]]) fails e and e.message.contains(news)
+      expect dana.send(Server.decisions.decline(Seen.of(made[i]), :fit)) fails e
+        and e.message.contains(news)
+    }
+
+    expect dana.send(Server.decisions.take_off(Seen.of(made[3]))) fails e
+      and e.message == "“Jam” isn't on board anymore."
+    expect statuses(ann, trip) == [:accepted, :declined(:price), :withdrawn, :waiting]
+  })
+}
+
+test "an offer that's listed twice is never counted twice" with scenarios {
+  play(() => {
+    dana = dispatcher()
+    trip = post(dana)
+    milk = offer(joined("ann"), trip, terms("Milk"))
+    accept(dana, [milk, milk])
+    expect left(dana, trip) == (0, 4, 8)
+  })
+}
+
+test "a shipper can't decide, and nobody can once the trip has left" with scenarios {
+  play(() => {
+    (dana, ann) = (dispatcher(), joined("ann"))
+    trip = post(dana)
+    milk = offer(ann, trip, terms("Milk"))
+    accept(dana, [offer(ann, trip, terms("Eggs"))])
+    eggs = offers_seen_by(ann, trip)[1]
+    move_clock(45h)
+    for (user, refusal) in [(ann, "Only a dispatcher can"), (dana, "This trip has already left.")] {
+      expect accept(user, [milk]) fails e and e.message.starts_with(refusal)
+      expect user.send(Server.decisions.decline(Seen.of(milk), :fit)) fails e
+        and e.message.starts_with(refusal)
+      expect user.send(Server.decisions.take_off(Seen.of(eggs))) fails e
+        and e.message.starts_with(refusal)
+    }
+  })
+}
