@@ -33,3 +33,4 @@ Who does what:
 - A load that's taken off goes back to waiting. One that's declined can't be accepted until its shipper offers it again.
 - A dispatcher declines by picking one of three reasons, and can't write one, since that might name another shipper's goods.
 - Shippers aren't told whether the accepted loads give off or absorb odors.
+- A trip's route can't change once it has had an offer. Its time, its trailer and its note can.

@@ -24,6 +24,7 @@ pub fn room_of(user: User, found: Trip) -> Room? {
 // Returns a trip that can still be changed, or else says why it can't.
 pub fn open_trip(db: State, id: Str, now: Moment) -> Trip {
   found = trip(db, id)
+  if found.is_canceled { fail calls.invalid("This trip has been canceled.") }
   if not found.is_open(now) { fail calls.invalid("This trip has already left.") }
   found
 }

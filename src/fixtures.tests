@@ -6,7 +6,7 @@ import ../share/reefer { Degrees, Load, Odor, Pallets, Range, Trailer }
 import ./offers { Offer, Status, Terms }
 import ./people { invited }
 import ./state { Goods, Place, Plan, Price }
-import ./trips
+import ./trips { Commitment, TripCard }
 import ./decisions
 
 pub fn dispatcher(name: Str = "dana") -> TestClient { invited(name, :dispatcher).0 }
@@ -57,4 +57,9 @@ pub fn accept(decider: TestClient, chosen: [Offer]) {
 
 pub fn statuses(user: TestClient, trip_id: Str) -> List<Status> {
   offers_seen_by(user, trip_id).map(seen => seen.status)
+}
+
+pub fn cancel(decider: TestClient, trip_id: Str) {
+  TripCard { id, plan: posted, spaces_left, .. } = decider.send(Server.trips.one(trip_id)).trip
+  decider.send(Server.trips.cancel(Seen.of(Commitment { id, plan: posted, spaces_left })))
 }

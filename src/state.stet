@@ -27,19 +27,21 @@ pub data Plan { origin: Place, destination: Place, departs: Moment, trailer: Tra
 
 // `aboard` has the accepted loads, by their offers' ids. They're in the trip's own row so that this
 // `where` can see them all, and so a trip whose loads can't ride together can't even be built.
-pub data Trip { plan: Plan, aboard: Map<Text, Load> = Map() }
+pub data Trip { plan: Plan, aboard: Map<Text, Load> = Map(), is_canceled: Bool = false }
   where plan.trailer.room_left(aboard.values()) is not none
 
 pub fn Trip.room(self) -> Room {
   @plan.trailer.room_left(@aboard.values()) else panic("the type rules that out")
 }
 
-pub fn Trip.is_open(self, now: Moment) -> Bool { now < @plan.departs }
+pub fn Trip.is_open(self, now: Moment) -> Bool { not @is_canceled and now < @plan.departs }
 
 pub data TripIndexes { departs: store.Index<Moment> }
 
 pub TripIndexes is store.Indexes<Text, Trip> {
-  fn add_keys(edit self, _id: Text, trip: Trip) { @departs.add(trip.plan.departs) }
+  fn add_keys(edit self, _id: Text, trip: Trip) {
+    if not trip.is_canceled { @departs.add(trip.plan.departs) }
+  }
 }
 
 // A dispatcher picks one of these, and doesn't write a reason, which might name another's goods.
@@ -107,10 +109,10 @@ pub State is saved_state.Stored {
 
     is_dispatcher = tx.role >= Role.dispatcher.rank()
     keeps_plans = trips.all_changes(before.trips, (_, old_trip, new_trip) => {
-      old_trip?.plan == new_trip?.plan
+      old_trip?.plan == new_trip?.plan and old_trip?.is_canceled == new_trip?.is_canceled
     })
 
-    tx.guard_rule("only a dispatcher posts or edits a trip", is_dispatcher or keeps_plans)
+    tx.guard_rule("only a dispatcher posts, edits or cancels a trip", is_dispatcher or keeps_plans)
 
     only_own_offers = offers.all_changes(before.offers, (_, old_offer, new_offer) => {
       may_change_offer(tx.user_id, is_dispatcher, old_offer, new_offer)

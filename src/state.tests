@@ -6,6 +6,7 @@ fn sample_state() -> State {
   var sample = State {}
   sample.trips.insert("denver", Trip { plan: plan() })
   sample.trips.insert("gone", Trip { plan: plan(departs: "2027-03-01T09:00:00Z") })
+  sample.trips.insert("off", Trip { plan: plan(), is_canceled: true })
   add_offer(edit sample, "milk", "ann")
   add_offer(edit sample, "late", "ann", trip_id: "gone")
   add_offer(edit sample, "eggs", "ann")
@@ -47,12 +48,14 @@ test "only staff can set someone else's name" {
     == "only staff can set someone else's name"
 }
 
-test "only a dispatcher posts or edits a trip" {
+test "only a dispatcher posts, edits or cancels a trip" {
   id = each("denver", "new")
   trip = Trip { plan: plan(spaces: 12), aboard: sample_state().trips.get(id)?.aboard else Map() }
   expect broken_rule("dana", db => db.trips.put(id, trip)) is none
   expect broken_rule("ann", db => db.trips.put(id, trip))
-    == "only a dispatcher posts or edits a trip"
+    == "only a dispatcher posts, edits or cancels a trip"
+  expect broken_rule("ann", db => _ = db.trips.update("denver", it => { it.is_canceled = true }))
+    == "only a dispatcher posts, edits or cancels a trip"
 }
 
 const who_changes_offers =
@@ -73,9 +76,9 @@ test "only its shipper makes, changes or withdraws an offer" {
 }
 
 test "nothing changes once a trip has closed" {
-  rule = "nothing changes once a trip has closed"
-  expect broken_rule("dana", db => db.trips.put("gone", Trip { plan: plan() })) == rule
-  expect broken_rule("ann", db => add_offer(edit db, "new", "ann", trip_id: "gone")) == rule
+  (rule, closed) = ("nothing changes once a trip has closed", each("gone", "off"))
+  expect broken_rule("dana", db => db.trips.put(closed, Trip { plan: plan() })) == rule
+  expect broken_rule("ann", db => add_offer(edit db, "new", "ann", trip_id: closed)) == rule
   expect broken_rule("ann", db => set_price(edit db, "late", "ann", 1)) == rule
   expect broken_rule("ann", db => force_status(edit db, "late", :withdrawn)) == rule
 }

@@ -1,19 +1,22 @@
 // The trips that dispatchers post.
-import calls
+import calls { Edit, Seen }
 import server/backend { Now, Staff, Tx, User }
-import ../share/reefer { Range, Room }
+import ../share/reefer { Load, Range, Room, Trailer }
+import ../share/wording
 import ./access
 import ./offers { ListedOffer }
 import ./state { Dollars, State, Trip }
 
 pub type Plan = state.Plan
 
+pub type Stage = open | departed | canceled
+
 // A trip as a user sees it. `range` is what everything on board still shares. `waiting` and
 // `booked` only count the offers that this user may see.
 pub data TripCard {
   key id: Text,
   plan: Plan,
-  is_open: Bool,
+  stage: Stage,
   range: Range,
   spaces_left: Int,
   waiting: Int,
@@ -32,7 +35,7 @@ pub fn card(db: State, user: User, now: Moment, id: Str, trip: Trip) -> TripCard
   TripCard {
     id,
     plan: trip.plan,
-    is_open: trip.is_open(now),
+    stage: if trip.is_canceled { :canceled } else if trip.is_open(now) { :open } else { :departed },
     range: room.range,
     spaces_left: room.spaces,
     waiting: visible.count(offer => offer.status is :waiting),
@@ -42,7 +45,7 @@ pub fn card(db: State, user: User, now: Moment, id: Str, trip: Trip) -> TripCard
   }
 }
 
-// The trips that haven't left, soonest first.
+// The trips that are open, soonest first.
 export query upcoming(user: User, db: State, now: Now) -> List<TripCard> {
   found = db.trips.all_by(it => it.departs).after(now).to_list()
   found.map(((id, trip)) => card(db, user, now, id, trip))
@@ -63,6 +66,53 @@ export mutation post(_staff: Staff, edit db: State, edit tx: Tx, plan: Plan) -> 
   id = tx.new_id()
   db.trips.insert(id, Trip { plan })
   id
+}
+
+export mutation update(
+  _staff: Staff,
+  edit db: State,
+  edit tx: Tx,
+  id: Text,
+  change: Edit<Plan>,
+) -> Plan {
+  trip = access.open_trip(db, id, tx.now)
+  plan = change.over(trip.plan)
+  check_departure(plan.departs, tx.now)
+  check_still_fit(plan.trailer, trip.aboard.values())
+
+  // Shippers have priced their offers for this route.
+  is_rerouted = (plan.origin, plan.destination) != (trip.plan.origin, trip.plan.destination)
+  if is_rerouted and db.offers.count_by(it => it.trip, id) > 0 {
+    fail calls.invalid("The route can't change once there are offers. Post a new trip instead.")
+  }
+
+  db.trips.put(id, Trip { ..trip, plan })
+  plan
+}
+
+// What a dispatcher goes by in canceling a trip.
+pub data Commitment { key id: Text, plan: Plan, spaces_left: Int }
+
+// The offers stay as they were, as a record of what had been agreed.
+export mutation cancel(_staff: Staff, edit db: State, edit tx: Tx, seen: Seen<Commitment>) {
+  id = seen.value.id
+  trip = access.open_trip(db, id, tx.now)
+  seen.check_unchanged(Commitment { id, plan: trip.plan, spaces_left: trip.room().spaces })
+  db.trips.put(id, Trip { ..trip, is_canceled: true })
+}
+
+fn check_still_fit(trailer: Trailer, aboard: [Load]) {
+  claim succeeds == reefer.can_ride_together(trailer, aboard)
+
+  if trailer.room_left(aboard) is not none { return }
+  pallets = aboard.sum(load => Int(load.pallets))
+  fail calls.invalid(
+    if pallets > trailer.spaces {
+      "The accepted loads take {wording.spaces(pallets)}. Take one off first."
+    } else {
+      "That temperature range or odor wouldn't suit the accepted loads. Take one off first."
+    }
+  )
 }
 
 fn check_departure(departs: Moment, now: Moment) {

@@ -1,7 +1,9 @@
+import tasks
 import server/scenarios { TestClient, anonymous, kill, move_clock, start }
 import ./account { joined }
-import ./fixtures { dispatcher, plan }
+import ./fixtures { accept, dispatcher, offer, plan, terms }
 import ./main { play }
+import ./decisions
 
 fn destinations(user: TestClient) -> List<Text> {
   user.send(Server.trips.upcoming()).map(trip => copy trip.plan.destination)
@@ -39,5 +41,70 @@ test "a trip is posted once, even if it's sent again after a restart" with scena
     start([])
     expect fixtures.post(same_call) == first
     expect destinations(same_call) == ["Denver"]
+  })
+}
+
+fn change_plan(user: TestClient, trip: Str, to: Plan) {
+  _ = user.send(Server.trips.update(trip, Edit.of(plan(), to)))
+}
+
+test "a trip can't be edited so that its accepted loads no longer fit" with scenarios {
+  play(() => {
+    (dana, ann) = (dispatcher(), joined("ann"))
+    trip = fixtures.post(dana)
+    accept(dana, [offer(ann, trip, terms("Butter", pallets: 6, low: 0, high: 4, odor: :absorbs))])
+    for (wanted, refusal) in [
+      (plan(spaces: 5), "The accepted loads take 6 spaces."),
+      (plan(low: 5), "That temperature range or odor wouldn't suit"),
+      (plan(odor: :gives), "That temperature range or odor wouldn't suit"),
+      (plan(destination: "Reno"), "The route can't change"),
+      (plan(departs: "2027-02-01T06:00:00Z"), "That time has already passed."),
+    ] {
+      expect change_plan(dana, trip, wanted) fails e and e.message.starts_with(refusal)
+    }
+
+    expect change_plan(ann, trip, plan(spaces: 12)) fails e and e.kind is :forbidden
+    change_plan(dana, trip, plan(spaces: 6, low: 4, departs: "2027-03-04T06:00:00Z"))
+    card = ann.send(Server.trips.one(trip)).trip
+    expect card.spaces_left == 0 and card.range == Range { low: 4, high: 4 }
+  })
+}
+
+test "a trip that shrinks as a load is accepted is never overfilled" with scenarios {
+  set_time_limit(2m)
+  simulate(only: [], () => play(() => {
+    (dana, dev) = (dispatcher("dana"), dispatcher("dev"))
+    trip = fixtures.post(dana)
+    milk = offer(joined("ann"), trip, terms("Milk", pallets: 6))
+    _ = tasks.all(
+      () => dana.post_call(Server.decisions.accept(Seen.of([copy milk]))),
+      () => dev.post_call(Server.trips.update(trip, Edit.of(plan(), plan(spaces: 5)))),
+    )
+    card = dana.send(Server.trips.one(trip)).trip
+    expect (card.plan.trailer.spaces, card.spaces_left) is (10, 4) | (5, 5)
+  }))
+}
+
+test "a canceled trip leaves the board, and nothing about it can change" with scenarios {
+  play(() => {
+    (dana, ann, refusal) = (dispatcher(), joined("ann"), "This trip has been canceled.")
+    trip = fixtures.post(dana)
+    milk = offer(ann, trip, terms("Milk"))
+    expect fixtures.cancel(ann, trip) fails e and e.kind is :forbidden
+    fixtures.cancel(dana, trip)
+    expect destinations(ann).is_empty() and ann.send(Server.trips.one(trip)).trip.stage == :canceled
+    expect accept(dana, [milk]) fails e and e.message == refusal
+    expect offer(ann, trip, terms("Eggs")) fails e and e.message == refusal
+    expect change_plan(dana, trip, plan(spaces: 5)) fails e and e.message == refusal
+  })
+}
+
+test "a trip isn't canceled by someone who hasn't seen its latest load" with scenarios {
+  play(() => {
+    dana = dispatcher()
+    trip = fixtures.post(dana)
+    accept(dana, [offer(joined("ann"), trip, terms("Milk"))])
+    while_empty = Seen.of(Commitment { id: trip, plan: plan(), spaces_left: 10 })
+    expect dana.send(Server.trips.cancel(while_empty)) fails e and e.message.contains("has changed")
   })
 }
