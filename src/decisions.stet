@@ -54,6 +54,7 @@ table news_of(status: Status) -> Str {
 
 fn put_on_board(edit db: State, user: User, now: Moment, offer: Offer) {
   saved = access.offer_to_decide(db, user, offer.id)
+  if saved.status is not :waiting { fail calls.invalid("“{offer.terms.goods}” is listed twice.") }
   room = access.open_trip(db, saved.trip_id, now).room()
   if room.clashes(saved.load).first() is some(clash) {
     fail calls.invalid(

@@ -114,8 +114,8 @@ test "an offer that's listed twice is never counted twice" with scenarios {
     dana = dispatcher()
     trip = post(dana)
     milk = offer(joined("ann"), trip, terms("Milk"))
-    accept(dana, [milk, milk])
-    expect left(dana, trip) == (0, 4, 8)
+    expect accept(dana, [milk, milk]) fails e and e.message == "“Milk” is listed twice."
+    expect left(dana, trip) == (-30, 30, 10)
   })
 }
 

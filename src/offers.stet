@@ -39,7 +39,7 @@ pub fn on_trip(db: State, user: User, trip_id: Str) -> List<ListedOffer> {
 // An offer is taken even if it doesn't fit now, since a load on board may yet be taken off.
 export mutation make(user: User, edit db: State, edit tx: Tx, trip_id: Text, terms: Terms) {
   access.check_may_offer(user)
-  _ = access.open_trip(db, trip_id, tx.now)
+  trip = access.open_trip(db, trip_id, tx.now)
   if access.offers_on(db, user, trip_id).size >= max_offers_per_trip {
     fail calls.invalid(
       "You've made {max_offers_per_trip} offers on this trip. Change one of those instead."
@@ -47,6 +47,7 @@ export mutation make(user: User, edit db: State, edit tx: Tx, trip_id: Text, ter
   }
 
   id = tx.new_id()
+  if trip.aboard.has(id) { panic("a new id isn't in use") }
   contact = tx.members.get(user.id)?.name else panic("whoever is signed in is a member")
   offer = state.Offer { trip_id, shipper_id: user.id, contact, load: terms.load, status: :waiting }
   db.offers.insert(id, offer)
@@ -69,7 +70,7 @@ export mutation revise(
   }
 
   terms = change.over(shown(db, user, id, saved).terms)
-  db.offers.put(id, state.Offer { ..saved, load: terms.load, status: :waiting })
+  db.put_offer(id, state.Offer { ..saved, load: terms.load, status: :waiting })
   db.deals.put(id, deal_of(user, terms))
   terms
 }

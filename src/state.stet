@@ -112,7 +112,11 @@ pub State is saved_state.Stored {
       old_trip?.plan == new_trip?.plan and old_trip?.is_canceled == new_trip?.is_canceled
     })
 
-    tx.guard_rule("only a dispatcher posts, edits or cancels a trip", is_dispatcher or keeps_plans)
+    kept_plans = tx.keeps_rule(
+      "only a dispatcher posts, edits or cancels a trip",
+      is_dispatcher or keeps_plans,
+    )
+    proved require kept_plans
 
     only_own_offers = offers.all_changes(before.offers, (_, old_offer, new_offer) => {
       may_change_offer(tx.user_id, is_dispatcher, old_offer, new_offer)
@@ -120,16 +124,21 @@ pub State is saved_state.Stored {
 
     only_own_deals = deals.all_old_rows(before.deals, deal => deal.owner == tx.user_id)
       and deals.all_new_values(before.deals, deal => deal.owner, id => id == tx.user_id)
-    tx.guard_rule(
+    kept_offers = tx.keeps_rule(
       "only its shipper sets an offer's terms, and only a dispatcher decides on it",
       only_own_offers and only_own_deals,
     )
+    proved require kept_offers
 
     keeps_accepted_deals = deals.all_changes(before.deals, (id, _, _) => {
       offers.get(id)?.status == :waiting and before.offers.get(id)?.status != :accepted
     })
 
-    tx.guard_rule("the goods and the price of an accepted load don't change", keeps_accepted_deals)
+    kept_accepted_deals = tx.keeps_rule(
+      "the goods and the price of an accepted load don't change",
+      keeps_accepted_deals,
+    )
+    proved require kept_accepted_deals
 
     only_open_trips = trips.all_old_rows(before.trips, trip => trip.is_open(tx.now))
       and offers.all_changes(
@@ -137,7 +146,8 @@ pub State is saved_state.Stored {
         (id, _, _) => is_on_open_trip(before, after, id, tx.now),
       )
       and deals.all_changes(before.deals, (id, _, _) => is_on_open_trip(before, after, id, tx.now))
-    tx.guard_rule("nothing changes once a trip has closed", only_open_trips)
+    kept_only_open_trips = tx.keeps_rule("nothing changes once a trip has closed", only_open_trips)
+    proved require kept_only_open_trips
   }
 
   // A release also tests these on the rows that it starts with. Together they say that a trip's
@@ -146,7 +156,9 @@ pub State is saved_state.Stored {
     State { trips, offers, .. } = after
 
     offers_agree = offers.all_changes(before.offers, (id, _, _) => after.agrees_with_trip(id))
-    checks.guard_rule("a load is on board exactly while its offer is accepted", offers_agree)
+    kept_offers_agree =
+      checks.keeps_rule("a load is on board exactly while its offer is accepted", offers_agree)
+    proved require kept_offers_agree
 
     trips_agree = trips.all_changes(before.trips, (trip_id, old_trip, new_trip) => {
       (was, now) = (old_trip?.aboard else Map(), new_trip?.aboard else Map())
@@ -155,7 +167,8 @@ pub State is saved_state.Stored {
         and was.all((id, _) => now.has(id) or after.is_settled(id, trip_id))
     })
 
-    checks.guard_rule("a load only goes on or off with its offer", trips_agree)
+    kept_trips_agree = checks.keeps_rule("a load only goes on or off with its offer", trips_agree)
+    proved require kept_trips_agree
   }
 }
 
@@ -202,13 +215,17 @@ fn is_on_open_trip(before: State, after: State, offer_id: Str, now: Moment) -> B
 
 // ## Changing rows
 
-// Gives an offer a status, and puts its load on its trip or takes it off to match. To accept one,
-// first make sure that it fits.
-pub fn State.set_status(edit self, id: Str, status: Status) {
-  offer = @offers.get(id) else panic("the caller has found it")
+// Saves an offer, and puts its load on its trip or takes it off to match. To accept one, first make
+// sure that it fits.
+pub fn State.put_offer(edit self, id: Str, take offer: Offer) {
   trip = @trips.get(offer.trip_id) else panic("a trip is never removed")
   var aboard = trip.aboard
-  if status is :accepted { aboard[id] = offer.load } else { _ = aboard.swap_remove(id) }
+  if offer.status is :accepted { aboard[id] = offer.load } else { _ = aboard.swap_remove(id) }
   @trips.put(offer.trip_id, Trip { ..trip, aboard })
-  @offers.put(id, Offer { ..offer, status })
+  @offers.put(id, offer)
+}
+
+pub fn State.set_status(edit self, id: Str, status: Status) {
+  offer = @offers.get(id) else panic("the caller has found it")
+  @put_offer(id, Offer { ..offer, status })
 }
