@@ -1,5 +1,7 @@
-// What the server saves, and the rules that it follows. Rows are held in memory, and each change is
-// synced to a log on disk before the reply is sent.
+// What the server saves. Rows are held in memory, and each change is synced to a log on disk before
+// the reply is sent. rules.stet has the rules that every change follows.
+part rules
+
 import server/members
 import server/private_rows { Private }
 import server/saved_state
@@ -90,142 +92,51 @@ pub const store_options: saved_state.Options = saved_state.Options {
   },
 }
 
-pub State is saved_state.Stored {
-  keeps_members = true
-  keeps_jobs = true
-  staff_role = Role.dispatcher.rank()  // The lowest rank for an export that takes `Staff`.
-
-  // This runs after every change, whichever mutation, job or sign-up made it. If a rule is broken,
-  // nothing is saved. state.tests breaks each one on purpose.
-  fn rules(before: State, after: State, edit tx: saved_state.Tx) {
-    // A new table won't compile until it's listed here. Give it a rule, or write `name: _`.
-    State { names, trips, offers, deals } = after
-
-    only_own_name = names.all_changes(before.names, (member_id, _, _) => member_id == tx.user_id)
-    tx.guard_rule(
-      "only staff can set someone else's name",
-      only_own_name or tx.role >= Role.dispatcher.rank(),
-    )
-
-    is_dispatcher = tx.role >= Role.dispatcher.rank()
-    keeps_plans = trips.all_changes(before.trips, (_, old_trip, new_trip) => {
-      old_trip?.plan == new_trip?.plan and old_trip?.is_canceled == new_trip?.is_canceled
-    })
-
-    kept_plans = tx.keeps_rule(
-      "only a dispatcher posts, edits or cancels a trip",
-      is_dispatcher or keeps_plans,
-    )
-    proved require kept_plans
-
-    only_own_offers = offers.all_changes(before.offers, (_, old_offer, new_offer) => {
-      may_change_offer(tx.user_id, is_dispatcher, old_offer, new_offer)
-    })
-
-    only_own_deals = deals.all_old_rows(before.deals, deal => deal.owner == tx.user_id)
-      and deals.all_new_values(before.deals, deal => deal.owner, id => id == tx.user_id)
-    kept_offers = tx.keeps_rule(
-      "only its shipper sets an offer's terms, and only a dispatcher decides on it",
-      only_own_offers and only_own_deals,
-    )
-    proved require kept_offers
-
-    keeps_accepted_deals = deals.all_changes(before.deals, (id, _, _) => {
-      offers.get(id)?.status == :waiting and before.offers.get(id)?.status != :accepted
-    })
-
-    kept_accepted_deals = tx.keeps_rule(
-      "the goods and the price of an accepted load don't change",
-      keeps_accepted_deals,
-    )
-    proved require kept_accepted_deals
-
-    only_open_trips = trips.all_old_rows(before.trips, trip => trip.is_open(tx.now))
-      and offers.all_changes(
-        before.offers,
-        (id, _, _) => is_on_open_trip(before, after, id, tx.now),
-      )
-      and deals.all_changes(before.deals, (id, _, _) => is_on_open_trip(before, after, id, tx.now))
-    kept_only_open_trips = tx.keeps_rule("nothing changes once a trip has closed", only_open_trips)
-    proved require kept_only_open_trips
-  }
-
-  // A release also tests these on the rows that it starts with. Together they say that a trip's
-  // `aboard` is exactly its accepted offers, so what Trip's type says of one is true of the other.
-  fn invariants(before: State, after: State, edit checks: saved_state.Checks) {
-    State { trips, offers, .. } = after
-
-    offers_agree = offers.all_changes(before.offers, (id, _, _) => after.agrees_with_trip(id))
-    kept_offers_agree =
-      checks.keeps_rule("a load is on board exactly while its offer is accepted", offers_agree)
-    proved require kept_offers_agree
-
-    trips_agree = trips.all_changes(before.trips, (trip_id, old_trip, new_trip) => {
-      (was, now) = (old_trip?.aboard else Map(), new_trip?.aboard else Map())
-      new_trip is not none
-        and now.all((id, load) => was.get(id) == load or after.is_settled(id, trip_id))
-        and was.all((id, _) => now.has(id) or after.is_settled(id, trip_id))
-    })
-
-    kept_trips_agree = checks.keeps_rule("a load only goes on or off with its offer", trips_agree)
-    proved require kept_trips_agree
-  }
-}
-
-fn State.agrees_with_trip(self, offer_id: Str) -> Bool {
-  offer = @offers.get(offer_id) else return false
-  trip = @trips.get(offer.trip_id) else return false
-  if offer.status is :accepted {
-    trip.aboard.get(offer_id) == offer.load
-  } else {
-    not trip.aboard.has(offer_id)
-  }
-}
-
-fn State.is_settled(self, offer_id: Str, trip_id: Str) -> Bool {
-  @offers.get(offer_id)?.trip_id == trip_id and @agrees_with_trip(offer_id)
-}
-
-// An offer is never removed, or moved to another trip or shipper.
-fn may_change_offer(
-  user_id: Str,
-  is_dispatcher: Bool,
-  old_offer: Offer?,
-  new_offer: Offer?,
-) -> Bool {
-  offer = new_offer else return false
-  is_own = offer.shipper_id == user_id
-  previous = old_offer else return is_own and offer.status is :waiting
-  if offer != (Offer { ..previous, load: offer.load, status: offer.status }) { return false }
-
-  keeps_load = offer.load == previous.load
-  match (previous.status, offer.status) {
-    (:waiting, :accepted | :declined(_)) | (:accepted, :waiting) => is_dispatcher and keeps_load
-    (_, :withdrawn) => is_own and keeps_load
-    (_, :waiting) => is_own
-    else => offer == previous
-  }
-}
-
-fn is_on_open_trip(before: State, after: State, offer_id: Str, now: Moment) -> Bool {
-  after.offers.get(offer_id) is some(offer)
-    and before.trips.get(offer.trip_id) is some(trip)
-    and trip.is_open(now)
-}
-
 // ## Changing rows
 
-// Saves an offer, and puts its load on its trip or takes it off to match. To accept one, first make
-// sure that it fits.
+// Saves an offer, and puts its load on its trip or takes it off to match.
 pub fn State.put_offer(edit self, id: Str, take offer: Offer) {
+  proved require if offer.status is :accepted { @has_room_for(offer) }
+
   trip = @trips.get(offer.trip_id) else panic("a trip is never removed")
-  var aboard = trip.aboard
-  if offer.status is :accepted { aboard[id] = offer.load } else { _ = aboard.swap_remove(id) }
+  aboard = if offer.status is :accepted {
+    trip.loads_with(id, offer.load)
+  } else {
+    trip.loads_without(id)
+  }
+
   @trips.put(offer.trip_id, Trip { ..trip, aboard })
   @offers.put(id, offer)
 }
 
 pub fn State.set_status(edit self, id: Str, status: Status) {
+  proved require if status is :accepted and @offers.row(id) is some(it) { @has_room_for(it) }
+
   offer = @offers.get(id) else panic("the caller has found it")
   @put_offer(id, Offer { ..offer, status })
+}
+
+spec fn State.has_room_for(self, offer: Offer) -> Bool {
+  if @trips.row(offer.trip_id) is some(trip) { trip.room().after(offer.load) is not none }
+}
+
+fn Trip.loads_with(self, id: Str, load: Load) -> Map<Text, Load> {
+  proved require @room().after(load) is not none
+  claim reefer.can_ride_together(@plan.trailer, result.values())
+
+  var aboard = @aboard
+  aboard[id] = load
+
+  // The higher of the two lowest temperatures is a degree that they all still share.
+  prove reefer.suits_all(max(@room().range.low, load.range.low), @plan.trailer, aboard.values())
+  aboard
+}
+
+fn Trip.loads_without(self, id: Str) -> Map<Text, Load> {
+  claim reefer.can_ride_together(@plan.trailer, result.values())
+
+  var aboard = @aboard
+  _ = aboard.swap_remove(id)
+  prove reefer.suits_all(@room().range.low, @plan.trailer, aboard.values())
+  aboard
 }
