@@ -1,13 +1,15 @@
-import calls { Edit }
+import calls { Edit, Seen }
 import server/access_test { Customer }
-import server/scenarios { anonymous }
+import server/scenarios { TestClient, anonymous }
 import server/two_worlds
+import ../share/reefer { Odor }
 import ./account { joined, signed_in }
-import ./fixtures { accept, offer, post, terms }
+import ./fixtures { accept, dispatcher, offer, offers_seen_by, post, terms }
 import ./main { play }
 import ./people { invited }
 import ./state { Goods }
-import ./offers
+import ./decisions
+import ./offers { Offer }
 
 // This fails if a user can see or change what's another's, or use what's only for staff. It finds
 // each export by itself. What the app is meant to share is listed here.
@@ -34,7 +36,52 @@ test "only staff can tell what a member's email address is" with scenarios {
       () => admin.post_call(Server.people.invite("Ann", "ann@example.com", :shipper)),
       () => admin.post_call(Server.people.invite("Ann", "amy@example.com", :shipper)),
     )
+    pry(bo, post(admin))
   })
+}
+
+test "a shipper can't tell the goods, price or odor of another's load on board" with scenarios {
+  set_time_limit(5m)
+  two_worlds.run(play, worlds => {
+    (dana, ann, bo) = (dispatcher(), joined("ann"), joined("bo"))
+    trip = post(dana)
+    accept(dana, [offer(bo, trip, terms("Juice"))])
+    _ = worlds.secretly_either(
+      owner: ann,
+      outsiders: [bo, anonymous()],
+      () => ann.post_call(Server.offers.make(trip, terms("Leeks", odor: :gives, price: 310))),
+      () => ann.post_call(Server.offers.make(trip, terms("Butter", odor: :absorbs, price: 9_000))),
+    )
+    accept(dana, offers_seen_by(ann, trip))
+    pry(bo, trip)
+  })
+}
+
+test "a shipper can't tell anything that's in another's waiting offer" with scenarios {
+  set_time_limit(5m)
+  two_worlds.run(play, worlds => {
+    (trip, ann, bo) = (post(dispatcher()), joined("ann"), joined("bo"))
+    _ = worlds.secretly_either(
+      owner: ann,
+      outsiders: [bo, anonymous()],
+      () => ann.post_call(Server.offers.make(trip, terms("Peas", pallets: 9, low: -25, high: -18))),
+      () => ann.post_call(Server.offers.make(trip, terms("Wine", pallets: 1, price: 75))),
+    )
+    pry(bo, trip, target: offers_seen_by(ann, trip)[0].id)
+  })
+}
+
+// Makes an offer that gives off odors, which may clash with a secret. Then it guesses the terms of
+// `target`, or else of its own offer, in each call that compares them.
+fn pry(outsider: TestClient, trip: Str, target: Str? = none) {
+  guessed = terms("Peas", pallets: 9, low: -25, high: -18)
+  own = offer(outsider, trip, terms("Onions", odor: :gives))
+  guess = Offer { id: target else own.id, terms: guessed, status: :waiting }
+  _ = outsider.post_call(Server.offers.revise(guess.id, Edit.of(guessed, own.terms)))
+  _ = outsider.post_call(Server.offers.withdraw(Seen.of(guess)))
+  _ = outsider.post_call(Server.decisions.accept(Seen.of([copy guess])))
+  _ = outsider.post_call(Server.decisions.decline(Seen.of(guess), :fit))
+  _ = outsider.post_call(Server.decisions.take_off(Seen.of(guess)))
 }
 
 // List what a lower role may use after `except`, so that a route that's added later is refused too.
@@ -54,6 +101,11 @@ fn set_up_users(name: Str) -> Customer {
   milk = offer(user, trip, terms("Milk"))
   cream = terms(Goods.of("Cream of {name}") else panic("that's short enough"))
   _ = user.send(Server.offers.revise(milk.id, Edit.of(milk.terms, cream)))
+  for odor in [Odor.gives, Odor.absorbs] {
+    fresh = offer(user, trip, cream)
+    _ = user.send(Server.offers.revise(fresh.id, Edit.of(cream, terms("Leeks", odor: odor))))
+  }
+
   accept(clerk, [offer(user, trip, cream)])
   _ = offer(user, trip, cream)
   Customer {

@@ -1,0 +1,122 @@
+// Takes random steps on one trip, and compares the server with a plain model after each. The model
+// tries every degree and every pair of loads, and shares no code with the server.
+import calls { Edit, Seen }
+import random
+import server/scenarios { TestClient }
+import ../share/reefer { Degrees, Load, Odor, Pallets, Range, Trailer }
+import ./account { joined }
+import ./decisions
+import ./fixtures { accept, dispatcher, offer, offers_seen_by, plan, post, statuses, terms }
+import ./main { play }
+import ./offers { Offer, Status, Terms }
+import ./state { Plan }
+import ./trips
+
+type Step = accept | decline | take_off | withdraw | revise(Load) | refit(Trailer)
+
+data Model { trailer: Trailer, offers: List<(Load, Status)> }
+
+fn Model.aboard(self) -> List<Load> {
+  @offers.filter(((_, status)) => status is :accepted).map(((load, _)) => load)
+}
+
+fn Model.shared_degrees(self) -> List<Int> {
+  var shared = List<Int>()
+  for degree in @trailer.range.low..=@trailer.range.high {
+    if @aboard().all(load => load.range.low <= degree <= load.range.high) { shared.push(degree) }
+  }
+
+  shared
+}
+
+fn Model.spaces_left(self) -> Int { @trailer.spaces - @aboard().sum(load => Int(load.pallets)) }
+
+fn Model.is_safe(self) -> Bool {
+  odors = @aboard().map(load => load.odor) + [@trailer.odor]
+  not @shared_degrees().is_empty()
+    and @spaces_left() >= 0
+    and not (odors.has(:gives) and odors.has(:absorbs))
+}
+
+// Returns none if the step should be refused.
+fn Model.after(self, step: Step, index: Int) -> Model? {
+  var next = copy self
+  match (step, @offers[index].1) {
+    (:accept, :waiting) => next.offers[index].1 = :accepted
+    (:decline, :waiting) => next.offers[index].1 = :declined(:fit)
+    (:take_off, :accepted) => next.offers[index].1 = :waiting
+    (:withdraw, _) => next.offers[index].1 = :withdrawn
+    (:revise(load), status) if status is not :accepted => next.offers[index] = (load, :waiting)
+    (:refit(trailer), _) => next.trailer = trailer
+    else => return none
+  }
+
+  if next.is_safe() { next } else { none }
+}
+
+// These are drawn from few values, so that they often only just fit or only just clash.
+fn random_load(edit rng: random.Rng, most_pallets: Int = 4) -> Load {
+  (a, b) = (rng.below(7) - 3, rng.below(7) - 3)
+  range = Range { low: Degrees(min(a, b)), high: Degrees(max(a, b)) }
+  Load { pallets: Pallets(1 + rng.below(most_pallets)), range, odor: Odor.all[rng.below(3)] }
+}
+
+fn random_step(edit rng: random.Rng) -> Step {
+  match rng.below(10) {
+    0 => :decline
+    1 => :take_off
+    2 => :withdraw
+    3 | 4 => :revise(random_load(edit rng))
+    5 => {
+      Load { pallets, range, odor } = random_load(edit rng, most_pallets: 9)
+      :refit(Trailer { spaces: pallets, range, odor })
+    }
+    else => :accept
+  }
+}
+
+fn send_step(dana: TestClient, ann: TestClient, trip: Str, step: Step, seen: Offer) {
+  posted = dana.send(Server.trips.one(trip)).trip.plan
+  match step {
+    :accept => accept(dana, [copy seen])
+    :decline => dana.send(Server.decisions.decline(Seen.of(seen), :fit))
+    :take_off => dana.send(Server.decisions.take_off(Seen.of(seen)))
+    :withdraw => ann.send(Server.offers.withdraw(Seen.of(seen)))
+    :revise(load) =>
+      _ = ann.send(Server.offers.revise(seen.id, Edit.of(seen.terms, Terms { ..seen.terms, load })))
+    :refit(trailer) =>
+      _ = dana.send(Server.trips.update(trip, Edit.of(posted, Plan { ..posted, trailer })))
+  }
+}
+
+test "the server allows just what the model does, and shows what it has left" with scenarios {
+  set_time_limit(2m)
+  seed = each(0..12)
+  play(() => {
+    (dana, ann) = (dispatcher(), joined("ann"))
+    trip = post(dana, plan(spaces: 6))
+    var rng = random.new(u64(seed)), model = Model { trailer: plan(spaces: 6).trailer, offers: [] }
+    for _ in 0..5 {
+      load = random_load(edit rng)
+      _ = offer(ann, trip, Terms { ..terms("Milk"), load })
+      model.offers.push((load, :waiting))
+    }
+
+    for _ in 0..50 {
+      (step, index) = (random_step(edit rng), rng.below(5))
+      seen = offers_seen_by(ann, trip)[index]
+      if model.after(step, index) is some(next) {
+        send_step(dana, ann, trip, step, seen)
+        model = next
+      } else {
+        expect send_step(dana, ann, trip, step, seen) fails e and e.kind is :invalid
+      }
+
+      card = ann.send(Server.trips.one(trip)).trip
+      expect statuses(ann, trip) == model.offers.map(((_, status)) => status)
+      expect card.spaces_left == model.spaces_left()
+      expect card.range.low == model.shared_degrees().min()
+      expect card.range.high == model.shared_degrees().max()
+    }
+  })
+}
