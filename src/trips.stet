@@ -1,12 +1,14 @@
 // The trips that dispatchers post.
 import calls { Edit, Seen }
+import fields
 import server/backend { Now, Staff, Tx, User }
 import ../share/reefer { Load, Range, Room, Trailer }
 import ../share/wording
 import ./access
 import ./offers { ListedOffer }
-import ./state { Dollars, State, Trip }
+import ./state { State, Trip }
 
+pub type Dollars = state.Dollars
 pub type Plan = state.Plan
 
 pub type Stage = open | departed | canceled
@@ -22,6 +24,8 @@ pub data TripCard {
   waiting: Int,
   booked: Dollars,
 }
+
+pub TripCard is fields.Fields
 
 // `offers` has those that the user may see, oldest first. Only dispatchers get the `room`.
 pub data TripPage { trip: TripCard, offers: List<ListedOffer>, room: Room? }

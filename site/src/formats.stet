@@ -1,0 +1,21 @@
+// How the page writes routes, times and money.
+import locale
+import ../../share/reefer { Odor }
+import ../../src/trips { Dollars, Plan }
+
+pub fn route(plan: Plan) -> Text { "{plan.origin} → {plan.destination}" }
+
+pub fn departure(at: Moment) -> Text {
+  "{locale.moment_date(at, :short_weekday)}, {locale.date_time(at)}"
+}
+
+// Freight is mostly priced in whole dollars, so cents only show when there are some.
+pub fn money(amount: Dollars) -> Text {
+  locale.money(amount, "USD", decimals: if amount.units % 100 == 0 { 0 } else { 2 })
+}
+
+pub table odor(kind: Odor) -> Str {
+  :neutral => "Neither"
+  :gives   => "Gives off odors"
+  :absorbs => "Absorbs odors"
+}

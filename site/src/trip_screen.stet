@@ -1,0 +1,99 @@
+// One trip, as a dispatcher or a shipper sees it.
+import calls
+import icons { Icon }
+import widgets/dialog
+import ../../share/reefer { Odor }
+import ../../share/wording
+import ../../src/trips { Commitment, TripCard }
+import ./formats
+import ./gauges { Floor, Thermometer }
+import ./layout { Shell }
+import ./trip_form { EditTripDialog }
+
+view TripScreen(id: Text) at "/trips/{id}" in Shell {
+  live page = await Server.trips.one(id)
+  live trip = @page.trip
+
+  <title>"{formats.route(@trip.plan)} · Cold Enough"</title>
+  <header>
+    <hgroup>
+      <h1>{formats.route(@trip.plan)}</h1>
+      <p>{formats.departure(@trip.plan.departs)}</p>
+    </hgroup>
+    if @page.room is not none and @trip.stage is :open { <TripButtons trip={@trip}/> }
+  </header>
+  match @trip.stage {
+    :open => {}
+    :departed => <p class="alert">"This trip has left, so nothing about it can change."</p>
+    :canceled => <p class="alert danger">
+      "This trip has been canceled. None of its loads will go."
+    </p>
+  }
+  if not @trip.plan.note.is_blank() { <p class="note">{@trip.plan.note}</p> }
+  <Summary trip={@trip} odor={@page.room?.odor}/>
+}
+
+view TripButtons(trip: TripCard) {
+  live decision =
+    calls.deciding_on(Commitment { id: trip.id, plan: trip.plan, spaces_left: trip.spaces_left })
+  var is_editing = false
+
+  <div class="row">
+    <button on.click={@is_editing = true}><Icon name={icons.pencil}/>"Edit trip"</button>
+    <button
+      class="ghost"
+      on.click={
+        is_sure = await dialog.confirm(
+          "Cancel this trip?",
+          detail: "None of its loads will go. This can't be undone.",
+          accept: "Yes, cancel it",
+          decline: "Keep it",
+          is_destructive: true,
+        )
+        if is_sure { await Server.trips.cancel(@decision.seen) }
+      }
+    >
+      "Cancel trip"
+    </button>
+  </div>
+  if @is_editing {
+    <EditTripDialog id={trip.id} plan={trip.plan} on.close={@is_editing = false}/>
+  }
+}
+
+// `odor` is that of everything on board, which only a dispatcher is told.
+view Summary(trip: TripCard, odor: Odor?) {
+  trailer = trip.plan.trailer
+
+  <dl class="stats summary">
+    <div>
+      <dt>"Shared range"</dt>
+      <dd>{wording.range(trip.range)}</dd>
+      <dd><Thermometer range={trip.range}/></dd>
+    </div>
+    <div>
+      <dt>"Spaces left"</dt>
+      <dd>"{trip.spaces_left} of {trailer.spaces}"</dd>
+      <dd><Floor spaces={trailer.spaces} left={trip.spaces_left}/></dd>
+    </div>
+    if odor is not none or trailer.odor is not :neutral {
+      <div>
+        <dt>"Odors"</dt>
+        <dd>{odor_limit(odor else trailer.odor).0}</dd>
+        <dd>{odor_limit(odor else trailer.odor).1}</dd>
+      </div>
+    }
+    <div>
+      <dt>
+        if odor is none { "You've booked" } else { "Booked" }
+      </dt>
+      <dd>{formats.money(trip.booked)}</dd>
+    </div>
+  </dl>
+}
+
+table odor_limit(on_board: Odor) -> (Str, Str) {
+  :neutral => ("Any", "Nothing on board minds")
+  :gives   => ("No absorbers", "Goods on board give off odors")
+  :absorbs => ("No givers", "Goods on board absorb odors")
+}
