@@ -2,12 +2,11 @@
 // once, the second is checked against what the first has put on board.
 import calls { Seen }
 import server/backend { Tx, User }
+import ../share/declining { Reason }
 import ../share/wording
 import ./access
 import ./offers { Offer, Status, Terms }
 import ./state { State }
-
-pub type Reason = state.Reason
 
 // Accepts all of these offers, or none of them.
 export mutation accept(user: User, edit db: State, edit tx: Tx, seen: Seen<List<Offer>>) {

@@ -7,6 +7,7 @@ import server/private_rows { Private }
 import server/saved_state
 import server/store
 import ../share/reefer { Load, Room, Trailer }
+import ../share/declining { Reason }
 import ./roles { Role }
 
 // A form shows the message that follows each `where`.
@@ -45,9 +46,6 @@ pub TripIndexes is store.Indexes<Text, Trip> {
     if not trip.is_canceled { @departs.add(trip.plan.departs) }
   }
 }
-
-// A dispatcher picks one of these, and doesn't write a reason, which might name another's goods.
-pub type Reason = price | fit | other
 
 pub type Status = waiting | accepted | declined(Reason) | withdrawn
 

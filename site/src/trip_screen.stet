@@ -8,6 +8,8 @@ import ../../src/trips { Commitment, TripCard }
 import ./formats
 import ./gauges { Floor, Thermometer }
 import ./layout { Shell }
+import ./offer_form { NewOfferDialog }
+import ./own_offers { OwnOffers }
 import ./trip_form { EditTripDialog }
 
 view TripScreen(id: Text) at "/trips/{id}" in Shell {
@@ -20,7 +22,9 @@ view TripScreen(id: Text) at "/trips/{id}" in Shell {
       <h1>{formats.route(@trip.plan)}</h1>
       <p>{formats.departure(@trip.plan.departs)}</p>
     </hgroup>
-    if @page.room is not none and @trip.stage is :open { <TripButtons trip={@trip}/> }
+    if @trip.stage is :open {
+      if @page.room is none { <OfferButton trip={@trip}/> } else { <TripButtons trip={@trip}/> }
+    }
   </header>
   match @trip.stage {
     :open => {}
@@ -31,6 +35,20 @@ view TripScreen(id: Text) at "/trips/{id}" in Shell {
   }
   if not @trip.plan.note.is_blank() { <p class="note">{@trip.plan.note}</p> }
   <Summary trip={@trip} odor={@page.room?.odor}/>
+  if @page.room is none {
+    <OwnOffers trip={@trip} offers={@page.offers.map(listed => copy listed.offer)}/>
+  }
+}
+
+view OfferButton(trip: TripCard) {
+  var is_offering = false
+
+  <button class="primary" on.click={@is_offering = true}>
+    <Icon name={icons.plus}/>"Offer a load"
+  </button>
+  if @is_offering {
+    <NewOfferDialog trip={trip} on.close={@is_offering = false}/>
+  }
 }
 
 view TripButtons(trip: TripCard) {

@@ -1,0 +1,76 @@
+// The dialogs in which a shipper makes an offer and changes one.
+import editing { Draft }
+import widgets/dialog
+import ../../share/reefer { Load, Room }
+import ../../share/wording
+import ../../src/offers { Offer, Terms }
+import ../../src/trips { TripCard }
+import ./form_parts { FormButtons, OdorChoice, RangeFields }
+import ./layout { Field }
+
+pub view NewOfferDialog(trip: TripCard, on.close) {
+  var draft = Draft<Terms>.blank()
+
+  <dialog.Dialog class="form-dialog" aria-label="Offer a load" on.close={on.close()}>
+    <form
+      edits={edit @draft}
+      key={trip.id}
+      on.submit={
+        await Server.offers.make(trip.id, form)
+        on.close()
+      }
+    >
+      <h2>"Offer a load"</h2>
+      <TermsFields trip={trip} terms={edit @draft}/>
+      <FormButtons submit="Send offer" on.cancel={on.close()}/>
+    </form>
+  </dialog.Dialog>
+}
+
+pub view ReviseOfferDialog(trip: TripCard, offer: Offer, on.close) {
+  var draft = Draft.of(offer.terms)
+
+  <dialog.Dialog class="form-dialog" aria-label="Change your offer" on.close={on.close()}>
+    <form
+      edits={edit @draft}
+      key={offer.id}
+      on.submit={
+        await Server.offers.revise(offer.id, form)
+        on.close()
+      }
+    >
+      <h2>"Change your offer"</h2>
+      <TermsFields trip={trip} terms={edit @draft}/>
+      <FormButtons submit="Send offer" on.cancel={on.close()}/>
+    </form>
+  </dialog.Dialog>
+}
+
+view TermsFields(trip: TripCard, edit terms: Draft<Terms>) {
+  <Field label="Goods" value={edit @terms.goods} required autofocus/>
+  <div class="fields">
+    <Field label="Pallets" type="number" value={edit @terms.load.pallets} required/>
+    <Field label="Price for the load ($)" inputmode="decimal" value={edit @terms.price} required/>
+  </div>
+  <RangeFields legend="Safe temperature range" range={edit @terms.load.range}/>
+  <OdorChoice legend="Odors" odor={edit @terms.load.odor}/>
+  <label>"Note for the dispatcher" <textarea value={edit @terms.note}></textarea></label>
+  <div role="status">
+    if @terms.load.value() is some(load) { <Prospect trip={trip} load={load}/> }
+  </div>
+}
+
+// Tells a shipper how a load that isn't on board would fare. It goes only by the odor that the trip
+// was posted with, since they aren't told that of the other loads.
+pub view Prospect(trip: TripCard, load: Load) {
+  room = Room { spaces: trip.spaces_left, range: trip.range, odor: trip.plan.trailer.odor }
+
+  if room.after(load) is some(left) {
+    <p class="verdict">
+      "If it's accepted now, the trailer will be kept at {wording.range(left.range)}."
+    </p>
+  } else {
+    reasons = room.clashes(load).map(clash => wording.clash(clash, room, load))
+    <p class="verdict warning">"It can't be accepted as things stand. {reasons.join(" ")}"</p>
+  }
+}

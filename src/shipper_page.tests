@@ -1,0 +1,114 @@
+// What a shipper does and sees on a trip's screen.
+import calls { Seen }
+import test_tabs { BrowserTab, css }
+import server/scenarios { move_clock, wait }
+import ./account { joined }
+import ./decisions
+import ./fixtures { accept, dispatcher, offer, offers_seen_by, post, statuses, terms }
+import ./main { play }
+
+fn fill_in_offer(tab: BrowserTab) {
+  tab.click("Offer a load")
+  tab.type("Goods", "Cheese")
+  tab.type("Pallets", "3")
+  tab.type("Price for the load ($)", "640.50")
+  tab.type("Lowest (°C)", "2")
+  tab.type("Highest (°C)", "8")
+}
+
+test "a shipper offers a load, and watches its trip's range narrow" with scenarios, test_tabs {
+  play(() => {
+    (dana, ann, bo) = (dispatcher(), joined("ann"), joined("bo"))
+    trip = post(dana)
+    tab = ann.open_tab("/trips/{trip}")
+    expect tab.is_visible("You haven't offered a load for this trip.")
+    fill_in_offer(tab)
+    tab.click("Absorbs odors")
+    expect tab.is_visible("If it's accepted now, the trailer will be kept at 2 to 8 °C.")
+    tab.click("Send offer")
+    expect tab.texts(css(".load h3, .standing, .needs > span, .price"))
+      == ["Cheese", "Waiting", "2 to 8 °C", "3 pallets", "Absorbs odors", "$640.50"]
+
+    _ = offer(bo, trip, terms("Caviar", low: -2, high: 3, price: 9_876))
+    accept(dana, offers_seen_by(dana, trip))
+    wait(1s)
+    expect tab.texts(css(".summary dd:first-of-type")) == ["2 to 3 °C", "5 of 10", "$640.50"]
+    expect tab.has_text(css(".verdict"), "kept at 2 to 3 °C") and tab.is_visible("Accepted")
+    expect not tab.screen().contains("Caviar") and not tab.screen().contains("9,876")
+
+    // The scale is the 11 degrees from 0 to 10.
+    expect tab.attribute(css(".bar"), "style") == "left: 18.18%; width: 63.64%;"
+    expect tab.attribute(css(".band"), "style") == "left: 18.18%; width: 18.18%;"
+    expect tab.attribute(css(".axis > :nth-child(2)"), "data-degree") == "5°"
+    expect tab.attribute(css(".axis > :nth-child(2)"), "style") == "left: 45.45%; width: 9.09%;"
+  })
+}
+
+test "an offer isn't sent until it says what it does about odors" with scenarios, test_tabs {
+  play(() => {
+    (ann, trip) = (joined("ann"), post(dispatcher()))
+    tab = ann.open_tab("/trips/{trip}")
+    fill_in_offer(tab)
+    tab.click("Send offer")
+    expect statuses(ann, trip).is_empty() and tab.count(css(".field-error")) == 1
+    tab.click("Neither")
+    tab.type("Price for the load ($)", "0")
+    tab.click("Send offer")
+    expect tab.is_visible("Enter a price from $0.01 to $1,000,000.")
+  })
+}
+
+test "a shipper is warned of a clash, and a lost reply makes one offer" with scenarios, test_tabs {
+  play(() => {
+    (dana, ann) = (dispatcher(), joined("ann"))
+    trip = post(dana)
+    accept(dana, [offer(joined("bo"), trip, terms("Peas", pallets: 8, low: -25, high: -18))])
+    tab = ann.open_tab("/trips/{trip}")
+    fill_in_offer(tab)
+    tab.click("Neither")
+    expect tab.has_text(
+      css(".verdict"),
+      "It needs 2 to 8 °C, and the trailer has to stay at −25 to −18 °C.",
+    )
+    expect tab.has_text(css(".verdict"), "It needs 3 spaces, and the trailer has 2 spaces left.")
+    tab.set_network(:lost_reply(1))
+    tab.click("Send offer")
+    wait(20s)
+    expect statuses(ann, trip) == [:waiting] and tab.count(css(".load")) == 1
+  })
+}
+
+test "a declined offer is made again, accepted and withdrawn" with scenarios, test_tabs {
+  play(() => {
+    (dana, ann) = (dispatcher(), joined("ann"))
+    trip = post(dana)
+    dana.send(Server.decisions.decline(Seen.of(offer(ann, trip, terms("Milk"))), :price))
+    tab = ann.open_tab("/trips/{trip}")
+    expect tab.is_visible("Declined") and tab.is_visible("The price is too low.")
+    tab.click("Offer again: Milk")
+    tab.type("Price for the load ($)", "650")
+    tab.click("Send offer")
+    expect tab.texts(css(".standing, .price")) == ["Waiting", "$650"]
+
+    accept(dana, offers_seen_by(dana, trip))
+    tab.reload()
+    expect not tab.is_visible("Change: Milk")
+    tab.click("Withdraw: Milk")
+    tab.click("Yes, withdraw it")
+    expect tab.is_visible("Withdrawn") and tab.is_visible("10 of 10")
+  })
+}
+
+test "once a trip has left, a shipper sees what went and can change nothing"
+    with scenarios, test_tabs {
+  play(() => {
+    (dana, ann) = (dispatcher(), joined("ann"))
+    trip = post(dana)
+    accept(dana, [offer(ann, trip, terms("Milk"))])
+    _ = offer(ann, trip, terms("Eggs"))
+    move_clock(45h)
+    tab = ann.open_tab("/trips/{trip}")
+    expect tab.texts(css(".standing")) == ["Shipped", "Not taken"]
+    expect tab.count(css("main button")) == 0
+  })
+}
