@@ -89,6 +89,40 @@ pub fn Room.clashes(self, load: Load) -> List<Clash> {
   found
 }
 
+// Returns why accepting `chosen` would shut out `other`, or nothing if it wouldn't. A load that
+// already can't join isn't shut out by it.
+pub fn Room.shuts_out(self, chosen: Load, other: Load) -> List<Clash> {
+  left = @after(chosen) else return []
+  if @after(other) is none { [] } else { left.clashes(other) }
+}
+
+// One offer is said to shut out another just when either could go on board, but not both.
+pub proof fn shut_out_is_exact(trailer: Trailer, aboard: [Load], chosen: Load, other: Load) {
+  claim if trailer.room_left(aboard) is some(room) {
+    room.shuts_out(chosen, other).is_empty()
+      != (can_ride_together(trailer, aboard + [chosen])
+        and can_ride_together(trailer, aboard + [other])
+        and not can_ride_together(trailer, aboard + [chosen] + [other]))
+  }
+
+  room = trailer.room_left(aboard) else return
+  after_is_exact(room, trailer, aboard, chosen)
+  after_is_exact(room, trailer, aboard, other)
+  if room.after(chosen) is some(left) { after_is_exact(left, trailer, aboard + [chosen], other) }
+}
+
+// A load is let on just when it can ride with those on board.
+pub proof fn after_is_exact(room: Room, trailer: Trailer, aboard: [Load], load: Load) {
+  require is_room_left(room, trailer, aboard)
+  claim (room.after(load) is not none) == can_ride_together(trailer, aboard + [load])
+  claim if room.after(load) is some(left) { is_room_left(left, trailer, aboard + [load]) }
+
+  if room.after(load) is some(left) {
+    prove suits_all(left.range.low, trailer, aboard)
+    prove suits_all(left.range.low, trailer, aboard + [load])
+  }
+}
+
 pub fn Range.shared_with(self, other: Range) -> Range? {
   (low, high) = (max(@low, other.low), min(@high, other.high))
   if low <= high { Range { low, high } } else { none }

@@ -38,3 +38,12 @@ test "every reason for a clash is given" {
   expect room.clashes(load(2, 4, 9, :absorbs)) == [:odor]
   expect room.clashes(load(2, -9, 0, :gives)).is_empty()
 }
+
+test "an offer shuts out only those that could have gone on board" {
+  room = Room { spaces: 6, range: Range { low: 0, high: 10 }, odor: :neutral }
+  onions = load(4, 0, 4, :gives)
+  expect room.shuts_out(onions, load(3, 5, 9, :absorbs)) == [:temperature, :odor, :space]
+  expect room.shuts_out(onions, load(2, 4, 9)).is_empty()
+  expect room.shuts_out(onions, load(1, 11, 15)).is_empty()
+  expect room.shuts_out(load(7, 0, 4), onions).is_empty()
+}

@@ -31,7 +31,8 @@ fieldset .fields { grid-template-columns: 1fr 1fr }
 .cool { --climate: light-dark(#2c8f68, #5fcb9f) }
 .any-climate { --climate: light-dark(#7d93a8, #7d93a8) }
 
-.gauge { display: inline-grid; gap: 0.25rem; justify-items: start; text-align: start }
+.gauge { display: inline-grid; gap: 0.25rem; justify-items: end; padding-block: 0.5rem; vertical-align: middle }
+.row-link { font-weight: 600 }
 .gauge .thermometer { width: 8rem }
 .thermometer { position: relative; display: block; height: 0.5rem; border-radius: 1rem; background: var(--border) }
 .thermometer > span { position: absolute; inset-block: 0; min-width: 4px; border-radius: inherit; background: var(--climate) }
@@ -47,7 +48,7 @@ fieldset .fields { grid-template-columns: 1fr 1fr }
 /* Lists of loads. The heading and each row have the same columns, so the bars line up with the scale. */
 .loads { display: grid; gap: 0; border: 0; padding: 0 }
 .loads > ul { margin: 0; padding: 0; list-style: none; border: 1px solid var(--border); border-radius: var(--radius); background: var(--card) }
-.load-heading, .load { display: grid; grid-template-columns: minmax(0, 21rem) minmax(0, 1fr) 11.5rem; column-gap: 1.5rem; padding-inline: 1rem }
+.load-heading, .load { display: grid; grid-template-columns: minmax(0, 17.5rem) minmax(0, 1fr) minmax(0, 16rem) 10rem; column-gap: 1.25rem; padding-inline: 1rem }
 .load-heading { align-items: end; margin-bottom: 0.5rem; border-inline: 1px solid transparent }
 .load-heading h2 { margin: 0; margin-inline-start: -1rem }
 .load + .load { border-top: 1px solid var(--border) }
@@ -56,29 +57,41 @@ fieldset .fields { grid-template-columns: 1fr 1fr }
 .load .about > p { flex-basis: 100%; margin: 0; font-size: 0.875rem }
 .needs { display: flex; flex-wrap: wrap; align-items: center; gap: 0.25rem 0.75rem }
 .needs .range { font-weight: 600 }
-.deal { display: grid; align-content: center; justify-items: end; gap: 0.375rem; padding-block: 0.75rem }
+.deal { grid-area: 1 / 4; display: grid; align-content: center; justify-items: end; gap: 0.375rem; padding-block: 0.75rem }
 .deal .row { --gap: 0.25rem; justify-content: end }
 .deal .row:empty { display: none }
 .price { font-size: 1.0625rem; font-variant-numeric: tabular-nums }
 .verdict { margin: 0; font-size: 0.875rem }
-.load > .verdict { grid-column: 1; margin-top: -0.25rem; padding-bottom: 0.75rem }
+.load > .verdict { grid-area: 1 / 3; align-self: center; padding-block: 0.75rem }
 .legend { margin-top: 0.5rem; color: var(--muted-foreground); font-size: 0.8125rem }
 
 .axis, .track { position: relative; direction: ltr }
 .axis { height: 1.25rem; color: var(--muted-foreground); font-size: 0.75rem }
 .axis > span { position: absolute; display: flex; justify-content: center }
 .axis > span::after { content: attr(data-degree) }
-.track { grid-area: 1 / 2 / span 2; border-inline: 1px solid var(--border) }
-.deal { grid-area: 1 / 3 / span 2 }
+.track { border-inline: 1px solid var(--border) }
 .track > span { position: absolute }
 .band { inset-block: -1px 0; background: color-mix(in srgb, var(--primary) 13%, transparent); border-inline: 1px dashed var(--primary) }
 .bar { top: calc(50% - 0.4375rem); height: 0.875rem; border-radius: 0.25rem; background: var(--climate) }
+.preview { inset-block: -1px 0; background: color-mix(in srgb, var(--primary) 22%, transparent) }
 
-@media (max-width: 52rem) {
+/* The dispatcher's lists */
+.shipper { color: var(--muted-foreground); font-size: 0.875rem; text-decoration: none; overflow-wrap: anywhere }
+.shipper:hover { text-decoration: underline }
+.accept { border-color: var(--primary); color: var(--primary-text) }
+.verdict p { display: flex; align-items: center; gap: 0.375rem; margin: 0 }
+.verdict p.warning { font-weight: 600 }
+.shut-out { margin: 0; padding-inline-start: 1.375rem; list-style: none; overflow-wrap: anywhere }
+.shut-out li { margin: 0 }
+.shut-out + .link { margin-inline-start: 1.375rem }
+.load > *, .bar { transition: opacity 120ms }
+.dimmed > :not(.track), .dimmed .bar, :is(#blocked, #closed) .bar { opacity: 0.45 }
+
+@media (max-width: 64rem) {
   .load-heading, .load { grid-template-columns: minmax(0, 1fr) }
   .load-heading { row-gap: 0.5rem }
   .load .about { padding-bottom: 0.5rem }
-  .track { grid-area: auto; height: 1.75rem; border: 1px solid var(--border); border-radius: 0.25rem }
-  .load > .verdict { margin-top: 0.5rem; padding-bottom: 0 }
+  .track { height: 1.75rem; border: 1px solid var(--border); border-radius: 0.25rem }
+  .load > .verdict { grid-area: auto; padding-block: 0.5rem 0 }
   .deal { grid-area: auto; order: 1; display: flex; align-items: center; justify-content: space-between }
 }

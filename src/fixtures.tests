@@ -63,3 +63,17 @@ pub fn cancel(decider: TestClient, trip_id: Str) {
   TripCard { id, plan: posted, spaces_left, .. } = decider.send(Server.trips.one(trip_id)).trip
   decider.send(Server.trips.cancel(Seen.of(Commitment { id, plan: posted, spaces_left })))
 }
+
+// Returns a trip of 12 spaces that has one load on board, five offers that fit and one that
+// doesn't.
+pub fn busy_trip(dana: TestClient, ann: TestClient, bo: TestClient) -> Text {
+  trip = post(dana, plan(spaces: 12, low: -25, high: 20))
+  accept(dana, [offer(ann, trip, terms("Orange juice", pallets: 3, low: 0, high: 10, price: 620))])
+  _ = offer(ann, trip, terms("Butter", pallets: 4, low: 0, high: 4, odor: :absorbs, price: 980))
+  _ = offer(bo, trip, terms("Onions", pallets: 5, low: 0, high: 5, odor: :gives, price: 1_100))
+  _ = offer(bo, trip, terms("Wine", pallets: 3, low: 8, high: 16, price: 750))
+  _ = offer(ann, trip, terms("Eggs", pallets: 3, low: 3, high: 7, odor: :absorbs, price: 540))
+  _ = offer(bo, trip, terms("Tulips", pallets: 2, low: 1, high: 8, price: 410))
+  _ = offer(ann, trip, terms("Ice cream", pallets: 2, low: -25, high: -18, price: 890))
+  trip
+}

@@ -8,7 +8,8 @@ import ../../src/trips
 import ./formats
 import ./gauges { Span }
 
-pub data Chart { scale: Range, band: Range }
+// `preview` is what the band would narrow to, if the offer that's pointed at were accepted.
+pub data Chart { scale: Range, band: Range, preview: Range? = none }
 
 const tick_step = 5
 
@@ -46,7 +47,13 @@ pub view ListHeading(title: Str, chart: Chart?) {
   </div>
 }
 
-// `byline` goes under the goods' name, `buttons` under the price, and `children` below the row.
+pub view Legend() {
+  <p class="legend">
+    "Each bar is a load's safe range. The band is what everything on board shares."
+  </p>
+}
+
+// `byline` goes under the goods' name, `buttons` under the price, and `children` beside the bar.
 pub view LoadRow(
   offer: Offer,
   chart: Chart,
@@ -76,6 +83,9 @@ pub view LoadRow(
     </div>
     <div class="track" aria-hidden="true">
       <Span range={chart.band} scale={chart.scale} class="band"/>
+      if chart.preview is some(narrowed) {
+        <Span range={narrowed} scale={chart.scale} class="preview"/>
+      }
       <Span range={load.range} scale={chart.scale} class="bar {gauges.climate(load.range)}"/>
     </div>
     <div class="deal">

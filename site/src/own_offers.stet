@@ -18,7 +18,7 @@ pub view OwnOffers(trip: TripCard, offers: List<Offer>) {
       <ul>
         for offer in offers { <OwnOffer trip={trip} offer={offer} chart={@chart}/> }
       </ul>
-      <p class="legend">"The band is the range that everything on board shares."</p>
+      <load_rows.Legend/>
     }
   </section>
 }
@@ -59,7 +59,7 @@ view OwnOffer(trip: TripCard, offer: Offer, chart: Chart) {
     if @standing is :waiting { <Prospect trip={trip} load={offer.terms.load}/> }
     if @standing is :accepted {
       <p class="verdict">
-        "The trailer will be kept at {wording.range(trip.range)}. That can change as loads come and go, but never to outside your range."
+        "The trailer will be kept at {wording.range(trip.range)}. Other loads may change that, but only within your range."
       </p>
     }
     if offer.status is :declined(reason) { <p class="verdict">"{reason.label()}."</p> }

@@ -5,6 +5,7 @@ import widgets/dialog
 import ../../share/reefer { Odor }
 import ../../share/wording
 import ../../src/trips { Commitment, TripCard }
+import ./desk { Desk }
 import ./formats
 import ./gauges { Floor, Thermometer }
 import ./layout { Shell }
@@ -35,7 +36,9 @@ view TripScreen(id: Text) at "/trips/{id}" in Shell {
   }
   if not @trip.plan.note.is_blank() { <p class="note">{@trip.plan.note}</p> }
   <Summary trip={@trip} odor={@page.room?.odor}/>
-  if @page.room is none {
+  if @page.room is some(room) {
+    <Desk trip={@trip} room={room} offers={@page.offers}/>
+  } else {
     <OwnOffers trip={@trip} offers={@page.offers.map(listed => copy listed.offer)}/>
   }
 }

@@ -1,0 +1,90 @@
+// Where a dispatcher weighs a trip's offers.
+import ../../share/reefer { Room }
+import ../../src/offers { ListedOffer }
+import ../../src/trips { TripCard }
+import ./desk_rows { AboardRow, BlockedRow, ClosedRow, WaitingRow }
+import ./load_rows { Chart, ListHeading }
+
+type Group = aboard | waiting | blocked | closed
+
+fn group_of(listed: ListedOffer, trip: TripCard, room: Room) -> Group {
+  match load_rows.standing(listed.offer.status, trip.stage) {
+    :accepted | :shipped => :aboard
+    :canceled if listed.offer.status is :accepted => :aboard
+    :waiting => if room.after(listed.offer.terms.load) is none { :blocked } else { :waiting }
+    else => :closed
+  }
+}
+
+pub view Desk(trip: TripCard, room: Room, offers: List<ListedOffer>) {
+  var pointed_id: Text? = none
+  live aboard = offers.filter(listed => group_of(listed, trip, room) is :aboard)
+  live waiting = offers.filter(listed => group_of(listed, trip, room) is :waiting)
+  live blocked = offers.filter(listed => group_of(listed, trip, room) is :blocked)
+  live closed = offers.filter(listed => group_of(listed, trip, room) is :closed)
+  live candidates = @waiting.map(listed => copy listed.offer)
+  live pointed = @candidates.first_where(offer => @pointed_id == offer.id).map(offer => copy offer)
+  live chart = Chart {
+    ..load_rows.chart_for(offers.map(listed => copy listed.offer), room.range),
+    preview: if @pointed is some(offer) { room.after(offer.terms.load)?.range } else { none },
+  }
+
+  <LoadList
+    id="aboard"
+    title="On board"
+    count={@aboard.size}
+    chart={@chart}
+    empty="No loads have been accepted."
+  >
+    for listed in @aboard key listed.offer.id {
+      <AboardRow listed={listed} trip={trip} chart={@chart}/>
+    }
+  </LoadList>
+  if trip.stage is :open {
+    <LoadList
+      id="waiting"
+      title="Offers that fit"
+      count={@waiting.size}
+      chart={@chart}
+      empty="No offers that fit are waiting."
+    >
+      for listed in @waiting key listed.offer.id {
+        <WaitingRow
+          listed={listed}
+          room={room}
+          candidates={@candidates}
+          pointed={@pointed}
+          chart={@chart}
+          on.point={@pointed_id = if value { some(copy listed.offer.id) } else { none }}
+        />
+      }
+    </LoadList>
+  }
+  if not @blocked.is_empty() {
+    <LoadList id="blocked" title="Shut out" count={@blocked.size} chart={@chart}>
+      for listed in @blocked key listed.offer.id {
+        <BlockedRow listed={listed} room={room} chart={@chart}/>
+      }
+    </LoadList>
+  }
+  if not @closed.is_empty() {
+    <LoadList id="closed" title="Not going" count={@closed.size} chart={@chart}>
+      for listed in @closed key listed.offer.id {
+        <ClosedRow listed={listed} trip={trip} chart={@chart}/>
+      }
+    </LoadList>
+  }
+  if not offers.is_empty() { <load_rows.Legend/> }
+}
+
+view LoadList(title: Str, count: Int, chart: Chart, empty: Str = "", children: view(), ...section) {
+  <section class="loads" tabindex="-1" ...>
+    if count == 0 {
+      <ListHeading title={title} chart={none}/>
+      <p class="empty">{empty}</p>
+    } else {
+      <ListHeading title="{title} ({count})" chart={chart}/>
+      <ul>children()</ul>
+    }
+  </section>
+}

@@ -1,0 +1,165 @@
+// The rows of a dispatcher's lists, with their buttons. Each button passes the offer that was
+// shown, so nobody decides on terms that they haven't seen.
+import calls
+import icons { Icon }
+import widgets/dialog
+import widgets/menus
+import widgets/toasts
+import ../../share/declining { Reason }
+import ../../share/reefer { Clash, Room }
+import ../../share/wording
+import ../../src/decisions
+import ../../src/offers { ListedOffer, Offer }
+import ../../src/trips { TripCard }
+import ./formats
+import ./load_rows { Chart, LoadRow, StandingBadge }
+
+pub view AboardRow(listed: ListedOffer, trip: TripCard, chart: Chart) {
+  live decision = calls.deciding_on(listed.offer)
+  live goods = listed.offer.terms.goods
+
+  fn take_off() {
+    is_sure = await dialog.confirm(
+      "Take {@goods} off this trip?",
+      detail: "It will go back to waiting, and its shipper will no longer have a place.",
+      accept: "Yes, take it off",
+      decline: "Keep it",
+    )
+    if is_sure { await Server.decisions.take_off(@decision.seen) }
+  }
+
+  <LoadRow offer={listed.offer} chart={chart}>
+    view byline() { <Shipper listed={listed}/> }
+    view buttons() {
+      if trip.stage is :open {
+        <button class="small ghost" aria-label="Take off: {@goods}" on.click={await take_off()}>
+          "Take off"
+        </button>
+      }
+    }
+  </LoadRow>
+}
+
+// `candidates` are all the offers that fit. While one is `pointed` at, those that it would shut out
+// are dimmed.
+pub view WaitingRow(
+  listed: ListedOffer,
+  room: Room,
+  candidates: List<Offer>,
+  pointed: Offer?,
+  chart: Chart,
+  on.point: Bool,
+) {
+  live offer = listed.offer
+  live decision = calls.deciding_on(List.filled(1, @offer))
+  live is_dimmed = pointed is some(chosen) and not clashes_after(room, chosen, @offer).is_empty()
+
+  <LoadRow
+    offer={@offer}
+    chart={chart}
+    class.dimmed={@is_dimmed}
+    on.pointerenter={on.point(true)}
+    on.pointerleave={on.point(false)}
+    on.focusin={on.point(true)}
+    on.focusout={on.point(false)}
+  >
+    view byline() { <Shipper listed={listed}/> }
+    view buttons() {
+      <DeclineMenu offer={@offer}/>
+      <button
+        class="small accept"
+        aria-label="Accept: {@offer.terms.goods}"
+        on.click={
+          goods = copy @offer.terms.goods
+          on.point(false)
+          await Server.decisions.accept(@decision.seen)
+          toasts.show("“{goods}” is on board.", kind: :success)
+        }
+      >
+        "Accept"
+      </button>
+    }
+    <Consequences room={room} offer={@offer} candidates={candidates}/>
+  </LoadRow>
+}
+
+fn clashes_after(room: Room, chosen: Offer, other: Offer) -> List<Clash> {
+  if chosen.id == other.id { [] } else { room.shuts_out(chosen.terms.load, other.terms.load) }
+}
+
+const short_list_size = 4
+
+// What accepting an offer would leave, and which other offers it would shut out.
+view Consequences(room: Room, offer: Offer, candidates: List<Offer>) {
+  var shows_all = false
+  live shut_out = candidates.filter(other => not clashes_after(room, offer, other).is_empty())
+
+  left = room.after(offer.terms.load) else return
+
+  <div class="verdict">
+    <p class="leaves muted">
+      "Leaves {wording.range(left.range)} and {wording.spaces(left.spaces)}."
+    </p>
+    if @shut_out.is_empty() {
+      <p class="success"><Icon name={icons.check}/>"Shuts out no other offer"</p>
+    } else {
+      <p class="warning">
+        <Icon name={icons.ban}/>"Shuts out {@shut_out.size.with_noun("offer", "offers")}:"
+      </p>
+      shown_count = if @shows_all { @shut_out.size } else { min(@shut_out.size, short_list_size) }
+      <ul class="shut-out">
+        for other in @shut_out[..shown_count] {
+          reasons = clashes_after(room, offer, other).map(clash => clash.name).join(", ")
+          <li>
+            "{other.terms.goods}, {formats.money(other.terms.price)} "
+            <span class="muted">"({reasons})"</span>
+          </li>
+        }
+      </ul>
+      if shown_count < @shut_out.size {
+        <button class="link" on.click={@shows_all = true}>
+          "Show {@shut_out.size - shown_count} more"
+        </button>
+      }
+    }
+  </div>
+}
+
+pub view BlockedRow(listed: ListedOffer, room: Room, chart: Chart) {
+  load = listed.offer.terms.load
+
+  <LoadRow offer={listed.offer} chart={chart}>
+    view byline() { <Shipper listed={listed}/> }
+    view buttons() { <DeclineMenu offer={listed.offer}/> }
+    <p class="verdict danger">
+      {room.clashes(load).map(clash => wording.clash(clash, room, load)).join(" ")}
+    </p>
+  </LoadRow>
+}
+
+pub view ClosedRow(listed: ListedOffer, trip: TripCard, chart: Chart) {
+  <LoadRow offer={listed.offer} chart={chart}>
+    view byline() { <Shipper listed={listed}/> }
+    view buttons() {
+      <StandingBadge shown={load_rows.standing(listed.offer.status, trip.stage)}/>
+    }
+    if listed.offer.status is :declined(reason) { <p class="verdict muted">"{reason.label()}."</p> }
+  </LoadRow>
+}
+
+view Shipper(listed: ListedOffer) {
+  <a class="shipper" href="mailto:{listed.contact}" title={listed.contact}>{listed.shipper}</a>
+}
+
+view DeclineMenu(offer: Offer) {
+  live decision = calls.deciding_on(offer)
+
+  <menus.Menu class="small ghost" aria-label="Decline: {offer.terms.goods}">
+    view label() { "Decline" <Icon name={icons.chevron_down}/> }
+    for reason in Reason.all {
+      <menus.MenuItem on.click={await Server.decisions.decline(@decision.seen, reason)}>
+        {reason.label()}
+      </menus.MenuItem>
+    }
+  </menus.Menu>
+}

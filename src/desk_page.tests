@@ -1,0 +1,135 @@
+// What a dispatcher does and sees on a trip's screen.
+import calls { Edit }
+import test_tabs { BrowserTab, css }
+import server/scenarios { move_clock, wait }
+import ./account { joined }
+import ./fixtures { busy_trip, dispatcher, offer, post, statuses, terms }
+import ./main { play }
+import ./offers
+
+fn goods_in(tab: BrowserTab, list: Str) -> List<Text> { tab.texts(css("#{list} h3")) }
+
+fn shut_out_by(tab: BrowserTab, row: Int) -> List<Text> {
+  tab.texts(css("#waiting > ul > :nth-child({row}) .shut-out li"))
+}
+
+fn summary(tab: BrowserTab) -> List<Text> { tab.texts(css(".summary dd:first-of-type")) }
+
+test "each offer says what it would leave, and which others it would shut out"
+    with scenarios, test_tabs {
+  play(() => {
+    dana = dispatcher()
+    tab = dana.open_tab("/trips/{busy_trip(dana, joined("ann"), joined("bo"))}")
+    expect summary(tab) == ["0 to 10 °C", "9 of 12", "Any", "$620"]
+    expect goods_in(tab, "waiting") == ["Butter", "Onions", "Wine", "Eggs", "Tulips"]
+    expect tab.texts(css("#waiting .shipper")) == ["ann", "bo", "bo", "ann", "bo"]
+    expect tab.texts(css(".leaves")) == [
+      "Leaves 0 to 4 °C and 5 spaces.",
+      "Leaves 0 to 5 °C and 4 spaces.",
+      "Leaves 8 to 10 °C and 6 spaces.",
+      "Leaves 3 to 7 °C and 6 spaces.",
+      "Leaves 1 to 8 °C and 7 spaces.",
+    ]
+    expect shut_out_by(tab, 1) == ["Onions, $1,100 (odor)", "Wine, $750 (temperature)"]
+    expect shut_out_by(tab, 2)
+      == ["Butter, $980 (odor)", "Wine, $750 (temperature)", "Eggs, $540 (odor)"]
+    expect shut_out_by(tab, 3).size == 3 and shut_out_by(tab, 5).is_empty()
+    expect tab.texts(css("#blocked .verdict"))
+      == ["It needs −25 to −18 °C, and the trailer has to stay at 0 to 10 °C."]
+
+    tab.hover(css("#waiting h3", text: "Butter"))
+    expect tab.texts(css(".dimmed h3")) == ["Onions", "Wine"]
+
+    // The scale is the 51 degrees from −30 to 20, and Butter would leave five of them.
+    expect tab.attribute(css("#aboard .preview"), "style") == "left: 58.82%; width: 9.8%;"
+  })
+}
+
+test "accepting a load shuts others out, until it's taken off" with scenarios, test_tabs {
+  play(() => {
+    dana = dispatcher()
+    tab = dana.open_tab("/trips/{busy_trip(dana, joined("ann"), joined("bo"))}")
+    tab.click("Accept: Onions")
+    expect summary(tab) == ["0 to 5 °C", "4 of 12", "No absorbers", "$1,720"]
+    expect goods_in(tab, "aboard") == ["Orange juice", "Onions"]
+      and goods_in(tab, "waiting") == ["Tulips"]
+    expect goods_in(tab, "blocked") == ["Butter", "Wine", "Eggs", "Ice cream"]
+    expect tab.is_visible("It absorbs odors, and goods on board give them off.")
+    expect not tab.is_visible("Accept: Butter")
+
+    tab.click("Decline: Wine")
+    tab.click("It doesn't suit this trip's load")
+    tab.click("Take off: Onions")
+    tab.click("Yes, take it off")
+    expect goods_in(tab, "waiting") == ["Butter", "Onions", "Eggs", "Tulips"]
+    expect goods_in(tab, "closed") == ["Wine"] and summary(tab)[0] == "0 to 10 °C"
+  })
+}
+
+test "an offer that would take another's spaces says so" with scenarios, test_tabs {
+  play(() => {
+    (dana, ann) = (dispatcher(), joined("ann"))
+    trip = post(dana)
+    for offered in [terms("Milk", pallets: 6), terms("Ham", pallets: 5), terms("Jam", pallets: 4)] {
+      _ = offer(ann, trip, offered)
+    }
+
+    tab = dana.open_tab("/trips/{trip}")
+    expect tab.is_visible("No loads have been accepted.")
+    expect shut_out_by(tab, 1) == ["Ham, $500 (space)"] and shut_out_by(tab, 3).is_empty()
+  })
+}
+
+test "a long list of offers that would be shut out opens on request" with scenarios, test_tabs {
+  play(() => {
+    (dana, ann) = (dispatcher(), joined("ann"))
+    trip = post(dana)
+    _ = offer(ann, trip, terms("Onions", odor: :gives))
+    for _ in 0..6 { _ = offer(ann, trip, terms("Eggs", odor: :absorbs)) }
+    tab = dana.open_tab("/trips/{trip}")
+    expect tab.is_visible("Shuts out 6 offers:") and shut_out_by(tab, 1).size == 4
+    tab.click("Show 2 more")
+    expect shut_out_by(tab, 1).size == 6
+  })
+}
+
+test "a dispatcher whose Accept arrives second is told why it's refused" with scenarios, test_tabs {
+  play(() => {
+    (dana, dev) = (dispatcher("dana"), dispatcher("dev"))
+    trip = busy_trip(dana, joined("ann"), joined("bo"))
+    (first, second) = (dana.open_tab("/trips/{trip}"), dev.open_tab("/trips/{trip}"))
+    second.set_network(:late_request(3s))
+    second.click("Accept: Butter")
+    first.click("Accept: Onions")
+    second.set_network(:ok)
+    wait(10s)
+    expect second.screen().contains("“Butter” can't go on board. It absorbs odors")
+    expect goods_in(second, "aboard") == ["Orange juice", "Onions"]
+  })
+}
+
+test "Accept is stopped once if the price has just changed" with scenarios, test_tabs {
+  play(() => {
+    (dana, ann) = (dispatcher(), joined("ann"))
+    trip = post(dana)
+    milk = offer(ann, trip, terms("Milk"))
+    tab = dana.open_tab("/trips/{trip}")
+    _ = ann.send(Server.offers.revise(milk.id, Edit.of(milk.terms, terms("Milk", price: 5))))
+    wait(3s)
+    tab.click("Accept: Milk")
+    expect tab.screen().contains("has changed") and statuses(ann, trip) == [:waiting]
+    tab.click("Accept: Milk")
+    expect summary(tab)[3] == "$5"
+  })
+}
+
+test "a trip that has left shows what went, with nothing to press" with scenarios, test_tabs {
+  play(() => {
+    dana = dispatcher()
+    trip = busy_trip(dana, joined("ann"), joined("bo"))
+    move_clock(45h)
+    tab = dana.open_tab("/trips/{trip}")
+    expect goods_in(tab, "aboard") == ["Orange juice"] and goods_in(tab, "closed").size == 6
+    expect tab.count(css("main button")) == 0
+  })
+}
