@@ -84,6 +84,10 @@ fieldset .fields { grid-template-columns: 1fr 1fr }
 .shut-out { margin: 0; padding-inline-start: 1.375rem; list-style: none; overflow-wrap: anywhere }
 .shut-out li { margin: 0 }
 .shut-out + .link { margin-inline-start: 1.375rem }
+.suggestion { display: flex; flex-wrap: wrap; align-items: center; gap: 0.75rem; padding: 0.875rem 1rem; border-radius: var(--radius); background: color-mix(in srgb, var(--primary) 10%, var(--card)) }
+.suggestion > svg { color: var(--primary-text) }
+.suggestion > div { flex: 1 1 14rem; min-width: 0; overflow-wrap: anywhere }
+.suggestion :is(h2, p) { margin: 0 }
 .load > *, .bar { transition: opacity 120ms }
 .dimmed > :not(.track), .dimmed .bar, :is(#blocked, #closed) .bar { opacity: 0.45 }
 

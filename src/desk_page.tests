@@ -66,6 +66,23 @@ test "accepting a load shuts others out, until it's taken off" with scenarios, t
   })
 }
 
+test "the best-paying mix is suggested, and accepted in one press" with scenarios, test_tabs {
+  play(() => {
+    dana = dispatcher()
+    tab = dana.open_tab("/trips/{busy_trip(dana, joined("ann"), joined("bo"))}")
+
+    // Onions pay the most, but with Tulips they only come to $1,510.
+    expect tab.texts(css(".suggestion h2, .suggestion p")) == [
+      "Best-paying mix: $1,930",
+      "Butter, Eggs, and Tulips. Would leave 3 to 4 °C and no spaces.",
+    ]
+    tab.click("Accept this mix")
+    expect summary(tab) == ["3 to 4 °C", "0 of 12", "No givers", "$2,550"]
+    expect not tab.is_visible("Accept this mix")
+      and tab.is_visible("No offers that fit are waiting.")
+  })
+}
+
 test "an offer that would take another's spaces says so" with scenarios, test_tabs {
   play(() => {
     (dana, ann) = (dispatcher(), joined("ann"))

@@ -4,6 +4,7 @@ import ../../src/offers { ListedOffer }
 import ../../src/trips { TripCard }
 import ./desk_rows { AboardRow, BlockedRow, ClosedRow, WaitingRow }
 import ./load_rows { Chart, ListHeading }
+import ./suggestion { Suggestion }
 
 type Group = aboard | waiting | blocked | closed
 
@@ -40,6 +41,7 @@ pub view Desk(trip: TripCard, room: Room, offers: List<ListedOffer>) {
       <AboardRow listed={listed} trip={trip} chart={@chart}/>
     }
   </LoadList>
+  if @candidates.size > 1 { <Suggestion room={room} candidates={@candidates}/> }
   if trip.stage is :open {
     <LoadList
       id="waiting"
