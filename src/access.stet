@@ -16,6 +16,11 @@ pub fn trip(db: State, id: Str) -> Trip {
   db.trips.get(id) else fail calls.not_found("There's no such trip.")
 }
 
+pub fn closed_trips(db: State, user: User, now: Moment) -> List<(Text, Trip)> {
+  if not is_dispatcher(user) { fail calls.forbidden("Only dispatchers can see past trips.") }
+  db.trips.all().to_list().filter(((_, found)) => not found.is_open(now))
+}
+
 // The room includes the odor on board, which would hint at another shipper's goods.
 pub fn room_of(user: User, found: Trip) -> Room? {
   if is_dispatcher(user) { found.room() } else { none }
@@ -38,6 +43,10 @@ pub fn offers_on(db: State, user: User, trip_id: Str) -> List<(Text, Offer)> {
 
   all = db.offers.all_with_key(it => it.trip, trip_id).to_list()
   all.filter(((_, offer)) => is_dispatcher(user) or offer.shipper_id == user.id)
+}
+
+pub fn own_offers(db: State, user: User) -> List<(Text, Offer)> {
+  db.offers.all_with_key(it => it.shipper, user.id).to_list()
 }
 
 // Someone else's offer gets the same refusal as one that doesn't exist.

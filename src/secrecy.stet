@@ -1,8 +1,10 @@
 // Proofs that a shipper can't learn another's goods or price. Nothing calls these. Each asks a
 // query, swaps someone else's deal for any other, asks again, and claims that the two answers are
 // the same, even if they're refusals.
+import extra/data_table { Query }
 import server/backend { Now, User }
 import server/private_rows { Private }
+import ./history
 import ./roles { Role }
 import ./state { Deal, State }
 import ./trips
@@ -50,4 +52,22 @@ pub fn board_keeps_secret(
   if not swap_others_deal(edit db, user, offer_id, other) { return proof_only(true) }
   after = answer(() => trips.upcoming(user, db, now))
   proof_only(identical(before, after))
+}
+
+pub fn history_keeps_secret(
+  edit db: State,
+  user: User,
+  now: Now,
+  query: Query,
+  offer_id: Str,
+  other: Deal,
+) -> ProofOnly<Bool> fails nothing {
+  claim result
+
+  loads = answer(() => history.my_loads(user, db, now))
+  past = answer(() => history.past_trips(user, db, now, query))
+  if not swap_others_deal(edit db, user, offer_id, other) { return proof_only(true) }
+  loads_after = answer(() => history.my_loads(user, db, now))
+  past_after = answer(() => history.past_trips(user, db, now, query))
+  proof_only(identical(loads, loads_after) and identical(past, past_after))
 }

@@ -33,13 +33,18 @@ pub data TripPage { trip: TripCard, offers: List<ListedOffer>, room: Room? }
 // A departure that's further off than this is taken for a slip of the keyboard.
 const longest_notice = 24h * 366
 
+pub fn stage(trip: Trip, now: Moment) -> Stage {
+  if trip.is_open(now) { return :open }
+  if trip.is_canceled { :canceled } else { :departed }
+}
+
 pub fn card(db: State, user: User, now: Moment, id: Str, trip: Trip) -> TripCard {
   visible = offers.on_trip(db, user, id).map(listed => copy listed.offer)
   room = trip.room()
   TripCard {
     id,
     plan: trip.plan,
-    stage: if trip.is_canceled { :canceled } else if trip.is_open(now) { :open } else { :departed },
+    stage: stage(trip, now),
     range: room.range,
     spaces_left: room.spaces,
     waiting: visible.count(offer => offer.status is :waiting),

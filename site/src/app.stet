@@ -4,6 +4,8 @@ import site
 import ./layout { Layout }
 import ./account_screen
 import ./board_screen
+import ./loads_screen
+import ./past_screen
 import ./people_screen
 import ./reset_screens
 import ./sign_in { SignInForm }

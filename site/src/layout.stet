@@ -26,7 +26,6 @@ pub view VisitorPage(children: view()) in Layout { <main class="flow narrow">chi
 pub view Shell(children: view()) in Layout {
   live name = await Server.account.my_name()
   live is_dispatcher = await Server.account.is_dispatcher()
-  live section = router.segments().first() else "trips"
 
   task live { await Server.follow_changes() }
 
@@ -34,12 +33,15 @@ pub view Shell(children: view()) in Layout {
     <header>
       <a class="brand" href="/"><Icon name={icons.snowflake}/>"Cold Enough"</a>
       <nav>
-        <a href="/" aria-current={if @section == "trips" { "page" }}>
-          <Icon name={icons.truck}/>"Board"
-        </a>
+        <a href="/" aria-current={current("trips")}><Icon name={icons.truck}/>"Board"</a>
         if @is_dispatcher {
-          <a href="/people" aria-current={if @section == "people" { "page" }}>
-            <Icon name={icons.users}/>"People"
+          <a href="/past" aria-current={current("past")}>
+            <Icon name={icons.archive}/>"Past trips"
+          </a>
+          <a href="/people" aria-current={current("people")}><Icon name={icons.users}/>"People"</a>
+        } else {
+          <a href="/loads" aria-current={current("loads")}>
+            <Icon name={icons.package}/>"My loads"
           </a>
         }
       </nav>
@@ -55,6 +57,10 @@ pub view Shell(children: view()) in Layout {
   </div>
   <dialog.ConfirmDialog/>
   <toasts.ToastList/>
+}
+
+fn current(section: Str) -> Literal? {
+  if (router.segments().first() else "trips") == section { "page" } else { none }
 }
 
 // An input and its label. If what's typed is refused, Stet puts the reason after the label, inside

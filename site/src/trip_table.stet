@@ -41,6 +41,7 @@ pub view TripCell(trip: TripCard, field: Text) {
       </span>
     }
     "waiting" if trip.waiting > 0 => <span class="badge warning">"{trip.waiting} waiting"</span>
+    "booked" if trip.stage is :canceled => <span class="badge danger">"Canceled"</span>
     "booked" if trip.booked > 0 => "{formats.money(trip.booked)}"
     else => <span class="muted">"–"</span>
   }
