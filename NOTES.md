@@ -34,3 +34,4 @@ Who does what:
 - A dispatcher declines by picking one of three reasons, and can't write one, since that might name another shipper's goods.
 - Shippers aren't told whether the accepted loads give off or absorb odors.
 - A trip's route can't change once it has had an offer. Its time, its trailer and its note can.
+- A shipper is mailed when their load is accepted, declined or taken off, and when its trip is canceled or gets a new time. The mail has no goods or price, and its times are in UTC.

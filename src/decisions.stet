@@ -5,6 +5,7 @@ import server/backend { Tx, User }
 import ../share/declining { Reason }
 import ../share/wording
 import ./access
+import ./notices
 import ./offers { Offer, Status, Terms }
 import ./state { State }
 
@@ -12,7 +13,12 @@ import ./state { State }
 export mutation accept(user: User, edit db: State, edit tx: Tx, seen: Seen<List<Offer>>) {
   saved = seen.value.map(offer => current(db, user, tx.now, offer.id, expected: :waiting))
   seen.check_unchanged(saved)
-  for offer in saved { put_on_board(edit db, user, tx.now, offer) }
+  for offer in saved {
+    invariant db.moved_loads_with_offers(old db)
+
+    put_on_board(edit db, user, tx.now, offer)
+    notices.tell_shipper(db, edit tx, offer.id, :decided)
+  }
 }
 
 export mutation decline(
@@ -24,12 +30,14 @@ export mutation decline(
 ) {
   seen.check_unchanged(current(db, user, tx.now, seen.value.id, expected: :waiting))
   db.set_status(seen.value.id, :declined(reason))
+  notices.tell_shipper(db, edit tx, seen.value.id, :decided)
 }
 
 // Takes an accepted load off its trip. It then waits like any other offer.
 export mutation take_off(user: User, edit db: State, edit tx: Tx, seen: Seen<Offer>) {
   seen.check_unchanged(current(db, user, tx.now, seen.value.id, expected: :accepted))
   db.set_status(seen.value.id, :waiting)
+  notices.tell_shipper(db, edit tx, seen.value.id, :decided)
 }
 
 // Returns the offer as it is now, or says what has become of it.

@@ -85,6 +85,18 @@ pub State is saved_state.Stored {
   }
 }
 
+// The second invariant, in the form that a loop over several offers has to keep.
+pub spec fn State.moved_loads_with_offers(self, before: State) -> Bool {
+  every trip_id: Text {
+    match (before.trips.row(trip_id), @trips.row(trip_id)) {
+      (some(was), some(now)) => every id: Text {
+        was.aboard.get(id) == now.aboard.get(id) or @is_settled(id, trip_id)
+      }
+      (was, now) => was is none and now is none
+    }
+  }
+}
+
 fn State.agrees_with_trip(self, offer_id: Str) -> Bool {
   offer = @offers.get(offer_id) else return false
   trip = @trips.get(offer.trip_id) else return false

@@ -5,6 +5,7 @@ import server/backend { Now, Staff, Tx, User }
 import ../share/reefer { Load, Range, Room, Trailer }
 import ../share/wording
 import ./access
+import ./notices
 import ./offers { ListedOffer }
 import ./state { State, Trip }
 
@@ -96,6 +97,7 @@ export mutation update(
   }
 
   db.trips.put(id, Trip { ..trip, plan })
+  if plan.departs != trip.plan.departs { notices.tell_trip(db, edit tx, id, :rescheduled) }
   plan
 }
 
@@ -108,6 +110,7 @@ export mutation cancel(_staff: Staff, edit db: State, edit tx: Tx, seen: Seen<Co
   trip = access.open_trip(db, id, tx.now)
   seen.check_unchanged(Commitment { id, plan: trip.plan, spaces_left: trip.room().spaces })
   db.trips.put(id, Trip { ..trip, is_canceled: true })
+  notices.tell_trip(db, edit tx, id, :canceled)
 }
 
 fn check_still_fit(trailer: Trailer, aboard: [Load]) {

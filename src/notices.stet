@@ -1,0 +1,88 @@
+// Mail that tells a shipper when a dispatcher has changed where their load stands. It leaves out
+// the goods and the price, which stay behind the sign-in.
+import error
+import json { Json }
+import smtp
+import time
+import server/backend { Tx }
+import server/jobs
+import server/mail
+import ../share/wording
+import ./mail_settings { Mailer }
+import ./state { database, Offer, State, Trip }
+
+pub type Cause = decided | canceled | rescheduled
+Cause is Json
+
+// Mails may go out late or out of order, so each is written as it's sent, from the offer as it is
+// by then.
+data Notice { offer_id: Text, cause: Cause }
+Notice is Json { is_saved = true }
+
+data Notices {}
+
+Notices is jobs.Queue {
+  name = "notices"
+  Value = Notice
+}
+
+pub fn tell_shipper(db: State, edit tx: Tx, offer_id: Str, cause: Cause) {
+  offer = db.offers.get(offer_id) else panic("the caller has found it")
+  Notices {}.add(edit tx, offer.shipper_id, Notice { offer_id, cause })
+}
+
+// Tells each shipper whose load is waiting or on board.
+pub fn tell_trip(db: State, edit tx: Tx, trip_id: Str, cause: Cause) {
+  for row in db.offers.all_with_key(it => it.trip, trip_id) {
+    if row.value().status is :waiting | :accepted { tell_shipper(db, edit tx, row.key(), cause) }
+  }
+}
+
+// Sends the notices until the server stops. account_mail logs what's wrong with the settings.
+pub fn send_all() {
+  (mailer, site_url) = (mail_settings.mailer(), mail_settings.site_url()) catch _ { return }
+  Notices {}.run_calls(database, :one_peer, job => send(mailer, site_url, job.value))
+}
+
+fn send(mailer: Mailer, site_url: Href, notice: Notice) {
+  offer = database.state().offers.get(notice.offer_id) else panic("an offer is never removed")
+  trip = database.state().trips.get(offer.trip_id) else panic("a trip is never removed")
+  shipper = database.members().get(offer.shipper_id) else return
+  if shipper.disabled { return }
+
+  address = smtp.Address.parse_international(shipper.name)
+    else fail jobs.give_up(error.other("the shipper's address can't be mailed"))
+  (headline, news) = news_of(offer, trip)
+  link: Href = "{site_url}/trips/{offer.trip_id}"
+  load: Text = "{offer.load.pallets.with_noun("pallet", "pallets")} from {trip.plan.origin} to {trip.plan.destination}"
+  message = smtp.Mail {
+    sender: smtp.Mailbox { name: "Cold Enough", address: mailer.sender },
+    to: [smtp.Mailbox { name: "", address }],
+    subject: "{if notice.cause is :rescheduled { "New departure time" } else { headline }}: {load}",
+    text: "Your offer of {load}, leaving {utc_time(trip.plan.departs)}:\n\n{news}\n\n{link}\n",
+  }
+
+  with mail.Transport = mailer.relay { jobs.require_sent(mail.try_send("", message)) }
+}
+
+fn news_of(offer: Offer, trip: Trip) -> (Str, Text) {
+  if trip.is_canceled {
+    return ("Trip canceled", "The trip has been canceled, so this load won't go.")
+  }
+
+  match offer.status {
+    :accepted => (
+      "Accepted",
+      "It's accepted. For now, the trailer will be kept at {wording.range(trip.room().range)}.",
+    )
+    :waiting => ("Not on board", "It isn't on board, and is waiting for a decision.")
+    :declined(reason) => ("Declined", "It's declined. {reason.label()}.")
+    :withdrawn => ("Withdrawn", "You've withdrawn it.")
+  }
+}
+
+// The server doesn't know the shipper's time zone. The trip's screen does.
+fn utc_time(at: Moment) -> Text {
+  clock = time.time_of_day(at)
+  "{time.date(at)} at {clock.hour.zero_pad(2)}:{clock.minute.zero_pad(2)} UTC"
+}

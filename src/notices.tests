@@ -1,0 +1,53 @@
+import calls { Edit, Seen }
+import server/scenarios { Checkpoint, checkpoint, last_as_reply, wait }
+import ./account { joined }
+import ./decisions
+import ./fixtures { accept, cancel, dispatcher, offer, offers_seen_by, plan, post, terms }
+import ./main { play }
+import ./people { invited }
+import ./trips
+import ./offers
+
+fn subjects(since: Checkpoint, name: Str) -> List<Text> {
+  wait(5s)
+  since.outgoing_calls("MAIL {name}@example.com").map(sent => sent.header("subject"))
+}
+
+test "a shipper is mailed each decision, without their goods or price" with scenarios {
+  play(() => {
+    (dana, ann, _) = (dispatcher(), joined("ann"), joined("bo"))
+    (trip, since) = (post(dana, plan(low: 2)), checkpoint())
+    accept(dana, [offer(ann, trip, terms("Milk"))])
+    expect subjects(since, "ann") == ["Accepted: 2 pallets from Fresno to Denver"]
+    expect last_as_reply(since.outgoing_calls("MAIL ann")).body.lines() == [
+      "Your offer of 2 pallets from Fresno to Denver, leaving 2027-03-03 at 06:00 UTC:",
+      "",
+      "It's accepted. For now, the trailer will be kept at 2 to 4 °C.",
+      "",
+      "https://app.example/trips/{trip}",
+    ]
+
+    dana.send(Server.decisions.take_off(Seen.of(offers_seen_by(ann, trip)[0])))
+    expect subjects(since, "ann")[1].starts_with("Not on board")
+    dana.send(Server.decisions.decline(Seen.of(offers_seen_by(ann, trip)[0]), :price))
+    expect subjects(since, "ann")[2].starts_with("Declined") and subjects(since, "bo").is_empty()
+  })
+}
+
+test "a new time or a cancellation is mailed to those who still have a stake" with scenarios {
+  play(() => {
+    (dana, ann, bo, (cy, cy_id)) = (dispatcher(), joined("ann"), joined("bo"), invited("cy"))
+    (trip, since) = (post(dana), checkpoint())
+    _ = (offer(ann, trip, terms("Milk", pallets: 1)), offer(cy, trip, terms("Ham")))
+    bo.send(Server.offers.withdraw(Seen.of(offer(bo, trip, terms("Eggs")))))
+    dana.send(Server.people.set_disabled(cy_id, true))
+
+    (roomier, later) = (plan(spaces: 12), plan(departs: "2027-03-04T06:00:00Z"))
+    _ = dana.send(Server.trips.update(trip, Edit.of(plan(), roomier)))
+    _ = dana.send(Server.trips.update(trip, Edit.of(roomier, later)))
+    expect subjects(since, "ann") == ["New departure time: 1 pallet from Fresno to Denver"]
+    cancel(dana, trip)
+    expect subjects(since, "ann")[1..] == ["Trip canceled: 1 pallet from Fresno to Denver"]
+    expect subjects(since, "bo").is_empty() and subjects(since, "cy").is_empty()
+  })
+}
