@@ -99,3 +99,13 @@ fieldset .fields { grid-template-columns: 1fr 1fr }
   .load > .verdict { grid-area: auto; padding-block: 0.5rem 0 }
   .deal { grid-area: auto; order: 1; display: flex; align-items: center; justify-content: space-between }
 }
+
+/* The welcome screen */
+.welcome { display: grid; grid-template-columns: repeat(auto-fit, minmax(min(22rem, 100%), 1fr)); align-content: center; align-items: center; gap: 2rem 4rem; max-width: 64rem; min-height: 100dvh; margin-inline: auto; padding: 2rem 1.25rem }
+.welcome h1 { font-size: clamp(2rem, 5vw, 2.75rem); line-height: 1.1 }
+.welcome .muted { font-size: 1.0625rem }
+.kicker { display: flex; align-items: center; gap: 0.5rem; color: var(--primary-text); font-weight: 600 }
+.example { display: grid; grid-template-columns: auto 1fr; align-items: center; column-gap: 1rem; margin: 0.5rem 0 0 }
+.example .track { height: 2.25rem; border: 0 }
+.example .band { inset-block: 0 }
+.example figcaption { grid-column: 1 / -1; margin-top: 0.75rem }

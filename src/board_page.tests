@@ -1,7 +1,7 @@
 // The board, and posting, editing and canceling a trip, through the page.
-import test_tabs { BrowserTab, css }
+import test_tabs { BrowserTab, css, open_tab }
 import server/scenarios { wait }
-import ./account { joined }
+import ./account { join_by_form, joined }
 import ./fixtures { accept, dispatcher, offer, plan, post, terms }
 import ./main { play }
 
@@ -90,5 +90,17 @@ test "a dispatcher edits a trip and then cancels it" with scenarios, test_tabs {
     desk.click("Yes, cancel it")
     wait(1s)
     expect dock.has_text(css(".alert"), "has been canceled") and not desk.is_visible("Edit trip")
+  })
+}
+
+test "a visitor sees no trip until they join, and then joins as a shipper"
+    with scenarios, test_tabs {
+  play(() => {
+    tab = open_tab("/trips/{post(dispatcher())}")
+    expect tab.is_visible("Cold enough for everyone") and not tab.screen().contains("Denver")
+    join_by_form(tab, "ann")
+    expect tab.is_visible("Fresno → Denver") and tab.is_visible("Offer a load")
+    tab.click("Sign out")
+    expect tab.is_visible("Sign in") and not tab.screen().contains("Denver")
   })
 }
