@@ -15,6 +15,11 @@ fieldset[name=code] { display: contents }
 .short-form { max-width: 30rem }
 .note { max-width: 65ch; white-space: pre-line; overflow-wrap: anywhere }
 h1 { overflow-wrap: anywhere }
+main > .alert { max-width: none }
+main > :is(.alert, .note) + .summary { margin-top: 1.5rem }
+
+/* In their usual corner, toasts would cover the next row's buttons. */
+@media (min-width: 64rem) { .toasts { --toasts-inset: auto auto 1rem 1rem } }
 
 /* Forms */
 .form-dialog { width: 36rem }
@@ -32,6 +37,7 @@ fieldset .fields { grid-template-columns: 1fr 1fr }
 .any-climate { --climate: light-dark(#7d93a8, #7d93a8) }
 
 .gauge { display: inline-grid; gap: 0.25rem; justify-items: end; padding-block: 0.5rem; vertical-align: middle }
+@media (max-width: 40rem) { .gauge { justify-items: start; padding-top: 0; vertical-align: top } }
 .row-link { font-weight: 600 }
 .gauge .thermometer { width: 8rem }
 .thermometer { position: relative; display: block; height: 0.5rem; border-radius: 1rem; background: var(--border) }
@@ -48,7 +54,7 @@ fieldset .fields { grid-template-columns: 1fr 1fr }
 /* Lists of loads. The heading and each row have the same columns, so the bars line up with the scale. */
 .loads { display: grid; gap: 0; border: 0; padding: 0 }
 .loads > ul { margin: 0; padding: 0; list-style: none; border: 1px solid var(--border); border-radius: var(--radius); background: var(--card) }
-.load-heading, .load { display: grid; grid-template-columns: minmax(0, 17.5rem) minmax(0, 1fr) minmax(0, 16rem) 10rem; column-gap: 1.25rem; padding-inline: 1rem }
+.load-heading, .load { display: grid; grid-template-columns: minmax(0, 17.5rem) minmax(0, 1fr) minmax(0, 16rem) 10.5rem; column-gap: 1.25rem; padding-inline: 1rem }
 .load-heading { align-items: end; margin-bottom: 0.5rem; border-inline: 1px solid transparent }
 .load-heading h2 { margin: 0; margin-inline-start: -1rem }
 .load + .load { border-top: 1px solid var(--border) }
@@ -58,7 +64,7 @@ fieldset .fields { grid-template-columns: 1fr 1fr }
 .needs { display: flex; flex-wrap: wrap; align-items: center; gap: 0.25rem 0.75rem }
 .needs .range { font-weight: 600 }
 .deal { grid-area: 1 / 4; display: grid; align-content: center; justify-items: end; gap: 0.375rem; padding-block: 0.75rem }
-.deal .row { --gap: 0.25rem; justify-content: end }
+.deal .row { --gap: 0.375rem; justify-content: end }
 .deal .row:empty { display: none }
 .price { font-size: 1.0625rem; font-variant-numeric: tabular-nums }
 .verdict { margin: 0; font-size: 0.875rem }
@@ -78,13 +84,13 @@ fieldset .fields { grid-template-columns: 1fr 1fr }
 /* The dispatcher's lists */
 .shipper { color: var(--muted-foreground); font-size: 0.875rem; text-decoration: none; overflow-wrap: anywhere }
 .shipper:hover { text-decoration: underline }
-.accept { border-color: var(--primary); color: var(--primary-text) }
+.accept { background: color-mix(in srgb, var(--primary) 16%, var(--card)); color: var(--primary-text); font-weight: 600 }
 .verdict p { display: flex; align-items: center; gap: 0.375rem; margin: 0 }
 .verdict p.warning { font-weight: 600 }
 .shut-out { margin: 0; padding-inline-start: 1.375rem; list-style: none; overflow-wrap: anywhere }
 .shut-out li { margin: 0 }
 .shut-out + .link { margin-inline-start: 1.375rem }
-.suggestion { display: flex; flex-wrap: wrap; align-items: center; gap: 0.75rem; padding: 0.875rem 1rem; border-radius: var(--radius); background: color-mix(in srgb, var(--primary) 10%, var(--card)) }
+.suggestion { margin-top: 2rem; display: flex; flex-wrap: wrap; align-items: center; gap: 0.75rem; padding: 0.875rem 1rem; border-radius: var(--radius); background: color-mix(in srgb, var(--primary) 10%, var(--card)) }
 .suggestion > svg { color: var(--primary-text) }
 .suggestion > div { flex: 1 1 14rem; min-width: 0; overflow-wrap: anywhere }
 .suggestion :is(h2, p) { margin: 0 }

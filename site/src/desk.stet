@@ -32,7 +32,7 @@ pub view Desk(trip: TripCard, room: Room, offers: List<ListedOffer>) {
 
   <LoadList
     id="aboard"
-    title="On board"
+    title={if trip.stage is :canceled { "Had been accepted" } else { "On board" }}
     count={@aboard.size}
     chart={@chart}
     empty="No loads have been accepted."

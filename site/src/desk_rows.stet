@@ -3,6 +3,7 @@
 import calls
 import icons { Icon }
 import widgets/dialog
+import widgets/floating
 import widgets/menus
 import widgets/toasts
 import ../../share/declining { Reason }
@@ -32,7 +33,7 @@ pub view AboardRow(listed: ListedOffer, trip: TripCard, chart: Chart) {
     view byline() { <Shipper listed={listed}/> }
     view buttons() {
       if trip.stage is :open {
-        <button class="small ghost" aria-label="Take off: {@goods}" on.click={await take_off()}>
+        <button class="small" aria-label="Take off: {@goods}" on.click={await take_off()}>
           "Take off"
         </button>
       }
@@ -154,7 +155,11 @@ view Shipper(listed: ListedOffer) {
 view DeclineMenu(offer: Offer) {
   live decision = calls.deciding_on(offer)
 
-  <menus.Menu class="small ghost" aria-label="Decline: {offer.terms.goods}">
+  <menus.Menu
+    class="small"
+    placement={floating.Placement { align: :end }}
+    aria-label="Decline: {offer.terms.goods}"
+  >
     view label() { "Decline" <Icon name={icons.chevron_down}/> }
     for reason in Reason.all {
       <menus.MenuItem on.click={await Server.decisions.decline(@decision.seen, reason)}>

@@ -43,6 +43,7 @@ pub view OdorChoice(legend: Str, edit odor: Draft<Odor>) {
         </label>
       }
     </div>
+    <small class="muted">"Onions and fish give them off. Butter and eggs absorb them."</small>
   </fieldset>
 }
 

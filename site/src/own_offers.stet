@@ -51,7 +51,7 @@ view OwnOffer(trip: TripCard, offer: Offer, chart: Chart) {
         </button>
       }
       if @standing is :waiting | :accepted {
-        <button class="small ghost" aria-label="Withdraw: {@goods}" on.click={await withdraw()}>
+        <button class="small" aria-label="Withdraw: {@goods}" on.click={await withdraw()}>
           "Withdraw"
         </button>
       }
