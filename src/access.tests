@@ -4,7 +4,7 @@ import server/scenarios { TestClient, anonymous }
 import server/two_worlds
 import ../share/reefer { Odor }
 import ./account { joined, signed_in }
-import ./fixtures { accept, dispatcher, offer, offers_seen_by, post, terms }
+import ./fixtures { accept, dispatcher, journey, offer, offers_seen_by, post, terms }
 import ./main { play }
 import ./people { invited }
 import ./state { Goods }
@@ -46,11 +46,12 @@ test "a shipper can't tell the goods, price or odor of another's load on board" 
     (dana, ann, bo) = (dispatcher(), joined("ann"), joined("bo"))
     trip = post(dana)
     accept(dana, [offer(bo, trip, terms("Juice"))])
+    seen = journey(ann, trip)
     _ = worlds.secretly_either(
       owner: ann,
       outsiders: [bo, anonymous()],
-      () => ann.post_call(Server.offers.make(trip, terms("Leeks", odor: :gives, price: 310))),
-      () => ann.post_call(Server.offers.make(trip, terms("Butter", odor: :absorbs, price: 9_000))),
+      () => ann.post_call(Server.offers.make(seen, terms("Leeks", odor: :gives, price: 310))),
+      () => ann.post_call(Server.offers.make(seen, terms("Butter", odor: :absorbs, price: 9_000))),
     )
     accept(dana, offers_seen_by(ann, trip))
     pry(bo, trip)
@@ -61,11 +62,12 @@ test "a shipper can't tell anything that's in another's waiting offer" with scen
   set_time_limit(5m)
   two_worlds.run(play, worlds => {
     (trip, ann, bo) = (post(dispatcher()), joined("ann"), joined("bo"))
+    seen = journey(ann, trip)
     _ = worlds.secretly_either(
       owner: ann,
       outsiders: [bo, anonymous()],
-      () => ann.post_call(Server.offers.make(trip, terms("Peas", pallets: 9, low: -25, high: -18))),
-      () => ann.post_call(Server.offers.make(trip, terms("Wine", pallets: 1, price: 75))),
+      () => ann.post_call(Server.offers.make(seen, terms("Peas", pallets: 9, low: -25, high: -18))),
+      () => ann.post_call(Server.offers.make(seen, terms("Wine", pallets: 1, price: 75))),
     )
     pry(bo, trip, target: offers_seen_by(ann, trip)[0].id)
   })

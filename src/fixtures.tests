@@ -3,7 +3,7 @@ import calls { Seen }
 import time
 import server/scenarios { TestClient }
 import ../share/reefer { Degrees, Load, Odor, Pallets, Range, Trailer }
-import ./offers { Offer, Status, Terms }
+import ./offers { Journey, Offer, Status, Terms }
 import ./people { invited }
 import ./state { Goods, Place, Plan, Price }
 import ./trips { Commitment, TripCard }
@@ -41,9 +41,14 @@ pub fn terms(
   Terms { goods, price, load: Load { pallets, range: Range { low, high }, odor }, note: "" }
 }
 
+pub fn journey(user: TestClient, trip_id: Str) -> Seen<Journey> {
+  Plan { origin, destination, departs, .. } = user.send(Server.trips.one(trip_id)).trip.plan
+  Seen.of(Journey { trip_id, origin, destination, departs })
+}
+
 // Makes an offer, and returns it as its shipper then sees it.
 pub fn offer(shipper: TestClient, trip_id: Str, offered: Terms) -> Offer {
-  shipper.send(Server.offers.make(trip_id, offered))
+  shipper.send(Server.offers.make(journey(shipper, trip_id), offered))
   copy (offers_seen_by(shipper, trip_id).last() else panic("it has just been made"))
 }
 

@@ -45,7 +45,7 @@ fn Model.after(self, step: Step, index: Int) -> Model? {
     (:accept, :waiting) => next.offers[index].1 = :accepted
     (:decline, :waiting) => next.offers[index].1 = :declined(:fit)
     (:take_off, :accepted) => next.offers[index].1 = :waiting
-    (:withdraw, _) => next.offers[index].1 = :withdrawn
+    (:withdraw, :waiting | :accepted) => next.offers[index].1 = :withdrawn
     (:revise(load), status) if status is not :accepted => next.offers[index] = (load, :waiting)
     (:refit(trailer), _) => next.trailer = trailer
     else => return none

@@ -5,7 +5,7 @@ import server/private_rows { Private }
 import ../share/reefer { Load }
 import ./access
 import ./account
-import ./state { Deal, Goods, Note, Price, State }
+import ./state { Deal, Goods, Note, Plan, Price, State }
 
 pub type Status = state.Status
 
@@ -17,6 +17,9 @@ pub data Terms { goods: Goods, price: Price, load: Load, note: Note }
 pub data Offer { key id: Text, terms: Terms, status: Status }
 
 pub data ListedOffer { offer: Offer, shipper: Text, contact: Text }
+
+// What a shipper goes by in making an offer for a trip.
+pub data Journey { key trip_id: Text, origin: Text, destination: Text, departs: Moment }
 
 // This keeps one shipper from burying the others' offers.
 const max_offers_per_trip = 20
@@ -37,9 +40,12 @@ pub fn on_trip(db: State, user: User, trip_id: Str) -> List<ListedOffer> {
 }
 
 // An offer is taken even if it doesn't fit now, since a load on board may yet be taken off.
-export mutation make(user: User, edit db: State, edit tx: Tx, trip_id: Text, terms: Terms) {
+export mutation make(user: User, edit db: State, edit tx: Tx, seen: Seen<Journey>, terms: Terms) {
+  trip_id = seen.value.trip_id
   access.check_may_offer(user)
   trip = access.open_trip(db, trip_id, tx.now)
+  Plan { origin, destination, departs, .. } = trip.plan
+  seen.check_unchanged(Journey { trip_id, origin, destination, departs })
   if access.offers_on(db, user, trip_id).size >= max_offers_per_trip {
     fail calls.invalid(
       "You've made {max_offers_per_trip} offers on this trip. Change one of those instead."
@@ -81,6 +87,10 @@ export mutation withdraw(user: User, edit db: State, edit tx: Tx, seen: Seen<Off
   saved = access.own_offer(db, user, id)
   _ = access.open_trip(db, saved.trip_id, tx.now)
   seen.check_unchanged(shown(db, user, id, saved))
+  if saved.status is :declined(_) | :withdrawn {
+    fail calls.invalid("That offer is already closed.")
+  }
+
   db.set_status(id, :withdrawn)
 }
 

@@ -1,7 +1,8 @@
 import server/scenarios { TestClient, move_clock }
 import ./account { joined }
-import ./fixtures { dispatcher, offer, offers_seen_by, post, terms }
+import ./fixtures { dispatcher, journey, offer, offers_seen_by, plan, post, terms }
 import ./main { play }
+import ./trips
 
 fn goods_seen_by(user: TestClient, trip: Str) -> List<Text> {
   offers_seen_by(user, trip).map(seen => copy seen.terms.goods)
@@ -27,6 +28,8 @@ test "a shipper withdraws an offer, and makes it again on new terms" with scenar
     milk = offer(ann, trip, terms("Milk"))
     ann.send(Server.offers.withdraw(Seen.of(milk)))
     expect offers_seen_by(ann, trip)[0].status == :withdrawn
+    expect ann.send(Server.offers.withdraw(Seen.of(offers_seen_by(ann, trip)[0]))) fails e
+      and e.message == "That offer is already closed."
 
     cream = terms("Cream", pallets: 3, low: 1, high: 2, odor: :absorbs, price: 612.50)
     _ = ann.send(Server.offers.revise(milk.id, Edit.of(milk.terms, cream)))
@@ -70,5 +73,18 @@ test "a shipper's twenty offers don't use up anyone else's" with scenarios {
     expect offer(ann, trip, terms("Milk")) fails e
       and e.message.starts_with("You've made 20 offers")
     expect offer(joined("bo"), trip, terms("Eggs")).status == :waiting
+  })
+}
+
+test "an offer isn't made for a route or a time that its shipper hasn't seen" with scenarios {
+  changed = each(plan(destination: "Reno"), plan(departs: "2027-03-09T06:00:00Z"))
+  play(() => {
+    (dana, ann) = (dispatcher(), joined("ann"))
+    trip = post(dana)
+    seen = journey(ann, trip)
+    _ = dana.send(Server.trips.update(trip, Edit.of(plan(), changed)))
+    expect ann.send(Server.offers.make(seen, terms("Milk"))) fails e
+      and e.message.contains("has changed")
+    expect goods_seen_by(dana, trip).is_empty()
   })
 }

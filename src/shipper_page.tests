@@ -1,11 +1,12 @@
 // What a shipper does and sees on a trip's screen.
-import calls { Seen }
+import calls { Edit, Seen }
 import test_tabs { BrowserTab, css }
 import server/scenarios { move_clock, wait }
 import ./account { joined }
 import ./decisions
-import ./fixtures { accept, dispatcher, offer, offers_seen_by, post, statuses, terms }
+import ./fixtures { accept, dispatcher, offer, offers_seen_by, plan, post, statuses, terms }
 import ./main { play }
+import ./trips
 
 fn fill_in_offer(tab: BrowserTab) {
   tab.click("Offer a load")
@@ -75,6 +76,22 @@ test "a shipper is warned of a clash, and a lost reply makes one offer" with sce
     tab.click("Send offer")
     wait(20s)
     expect statuses(ann, trip) == [:waiting] and tab.count(css(".load")) == 1
+  })
+}
+
+test "a shipper is stopped once if the route changes as they type" with scenarios, test_tabs {
+  play(() => {
+    (dana, ann) = (dispatcher(), joined("ann"))
+    trip = post(dana)
+    tab = ann.open_tab("/trips/{trip}")
+    fill_in_offer(tab)
+    tab.click("Neither")
+    _ = dana.send(Server.trips.update(trip, Edit.of(plan(), plan(destination: "Reno"))))
+    wait(3s)
+    tab.click("Send offer")
+    expect statuses(ann, trip).is_empty() and tab.has_text(css("dialog"), "Fresno → Reno")
+    tab.click("Send offer")
+    expect statuses(ann, trip) == [:waiting]
   })
 }
 

@@ -1,22 +1,30 @@
 // The dialogs in which a shipper makes an offer and changes one.
+import calls
 import editing { Draft }
 import widgets/dialog
 import ../../share/reefer { Load, Room }
 import ../../share/wording
-import ../../src/offers { Offer, Terms }
+import ../../src/offers { Journey, Offer, Terms }
 import ../../src/trips { TripCard }
 import ./form_parts { FormButtons, OdorChoice, RangeFields }
+import ./formats
 import ./layout { Field }
 
 pub view NewOfferDialog(trip: TripCard, on.close) {
   var draft = Draft<Terms>.blank()
+  live decision = calls.deciding_on(Journey {
+    trip_id: trip.id,
+    origin: trip.plan.origin,
+    destination: trip.plan.destination,
+    departs: trip.plan.departs,
+  })
 
   <dialog.Dialog class="form-dialog" aria-label="Offer a load" on.close={on.close()}>
     <form
       edits={edit @draft}
       key={trip.id}
       on.submit={
-        await Server.offers.make(trip.id, form)
+        await Server.offers.make(@decision.seen, form)
         on.close()
       }
     >
@@ -47,6 +55,7 @@ pub view ReviseOfferDialog(trip: TripCard, offer: Offer, on.close) {
 }
 
 view TermsFields(trip: TripCard, edit terms: Draft<Terms>) {
+  <p class="muted">"{formats.route(trip.plan)}, {formats.departure(trip.plan.departs)}"</p>
   <Field label="Goods" value={edit @terms.goods} required autofocus/>
   <div class="fields">
     <Field label="Pallets" type="number" value={edit @terms.load.pallets} required/>
