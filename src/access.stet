@@ -1,5 +1,5 @@
 // Who may see and do what. Queries and mutations get their rows from these functions, and don't
-// test the user themselves. An export that's only for dispatchers takes `Staff`.
+// test the user themselves. Those that change a trip's plan take `Staff` instead.
 import calls
 import server/backend { User }
 import server/private_rows { Private }

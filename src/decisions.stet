@@ -6,7 +6,7 @@ import ../share/declining { Reason }
 import ../share/wording
 import ./access
 import ./notices
-import ./offers { Offer, Status, Terms }
+import ./offers { Offer, Status }
 import ./state { State }
 
 // Accepts all of these offers, or none of them.

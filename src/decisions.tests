@@ -4,6 +4,7 @@ import server/scenarios { TestClient, kill, move_clock, power_loss, start }
 import ./account { joined }
 import ./fixtures { accept, dispatcher, offer, offers_seen_by, plan, post, statuses, terms }
 import ./main { play }
+import ./offers { Terms }
 import ./trips
 
 fn left(user: TestClient, trip: Str) -> (Int, Int, Int) {

@@ -15,7 +15,7 @@ import server/saved_state
 import ./access
 import ./people
 import ./routes
-import ./secrecy
+import ./secrecy  // so that its claims are proved
 import ./state { database }
 
 // Only access.read_deal can look at an offer's goods and price.

@@ -13,14 +13,11 @@ pub State is saved_state.Stored {
   fn rules(before: State, after: State, edit tx: saved_state.Tx) {
     // A new table won't compile until it's listed here. Give it a rule, or write `name: _`.
     State { names, trips, offers, deals } = after
+    is_dispatcher = tx.role >= Role.dispatcher.rank()
 
     only_own_name = names.all_changes(before.names, (member_id, _, _) => member_id == tx.user_id)
-    tx.guard_rule(
-      "only staff can set someone else's name",
-      only_own_name or tx.role >= Role.dispatcher.rank(),
-    )
+    tx.guard_rule("only staff can set someone else's name", only_own_name or is_dispatcher)
 
-    is_dispatcher = tx.role >= Role.dispatcher.rank()
     keeps_plans = trips.all_changes(before.trips, (_, old_trip, new_trip) => {
       old_trip?.plan == new_trip?.plan and old_trip?.is_canceled == new_trip?.is_canceled
     })

@@ -6,8 +6,8 @@ import server/members
 import server/private_rows { Private }
 import server/saved_state
 import server/store
-import ../share/reefer { Load, Room, Trailer }
 import ../share/declining { Reason }
+import ../share/reefer { Load, Room, Trailer }
 import ./roles { Role }
 
 // A form shows the message that follows each `where`.
@@ -37,7 +37,12 @@ pub fn Trip.room(self) -> Room {
   @plan.trailer.room_left(@aboard.values()) else panic("the type rules that out")
 }
 
-pub fn Trip.is_open(self, now: Moment) -> Bool { not @is_canceled and now < @plan.departs }
+pub fn Trip.is_open(self, now: Moment) -> Bool {
+  // The rules and the mutations both call this, so only this claim would notice a mistake in it.
+  claim if @is_canceled or now >= @plan.departs { not result } else { result }
+
+  not @is_canceled and now < @plan.departs
+}
 
 pub data TripIndexes { departs: store.Index<Moment> }
 
