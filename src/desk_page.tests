@@ -5,7 +5,7 @@ import server/scenarios { move_clock, wait }
 import ./account { joined }
 import ./fixtures { busy_trip, dispatcher, offer, post, statuses, terms }
 import ./main { play }
-import ./offers
+import ./offers { Terms }
 
 fn goods_in(tab: BrowserTab, list: Str) -> List<Text> { tab.texts(css("#{list} h3")) }
 
@@ -63,6 +63,25 @@ test "accepting a load shuts others out, until it's taken off" with scenarios, t
     tab.click("Yes, take it off")
     expect goods_in(tab, "waiting") == ["Butter", "Onions", "Eggs", "Tulips"]
     expect goods_in(tab, "closed") == ["Wine"] and summary(tab)[0] == "0 to 10 °C"
+  })
+}
+
+test "a row has all of an offer, and the gauges follow what's accepted" with scenarios, test_tabs {
+  play(() => {
+    dana = dispatcher()
+    trip = post(dana)
+    leeks = terms("Leeks", pallets: 3, low: 0, high: 4, odor: :gives)
+    _ = offer(joined("ann"), trip, Terms { ..leeks, note: "Dock 4, before noon" })
+    tab = dana.open_tab("/trips/{trip}")
+    expect tab.texts(css(".needs > span, .load .note, .price"))
+      == ["0 to 4 °C", "3 pallets", "Gives off odors", "Dock 4, before noon", "$500"]
+    expect tab.attribute(css(".shipper"), "title") == "ann@example.com"
+
+    tab.click("Accept: Leeks")
+    expect tab.count(css(".floor > span")) == 10 and tab.count(css(".floor > .taken")) == 3
+
+    // The scale has 61 degrees, of which 30 are below 0.
+    expect tab.attribute(css(".thermometer > span"), "style") == "left: 49.18%; width: 8.2%;"
   })
 }
 

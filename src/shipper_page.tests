@@ -6,7 +6,7 @@ import ./account { joined }
 import ./decisions
 import ./fixtures { accept, dispatcher, offer, offers_seen_by, plan, post, statuses, terms }
 import ./main { play }
-import ./trips
+import ./trips { Plan }
 
 fn fill_in_offer(tab: BrowserTab) {
   tab.click("Offer a load")
@@ -76,6 +76,17 @@ test "a shipper is warned of a clash, and a lost reply makes one offer" with sce
     tab.click("Send offer")
     wait(20s)
     expect statuses(ann, trip) == [:waiting] and tab.count(css(".load")) == 1
+  })
+}
+
+test "a shipper is told the trip's note, and warned of its own freight" with scenarios, test_tabs {
+  play(() => {
+    trip = post(dispatcher(), Plan { ..plan(odor: :gives), note: "Loading closes at 5" })
+    tab = joined("ann").open_tab("/trips/{trip}")
+    expect tab.is_visible("Loading closes at 5") and tab.is_visible("No absorbers")
+    fill_in_offer(tab)
+    tab.click("Absorbs odors")
+    expect tab.has_text(css(".verdict"), "It absorbs odors, and goods on board give them off.")
   })
 }
 
