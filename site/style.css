@@ -53,6 +53,7 @@ fieldset .fields { grid-template-columns: 1fr 1fr }
 
 /* Lists of loads. The heading and each row have the same columns, so the bars line up with the scale. */
 .loads { display: grid; gap: 0; border: 0; padding: 0 }
+.loads > .empty { max-width: none; padding: 1.25rem; border: 1px dashed var(--border); border-radius: var(--radius) }
 .loads > ul { margin: 0; padding: 0; list-style: none; border: 1px solid var(--border); border-radius: var(--radius); background: var(--card) }
 .load-heading, .load { display: grid; grid-template-columns: minmax(0, 17.5rem) minmax(0, 1fr) minmax(0, 16rem) 10.5rem; column-gap: 1.25rem; padding-inline: 1rem }
 .load-heading { align-items: end; margin-bottom: 0.5rem; border-inline: 1px solid transparent }
@@ -91,7 +92,10 @@ fieldset .fields { grid-template-columns: 1fr 1fr }
 .shut-out li { margin: 0 }
 .shut-out + .link { margin-inline-start: 1.375rem }
 .suggestion { margin-top: 2rem; display: flex; flex-wrap: wrap; align-items: center; gap: 0.75rem; padding: 0.875rem 1rem; border-radius: var(--radius); background: color-mix(in srgb, var(--primary) 10%, var(--card)) }
-.suggestion > svg { color: var(--primary-text) }
+.suggestion h2 { display: flex; align-items: center; gap: 0.5rem }
+.suggestion ul { display: flex; flex-wrap: wrap; gap: 0.375rem; max-width: none; margin: 0.5rem 0; padding: 0; list-style: none }
+.suggestion li { margin: 0; padding: 0.125rem 0.5rem; border-radius: var(--radius); background: var(--card) }
+.suggestion svg { color: var(--primary-text) }
 .suggestion > div { flex: 1 1 14rem; min-width: 0; overflow-wrap: anywhere }
 .suggestion :is(h2, p) { margin: 0 }
 .load > *, .bar { transition: opacity 120ms }

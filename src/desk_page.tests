@@ -91,9 +91,12 @@ test "the best-paying mix is suggested, and accepted in one press" with scenario
     tab = dana.open_tab("/trips/{busy_trip(dana, joined("ann"), joined("bo"))}")
 
     // Onions pay the most, but with Tulips they only come to $1,510.
-    expect tab.texts(css(".suggestion h2, .suggestion p")) == [
+    expect tab.texts(css(".suggestion h2, .suggestion li, .suggestion p")) == [
       "Best-paying mix: $1,930",
-      "Butter, Eggs, and Tulips. Would leave 3 to 4 °C and no spaces.",
+      "Butter, $980 (ann)",
+      "Eggs, $540 (ann)",
+      "Tulips, $410 (bo)",
+      "Would leave 3 to 4 °C and no spaces.",
     ]
     tab.click("Accept this mix")
     expect summary(tab) == ["3 to 4 °C", "0 of 12", "No givers", "$2,550"]

@@ -41,7 +41,7 @@ pub view Desk(trip: TripCard, room: Room, offers: List<ListedOffer>) {
       <AboardRow listed={listed} trip={trip} chart={@chart}/>
     }
   </LoadList>
-  if @candidates.size > 1 { <Suggestion room={room} candidates={@candidates}/> }
+  if @candidates.size > 1 { <Suggestion room={room} waiting={@waiting}/> }
   if trip.stage is :open {
     <LoadList
       id="waiting"
