@@ -12,7 +12,7 @@ It's written in Stet, and its tests and `stet run --watch` need Node 22.15 or la
 
     ADMIN_EMAIL=you@example.com ADMIN_PASSWORD=a-long-password stet run --watch
 
-Open http://127.0.0.1:8081 and sign in as that admin, who can post trips and, under People, invite dispatchers. Anyone else who joins is a shipper. Their code is printed, as all mail is until you set up a relay. Admins can demote or disable each other.
+Open http://127.0.0.1:8081 and sign in as that admin, who can post trips and, under People, invite dispatchers. Anyone else who joins is a shipper. `stet run` prints their code to join, and all other mail. A built server needs the mail settings below, or SMTP=log. Admins can demote or disable each other.
 
     stet prove --thorough
     stet test --thorough --scripts
