@@ -60,10 +60,9 @@ pub State is saved_state.Stored {
     proved require kept_only_open_trips
   }
 
-  // A release also tests these on the rows that it starts with. Together they say that a trip's
-  // `aboard` is exactly its accepted offers, so what Trip's type says of one is true of the other.
+  // A release also tests these on the rows that it starts with.
   fn invariants(before: State, after: State, edit checks: saved_state.Checks) {
-    State { trips, offers, .. } = after
+    State { trips, offers, deals, .. } = after
 
     offers_agree = offers.all_changes(before.offers, (id, _, _) => after.agrees_with_trip(id))
     kept_offers_agree =
@@ -79,7 +78,72 @@ pub State is saved_state.Stored {
 
     kept_trips_agree = checks.keeps_rule("a load only goes on or off with its offer", trips_agree)
     proved require kept_trips_agree
+
+    deals_agree = offers.all_changes(before.offers, (id, old_offer, new_offer) => {
+      old_offer?.shipper_id == new_offer?.shipper_id or after.agrees_with_deal(id)
+    }) and deals.all_changes(before.deals, (id, _, _) => after.agrees_with_deal(id))
+
+    kept_deals_agree =
+      checks.keeps_rule("each offer has a deal, which is its shipper's", deals_agree)
+    proved require kept_deals_agree
+
+    // Those only look at the rows that changed. This shows that they miss nothing about the rest.
+    all_agree = offers_agree and trips_agree and deals_agree
+    proved require if before.is_valid() and checks.have_passed() and all_agree { after.is_valid() }
   }
+}
+
+// What's true of all the saved rows, whatever has happened. A trip's `aboard` is exactly its
+// accepted offers, so what Trip's type says of one is true of the other.
+pub spec fn State.is_valid(self) -> Bool {
+  @deals_match_offers() and @trips_match_offers() and @loads_have_offers()
+}
+
+spec fn State.deals_match_offers(self) -> Bool {
+  every id: Text { @offers.row(id)?.shipper_id == @deals.row(id)?.owner }
+}
+
+spec fn State.trips_match_offers(self) -> Bool {
+  every id: Text {
+    if @offers.row(id) is some(offer) {
+      @trips.row(offer.trip_id) is some(trip)
+        and trip.aboard.get(id) == if offer.status is :accepted { some(offer.load) } else { none }
+    }
+  }
+}
+
+spec fn State.loads_have_offers(self) -> Bool {
+  every trip_id: Text {
+    every id: Text {
+      if @trips.row(trip_id) is some(trip) and trip.aboard.has(id) {
+        @offers.row(id)?.trip_id == trip_id
+      }
+    }
+  }
+}
+
+pub proof fn new_state_is_valid() { claim State {}.is_valid() }
+
+// The harm, as a shipper would put it. If they've been told that their load is accepted, every
+// degree of the trip's range is safe for it, and nothing that it rides with taints it.
+pub proof fn accepted_load_is_safe(db: State, id: Text, other_id: Text) {
+  require db.is_valid()
+  claim if db.offers.row(id) is some(offer) and offer.status is :accepted {
+    db.trips.row(offer.trip_id) is some(trip)
+      and offer.load.range.low <= trip.room().range.low
+      and trip.room().range.high <= offer.load.range.high
+      and if offer.load.odor is :absorbs {
+        trip.plan.trailer.odor is not :gives
+          and if db.offers.row(other_id) is some(other) and other.trip_id == offer.trip_id {
+            other.status is not :accepted or other.load.odor is not :gives
+          }
+      }
+  }
+
+  offer = db.offers.row(id) else return
+  trip = db.trips.row(offer.trip_id) else return
+  prove reefer.suits_all(trip.room().range.low, trip.plan.trailer, trip.aboard.values())
+  prove reefer.suits_all(trip.room().range.high, trip.plan.trailer, trip.aboard.values())
 }
 
 // The second invariant, in the form that a loop over several offers has to keep.
@@ -102,6 +166,10 @@ fn State.agrees_with_trip(self, offer_id: Str) -> Bool {
   } else {
     not trip.aboard.has(offer_id)
   }
+}
+
+fn State.agrees_with_deal(self, offer_id: Str) -> Bool {
+  @offers.get(offer_id)?.shipper_id == @deals.get(offer_id)?.owner
 }
 
 fn State.is_settled(self, offer_id: Str, trip_id: Str) -> Bool {

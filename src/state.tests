@@ -118,3 +118,12 @@ test "a load only goes on or off with its offer" {
   expect broken_rule("bo", db => db.trips.put("denver", trip))
     == "a load only goes on or off with its offer"
 }
+
+test "each offer has a deal, which is its shipper's" {
+  rule = "each offer has a deal, which is its shipper's"
+  expect broken_rule("ann", db => db.deals.remove("milk")) == rule
+  expect broken_rule("ann", db => {
+    add_offer(edit db, "new", "ann")
+    db.deals.remove("new")
+  }) == rule
+}
