@@ -15,6 +15,7 @@ export mutation accept(user: User, edit db: State, edit tx: Tx, seen: Seen<List<
   seen.check_unchanged(saved)
   for offer in saved {
     invariant db.moved_loads_with_offers(old db)
+    invariant every id: Text { db.trips.row(id)?.plan == (old db).trips.row(id)?.plan }
 
     put_on_board(edit db, user, tx.now, offer)
     notices.tell_shipper(db, edit tx, offer.id, :decided)

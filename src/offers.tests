@@ -1,7 +1,8 @@
 import server/scenarios { TestClient, move_clock }
-import ./account { joined }
+import ./account { joined, signed_in }
 import ./fixtures { dispatcher, journey, offer, offers_seen_by, plan, post, terms }
 import ./main { play }
+import ./people { invited }
 import ./trips
 
 fn goods_seen_by(user: TestClient, trip: Str) -> List<Text> {
@@ -51,6 +52,20 @@ test "nobody else can change or withdraw an offer, even a dispatcher" with scena
       expect other.send(Server.offers.revise(milk.id, Edit.of(milk.terms, terms("Eggs")))) fails e
         and e.kind is :not_found
     }
+  })
+}
+
+test "a shipper who is made a dispatcher can withdraw an offer, but not change it" with scenarios {
+  play(() => {
+    (admin, (ann, ann_id)) = (signed_in("admin"), invited("ann"))
+    trip = post(admin)
+    milk = offer(ann, trip, terms("Milk"))
+    admin.send(Server.people.set_role(ann_id, :dispatcher))
+    promoted = signed_in("ann")
+    expect promoted.send(Server.offers.revise(milk.id, Edit.of(milk.terms, terms("Eggs")))) fails e
+      and e.message == "Only shippers can offer loads."
+    promoted.send(Server.offers.withdraw(Seen.of(milk)))
+    expect offers_seen_by(admin, trip) == [Offer { ..milk, status: :withdrawn }]
   })
 }
 

@@ -28,6 +28,18 @@ pub State is saved_state.Stored {
     )
     proved require kept_plans
 
+    // An offer is never removed, so a trip that has had one still does.
+    keeps_routes = trips.all_changes(before.trips, (id, old_trip, new_trip) => {
+      (old_trip?.plan.origin == new_trip?.plan.origin
+          and old_trip?.plan.destination == new_trip?.plan.destination)
+        or old_trip is none
+        or offers.count_by(it => it.trip, id) == 0
+    })
+
+    kept_routes =
+      tx.keeps_rule("a trip's route doesn't change once it has had an offer", keeps_routes)
+    proved require kept_routes
+
     only_own_offers = offers.all_changes(before.offers, (_, old_offer, new_offer) => {
       may_change_offer(tx.user_id, is_dispatcher, old_offer, new_offer)
     })
@@ -39,6 +51,16 @@ pub State is saved_state.Stored {
       only_own_offers and only_own_deals,
     )
     proved require kept_offers
+
+    // A shipper who has been made a dispatcher still owns their offers, and can only withdraw them.
+    sets_no_terms = deals.all_changes(before.deals, (_, _, _) => false)
+      and offers.all_changes(before.offers, (_, old_offer, new_offer) => {
+        old_offer is some(was) and new_offer is some(offer) and not is_offered_anew(was, offer)
+      })
+
+    kept_roles_apart =
+      tx.keeps_rule("dispatchers don't make offers", not is_dispatcher or sets_no_terms)
+    proved require kept_roles_apart
 
     keeps_accepted_deals = deals.all_changes(before.deals, (id, _, _) => {
       offers.get(id)?.status == :waiting and before.offers.get(id)?.status != :accepted
@@ -195,6 +217,10 @@ fn may_change_offer(
     (_, :waiting) => is_own
     else => offer == previous
   }
+}
+
+fn is_offered_anew(was: Offer, offer: Offer) -> Bool {
+  offer.load != was.load or (was.status is :declined(_) | :withdrawn and offer.status is :waiting)
 }
 
 fn is_on_open_trip(before: State, after: State, offer_id: Str, now: Moment) -> Bool {

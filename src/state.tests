@@ -13,6 +13,15 @@ fn sample_state() -> State {
   sample.set_status("eggs", :accepted)
   add_offer(edit sample, "old", "ann")
   sample.set_status("old", :withdrawn)
+  sample.trips.insert("empty", Trip { plan: plan() })
+  sample.trips.insert("deserted", Trip { plan: plan() })
+  add_offer(edit sample, "dropped", "ann", trip_id: "deserted")
+  sample.set_status("dropped", :withdrawn)
+
+  // Dana made these while she was a shipper.
+  add_offer(edit sample, "ham", "dana")
+  add_offer(edit sample, "jam", "dana")
+  sample.set_status("jam", :withdrawn)
   sample
 }
 
@@ -58,6 +67,15 @@ test "only a dispatcher posts, edits or cancels a trip" {
     == "only a dispatcher posts, edits or cancels a trip"
 }
 
+test "a trip's route doesn't change once it has had an offer" {
+  rerouted = each(plan(destination: "Reno"), Plan { ..plan(), origin: "Reno" })
+  offered_on = each("denver", "deserted")
+  expect broken_rule("dana", db => _ = db.trips.update("empty", it => { it.plan = rerouted }))
+    is none
+  expect broken_rule("dana", db => _ = db.trips.update(offered_on, it => { it.plan = rerouted }))
+    == "a trip's route doesn't change once it has had an offer"
+}
+
 const who_changes_offers =
   "only its shipper sets an offer's terms, and only a dispatcher decides on it"
 
@@ -72,6 +90,16 @@ test "only its shipper makes, changes or withdraws an offer" {
   expect broken_rule(other, db => force_status(edit db, "milk", :withdrawn)) == rule
   expect broken_rule(other, db => db.offers.remove("milk")) == rule
   expect broken_rule(other, db => _ = db.offers.update("milk", it => { it.load.pallets = 1 }))
+    == rule
+}
+
+test "dispatchers don't make offers" {
+  rule = "dispatchers don't make offers"
+  expect broken_rule("dana", db => db.set_status("ham", :withdrawn)) is none
+  expect broken_rule("dana", db => add_offer(edit db, "new", "dana")) == rule
+  expect broken_rule("dana", db => db.set_status("jam", :waiting)) == rule
+  expect broken_rule("dana", db => set_price(edit db, "ham", "dana", 1)) == rule
+  expect broken_rule("dana", db => _ = db.offers.update("ham", it => { it.load.pallets = 1 }))
     == rule
 }
 
