@@ -3,19 +3,40 @@
 import calls { Seen }
 import server/backend { Tx, User }
 import ../share/declining { Reason }
+import ../share/reefer
 import ../share/wording
 import ./access
 import ./notices
-import ./offers { Offer, Status }
+import ./offers { is_saved, Offer, Status }
+import ./roles { Role }
 import ./state { State }
 
 // Accepts all of these offers, or none of them.
 export mutation accept(user: User, edit db: State, edit tx: Tx, seen: Seen<List<Offer>>) {
+  // What goes on board is what the dispatcher saw, and nothing else does.
+  claim if succeeds {
+    every offer in seen.value {
+      offer.status is :waiting
+        and is_saved(old db, offer)
+        and is_saved(db, Offer { ..offer, status: :accepted })
+    }
+  }
+
+  claim if succeeds {
+    every id: Text {
+      (any offer in seen.value { offer.id == id }) or db.offers.row(id) == (old db).offers.row(id)
+    }
+  }
+
+  // A waiting load that fits is never refused.
+  claim if seen.value is [offer] and may_accept(old db, user, old tx.now, offer) { succeeds }
+
   saved = seen.value.map(offer => current(db, user, tx.now, offer.id, expected: :waiting))
   seen.check_unchanged(saved)
-  for offer in saved {
+  for done, offer in saved {
+    invariant done > 0 or identical(db, old db)
+    invariant has_only_accepted(db, old db, saved[..done])
     invariant db.moved_loads_with_offers(old db)
-    invariant every id: Text { db.trips.row(id)?.plan == (old db).trips.row(id)?.plan }
 
     put_on_board(edit db, user, tx.now, offer)
     notices.tell_shipper(db, edit tx, offer.id, :decided)
@@ -41,8 +62,37 @@ export mutation take_off(user: User, edit db: State, edit tx: Tx, seen: Seen<Off
   notices.tell_shipper(db, edit tx, seen.value.id, :decided)
 }
 
+spec fn may_accept(db: State, user: User, now: Moment, offer: Offer) -> Bool {
+  user.role >= Role.dispatcher.rank()
+    and offer.status is :waiting
+    and is_saved(db, offer)
+    and db.offers.row(offer.id) is some(saved)
+    and db.trips.row(saved.trip_id) is some(trip)
+    and trip.is_open(now)
+    and reefer.can_ride_together(trip.plan.trailer, trip.aboard.values() + [offer.terms.load])
+}
+
+// Whether these offers have been accepted since `before`, and no other offer, deal or plan has
+// changed.
+spec fn has_only_accepted(db: State, before: State, done: [Offer]) -> Bool {
+  identical(db.deals, before.deals)
+    and (every id: Text { db.trips.row(id)?.plan == before.trips.row(id)?.plan })
+    and every id: Text {
+      if done.any(it => it.id == id) {
+        before.offers.row(id) is some(was)
+          and db.offers.row(id) == state.Offer { ..was, status: :accepted }
+      } else {
+        db.offers.row(id) == before.offers.row(id)
+      }
+    }
+}
+
 // Returns the offer as it is now, or says what has become of it.
 fn current(db: State, user: User, now: Moment, id: Str, expected: Status) -> Offer {
+  claim if succeeds {
+    result.id == id and result.status == expected and is_saved(db, result)
+  }
+
   saved = access.offer_to_decide(db, user, id)
   _ = access.open_trip(db, saved.trip_id, now)
   offer = offers.shown(db, user, id, saved)
@@ -70,5 +120,5 @@ fn put_on_board(edit db: State, user: User, now: Moment, offer: Offer) {
     )
   }
 
-  db.set_status(offer.id, :accepted)
+  db.accept(offer.id)
 }

@@ -13,6 +13,7 @@ import server/http
 import server/private_rows
 import server/saved_state
 import ./access
+import ./decisions
 import ./people
 import ./routes
 import ./secrecy  // so that its claims are proved
@@ -20,6 +21,9 @@ import ./state { database }
 
 // Only access.read_deal can look at an offer's goods and price.
 claim never uses private_rows.read_as except [access.read_deal]
+
+// Only decisions.accept puts a load on board, and it claims to check the terms that were seen.
+claim never uses state.State.accept except [decisions.accept]
 
 fn main() {
   system.private_file_modes()  // so that this machine's other users can't read what it saves

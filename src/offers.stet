@@ -24,6 +24,15 @@ pub data Journey { key trip_id: Text, origin: Text, destination: Text, departs: 
 // This keeps one shipper from burying the others' offers.
 const max_offers_per_trip = 20
 
+// Whether this is just how the offer is saved.
+pub spec fn is_saved(db: State, offer: Offer) -> Bool {
+  Terms { goods, price, load, note } = offer.terms
+  db.offers.row(offer.id) is some(saved)
+    and (saved.load, saved.status) == (load, offer.status)
+    and db.deals.row(offer.id) is some(stored)
+    and stored == Private(stored.owner, Deal { goods, price, note })
+}
+
 // Call this only for an offer that access.stet has given to `user`.
 pub fn shown(db: State, user: User, id: Str, saved: state.Offer) -> Offer {
   stored = db.deals.get(id) else panic("every offer has a deal")

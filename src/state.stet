@@ -97,23 +97,27 @@ pub const store_options: saved_state.Options = saved_state.Options {
 
 // ## Changing rows
 
-// Saves an offer, and puts its load on its trip or takes it off to match.
+// Marks an offer as accepted, and puts its load on its trip.
+pub fn State.accept(edit self, id: Str) {
+  proved require if @offers.row(id) is some(it) { @has_room_for(it) }
+
+  offer = @offers.get(id) else panic("the caller has found it")
+  trip = @trips.get(offer.trip_id) else panic("a trip is never removed")
+  @trips.put(offer.trip_id, Trip { ..trip, aboard: trip.loads_with(id, offer.load) })
+  @offers.put(id, Offer { ..offer, status: :accepted })
+}
+
+// Saves an offer that isn't accepted, and takes its load off its trip if it was on board.
 pub fn State.put_offer(edit self, id: Str, take offer: Offer) {
-  proved require if offer.status is :accepted { @has_room_for(offer) }
+  proved require offer.status is not :accepted
 
   trip = @trips.get(offer.trip_id) else panic("a trip is never removed")
-  aboard = if offer.status is :accepted {
-    trip.loads_with(id, offer.load)
-  } else {
-    trip.loads_without(id)
-  }
-
-  @trips.put(offer.trip_id, Trip { ..trip, aboard })
+  @trips.put(offer.trip_id, Trip { ..trip, aboard: trip.loads_without(id) })
   @offers.put(id, offer)
 }
 
 pub fn State.set_status(edit self, id: Str, status: Status) {
-  proved require if status is :accepted and @offers.row(id) is some(it) { @has_room_for(it) }
+  proved require status is not :accepted
 
   offer = @offers.get(id) else panic("the caller has found it")
   @put_offer(id, Offer { ..offer, status })

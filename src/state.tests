@@ -10,7 +10,7 @@ fn sample_state() -> State {
   add_offer(edit sample, "milk", "ann")
   add_offer(edit sample, "late", "ann", trip_id: "gone")
   add_offer(edit sample, "eggs", "ann")
-  sample.set_status("eggs", :accepted)
+  sample.accept("eggs")
   add_offer(edit sample, "old", "ann")
   sample.set_status("old", :withdrawn)
   sample.trips.insert("empty", Trip { plan: plan() })
@@ -33,6 +33,10 @@ fn add_offer(edit db: State, id: Str, shipper_id: Str, trip_id: Str = "denver") 
 
 fn set_price(edit db: State, id: Str, owner: Str, price: Price) {
   db.deals.put(id, Private(owner, Deal { goods: "Milk", price, note: "" }))
+}
+
+fn decide(edit db: State, id: Str, status: Status) {
+  if status is :accepted { db.accept(id) } else { db.set_status(id, status) }
 }
 
 // This leaves the trip as it is, unlike State.set_status.
@@ -114,12 +118,12 @@ test "nothing changes once a trip has closed" {
 test "only a dispatcher decides on an offer, and only as it was offered" {
   (id, status) =
     each(("milk", Status.accepted), ("milk", Status.declined(:price)), ("eggs", Status.waiting))
-  expect broken_rule("dana", db => db.set_status(id, status)) is none
-  expect broken_rule("ann", db => db.set_status(id, status)) == who_changes_offers
-  expect broken_rule("dana", db => db.set_status("old", status)) == who_changes_offers
+  expect broken_rule("dana", db => decide(edit db, id, status)) is none
+  expect broken_rule("ann", db => decide(edit db, id, status)) == who_changes_offers
+  expect broken_rule("dana", db => decide(edit db, "old", status)) == who_changes_offers
   expect broken_rule("dana", db => {
     _ = db.offers.update(id, it => { it.load.range.high = 9 })
-    db.set_status(id, status)
+    decide(edit db, id, status)
   }) == who_changes_offers
 }
 
