@@ -40,17 +40,41 @@ pub fn open_trip(db: State, id: Str, now: Moment) -> Trip {
 // Returns the offers on a trip that `user` may see, with their ids, oldest first.
 pub fn offers_on(db: State, user: User, trip_id: Str) -> List<(Text, Offer)> {
   claim is_dispatcher(user) or every entry in result { entry.1.shipper_id == user.id }
+  claim lists_just(db, result, offer => {
+    offer.trip_id == trip_id
+      and (user.role >= Role.dispatcher.rank() or offer.shipper_id == user.id)
+  })
 
   all = db.offers.all_with_key(it => it.trip, trip_id).to_list()
+  prove every j in 0..all.size {
+    every i in 0..j { all[i].0 < all[j].0 }
+  }
+
   all.filter(((_, offer)) => is_dispatcher(user) or offer.shipper_id == user.id)
 }
 
 pub fn own_offers(db: State, user: User) -> List<(Text, Offer)> {
+  claim lists_just(db, result, offer => offer.shipper_id == user.id)
+
   db.offers.all_with_key(it => it.shipper, user.id).to_list()
+}
+
+// Whether `listed` has each saved offer that's wanted, in the order of their ids, and nothing else.
+pub spec fn lists_just(db: State, listed: [(Text, Offer)], is_wanted: fn(Offer) -> Bool) -> Bool {
+  (every j in 0..listed.size {
+    every i in 0..j { listed[i].0 < listed[j].0 }
+  })
+    and (every (id, offer) in listed { db.offers.row(id) == offer and is_wanted(offer) })
+    and every id: Text {
+      if db.offers.row(id) is some(offer) and is_wanted(offer) { listed.has((id, offer)) }
+    }
 }
 
 // Someone else's offer gets the same refusal as one that doesn't exist.
 pub fn own_offer(db: State, user: User, id: Str) -> Offer {
+  claim succeeds == (db.offers.row(id)?.shipper_id == user.id)
+  claim if succeeds { db.offers.row(id) == result }
+
   if db.offers.get(id) is some(offer) and offer.shipper_id == user.id { return offer }
   fail calls.not_found("There's no such offer.")
 }
