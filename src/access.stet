@@ -16,6 +16,25 @@ pub fn trip(db: State, id: Str) -> Trip {
   db.trips.get(id) else fail calls.not_found("There's no such trip.")
 }
 
+// Returns the trips that are open, with their ids, soonest first.
+pub fn open_trips(db: State, now: Moment) -> List<(Text, Trip)> {
+  claim every (id, found) in result {
+    identical(db.trips.row(id), some(found)) and found.is_open(now)
+  }
+
+  claim every id: Text {
+    if db.trips.row(id) is some(found) and found.is_open(now) {
+      any entry in result { entry.0 == id }
+    }
+  }
+
+  claim every j in 0..result.size {
+    every i in 0..j { result[i].1.plan.departs <= result[j].1.plan.departs }
+  }
+
+  db.trips.all_by(it => it.departs).after(now).to_list()
+}
+
 pub fn closed_trips(db: State, user: User, now: Moment) -> List<(Text, Trip)> {
   if not is_dispatcher(user) { fail calls.forbidden("Only dispatchers can see past trips.") }
   db.trips.all().to_list().filter(((_, found)) => not found.is_open(now))

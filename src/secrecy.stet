@@ -1,73 +1,174 @@
-// Proofs that a shipper can't learn another's goods or price. Nothing calls these. Each asks a
-// query, swaps someone else's deal for any other, asks again, and claims that the two answers are
-// the same, even if they're refusals.
+// Proofs that a shipper learns nothing of another's offers, beyond the range and the spaces that
+// are left on a trip. Nothing calls these. Each takes two states that differ in any other way,
+// makes the same call on both, and claims that the two answers are the same, even if they're
+// refusals.
 import extra/data_table { Query }
 import server/backend { Now, User }
 import server/private_rows { Private }
+import ./access
 import ./history
+import ./offers
 import ./roles { Role }
-import ./state { Deal, State }
+import ./state { Deal, Offer, State, Trip, UserName }
 import ./trips
+
+// ## What a shipper may know
+
+// Whether two states agree on the trips, and on this shipper's own name and offers. They needn't
+// even have the same number of other offers.
+pub spec fn look_alike(a: State, b: State, shipper_id: Text) -> Bool {
+  a.names.row(shipper_id) == b.names.row(shipper_id)
+    and (every id: Text {
+      match (a.trips.row(id), b.trips.row(id)) {
+        (some(in_a), some(in_b)) => trips_look_alike(in_a, in_b)
+        (in_a, in_b) => in_a is none and in_b is none
+      }
+    })
+    and every id: Text {
+      if a.offers.row(id)?.shipper_id == shipper_id or b.offers.row(id)?.shipper_id == shipper_id {
+        a.offers.row(id) == b.offers.row(id) and a.deals.row(id) == b.deals.row(id)
+      }
+    }
+}
+
+// This leaves out the odor on board, and how many loads there are.
+spec fn trips_look_alike(a: Trip, b: Trip) -> Bool {
+  (a.plan, a.is_canceled) == (b.plan, b.is_canceled)
+    and (a.room().range, a.room().spaces) == (b.room().range, b.room().spaces)
+}
+
+pub spec fn is_outsider(user: User, a: State, b: State) -> Bool {
+  user.role < Role.dispatcher.rank() and look_alike(a, b, user.id)
+}
+
+// If `look_alike` asked for too much, the proofs below would pass and say little. So this shows
+// that it allows any change to another shipper's name, offer and deal.
+pub fn others_offers_may_differ(
+  edit db: State,
+  shipper_id: Text,
+  id: Text,
+  other: Offer,
+  deal: Deal,
+  name: UserName,
+) {
+  proved require other.shipper_id != shipper_id and db.offers.row(id)?.shipper_id != shipper_id
+  claim look_alike(old db, db, shipper_id)
+
+  db.names.put(other.shipper_id, name)
+  db.offers.put(id, other)
+  db.deals.put(id, Private(other.shipper_id, deal))
+}
+
+// ## Queries
 
 type Answer<T, E> = replied(T) | refused(E)
 
-fn answer<T, E>(query: fn() -> T fails E) -> Answer<T, E> {
-  :replied(query() catch refusal { return :refused(refusal) })
+fn answer<T, E>(call: fn() -> T fails E) -> Answer<T, E> {
+  :replied(call() catch refusal { return :refused(refusal) })
 }
 
-// Returns false, and changes nothing, unless `user` is a shipper and the deal is someone else's.
-fn swap_others_deal(edit db: State, user: User, offer_id: Str, other: Deal) -> Bool {
-  stored = db.deals.get(offer_id) else return false
-  if user.role >= Role.dispatcher.rank() or stored.owner == user.id { return false }
-  db.deals.put(offer_id, Private(stored.owner, other))
-  true
-}
-
-pub fn trip_keeps_secret(
-  edit db: State,
-  user: User,
-  now: Now,
-  trip_id: Text,
-  offer_id: Str,
-  other: Deal,
-) -> ProofOnly<Bool> fails nothing {
+pub fn trip_keeps_secret(a: State, b: State, user: User, now: Now, id: Text) -> ProofOnly<Bool>
+    fails nothing {
+  proved require is_outsider(user, a, b)
   claim result
 
-  before = answer(() => trips.one(user, db, now, trip_id))
-  if not swap_others_deal(edit db, user, offer_id, other) { return proof_only(true) }
-  after = answer(() => trips.one(user, db, now, trip_id))
-  proof_only(identical(before, after))
+  proof same_listed_offers(a, b, user, id)
+  (first, second) =
+    (answer(() => trips.one(user, a, now, id)), answer(() => trips.one(user, b, now, id)))
+  proof_only(identical(first, second))
 }
 
-pub fn board_keeps_secret(
-  edit db: State,
-  user: User,
-  now: Now,
-  offer_id: Str,
-  other: Deal,
-) -> ProofOnly<Bool> fails nothing {
+// Each board has the other's cards, since `a` and `b` can be swapped. A proof isn't told how the
+// store orders trips that leave together, so it only compares the order if no trip's row differs.
+pub fn board_keeps_secret(a: State, b: State, user: User, now: Now) -> ProofOnly<Bool>
+    fails nothing {
+  proved require is_outsider(user, a, b)
   claim result
 
-  before = answer(() => trips.upcoming(user, db, now))
-  if not swap_others_deal(edit db, user, offer_id, other) { return proof_only(true) }
-  after = answer(() => trips.upcoming(user, db, now))
-  proof_only(identical(before, after))
+  first = trips.upcoming(user, a, now) catch _ { return proof_only(false) }
+  second = trips.upcoming(user, b, now) catch _ { return proof_only(false) }
+  (in_a, in_b) = (access.open_trips(a, now), access.open_trips(b, now))
+  prove first.size == in_a.size and second.size == in_b.size
+  prove every i in 0..first.size {
+    every j in 0..second.size {
+      if in_a[i].0 == in_b[j].0 { identical(first[i], second[j]) }
+    }
+  } by {
+    same_card(a, b, user, now, in_a[i].0)
+  }
+
+  prove every i in 0..first.size {
+    any j in 0..second.size { in_a[i].0 == in_b[j].0 }
+  }
+
+  prove every card in first { second.has(card) }
+  prove if identical(a.trips, b.trips) { identical(in_a, in_b) }
+  proof_only(
+    (every card in first { second.has(card) })
+      and if identical(a.trips, b.trips) { identical(first, second) }
+  )
 }
 
 pub fn history_keeps_secret(
-  edit db: State,
+  a: State,
+  b: State,
   user: User,
   now: Now,
   query: Query,
-  offer_id: Str,
-  other: Deal,
 ) -> ProofOnly<Bool> fails nothing {
+  proved require is_outsider(user, a, b)
   claim result
 
-  loads = answer(() => history.my_loads(user, db, now))
-  past = answer(() => history.past_trips(user, db, now, query))
-  if not swap_others_deal(edit db, user, offer_id, other) { return proof_only(true) }
-  loads_after = answer(() => history.my_loads(user, db, now))
-  past_after = answer(() => history.past_trips(user, db, now, query))
-  proof_only(identical(loads, loads_after) and identical(past, past_after))
+  proof same_own_offers(a, b, user)
+  loads =
+    (answer(() => history.my_loads(user, a, now)), answer(() => history.my_loads(user, b, now)))
+  past = (
+    answer(() => history.past_trips(user, a, now, query)),
+    answer(() => history.past_trips(user, b, now, query)),
+  )
+  proof_only(identical(loads.0, loads.1) and identical(past.0, past.1))
+}
+
+// ## Lemmas
+
+proof fn same_own_offers(a: State, b: State, user: User) {
+  require is_outsider(user, a, b)
+  claim if access.own_offers(a, user) returns first and access.own_offers(b, user) returns second {
+    identical(first, second)
+  }
+
+  same_members_sorted(access.own_offers(a, user), access.own_offers(b, user), (x, y) => x.0 < y.0)
+}
+
+proof fn same_offers_on(a: State, b: State, user: User, trip_id: Text) {
+  require is_outsider(user, a, b)
+  claim if access.offers_on(a, user, trip_id) returns first
+      and access.offers_on(b, user, trip_id) returns second {
+    identical(first, second)
+  }
+
+  (first, second) = (access.offers_on(a, user, trip_id), access.offers_on(b, user, trip_id))
+  same_members_sorted(first, second, (x, y) => x.0 < y.0)
+}
+
+proof fn same_listed_offers(a: State, b: State, user: User, trip_id: Text) {
+  require is_outsider(user, a, b)
+  claim if offers.on_trip(a, user, trip_id) returns first
+      and offers.on_trip(b, user, trip_id) returns second {
+    identical(first, second)
+  }
+
+  same_offers_on(a, b, user, trip_id)
+}
+
+proof fn same_card(a: State, b: State, user: User, now: Now, id: Text) {
+  require is_outsider(user, a, b)
+  claim if a.trips.row(id) is some(in_a)
+      and b.trips.row(id) is some(in_b)
+      and trips.card(a, user, now, id, in_a) returns first
+      and trips.card(b, user, now, id, in_b) returns second {
+    identical(first, second)
+  }
+
+  same_listed_offers(a, b, user, id)
 }

@@ -57,8 +57,7 @@ pub fn card(db: State, user: User, now: Moment, id: Str, trip: Trip) -> TripCard
 
 // The trips that are open, soonest first.
 export query upcoming(user: User, db: State, now: Now) -> List<TripCard> {
-  found = db.trips.all_by(it => it.departs).after(now).to_list()
-  found.map(((id, trip)) => card(db, user, now, id, trip))
+  access.open_trips(db, now).map(((id, trip)) => card(db, user, now, id, trip))
 }
 
 export query one(user: User, db: State, now: Now, id: Text) -> TripPage {
