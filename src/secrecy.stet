@@ -2,12 +2,15 @@
 // are left on a trip. Nothing calls these. Each takes two states that differ in any other way,
 // makes the same call on both, and claims that the two answers are the same, even if they're
 // refusals.
+import calls { Edit, Seen }
 import extra/data_table { Query }
-import server/backend { Now, User }
+import server/backend { Now, Tx, User }
 import server/private_rows { Private }
+import ../share/declining { Reason }
 import ./access
+import ./decisions
 import ./history
-import ./offers
+import ./offers { Journey, Terms }
 import ./roles { Role }
 import ./state { Deal, Offer, State, Trip, UserName }
 import ./trips
@@ -127,6 +130,115 @@ pub fn history_keeps_secret(
     answer(() => history.past_trips(user, b, now, query)),
   )
   proof_only(identical(loads.0, loads.1) and identical(past.0, past.1))
+}
+
+// ## Mutations
+// Those that take `Staff` aren't here, since the library refuses a shipper before they run.
+
+fn replies_agree<T, E>(
+  a: State,
+  b: State,
+  tx: Tx,
+  mutation: fn(edit State, edit Tx) -> T fails E,
+) -> ProofOnly<Bool> fails nothing {
+  (first, second) = (dry_run(copy a, copy tx, mutation), dry_run(copy b, copy tx, mutation))
+  proof_only(identical(first, second))
+}
+
+fn dry_run<T, E>(
+  take db: State,
+  take tx: Tx,
+  mutation: fn(edit State, edit Tx) -> T fails E,
+) -> Answer<T, E> {
+  // allow(lost-edit): only the reply is compared.
+  answer(() => mutation(edit db, edit tx))
+}
+
+pub fn make_keeps_secret(
+  a: State,
+  b: State,
+  user: User,
+  tx: Tx,
+  seen: Seen<Journey>,
+  terms: Terms,
+) -> ProofOnly<Bool> fails nothing {
+  proved require is_outsider(user, a, b)
+  claim result
+
+  proof same_offers_on(a, b, user, seen.value.trip_id)
+  replies_agree(a, b, tx, (db, change) => offers.make(user, edit db, edit change, seen, terms))
+}
+
+pub fn revise_keeps_secret(
+  a: State,
+  b: State,
+  user: User,
+  tx: Tx,
+  id: Text,
+  terms: Edit<Terms>,
+) -> ProofOnly<Bool> fails nothing {
+  proved require is_outsider(user, a, b)
+  claim result
+
+  replies_agree(a, b, tx, (db, change) => offers.revise(user, edit db, edit change, id, terms))
+}
+
+pub fn withdraw_keeps_secret(
+  a: State,
+  b: State,
+  user: User,
+  tx: Tx,
+  seen: Seen<offers.Offer>,
+) -> ProofOnly<Bool> fails nothing {
+  proved require is_outsider(user, a, b)
+  claim result
+
+  replies_agree(a, b, tx, (db, change) => offers.withdraw(user, edit db, edit change, seen))
+}
+
+pub fn accept_keeps_secret(
+  a: State,
+  b: State,
+  user: User,
+  tx: Tx,
+  seen: Seen<List<offers.Offer>>,
+) -> ProofOnly<Bool> fails nothing {
+  proved require is_outsider(user, a, b)
+  claim result
+
+  replies_agree(a, b, tx, (db, change) => decisions.accept(user, edit db, edit change, seen))
+}
+
+pub fn decline_keeps_secret(
+  a: State,
+  b: State,
+  user: User,
+  tx: Tx,
+  seen: Seen<offers.Offer>,
+  reason: Reason,
+) -> ProofOnly<Bool> fails nothing {
+  proved require is_outsider(user, a, b)
+  claim result
+
+  replies_agree(
+    a,
+    b,
+    tx,
+    (db, change) => decisions.decline(user, edit db, edit change, seen, reason),
+  )
+}
+
+pub fn take_off_keeps_secret(
+  a: State,
+  b: State,
+  user: User,
+  tx: Tx,
+  seen: Seen<offers.Offer>,
+) -> ProofOnly<Bool> fails nothing {
+  proved require is_outsider(user, a, b)
+  claim result
+
+  replies_agree(a, b, tx, (db, change) => decisions.take_off(user, edit db, edit change, seen))
 }
 
 // ## Lemmas
