@@ -73,6 +73,22 @@ test "a shipper can't tell anything that's in another's waiting offer" with scen
   })
 }
 
+// The proofs in secrecy.stet give both states the same new ids, so only this would see one that
+// counts the offers.
+test "a shipper can't tell whether another has made an offer" with scenarios {
+  set_time_limit(5m)
+  two_worlds.run(play, worlds => {
+    (trip, ann, bo) = (post(dispatcher()), joined("ann"), joined("bo"))
+    seen = journey(ann, trip)
+    _ = worlds.secretly(
+      owner: ann,
+      outsiders: [bo, anonymous()],
+      () => ann.post_call(Server.offers.make(seen, terms("Peas"))),
+    )
+    pry(bo, trip)
+  })
+}
+
 // Makes an offer that gives off odors, which may clash with a secret. Then it guesses the terms of
 // `target`, or else of its own offer, in each call that compares them.
 fn pry(outsider: TestClient, trip: Str, target: Str? = none) {
