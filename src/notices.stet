@@ -7,6 +7,7 @@ import time
 import server/backend { Tx }
 import server/jobs
 import server/mail
+import server/private_rows
 import ../share/wording
 import ./mail_settings { Mailer }
 import ./state { database, Offer, State, Trip }
@@ -45,24 +46,41 @@ pub fn send_all() {
 }
 
 fn send(mailer: Mailer, site_url: Href, notice: Notice) {
-  offer = database.state().offers.get(notice.offer_id) else panic("an offer is never removed")
-  trip = database.state().trips.get(offer.trip_id) else panic("a trip is never removed")
-  shipper = database.members().get(offer.shipper_id) else return
+  claim never uses private_rows.read_as  // So no mail has anyone's goods, price or note.
+
+  Letter { shipper_id, subject, text } =
+    write(database.state(), site_url, notice.offer_id, notice.cause)
+  shipper = database.members().get(shipper_id) else return
   if shipper.disabled { return }
 
   address = smtp.Address.parse_international(shipper.name)
     else fail jobs.give_up(error.other("the shipper's address can't be mailed"))
-  (headline, news) = news_of(offer, trip)
-  link: Href = "{site_url}/trips/{offer.trip_id}"
-  load: Text = "{offer.load.pallets.with_noun("pallet", "pallets")} from {trip.plan.origin} to {trip.plan.destination}"
   message = smtp.Mail {
     sender: smtp.Mailbox { name: "Cold Enough", address: mailer.sender },
     to: [smtp.Mailbox { name: "", address }],
-    subject: "{if notice.cause is :rescheduled { "New departure time" } else { headline }}: {load}",
-    text: "Your offer of {load}, leaving {utc_time(trip.plan.departs)}:\n\n{news}\n\n{link}\n",
+    subject,
+    text,
   }
 
   with mail.Transport = mailer.relay { jobs.require_sent(mail.try_send("", message)) }
+}
+
+// `shipper_id` is whom it's for.
+pub data Letter { shipper_id: Text, subject: Text, text: Text }
+
+pub fn write(db: State, site_url: Href, offer_id: Str, cause: Cause) -> Letter {
+  claim db.offers.row(offer_id)?.shipper_id == result.shipper_id
+
+  offer = db.offers.get(offer_id) else panic("an offer is never removed")
+  trip = db.trips.get(offer.trip_id) else panic("a trip is never removed")
+  (headline, news) = news_of(offer, trip)
+  link: Href = "{site_url}/trips/{offer.trip_id}"
+  load: Text = "{offer.load.pallets.with_noun("pallet", "pallets")} from {trip.plan.origin} to {trip.plan.destination}"
+  Letter {
+    shipper_id: offer.shipper_id,
+    subject: "{if cause is :rescheduled { "New departure time" } else { headline }}: {load}",
+    text: "Your offer of {load}, leaving {utc_time(trip.plan.departs)}:\n\n{news}\n\n{link}\n",
+  }
 }
 
 fn news_of(offer: Offer, trip: Trip) -> (Str, Text) {

@@ -6,7 +6,7 @@ import ./fixtures { accept, cancel, dispatcher, offer, offers_seen_by, plan, pos
 import ./main { play }
 import ./people { invited }
 import ./trips
-import ./offers
+import ./offers { Terms }
 
 fn subjects(since: Checkpoint, name: Str) -> List<Text> {
   wait(5s)
@@ -49,5 +49,32 @@ test "a new time or a cancellation is mailed to those who still have a stake" wi
     cancel(dana, trip)
     expect subjects(since, "ann")[1..] == ["Trip canceled: 1 pallet from Fresno to Denver"]
     expect subjects(since, "bo").is_empty() and subjects(since, "cy").is_empty()
+  })
+}
+
+test "each shipper is mailed about their own load, and no mail or log has a deal" with scenarios {
+  play(() => {
+    (dana, ann, bo) = (dispatcher(), joined("ann"), joined("bo"))
+    (trip, since) = (post(dana), checkpoint())
+    caviar = Terms { ..terms("Caviar", pallets: 3, price: 731.19), note: "Ask for Ingrid" }
+    accept(dana, [offer(ann, trip, caviar), offer(bo, trip, terms("Wine", pallets: 5))])
+    expect subjects(since, "ann") == ["Accepted: 3 pallets from Fresno to Denver"]
+    expect subjects(since, "bo") == ["Accepted: 5 pallets from Fresno to Denver"]
+
+    // This refusal names the goods, for the dispatcher's eyes only.
+    expect accept(dana, offers_seen_by(ann, trip)) fails e and e.message.contains("Caviar")
+    dana.send(Server.decisions.take_off(Seen.of(offers_seen_by(ann, trip)[0])))
+    expect subjects(since, "ann").size == 2
+    dana.send(Server.decisions.decline(Seen.of(offers_seen_by(ann, trip)[0]), :price))
+    expect subjects(since, "ann").size == 3
+    _ = dana.send(Server.trips.update(trip, Edit.of(plan(), plan(departs: "2027-03-04T06:00:00Z"))))
+    cancel(dana, trip)
+    expect subjects(since, "ann").size == 3 and subjects(since, "bo").size == 3
+
+    expect since.places_reached("3 pallets") == [:mail("ann@example.com")]
+    expect since.places_reached("5 pallets") == [:mail("bo@example.com")]
+    for secret in ["Caviar", "731.19", "Ingrid", "Wine"] {
+      expect since.places_reached(secret).is_empty()
+    }
   })
 }

@@ -10,6 +10,7 @@ import ../share/declining { Reason }
 import ./access
 import ./decisions
 import ./history
+import ./notices { Cause }
 import ./offers { Journey, Terms }
 import ./roles { Role }
 import ./state { Deal, Offer, State, Trip, UserName }
@@ -239,6 +240,22 @@ pub fn take_off_keeps_secret(
   claim result
 
   replies_agree(a, b, tx, (db, change) => decisions.take_off(user, edit db, edit change, seen))
+}
+
+// ## Mail
+
+pub fn mail_keeps_secret(
+  a: State,
+  b: State,
+  site_url: Href,
+  offer_id: Str,
+  cause: Cause,
+) -> ProofOnly<Bool> fails nothing {
+  claim result
+
+  first = notices.write(a, site_url, offer_id, cause)
+  second = notices.write(b, site_url, offer_id, cause)
+  proof_only(if look_alike(a, b, first.shipper_id) { identical(first, second) })
 }
 
 // ## Lemmas
