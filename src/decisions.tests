@@ -1,8 +1,12 @@
 import calls { Edit }
+import sim
 import tasks
 import server/scenarios { TestClient, kill, move_clock, power_loss, start }
-import ./account { joined }
-import ./fixtures { accept, dispatcher, offer, offers_seen_by, plan, post, statuses, terms }
+import ../share/reefer { Odor }
+import ./account { joined, signed_in }
+import ./fixtures {
+  accept, dispatcher, goes_through, offer, offers_seen_by, plan, post, statuses, terms,
+}
 import ./main { play }
 import ./offers { Terms }
 import ./trips
@@ -59,33 +63,82 @@ test "a load that clashes is refused with the reason, and so is its whole batch"
   })
 }
 
+// Only the calls that race are simulated, so that each order that's tried is one of theirs.
 test "of two loads that clash and are accepted at once, just one goes on board" with scenarios {
   set_time_limit(2m)
   rival = rivals()[each(0..3)].0
-  simulate(only: [], () => play(() => {
+  play(() => {
     (deciders, ann) = ([dispatcher("dana"), dispatcher("dev")], joined("ann"))
     trip = post(deciders[0])
     made = [offer(ann, trip, terms("Butter", odor: :absorbs)), offer(ann, trip, rival)]
-    went_on = tasks.map_index(2, i => not (accept(deciders[i], [made[i]]) fails _))
+    went_on = simulate(only: [], () => {
+      tasks.map_index(2, i => goes_through(() => accept(deciders[i], [made[i]])))
+    })
+
     expect went_on[0] != went_on[1]
     expect statuses(ann, trip).map(status => status is :accepted) == went_on
-  }))
+  })
 }
 
 test "an offer that's changed as it's accepted never rides on the new terms" with scenarios {
   set_time_limit(2m)
-  simulate(only: [], () => play(() => {
+  changed = each(
+    terms("Milk", price: 1),
+    terms("Cream"),
+    terms("Milk", pallets: 9),
+    terms("Milk", high: 0),
+    terms("Milk", odor: :gives),
+  )
+  play(() => {
     (dana, ann) = (dispatcher(), joined("ann"))
     trip = post(dana)
-    (milk, cheaper) = (offer(ann, trip, terms("Milk")), terms("Milk", price: 1))
-    _ = tasks.all(
-      () => dana.post_call(Server.decisions.accept(Seen.of([copy milk]))),
-      () => ann.post_call(Server.offers.revise(milk.id, Edit.of(milk.terms, cheaper))),
+    milk = offer(ann, trip, terms("Milk"))
+    revising = Server.offers.revise(milk.id, Edit.of(milk.terms, changed))
+    (is_accepted, is_revised) = simulate(
+      only: [],
+      () => tasks.all(
+        () => goes_through(() => accept(dana, [milk])),
+        () => goes_through(() => _ = ann.send(revising)),
+      ),
     )
-    outcome = offers_seen_by(ann, trip)[0]
-    expect outcome == Offer { ..milk, status: :accepted }
-      or outcome == Offer { ..milk, terms: cheaper }
-  }))
+    expect is_accepted != is_revised
+
+    // With an expect in each branch, the summary would say if either order never came up.
+    if is_accepted {
+      expect offers_seen_by(ann, trip) == [Offer { ..milk, status: :accepted }]
+    } else {
+      expect offers_seen_by(ann, trip) == [Offer { ..milk, terms: changed }]
+    }
+  })
+}
+
+test "whatever fails as two mixes are accepted at once, just one goes on, and all of it"
+    with scenarios {
+  set_time_limit(5m)
+
+  // There are too many faults for one simulation, so they're split between two.
+  stops: List<sim.FaultKind> = [:crash, :power_loss]
+  (only, except) = each((stops, List<sim.FaultKind>()), (sim.FaultKind.all.map(it => it), stops))
+  play(() => {
+    (deciders, ann) = ([signed_in("admin"), signed_in("admin")], joined("ann"))
+    trip = post(deciders[0])
+    mixes = [Odor.gives, Odor.absorbs].map(odor => {
+      [offer(ann, trip, terms("Juice")), offer(ann, trip, terms("Ham", odor: odor))]
+    })
+
+    was_told = simulate(
+      only: only,
+      except: except,
+      () => tasks.map_index(2, i => not (accept(deciders[i], mixes[i]) fails _)),
+    )
+
+    // A call may have been cut off before or after it was saved, so each tries again.
+    for i in 0..2 { _ = accept(deciders[i], mixes[i]) fails _ }
+    aboard = statuses(ann, trip).map(status => status is :accepted)
+    expect aboard == [true, true, false, false] or aboard == [false, false, true, true]
+    expect (aboard[0] or not was_told[0]) and (aboard[2] or not was_told[1])
+    expect left(ann, trip) == (0, 4, 6)
+  })
 }
 
 test "a decision from an old screen is refused with what has happened" with scenarios {

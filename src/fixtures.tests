@@ -1,5 +1,5 @@
 // The people, the trips and the offers that scenes begin with.
-import calls { Seen }
+import calls { CallError, Seen }
 import time
 import server/scenarios { TestClient }
 import ../share/reefer { Degrees, Load, Odor, Pallets, Range, Trailer }
@@ -58,6 +58,16 @@ pub fn offers_seen_by(user: TestClient, trip_id: Str) -> List<Offer> {
 
 pub fn accept(decider: TestClient, chosen: [Offer]) {
   decider.send(Server.decisions.accept(Seen.of(chosen.map(it => copy it))))
+}
+
+// Whoever loses a race has to be told why, so a server's error fails the test.
+pub fn goes_through(call: fn() fails CallError) -> Bool {
+  call() catch refusal {
+    expect refusal.kind is :invalid
+    return false
+  }
+
+  true
 }
 
 pub fn statuses(user: TestClient, trip_id: Str) -> List<Status> {

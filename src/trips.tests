@@ -1,9 +1,8 @@
 import tasks
 import server/scenarios { TestClient, anonymous, kill, move_clock, start }
 import ./account { joined }
-import ./fixtures { accept, dispatcher, offer, plan, terms }
+import ./fixtures { accept, dispatcher, goes_through, offer, plan, terms }
 import ./main { play }
-import ./decisions
 
 fn destinations(user: TestClient) -> List<Text> {
   user.send(Server.trips.upcoming()).map(trip => copy trip.plan.destination)
@@ -70,19 +69,31 @@ test "a trip can't be edited so that its accepted loads no longer fit" with scen
   })
 }
 
-test "a trip that shrinks as a load is accepted is never overfilled" with scenarios {
+test "a trip that shrinks as a load is accepted never has one that doesn't fit" with scenarios {
   set_time_limit(2m)
-  simulate(only: [], () => play(() => {
+
+  // The milk would fit none of these.
+  shrunk = each(plan(spaces: 5), plan(low: 5), plan(high: -1), plan(odor: :gives))
+  play(() => {
     (dana, dev) = (dispatcher("dana"), dispatcher("dev"))
     trip = fixtures.post(dana)
-    milk = offer(joined("ann"), trip, terms("Milk", pallets: 6))
-    _ = tasks.all(
-      () => dana.post_call(Server.decisions.accept(Seen.of([copy milk]))),
-      () => dev.post_call(Server.trips.update(trip, Edit.of(plan(), plan(spaces: 5)))),
+    milk = offer(joined("ann"), trip, terms("Milk", pallets: 6, odor: :absorbs))
+    (is_accepted, is_shrunk) = simulate(
+      only: [],
+      () => tasks.all(
+        () => goes_through(() => accept(dana, [milk])),
+        () => goes_through(() => change_plan(dev, trip, shrunk)),
+      ),
     )
+    expect is_accepted != is_shrunk
+
     card = dana.send(Server.trips.one(trip)).trip
-    expect (card.plan.trailer.spaces, card.spaces_left) is (10, 4) | (5, 5)
-  }))
+    if is_accepted {
+      expect (card.plan, card.spaces_left) == (plan(), 4)
+    } else {
+      expect (card.plan, card.spaces_left) == (shrunk, Int(shrunk.trailer.spaces))
+    }
+  })
 }
 
 test "a canceled trip leaves the board, and nothing about it can change" with scenarios {
