@@ -80,6 +80,53 @@ pub fn Room.after(self, load: Load) -> Room? {
   }
 }
 
+// Returns what's left with all of these on board too, or none if they can't all join.
+pub fn Room.after_all(self, loads: [Load]) -> Room? {
+  claim if @spaces >= 0 { (result is not none) == @can_take(loads) }
+
+  var room = self
+  for done, load in loads {
+    invariant every degree: Int {
+      (room.range.low <= degree <= room.range.high) == @suits_with(degree, loads[..done])
+    }
+
+    invariant room.spaces == @spaces - loads[..done].sum(it => it.pallets)
+    invariant room.spaces >= 0 or done == 0
+    invariant (room.odor == :gives) == @carries_with(:gives, loads[..done])
+    invariant (room.odor == :absorbs) == @carries_with(:absorbs, loads[..done])
+
+    room = try room.after(load)
+  }
+
+  prove @suits_with(room.range.low, loads)
+  room
+}
+
+// The brief's rule again, for someone who only knows the room that's left.
+pub spec fn Room.can_take(self, loads: [Load]) -> Bool {
+  (any degree in coldest..=warmest { @suits_with(degree, loads) })
+    and loads.sum(load => load.pallets) <= @spaces
+    and not (@carries_with(:gives, loads) and @carries_with(:absorbs, loads))
+}
+
+pub spec fn Room.suits_with(self, degree: Int, loads: [Load]) -> Bool {
+  @range.low <= degree <= @range.high
+    and every load in loads { load.range.low <= degree <= load.range.high }
+}
+
+pub spec fn Room.carries_with(self, odor: Odor, loads: [Load]) -> Bool {
+  @odor == odor or any load in loads { load.odor == odor }
+}
+
+pub proof fn can_take_is_exact(room: Room, trailer: Trailer, aboard: [Load], loads: [Load]) {
+  require is_room_left(room, trailer, aboard)
+  claim room.can_take(loads) == can_ride_together(trailer, aboard + loads)
+
+  prove every degree in coldest..=warmest {
+    room.suits_with(degree, loads) == suits_all(degree, trailer, aboard + loads)
+  }
+}
+
 // Returns every reason why this load can't join.
 pub fn Room.clashes(self, load: Load) -> List<Clash> {
   var found = List<Clash>()

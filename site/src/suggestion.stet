@@ -5,18 +5,15 @@ import widgets/toasts
 import ../../share/reefer { Room }
 import ../../share/wording
 import ../../src/decisions
-import ../../src/offers { ListedOffer, Terms }
+import ../../src/offers { ListedOffer }
 import ../../src/trips { Dollars }
-import ./best_mix { Bid }
 import ./formats
+import ./weighing
 
 // `waiting` has the offers that fit.
 pub view Suggestion(room: Room, waiting: List<ListedOffer>) {
-  live mix = best_mix.find(room, waiting.map(listed => bid_of(listed.offer.terms)))
-  live chosen = @mix.chosen.map(position => copy waiting[position])
-  live decision = calls.deciding_on(@chosen.map(listed => copy listed.offer))
-
-  left = room_after(room, @chosen)
+  live mix = weighing.propose(room, waiting)
+  live decision = calls.deciding_on(@mix.chosen.map(listed => copy listed.offer))
 
   <aside class="suggestion" aria-label="Best-paying mix">
     <div>
@@ -24,7 +21,7 @@ pub view Suggestion(room: Room, waiting: List<ListedOffer>) {
         <Icon name={icons.sparkles}/>"Best-paying mix: {formats.money(Dollars.units(@mix.cents))}"
       </h2>
       <ul>
-        for listed in @chosen key listed.offer.id {
+        for listed in @mix.chosen key listed.offer.id {
           <li>
             "{listed.offer.terms.goods}, {formats.money(listed.offer.terms.price)} "
             <span class="muted">"({listed.shipper})"</span>
@@ -32,13 +29,13 @@ pub view Suggestion(room: Room, waiting: List<ListedOffer>) {
         }
       </ul>
       <p class="muted">
-        "Would leave {wording.range(left.range)} and {wording.spaces(left.spaces)}."
+        "Would leave {wording.range(@mix.left.range)} and {wording.spaces(@mix.left.spaces)}."
       </p>
     </div>
     <button
       class="primary"
       on.click={
-        count = @chosen.size
+        count = @mix.chosen.size
         await Server.decisions.accept(@decision.seen)
         toasts.show("Accepted {count.with_noun("load", "loads")}.", kind: :success)
       }
@@ -46,15 +43,4 @@ pub view Suggestion(room: Room, waiting: List<ListedOffer>) {
       "Accept this mix"
     </button>
   </aside>
-}
-
-fn bid_of(terms: Terms) -> Bid { Bid { load: terms.load, cents: terms.price.units } }
-
-fn room_after(room: Room, chosen: [ListedOffer]) -> Room {
-  var left = room
-  for listed in chosen {
-    left = left.after(listed.offer.terms.load) else panic("a mix rides together")
-  }
-
-  left
 }
