@@ -5,6 +5,7 @@ import server/private_rows { Private }
 import ../share/reefer { Load }
 import ./access
 import ./account
+import ./roles { Role }
 import ./state { Deal, Goods, Note, Plan, Price, State }
 
 pub type Status = state.Status
@@ -41,6 +42,14 @@ pub fn shown(db: State, user: User, id: Str, saved: state.Offer) -> Offer {
 }
 
 pub fn on_trip(db: State, user: User, trip_id: Str) -> List<ListedOffer> {
+  claim every listed in result { is_saved(db, listed.offer) }
+  claim every id: Text {
+    (any listed in result { listed.offer.id == id })
+      == (db.offers.row(id) is some(saved)
+        and saved.trip_id == trip_id
+        and (user.role >= Role.dispatcher.rank() or saved.shipper_id == user.id))
+  }
+
   access.offers_on(db, user, trip_id).map(((id, saved)) => ListedOffer {
     offer: shown(db, user, id, saved),
     shipper: account.name_of(db, saved.shipper_id),

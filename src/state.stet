@@ -34,6 +34,8 @@ pub data Trip { plan: Plan, aboard: Map<Text, Load> = Map(), is_canceled: Bool =
   where plan.trailer.room_left(aboard.values()) is not none
 
 pub fn Trip.room(self) -> Room {
+  claim reefer.is_room_left(result, @plan.trailer, @aboard.values())
+
   @plan.trailer.room_left(@aboard.values()) else panic("the type rules that out")
 }
 

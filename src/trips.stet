@@ -7,6 +7,7 @@ import ../share/wording
 import ./access
 import ./notices
 import ./offers { ListedOffer }
+import ./roles { Role }
 import ./state { State, Trip }
 
 pub type Dollars = state.Dollars
@@ -61,6 +62,13 @@ export query upcoming(user: User, db: State, now: Now) -> List<TripCard> {
 }
 
 export query one(user: User, db: State, now: Now, id: Text) -> TripPage {
+  // The page works everything out from these, and site/src/weighing.stet's proofs start from them.
+  claim succeeds == (db.trips.row(id) is not none)
+  claim if succeeds and db.trips.row(id) is some(saved) {
+    (result.trip.range, result.trip.spaces_left) == (saved.room().range, saved.room().spaces)
+      and if user.role >= Role.dispatcher.rank() { result.room == saved.room() }
+  }
+
   trip = access.trip(db, id)
   TripPage {
     trip: card(db, user, now, id, trip),

@@ -5,26 +5,16 @@ import ../../src/trips { TripCard }
 import ./desk_rows { AboardRow, BlockedRow, ClosedRow, WaitingRow }
 import ./load_rows { Chart, ListHeading }
 import ./suggestion { Suggestion }
-
-type Group = aboard | waiting | blocked | closed
-
-fn group_of(listed: ListedOffer, trip: TripCard, room: Room) -> Group {
-  match load_rows.standing(listed.offer.status, trip.stage) {
-    :accepted | :shipped => :aboard
-    :canceled if listed.offer.status is :accepted => :aboard
-    :waiting => if room.after(listed.offer.terms.load) is none { :blocked } else { :waiting }
-    else => :closed
-  }
-}
+import ./weighing
 
 pub view Desk(trip: TripCard, room: Room, offers: List<ListedOffer>) {
   var pointed_id: Text? = none
-  live aboard = offers.filter(listed => group_of(listed, trip, room) is :aboard)
-  live waiting = offers.filter(listed => group_of(listed, trip, room) is :waiting)
-  live blocked = offers.filter(listed => group_of(listed, trip, room) is :blocked)
-  live closed = offers.filter(listed => group_of(listed, trip, room) is :closed)
-  live candidates = @waiting.map(listed => copy listed.offer)
-  live pointed = @candidates.first_where(offer => @pointed_id == offer.id).map(offer => copy offer)
+  live aboard = weighing.in_group(offers, :aboard, trip.stage, room)
+  live waiting = weighing.in_group(offers, :waiting, trip.stage, room)
+  live blocked = weighing.in_group(offers, :blocked, trip.stage, room)
+  live closed = weighing.in_group(offers, :closed, trip.stage, room)
+  live pointed =
+    @waiting.first_where(listed => @pointed_id == listed.offer.id).map(listed => copy listed.offer)
   live chart = Chart {
     ..load_rows.chart_for(offers.map(listed => copy listed.offer), room.range),
     preview: if @pointed is some(offer) { room.after(offer.terms.load)?.range } else { none },
@@ -41,7 +31,7 @@ pub view Desk(trip: TripCard, room: Room, offers: List<ListedOffer>) {
       <AboardRow listed={listed} trip={trip} chart={@chart}/>
     }
   </LoadList>
-  if @candidates.size > 1 { <Suggestion room={room} waiting={@waiting}/> }
+  if @waiting.size > 1 { <Suggestion room={room} waiting={@waiting}/> }
   if trip.stage is :open {
     <LoadList
       id="waiting"
@@ -54,7 +44,7 @@ pub view Desk(trip: TripCard, room: Room, offers: List<ListedOffer>) {
         <WaitingRow
           listed={listed}
           room={room}
-          candidates={@candidates}
+          candidates={@waiting}
           pointed={@pointed}
           chart={@chart}
           on.point={@pointed_id = if value { some(copy listed.offer.id) } else { none }}

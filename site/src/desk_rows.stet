@@ -7,13 +7,14 @@ import widgets/floating
 import widgets/menus
 import widgets/toasts
 import ../../share/declining { Reason }
-import ../../share/reefer { Clash, Room }
+import ../../share/reefer { Room }
 import ../../share/wording
 import ../../src/decisions
 import ../../src/offers { ListedOffer, Offer }
 import ../../src/trips { TripCard }
 import ./formats
 import ./load_rows { Chart, LoadRow, StandingBadge }
+import ./weighing { clashes_after }
 
 pub view AboardRow(listed: ListedOffer, trip: TripCard, chart: Chart) {
   live decision = calls.deciding_on(listed.offer)
@@ -46,7 +47,7 @@ pub view AboardRow(listed: ListedOffer, trip: TripCard, chart: Chart) {
 pub view WaitingRow(
   listed: ListedOffer,
   room: Room,
-  candidates: List<Offer>,
+  candidates: List<ListedOffer>,
   pointed: Offer?,
   chart: Chart,
   on.point: Bool,
@@ -84,16 +85,12 @@ pub view WaitingRow(
   </LoadRow>
 }
 
-fn clashes_after(room: Room, chosen: Offer, other: Offer) -> List<Clash> {
-  if chosen.id == other.id { [] } else { room.shuts_out(chosen.terms.load, other.terms.load) }
-}
-
 const short_list_size = 4
 
 // What accepting an offer would leave, and which other offers it would shut out.
-view Consequences(room: Room, offer: Offer, candidates: List<Offer>) {
+view Consequences(room: Room, offer: Offer, candidates: List<ListedOffer>) {
   var shows_all = false
-  live shut_out = candidates.filter(other => not clashes_after(room, offer, other).is_empty())
+  live shut_out = weighing.shut_out_by(room, offer, candidates)
 
   left = room.after(offer.terms.load) else return
 
@@ -109,7 +106,8 @@ view Consequences(room: Room, offer: Offer, candidates: List<Offer>) {
       </p>
       shown_count = if @shows_all { @shut_out.size } else { min(@shut_out.size, short_list_size) }
       <ul class="shut-out">
-        for other in @shut_out[..shown_count] {
+        for listed in @shut_out[..shown_count] key listed.offer.id {
+          other = listed.offer
           reasons = clashes_after(room, offer, other).map(clash => clash.name).join(", ")
           <li>
             "{other.terms.goods}, {formats.money(other.terms.price)} "

@@ -1,7 +1,92 @@
 // What a dispatcher is told about a trip's offers. The views only draw these answers.
-import ../../share/reefer { Load, Room }
-import ../../src/offers { ListedOffer }
+import ../../share/reefer { Clash, Load, Room, Trailer }
+import ../../src/offers { ListedOffer, Offer }
+import ../../src/trips { Stage }
 import ./best_mix { Bid }
+import ./load_rows
+
+// ## The lists
+
+pub type Group = aboard | waiting | blocked | closed
+
+pub fn in_group(
+  offers: [ListedOffer],
+  group: Group,
+  stage: Stage,
+  room: Room,
+) -> List<ListedOffer> {
+  offers.filter(listed => group_of(listed.offer, stage, room) == group)
+}
+
+fn group_of(offer: Offer, stage: Stage, room: Room) -> Group {
+  match load_rows.standing(offer.status, stage) {
+    :accepted | :shipped => :aboard
+    :canceled if offer.status is :accepted => :aboard
+    :waiting => if room.after(offer.terms.load) is none { :blocked } else { :waiting }
+    else => :closed
+  }
+}
+
+// Returns those of the `waiting` group that accepting `chosen` would shut out.
+pub fn shut_out_by(room: Room, chosen: Offer, waiting: [ListedOffer]) -> List<ListedOffer> {
+  waiting.filter(other => not clashes_after(room, chosen, other.offer).is_empty())
+}
+
+pub fn clashes_after(room: Room, chosen: Offer, other: Offer) -> List<Clash> {
+  if chosen.id == other.id { [] } else { room.shuts_out(chosen.terms.load, other.terms.load) }
+}
+
+// On an open trip, a waiting offer is listed as fitting if it can ride with what's on board, and as
+// shut out if it can't. Only accepted offers are listed as on board.
+pub proof fn groups_are_exact(
+  room: Room,
+  trailer: Trailer,
+  aboard: [Load],
+  offers: [ListedOffer],
+  listed: ListedOffer,
+) {
+  require reefer.is_room_left(room, trailer, aboard)
+
+  spec is_waiting = offers.has(listed) and listed.offer.status is :waiting
+  spec fits = reefer.can_ride_together(trailer, aboard + [listed.offer.terms.load])
+  claim in_group(offers, :waiting, :open, room).has(listed) == (is_waiting and fits)
+  claim in_group(offers, :blocked, :open, room).has(listed) == (is_waiting and not fits)
+  claim in_group(offers, :aboard, :open, room).has(listed)
+    == (offers.has(listed) and listed.offer.status is :accepted)
+
+  reefer.after_is_exact(room, trailer, aboard, listed.offer.terms.load)
+}
+
+// Beside an offer that fits are just the other waiting offers that fit now, but not along with it.
+pub proof fn shut_out_list_is_exact(
+  room: Room,
+  trailer: Trailer,
+  aboard: [Load],
+  offers: [ListedOffer],
+  chosen: Offer,
+  other: ListedOffer,
+) {
+  require reefer.is_room_left(room, trailer, aboard)
+  require reefer.can_ride_together(trailer, aboard + [chosen.terms.load])
+  claim shut_out_by(room, chosen, in_group(offers, :waiting, :open, room)).has(other)
+    == (offers.has(other)
+      and other.offer.status is :waiting
+      and other.offer.id != chosen.id
+      and reefer.can_ride_together(trailer, aboard + [other.offer.terms.load])
+      and not reefer.can_ride_together(
+        trailer,
+        aboard + [chosen.terms.load] + [other.offer.terms.load],
+      ))
+
+  groups_are_exact(room, trailer, aboard, offers, other)
+  reefer.after_is_exact(room, trailer, aboard, chosen.terms.load)
+  reefer.after_is_exact(room, trailer, aboard, other.offer.terms.load)
+  if room.after(chosen.terms.load) is some(left) {
+    reefer.after_is_exact(left, trailer, aboard + [chosen.terms.load], other.offer.terms.load)
+  }
+}
+
+// ## The suggested mix
 
 // `cents` is what the chosen offers pay in all, and `left` is the room once they're on board.
 pub data Proposal { chosen: List<ListedOffer>, cents: Int, left: Room }
