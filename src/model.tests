@@ -2,6 +2,7 @@
 // tries every degree and every pair of loads, and shares no code with the server.
 import calls { Edit, Seen }
 import random
+import test_tabs { BrowserTab, css }
 import server/scenarios { TestClient }
 import ../share/reefer { Degrees, Load, Odor, Pallets, Range, Trailer }
 import ./account { joined }
@@ -9,7 +10,7 @@ import ./decisions
 import ./fixtures { accept, dispatcher, offer, offers_seen_by, plan, post, statuses, terms }
 import ./main { play }
 import ./offers { Offer, Status, Terms }
-import ./state { Plan }
+import ./state { Goods, Plan, Price }
 import ./trips
 
 type Step = accept | decline | take_off | withdraw | revise(Load) | refit(Trailer)
@@ -117,6 +118,108 @@ test "the server allows just what the model does, and shows what it has left" wi
       expect card.spaces_left == model.spaces_left()
       expect card.range.low == model.shared_degrees().min()
       expect card.range.high == model.shared_degrees().max()
+    }
+  })
+}
+
+// ## What a dispatcher reads
+// Each load is named for its position, and its price is a power of two, so no two mixes tie.
+
+fn goods_at(index: Int) -> Goods { Goods.of("Load {index}") else panic("that's short enough") }
+
+fn Model.fitting(self) -> List<Int> { @indexes().filter(i => @after(:accept, i) is not none) }
+
+fn Model.indexes(self) -> List<Int> { List.filled_by(@offers.size, i => i) }
+
+// Each offer pays more than all those before it together, so it's best to take the last that fits.
+fn Model.best_mix(self) -> List<Int> {
+  var model = copy self, chosen = List<Int>()
+  for index in reverse 0..@offers.size {
+    model = model.after(:accept, index) else continue
+    chosen.insert(0, index)
+  }
+
+  chosen
+}
+
+fn check_desk(tab: BrowserTab, model: Model) {
+  (fitting, all) = (model.fitting(), model.indexes())
+  aboard = all.filter(i => model.offers[i].1 is :accepted)
+  blocked = all.filter(i => model.offers[i].1 is :waiting and not fitting.has(i))
+  closed = all.filter(i => model.offers[i].1 is :declined(_) | :withdrawn)
+  for (list, indexes) in [
+    ("aboard", aboard),
+    ("waiting", fitting),
+    ("blocked", blocked),
+    ("closed", closed),
+  ] {
+    expect tab.texts(css("#{list} h3")) == indexes.map(i => Text(goods_at(i)))
+  }
+
+  for row, chosen in fitting {
+    next = model.after(:accept, chosen) else panic("it fits")
+    shut_out = fitting.filter(other => other != chosen and next.after(:accept, other) is none)
+    in_row: Text = "#waiting > ul > :nth-child({row + 1})"
+    if tab.count(css("{in_row} .verdict .link")) > 0 { tab.click(css("{in_row} .verdict .link")) }
+    expect names_in(tab, "{in_row} .shut-out li") == shut_out.map(i => Text(goods_at(i)))
+    expect tab.texts(css("{in_row} .leaves")) == ["Leaves {next.room_in_words()}."]
+  }
+}
+
+fn names_in(tab: BrowserTab, selector: Str) -> List<Text> {
+  tab.texts(css(selector)).map(line => Text(line.cut(',').0))
+}
+
+fn Model.room_in_words(self) -> Text {
+  degrees = @shared_degrees().map(degree => "{degree}".replace("-", "−"))
+  range = if degrees.size == 1 {
+    copy degrees[0]
+  } else {
+    "{degrees[0]} to {degrees[degrees.size - 1]}"
+  }
+
+  spaces = match @spaces_left() {
+    0 => Text("no spaces")
+    1 => Text("1 space")
+    left => "{left} spaces"
+  }
+
+  "{range} °C and {spaces}"
+}
+
+test "a dispatcher's lists follow the model, and the suggested mix goes on board"
+    with scenarios, test_tabs {
+  set_time_limit(3m)
+  seed = each(0..12)
+  play(() => {
+    (dana, ann) = (dispatcher(), joined("ann"))
+    trip = post(dana, plan(spaces: 8))
+    var rng = random.new(u64(seed)), model = Model { trailer: plan(spaces: 8).trailer, offers: [] }
+    for index in 0..8 {
+      load = random_load(edit rng)
+      price = Price.of(state.Dollars.units(100 << index)) else panic("that's within the limit")
+      _ = offer(ann, trip, Terms { ..terms(goods_at(index), price: price), load })
+      model.offers.push((load, :waiting))
+    }
+
+    tab = dana.open_tab("/trips/{trip}")
+    check_desk(tab, model)
+    for _ in 0..3 {
+      (step, index) = (random_step(edit rng), rng.below(8))
+      model = model.after(step, index) else continue
+      send_step(dana, ann, trip, step, offers_seen_by(ann, trip)[index])
+      tab.reload()
+      check_desk(tab, model)
+    }
+
+    if model.fitting().size > 1 {
+      mix = model.best_mix()
+      expect names_in(tab, ".suggestion li") == mix.map(i => Text(goods_at(i)))
+      for index in mix { model.offers[index].1 = :accepted }
+      expect tab.texts(css(".suggestion p")) == ["Would leave {model.room_in_words()}."]
+      tab.click("Accept this mix")
+      expect statuses(ann, trip) == model.offers.map(((_, status)) => status)
+      check_desk(tab, model)
     }
   })
 }
