@@ -7,7 +7,7 @@ import ../share/reefer
 import ../share/wording
 import ./access
 import ./notices
-import ./offers { is_saved, Offer, Status }
+import ./offers { has_moved, is_saved, Offer, Status }
 import ./roles { Role }
 import ./state { State }
 
@@ -16,9 +16,7 @@ export mutation accept(user: User, edit db: State, edit tx: Tx, seen: Seen<List<
   // What goes on board is what the dispatcher saw, and nothing else does.
   claim if succeeds {
     every offer in seen.value {
-      offer.status is :waiting
-        and is_saved(old db, offer)
-        and is_saved(db, Offer { ..offer, status: :accepted })
+      offer.status is :waiting and has_moved(old db, db, offer, :accepted)
     }
   }
 
@@ -50,6 +48,8 @@ export mutation decline(
   seen: Seen<Offer>,
   reason: Reason,
 ) {
+  claim if succeeds { has_moved(old db, db, seen.value, :declined(reason)) }
+
   seen.check_unchanged(current(db, user, tx.now, seen.value.id, expected: :waiting))
   db.set_status(seen.value.id, :declined(reason))
   notices.tell_shipper(db, edit tx, seen.value.id, :decided)
@@ -57,6 +57,8 @@ export mutation decline(
 
 // Takes an accepted load off its trip. It then waits like any other offer.
 export mutation take_off(user: User, edit db: State, edit tx: Tx, seen: Seen<Offer>) {
+  claim if succeeds { has_moved(old db, db, seen.value, :waiting) }
+
   seen.check_unchanged(current(db, user, tx.now, seen.value.id, expected: :accepted))
   db.set_status(seen.value.id, :waiting)
   notices.tell_shipper(db, edit tx, seen.value.id, :decided)

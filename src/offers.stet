@@ -34,6 +34,11 @@ pub spec fn is_saved(db: State, offer: Offer) -> Bool {
     and stored == Private(stored.owner, Deal { goods, price, note })
 }
 
+// Whether the offer was just as it was seen, and now has the same terms with this status.
+pub spec fn has_moved(before: State, after: State, seen: Offer, status: Status) -> Bool {
+  is_saved(before, seen) and is_saved(after, Offer { ..seen, status })
+}
+
 // Call this only for an offer that access.stet has given to `user`.
 pub fn shown(db: State, user: User, id: Str, saved: state.Offer) -> Offer {
   stored = db.deals.get(id) else panic("every offer has a deal")
@@ -59,6 +64,14 @@ pub fn on_trip(db: State, user: User, trip_id: Str) -> List<ListedOffer> {
 
 // An offer is taken even if it doesn't fit now, since a load on board may yet be taken off.
 export mutation make(user: User, edit db: State, edit tx: Tx, seen: Seen<Journey>, terms: Terms) {
+  claim if succeeds {
+    any id: Text {
+      (old db).offers.row(id) is none
+        and db.offers.row(id)?.trip_id == seen.value.trip_id
+        and is_saved(db, Offer { id, terms, status: :waiting })
+    }
+  }
+
   trip_id = seen.value.trip_id
   access.check_may_offer(user)
   trip = access.open_trip(db, trip_id, tx.now)
@@ -86,6 +99,8 @@ export mutation revise(
   id: Text,
   change: Edit<Terms>,
 ) -> Terms {
+  claim if succeeds { is_saved(db, Offer { id, terms: result, status: :waiting }) }
+
   saved = access.own_offer(db, user, id)
   access.check_may_offer(user)
   _ = access.open_trip(db, saved.trip_id, tx.now)
@@ -101,6 +116,8 @@ export mutation revise(
 
 // This also takes an accepted load off its trip.
 export mutation withdraw(user: User, edit db: State, edit tx: Tx, seen: Seen<Offer>) {
+  claim if succeeds { has_moved(old db, db, seen.value, :withdrawn) }
+
   id = seen.value.id
   saved = access.own_offer(db, user, id)
   _ = access.open_trip(db, saved.trip_id, tx.now)
