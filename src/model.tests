@@ -115,6 +115,8 @@ test "the server allows just what the model does, and shows what it has left" wi
 
       card = ann.send(Server.trips.one(trip)).trip
       expect statuses(ann, trip) == model.offers.map(((_, status)) => status)
+      expect card.waiting == model.offers.count(((_, status)) => status is :waiting)
+      expect card.booked == state.Dollars(terms("Milk").price) * model.aboard().size
       expect card.spaces_left == model.spaces_left()
       expect card.range.low == model.shared_degrees().min()
       expect card.range.high == model.shared_degrees().max()

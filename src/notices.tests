@@ -31,6 +31,8 @@ test "a shipper is mailed each decision, without their goods or price" with scen
     expect subjects(since, "ann")[1].starts_with("Not on board")
     dana.send(Server.decisions.decline(Seen.of(offers_seen_by(ann, trip)[0]), :price))
     expect subjects(since, "ann")[2].starts_with("Declined") and subjects(since, "bo").is_empty()
+    expect last_as_reply(since.outgoing_calls("MAIL ann")).body.lines()[2]
+      == "It's declined. The price is too low."
   })
 }
 

@@ -84,7 +84,8 @@ test "offers are closed once the trip has left" with scenarios {
 test "a shipper's twenty offers don't use up anyone else's" with scenarios {
   play(() => {
     (trip, ann) = (post(dispatcher()), joined("ann"))
-    for _ in 0..20 { _ = offer(ann, trip, terms("Milk")) }
+    for _ in 0..19 { _ = offer(ann, trip, terms("Milk")) }
+    ann.send(Server.offers.withdraw(Seen.of(offer(ann, trip, terms("Milk")))))  // It still counts.
     expect offer(ann, trip, terms("Milk")) fails e
       and e.message.starts_with("You've made 20 offers")
     expect offer(joined("bo"), trip, terms("Eggs")).status == :waiting

@@ -28,7 +28,11 @@ test "only a dispatcher posts a trip, and only for the year ahead" with scenario
       and e.message == "That time has already passed."
     expect fixtures.post(dana, plan(departs: "9999-03-01T09:00:00Z")) fails e
       and e.message == "Choose a time within the next year."
+    expect fixtures.post(dana, plan(departs: "2028-03-02T09:00:00Z")) fails e
+      and e.message == "Choose a time within the next year."
     expect destinations(dana).is_empty()
+    _ = fixtures.post(dana, plan(departs: "2028-03-01T09:00:00Z"))
+    expect destinations(dana) == ["Denver"]
   })
 }
 
