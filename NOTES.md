@@ -4,6 +4,7 @@
 - **Which units?** The brief names none. Temperatures are whole degrees Celsius from −30 to 30, and prices are in dollars, for the whole load.
 - **Who may see a trip's range?** The brief shows it to the trip's shippers. Every signed-in shipper sees it here, along with the spaces that are left, so that they can tell where to offer. With one load on board, those two figures give away that load's range and pallets, though never whose it is, what it is or what it pays.
 - **Is an accepted load binding?** The brief doesn't say. Until the trip leaves, its shipper can withdraw it and a dispatcher can take it off.
+- **May a shipper who is made a dispatcher decide on their own earlier offers?** The brief doesn't say. They can, and they can withdraw them, but can't change them or offer them again.
 
 ## Rules that must always hold
 What rides together:
@@ -24,16 +25,17 @@ Who does what:
 9. Only its shipper makes, changes or withdraws an offer.
 10. A load is only accepted while it's on offer, and on the terms that the dispatcher saw. Those can't change while it's on board.
 11. Nothing about a trip or its offers changes once it has left or been canceled.
+12. A trip's route can't change once it has had an offer. Its time, its trailer and its note can.
+13. Dispatchers don't make offers.
 
 ## Other rules
-- Everyone who joins is a shipper. An admin is a dispatcher who can also give out roles. Dispatchers don't make offers.
+- Everyone who joins is a shipper. An admin is a dispatcher who can also give out roles.
 - A shipper can make up to 20 offers on a trip. One that's withdrawn still counts, and can be changed and offered again.
 - A trip has to leave within a year of being posted. Times are shown in each reader's own time zone.
 - An offer that doesn't fit can still be made, and waits in case a load comes off. Accepting one load declines no others.
 - A load that's taken off goes back to waiting. One that's declined can't be accepted until its shipper offers it again.
 - A dispatcher declines by picking one of three reasons, and can't write one, since that might name another shipper's goods.
 - Shippers aren't told whether other shippers' loads give off or absorb odors, so an offer can clash without their being warned.
-- A trip's route can't change once it has had an offer. Its time, its trailer and its note can.
 - A shipper is mailed when their load is accepted, declined or taken off, and when its trip is canceled or gets a new time. The mail has no goods or price, and its times are in UTC.
 - Dispatchers see a shipper's name and email address beside each offer. Disabling a shipper leaves their offers as they are, for a dispatcher to decline or take off.
 - A trip is posted with a range and an odor of its own, for the carrier's other freight. Every shipper sees those.

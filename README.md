@@ -18,28 +18,51 @@ Open http://127.0.0.1:8081 and sign in as that admin, who can post trips and, un
     stet test --thorough --scripts
 
 ## What's proved
-These are proved of the server. The proofs trust Stet's store and sign-in.
+The proofs trust Stet's store and sign-in, and say nothing of a call that panics.
 
 | In a user's words | Where |
 |-|-|
+| **What rides together** | |
 | A set of loads is let on just when they share a whole degree with each other and the trailer, fit its spaces, and don't mix odor givers with absorbers. The range that's worked out has exactly the degrees that suit them all. | share/reefer.stet |
-| One offer is said to shut out another just when either could go on board, but not both. | share/reefer.stet |
-| Accepting a load or taking one off leaves loads that can ride together, and an edited trailer only passes its check if they still can. A trip's type also tests that whenever one is built. | src/state.stet, src/trips.stet |
-| No mutation puts a load on board or takes it off without its offer's status changing to match. | src/rules.stet |
-| Only a dispatcher posts, edits or cancels a trip, or decides on an offer. Only its shipper sets an offer's terms or withdraws it. | src/rules.stet |
-| Only a waiting offer is accepted, and its terms don't change while it's on board. No trip or offer changes once the trip has left or been canceled. | src/rules.stet |
-| What the board, a trip's screen and the two history lists send a shipper is the same whatever another shipper's goods, price and note are. | src/secrecy.stet |
+| Accepting a load or taking one off leaves loads that can ride together, and an edited trailer only passes its check if they still can. | src/state.stet, src/trips.stet |
+| A trip's loads are exactly its accepted offers. So every degree of its range is safe for each of those, and none that absorbs odors rides with any that gives them off. | src/rules.stet |
+| **What every mutation keeps, even one that's added later** | |
+| Every offer has goods and a price, which are its own shipper's. | src/rules.stet |
+| Only a dispatcher posts, edits or cancels a trip, or decides on an offer. Only its shipper sets an offer's terms or withdraws it, and a dispatcher never makes an offer or sets its terms. | src/rules.stet |
+| Only a waiting offer is accepted, and its terms don't change while it's on board. A trip's route doesn't change once it has had an offer. No trip or offer changes once the trip has left or been canceled. | src/rules.stet |
+| **What today's mutations do** | |
+| An offer is only accepted, declined, taken off or withdrawn if it's saved just as the caller says that they saw it. Accepting changes no other offer. A new offer is saved with the terms that were sent. | src/decisions.stet, src/offers.stet |
+| A dispatcher who accepts one waiting load, as it's saved, isn't refused if it fits and its trip is open. | src/decisions.stet |
+| **Who sees what** | |
+| A trip's screen is sent all of its offers for a dispatcher, and just their own for a shipper, each with its saved terms and status. | src/offers.stet, src/access.stet |
+| What a shipper is sent depends on other shippers' offers only through each trip's range and spaces left. So it has nothing of their goods, prices, notes, names, addresses, odors or statuses, or of how many there are. That covers the board, a trip's screen, the two history lists, and the reply or refusal to making, changing, withdrawing, accepting, declining or taking off an offer. | src/secrecy.stet |
+| The same goes for what a mail says about a shipper's offer. Its writing can't read anyone's goods, price or note. | src/secrecy.stet, src/notices.stet |
+| **What a dispatcher is told** | |
+| On an open trip, a waiting offer is listed as fitting just when it can ride with what's on board. Beside it are just the other waiting offers that fit now, but not along with it. | site/src/weighing.stet, share/reefer.stet |
+| The suggested mix can ride with what's on board, has no offer twice, and pays what it says. | site/src/weighing.stet, site/src/best_mix.stet |
+
+Where they stop:
+- The secrecy proofs name each export, so a new one has none until it's added. Each is about one call. They don't cover timing, such as when a screen refreshes, what a dispatcher writes in a trip's note, or what a shipper can work out from a decision.
+- If the loads on board differ, the board is proved to have the same trips with the same figures, but not in the same order among those that leave at the same moment.
+- Only `decisions.accept` can reach `State.accept`, but a later mutation that edited the tables by hand would be held to the rules alone, and not to the terms that were seen.
+- The page's proofs end at the lists. They take it that the views pass on the server's reply, and draw the answers.
+
+## What's checked at run time
+- A trip's type tests that its loads can ride together whenever one is built.
+- Each rule in src/rules.stet is tested as a change is saved. That only staff set someone else's name is only checked that way.
+- Rows that another release saved are tested at a start, for whether trips, offers and deals agree. It's proved that those tests are enough.
 
 ## What's only tested
-- That dispatchers who accept at once get one winner. It rests on the store's saving one change at a time.
-- That a call which should work does, and saves what was sent. src/model.tests compares random steps with a plain model.
-- That a decision from an out-of-date screen is refused, and that a lost reply or a restart saves nothing twice.
-- That a mutation's reply gives away nothing of another shipper's offer, and that nothing gives away its odor, or a waiting offer's range and pallets. src/access.tests plays each scene in two worlds.
-- The best-paying mix, which is compared with trying every subset.
-- The mail, the accounts, and everything that the page shows.
+- That dispatchers who accept at once get one winner, even through a crash or a bad disk, and that so does an accept against a changed offer or trailer. It rests on the store's saving one change at a time.
+- That any other call which should work does, including accepting several loads in one press, and that an edit saves what was typed. src/model.tests compares random steps with a plain model.
+- That a trip's edit or cancellation, or an offer or its change, is refused from an out-of-date screen, and that a lost reply or a restart saves nothing twice.
+- That a visitor sees nothing, and that no other route, and no new id, gives away another shipper's offer. src/access.tests plays each scene in two worlds.
+- That no other mix pays more, which is compared with trying every subset.
+- The limit of 20 offers, and the year's notice.
+- Who is mailed and when, the accounts, and everything that the page draws and sends. src/model.tests reads back a dispatcher's lists on random trips.
 
 ## Reading the code
-Start with share/reefer.stet, which says what can ride together. src/state.stet has the saved data, src/rules.stet its rules, and src/access.stet who may see what. The page starts in site/src/app.stet.
+Start with share/reefer.stet, which says what can ride together. src/state.stet has the saved data, src/rules.stet its rules, and src/access.stet who may see what. The page starts in site/src/app.stet, and site/src/weighing.stet works out what it tells a dispatcher.
 
 The page uses Stet's look, data tables, dialogs, menus, toasts and icons. It leaves two parts that might have fit:
 - widgets/range_slider, since a safe range is copied from a product sheet, and a slider makes it easy to be a degree off.
