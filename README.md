@@ -34,7 +34,7 @@ The proofs trust Stet's store and sign-in, and say nothing of a call that panics
 | An offer is only accepted, declined, taken off or withdrawn if it's saved just as the caller says that they saw it. Accepting changes no other offer. A new offer is saved with the terms that were sent. | src/decisions.stet, src/offers.stet |
 | A dispatcher who accepts one waiting load, as it's saved, isn't refused if it fits and its trip is open. | src/decisions.stet |
 | **Who sees what** | |
-| A trip's screen is sent all of its offers for a dispatcher, and just their own for a shipper, each with its saved terms and status. | src/offers.stet, src/access.stet |
+| A trip's screen is sent all of its offers for a dispatcher, and just their own for a shipper, each with its saved terms and status. | src/trips.stet, src/offers.stet, src/access.stet |
 | What a shipper is sent depends on other shippers' offers only through each trip's range and spaces left. So it has nothing of their goods, prices, notes, names, addresses, odors or statuses, or of how many there are. That covers the board, a trip's screen, the two history lists, and the reply or refusal to making, changing, withdrawing, accepting, declining or taking off an offer. | src/secrecy.stet |
 | The same goes for what a mail says about a shipper's offer. Its writing can't read anyone's goods, price or note. | src/secrecy.stet, src/notices.stet |
 | **What a dispatcher is told** | |

@@ -69,6 +69,8 @@ export query one(user: User, db: State, now: Now, id: Text) -> TripPage {
       and if user.role >= Role.dispatcher.rank() { result.room == saved.room() }
   }
 
+  claim if succeeds { identical(result.offers, offers.on_trip(db, user, id)) }
+
   trip = access.trip(db, id)
   TripPage {
     trip: card(db, user, now, id, trip),
