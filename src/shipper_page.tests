@@ -7,6 +7,7 @@ import ./decisions
 import ./fixtures { accept, dispatcher, offer, offers_seen_by, plan, post, statuses, terms }
 import ./main { play }
 import ./trips { Plan }
+import ./offers
 
 fn fill_in_offer(tab: BrowserTab) {
   tab.click("Offer a load")
@@ -103,6 +104,36 @@ test "a shipper is stopped once if the route changes as they type" with scenario
     expect statuses(ann, trip).is_empty() and tab.has_text(css("dialog"), "Fresno → Reno")
     tab.click("Send offer")
     expect statuses(ann, trip) == [:waiting]
+  })
+}
+
+test "a load isn't offered again for a time that its shipper hasn't seen"
+    with scenarios, test_tabs {
+  play(() => {
+    (dana, ann) = (dispatcher(), joined("ann"))
+    trip = post(dana)
+    dana.send(Server.decisions.decline(Seen.of(offer(ann, trip, terms("Milk"))), :price))
+    tab = ann.open_tab("/trips/{trip}")
+    tab.click("Offer again: Milk")
+    _ = dana.send(Server.trips.update(trip, Edit.of(plan(), plan(departs: "2027-04-09T06:00:00Z"))))
+    wait(3s)
+    tab.click("Send offer")
+    expect statuses(ann, trip) == [:declined(:price)] and tab.has_text(css("dialog"), "Apr 9")
+  })
+}
+
+test "changing a price doesn't undo a withdrawal that came first" with scenarios, test_tabs {
+  play(() => {
+    (trip, ann) = (post(dispatcher()), joined("ann"))
+    milk = offer(ann, trip, terms("Milk"))
+    tab = ann.open_tab("/trips/{trip}")
+    tab.click("Change: Milk")
+    tab.type("Price for the load ($)", "650")
+    ann.send(Server.offers.withdraw(Seen.of(milk)))
+    wait(3s)
+    tab.click("Send offer")
+    expect statuses(ann, trip) == [:withdrawn]
+    expect tab.has_text(css("dialog"), "This offer is withdrawn.")
   })
 }
 
