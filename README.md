@@ -31,7 +31,7 @@ The proofs trust Stet's store and sign-in, and say nothing of a call that panics
 | Only a dispatcher posts, edits or cancels a trip, or decides on an offer. Only its shipper sets an offer's terms or withdraws it, and a dispatcher never makes an offer or sets its terms. | src/rules.stet |
 | Only a waiting offer is accepted, and its terms don't change while it's on board. A trip's route doesn't change once it has had an offer. No trip or offer changes once the trip has left or been canceled. | src/rules.stet |
 | **What today's mutations do** | |
-| An offer is only accepted, declined, taken off or withdrawn if it's saved just as the caller says that they saw it. Accepting changes no other offer. A new offer is saved with the terms that were sent. | src/decisions.stet, src/offers.stet |
+| An offer is only accepted, declined, taken off or withdrawn if it's saved just as the caller says that they saw it. Accepting changes no other offer. A new offer is saved with the terms that were sent. An offer is only made, changed or offered again for the route and the time that its shipper says that they saw, and from the status that they saw. | src/decisions.stet, src/offers.stet |
 | A dispatcher who accepts one waiting load, as it's saved, isn't refused if it fits and its trip is open. | src/decisions.stet |
 | **Who sees what** | |
 | A trip's screen is sent all of its offers for a dispatcher, and just their own for a shipper, each with its saved terms and status. | src/trips.stet, src/offers.stet, src/access.stet |

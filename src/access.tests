@@ -1,10 +1,12 @@
-import calls { Edit, Seen }
+import calls { Seen }
 import server/access_test { Customer }
 import server/scenarios { TestClient, anonymous }
 import server/two_worlds
 import ../share/reefer { Odor }
 import ./account { joined, signed_in }
-import ./fixtures { accept, dispatcher, journey, offer, offers_seen_by, post, terms }
+import ./fixtures {
+  accept, dispatcher, journey, offer, offers_seen_by, post, revise, revising, terms,
+}
 import ./main { play }
 import ./people { invited }
 import ./state { Goods }
@@ -90,16 +92,17 @@ test "a shipper can't tell whether another has made an offer" with scenarios {
 }
 
 // Makes an offer that gives off odors, which may clash with a secret. Then it guesses the terms of
-// `target`, or else of its own offer, in each call that compares them.
+// `target`, or else of its own offer, in each call that compares them. Last, it changes its own.
 fn pry(outsider: TestClient, trip: Str, target: Str? = none) {
   guessed = terms("Peas", pallets: 9, low: -25, high: -18)
   own = offer(outsider, trip, terms("Onions", odor: :gives))
   guess = Offer { id: target else own.id, terms: guessed, status: :waiting }
-  _ = outsider.post_call(Server.offers.revise(guess.id, Edit.of(guessed, own.terms)))
+  _ = outsider.post_call(revising(outsider, trip, guess, own.terms))
   _ = outsider.post_call(Server.offers.withdraw(Seen.of(guess)))
   _ = outsider.post_call(Server.decisions.accept(Seen.of([copy guess])))
   _ = outsider.post_call(Server.decisions.decline(Seen.of(guess), :fit))
   _ = outsider.post_call(Server.decisions.take_off(Seen.of(guess)))
+  revise(outsider, trip, own, terms("Garlic", odor: :gives))
 }
 
 // List what a lower role may use after `except`, so that a route that's added later is refused too.
@@ -118,10 +121,9 @@ fn set_up_users(name: Str) -> Customer {
   trip = post(clerk)
   milk = offer(user, trip, terms("Milk"))
   cream = terms(Goods.of("Cream of {name}") else panic("that's short enough"))
-  _ = user.send(Server.offers.revise(milk.id, Edit.of(milk.terms, cream)))
+  revise(user, trip, milk, cream)
   for odor in [Odor.gives, Odor.absorbs] {
-    fresh = offer(user, trip, cream)
-    _ = user.send(Server.offers.revise(fresh.id, Edit.of(cream, terms("Leeks", odor: odor))))
+    revise(user, trip, offer(user, trip, cream), terms("Leeks", odor: odor))
   }
 
   accept(clerk, [offer(user, trip, cream)])

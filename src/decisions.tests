@@ -1,11 +1,11 @@
-import calls { Edit }
 import sim
 import tasks
 import server/scenarios { TestClient, kill, move_clock, power_loss, start }
 import ../share/reefer { Odor }
 import ./account { joined, signed_in }
 import ./fixtures {
-  accept, dispatcher, goes_through, offer, offers_seen_by, plan, post, statuses, terms,
+  accept, dispatcher, goes_through, offer, offers_seen_by, plan, post, revise, revising, statuses,
+  terms,
 }
 import ./main { play }
 import ./offers { Terms }
@@ -93,12 +93,12 @@ test "an offer that's changed as it's accepted never rides on the new terms" wit
     (dana, ann) = (dispatcher(), joined("ann"))
     trip = post(dana)
     milk = offer(ann, trip, terms("Milk"))
-    revising = Server.offers.revise(milk.id, Edit.of(milk.terms, changed))
+    revision = revising(ann, trip, milk, changed)
     (is_accepted, is_revised) = simulate(
       only: [],
       () => tasks.all(
         () => goes_through(() => accept(dana, [milk])),
-        () => goes_through(() => _ = ann.send(revising)),
+        () => goes_through(() => _ = ann.send(revision)),
       ),
     )
     expect is_accepted != is_revised
@@ -150,7 +150,7 @@ test "a decision from an old screen is refused with what has happened" with scen
     accept(dana, [made[0]])
     dana.send(Server.decisions.decline(Seen.of(made[1]), :price))
     ann.send(Server.offers.withdraw(Seen.of(made[2])))
-    _ = ann.send(Server.offers.revise(made[3].id, Edit.of(made[3].terms, terms("Jam", price: 5))))
+    revise(ann, trip, made[3], terms("Jam", price: 5))
     for i, news in ["already been accepted", "already been declined", "withdrawn", "has changed"] {
       expect accept(dana, [made[i]]) fails e and e.message.contains(news)
       expect dana.send(Server.decisions.decline(Seen.of(made[i]), :fit)) fails e

@@ -1,9 +1,8 @@
 // What a dispatcher does and sees on a trip's screen.
-import calls { Edit }
 import test_tabs { BrowserTab, css }
 import server/scenarios { move_clock, wait }
 import ./account { joined }
-import ./fixtures { busy_trip, dispatcher, offer, post, statuses, terms }
+import ./fixtures { busy_trip, dispatcher, offer, post, revise, statuses, terms }
 import ./main { play }
 import ./offers { Terms }
 
@@ -153,7 +152,7 @@ test "Accept is stopped once if the price has just changed" with scenarios, test
     trip = post(dana)
     milk = offer(ann, trip, terms("Milk"))
     tab = dana.open_tab("/trips/{trip}")
-    _ = ann.send(Server.offers.revise(milk.id, Edit.of(milk.terms, terms("Milk", price: 5))))
+    revise(ann, trip, milk, terms("Milk", price: 5))
     wait(3s)
     tab.click("Accept: Milk")
     expect tab.screen().contains("has changed") and statuses(ann, trip) == [:waiting]

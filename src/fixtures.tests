@@ -1,9 +1,9 @@
 // The people, the trips and the offers that scenes begin with.
-import calls { CallError, Seen }
+import calls { CallError, Edit, ExportCall, Seen }
 import time
 import server/scenarios { TestClient }
 import ../share/reefer { Degrees, Load, Odor, Pallets, Range, Trailer }
-import ./offers { Journey, Offer, Status, Terms }
+import ./offers { Journey, Offer, OfferOnTrip, Status, Terms }
 import ./people { invited }
 import ./state { Goods, Place, Plan, Price }
 import ./trips { Commitment, TripCard }
@@ -50,6 +50,21 @@ pub fn journey(user: TestClient, trip_id: Str) -> Seen<Journey> {
 pub fn offer(shipper: TestClient, trip_id: Str, offered: Terms) -> Offer {
   shipper.send(Server.offers.make(journey(shipper, trip_id), offered))
   copy (offers_seen_by(shipper, trip_id).last() else panic("it has just been made"))
+}
+
+// Changes an offer from how it was `seen`, on the trip as it is now.
+pub fn revise(shipper: TestClient, trip_id: Str, seen: Offer, to: Terms) {
+  _ = shipper.send(revising(shipper, trip_id, seen, to))
+}
+
+pub fn revising(shipper: TestClient, trip_id: Str, seen: Offer, to: Terms) -> ExportCall<Terms> {
+  on_trip = OfferOnTrip {
+    id: seen.id,
+    status: seen.status,
+    journey: journey(shipper, trip_id).value,
+  }
+
+  Server.offers.revise(Seen.of(on_trip), Edit.of(seen.terms, to))
 }
 
 pub fn offers_seen_by(user: TestClient, trip_id: Str) -> List<Offer> {

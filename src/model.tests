@@ -7,7 +7,7 @@ import server/scenarios { TestClient }
 import ../share/reefer { Degrees, Load, Odor, Pallets, Range, Trailer }
 import ./account { joined }
 import ./decisions
-import ./fixtures { accept, dispatcher, offer, offers_seen_by, plan, post, statuses, terms }
+import ./fixtures { accept, dispatcher, offer, offers_seen_by, plan, post, revise, statuses, terms }
 import ./main { play }
 import ./offers { Offer, Status, Terms }
 import ./state { Goods, Plan, Price }
@@ -83,8 +83,7 @@ fn send_step(dana: TestClient, ann: TestClient, trip: Str, step: Step, seen: Off
     :decline => dana.send(Server.decisions.decline(Seen.of(seen), :fit))
     :take_off => dana.send(Server.decisions.take_off(Seen.of(seen)))
     :withdraw => ann.send(Server.offers.withdraw(Seen.of(seen)))
-    :revise(load) =>
-      _ = ann.send(Server.offers.revise(seen.id, Edit.of(seen.terms, Terms { ..seen.terms, load })))
+    :revise(load) => revise(ann, trip, seen, Terms { ..seen.terms, load })
     :refit(trailer) =>
       _ = dana.send(Server.trips.update(trip, Edit.of(posted, Plan { ..posted, trailer })))
   }

@@ -22,6 +22,9 @@ pub data ListedOffer { offer: Offer, shipper: Text, contact: Text }
 // What a shipper goes by in making an offer for a trip.
 pub data Journey { key trip_id: Text, origin: Text, destination: Text, departs: Moment }
 
+// What a shipper goes by in sending an offer again, besides its terms.
+pub data OfferOnTrip { key id: Text, status: Status, journey: Journey }
+
 // This keeps one shipper from burying the others' offers.
 const max_offers_per_trip = 20
 
@@ -37,6 +40,14 @@ pub spec fn is_saved(db: State, offer: Offer) -> Bool {
 // Whether the offer was just as it was seen, and now has the same terms with this status.
 pub spec fn has_moved(before: State, after: State, seen: Offer, status: Status) -> Bool {
   is_saved(before, seen) and is_saved(after, Offer { ..seen, status })
+}
+
+// Whether the offer is on that trip, and the trip has that route and time.
+spec fn goes_on(db: State, id: Text, journey: Journey) -> Bool {
+  db.offers.row(id)?.trip_id == journey.trip_id
+    and db.trips.row(journey.trip_id) is some(trip)
+    and (trip.plan.origin, trip.plan.destination) == (journey.origin, journey.destination)
+    and trip.plan.departs == journey.departs
 }
 
 // Call this only for an offer that access.stet has given to `user`.
@@ -67,7 +78,7 @@ export mutation make(user: User, edit db: State, edit tx: Tx, seen: Seen<Journey
   claim if succeeds {
     any id: Text {
       (old db).offers.row(id) is none
-        and db.offers.row(id)?.trip_id == seen.value.trip_id
+        and goes_on(db, id, seen.value)
         and is_saved(db, Offer { id, terms, status: :waiting })
     }
   }
@@ -75,8 +86,7 @@ export mutation make(user: User, edit db: State, edit tx: Tx, seen: Seen<Journey
   trip_id = seen.value.trip_id
   access.check_may_offer(user)
   trip = access.open_trip(db, trip_id, tx.now)
-  Plan { origin, destination, departs, .. } = trip.plan
-  seen.check_unchanged(Journey { trip_id, origin, destination, departs })
+  seen.check_unchanged(journey_of(trip_id, trip.plan))
   if access.offers_on(db, user, trip_id).size >= max_offers_per_trip {
     fail calls.invalid(
       "You've made {max_offers_per_trip} offers on this trip. Change one of those instead."
@@ -96,18 +106,25 @@ export mutation revise(
   user: User,
   edit db: State,
   edit tx: Tx,
-  id: Text,
+  seen: Seen<OfferOnTrip>,
   change: Edit<Terms>,
 ) -> Terms {
-  claim if succeeds { is_saved(db, Offer { id, terms: result, status: :waiting }) }
+  claim if succeeds {
+    (old db).offers.row(seen.value.id)?.status == seen.value.status
+      and goes_on(db, seen.value.id, seen.value.journey)
+      and is_saved(db, Offer { id: seen.value.id, terms: result, status: :waiting })
+  }
 
+  id = seen.value.id
   saved = access.own_offer(db, user, id)
   access.check_may_offer(user)
-  _ = access.open_trip(db, saved.trip_id, tx.now)
+  trip = access.open_trip(db, saved.trip_id, tx.now)
   if saved.status is :accepted {
     fail calls.invalid("This load has been accepted, so its terms can't change. Withdraw it first.")
   }
 
+  journey = journey_of(saved.trip_id, trip.plan)
+  seen.check_unchanged(OfferOnTrip { id, status: saved.status, journey })
   terms = change.over(shown(db, user, id, saved).terms)
   db.put_offer(id, state.Offer { ..saved, load: terms.load, status: :waiting })
   db.deals.put(id, deal_of(user, terms))
@@ -127,6 +144,10 @@ export mutation withdraw(user: User, edit db: State, edit tx: Tx, seen: Seen<Off
   }
 
   db.set_status(id, :withdrawn)
+}
+
+fn journey_of(trip_id: Str, plan: Plan) -> Journey {
+  Journey { trip_id, origin: plan.origin, destination: plan.destination, departs: plan.departs }
 }
 
 fn deal_of(shipper: User, terms: Terms) -> Private<Deal> {

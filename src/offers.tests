@@ -33,12 +33,12 @@ test "a shipper withdraws an offer, and makes it again on new terms" with scenar
       and e.message == "That offer is already closed."
 
     cream = terms("Cream", pallets: 3, low: 1, high: 2, odor: :absorbs, price: 612.50)
-    _ = ann.send(Server.offers.revise(milk.id, Edit.of(milk.terms, cream)))
+    fixtures.revise(ann, trip, Offer { ..milk, status: :withdrawn }, cream)
     expect offers_seen_by(ann, trip) == [Offer { id: milk.id, terms: cream, status: :waiting }]
 
     // These come from a screen that still shows milk.
     expect ann.send(Server.offers.withdraw(Seen.of(milk))) fails _
-    expect ann.send(Server.offers.revise(milk.id, Edit.of(milk.terms, terms("Eggs")))) fails _
+    expect fixtures.revise(ann, trip, milk, terms("Eggs")) fails _
     expect offers_seen_by(ann, trip) == [Offer { id: milk.id, terms: cream, status: :waiting }]
   })
 }
@@ -46,11 +46,11 @@ test "a shipper withdraws an offer, and makes it again on new terms" with scenar
 test "nobody else can change or withdraw an offer, even a dispatcher" with scenarios {
   play(() => {
     dana = dispatcher()
-    milk = offer(joined("ann"), post(dana), terms("Milk"))
+    trip = post(dana)
+    milk = offer(joined("ann"), trip, terms("Milk"))
     for other in [joined("bo"), dana] {
       expect other.send(Server.offers.withdraw(Seen.of(milk))) fails e and e.kind is :not_found
-      expect other.send(Server.offers.revise(milk.id, Edit.of(milk.terms, terms("Eggs")))) fails e
-        and e.kind is :not_found
+      expect fixtures.revise(other, trip, milk, terms("Eggs")) fails e and e.kind is :not_found
     }
   })
 }
@@ -62,7 +62,7 @@ test "a shipper who is made a dispatcher can withdraw an offer, but not change i
     milk = offer(ann, trip, terms("Milk"))
     admin.send(Server.people.set_role(ann_id, :dispatcher))
     promoted = signed_in("ann")
-    expect promoted.send(Server.offers.revise(milk.id, Edit.of(milk.terms, terms("Eggs")))) fails e
+    expect fixtures.revise(promoted, trip, milk, terms("Eggs")) fails e
       and e.message == "Only shippers can offer loads."
     promoted.send(Server.offers.withdraw(Seen.of(milk)))
     expect offers_seen_by(admin, trip) == [Offer { ..milk, status: :withdrawn }]
@@ -76,8 +76,7 @@ test "offers are closed once the trip has left" with scenarios {
     move_clock(45h)
     expect offer(ann, trip, terms("Eggs")) fails e and e.message == refusal
     expect ann.send(Server.offers.withdraw(Seen.of(milk))) fails e and e.message == refusal
-    expect ann.send(Server.offers.revise(milk.id, Edit.of(milk.terms, terms("Eggs")))) fails e
-      and e.message == refusal
+    expect fixtures.revise(ann, trip, milk, terms("Eggs")) fails e and e.message == refusal
   })
 }
 

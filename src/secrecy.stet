@@ -11,7 +11,7 @@ import ./access
 import ./decisions
 import ./history
 import ./notices { Cause }
-import ./offers { Journey, Terms }
+import ./offers { Journey, OfferOnTrip, Terms }
 import ./roles { Role }
 import ./state { Deal, Offer, State, Trip, UserName }
 import ./trips
@@ -175,13 +175,13 @@ pub fn revise_keeps_secret(
   b: State,
   user: User,
   tx: Tx,
-  id: Text,
+  seen: Seen<OfferOnTrip>,
   terms: Edit<Terms>,
 ) -> ProofOnly<Bool> fails nothing {
   proved require is_outsider(user, a, b)
   claim result
 
-  replies_agree(a, b, tx, (db, change) => offers.revise(user, edit db, edit change, id, terms))
+  replies_agree(a, b, tx, (db, change) => offers.revise(user, edit db, edit change, seen, terms))
 }
 
 pub fn withdraw_keeps_secret(

@@ -4,20 +4,15 @@ import editing { Draft }
 import widgets/dialog
 import ../../share/reefer { Load, Room }
 import ../../share/wording
-import ../../src/offers { Journey, Offer, Terms }
-import ../../src/trips { TripCard }
+import ../../src/offers { Journey, Offer, OfferOnTrip, Terms }
+import ../../src/trips { Plan, TripCard }
 import ./form_parts { FormButtons, OdorChoice, RangeFields }
 import ./formats
 import ./layout { Field }
 
 pub view NewOfferDialog(trip: TripCard, on.close) {
   var draft = Draft<Terms>.blank()
-  live decision = calls.deciding_on(Journey {
-    trip_id: trip.id,
-    origin: trip.plan.origin,
-    destination: trip.plan.destination,
-    departs: trip.plan.departs,
-  })
+  live decision = calls.deciding_on(journey_of(trip))
 
   <dialog.Dialog class="form-dialog" aria-label="Offer a load" on.close={on.close()}>
     <form
@@ -37,21 +32,33 @@ pub view NewOfferDialog(trip: TripCard, on.close) {
 
 pub view ReviseOfferDialog(trip: TripCard, offer: Offer, on.close) {
   var draft = Draft.of(offer.terms)
+  live decision =
+    calls.deciding_on(OfferOnTrip { id: offer.id, status: offer.status, journey: journey_of(trip) })
 
   <dialog.Dialog class="form-dialog" aria-label="Change your offer" on.close={on.close()}>
     <form
       edits={edit @draft}
       key={offer.id}
       on.submit={
-        await Server.offers.revise(offer.id, form)
+        await Server.offers.revise(@decision.seen, form)
         on.close()
       }
     >
       <h2>"Change your offer"</h2>
+      if offer.status is :declined(_) | :withdrawn {
+        <p>
+          "This offer is {if offer.status is :withdrawn { "withdrawn" } else { "declined" }}. Sending it puts it back on offer."
+        </p>
+      }
       <TermsFields trip={trip} terms={edit @draft}/>
       <FormButtons submit="Send offer" on.cancel={on.close()}/>
     </form>
   </dialog.Dialog>
+}
+
+fn journey_of(trip: TripCard) -> Journey {
+  Plan { origin, destination, departs, .. } = trip.plan
+  Journey { trip_id: trip.id, origin, destination, departs }
 }
 
 view TermsFields(trip: TripCard, edit terms: Draft<Terms>) {
