@@ -1,9 +1,12 @@
 // The board, and posting, editing and canceling a trip, through the page.
+import calls { Seen }
 import test_tabs { BrowserTab, css, open_tab }
 import server/scenarios { wait }
 import ./account { join_by_form, joined }
-import ./fixtures { accept, dispatcher, offer, plan, post, terms }
+import ./fixtures { accept, dispatcher, offer, offers_seen_by, plan, post, terms }
 import ./main { play }
+import ./offers
+import ./trips
 
 fn fill_in_trip(tab: BrowserTab) {
   tab.click("Post a trip")
@@ -102,5 +105,21 @@ test "a visitor sees no trip until they join, and then joins as a shipper"
     expect tab.is_visible("Fresno → Denver") and tab.is_visible("Offer a load")
     tab.click("Sign out")
     expect tab.is_visible("Sign in") and not tab.screen().contains("Denver")
+  })
+}
+
+test "a trip isn't canceled with a load that came on in place of another"
+    with scenarios, test_tabs {
+  play(() => {
+    (dana, dev, ann) = (dispatcher("dana"), dispatcher("dev"), joined("ann"))
+    trip = post(dana)
+    accept(dev, [offer(ann, trip, terms("Milk"))])
+    tab = dana.open_tab("/trips/{trip}")
+    tab.click("Cancel trip")
+    ann.send(Server.offers.withdraw(Seen.of(offers_seen_by(ann, trip)[0])))
+    accept(dev, [offer(joined("bo"), trip, terms("Vaccine", price: 90_000))])
+    wait(3s)
+    tab.click("Yes, cancel it")
+    expect ann.send(Server.trips.one(trip)).trip.stage == :open
   })
 }
