@@ -6,7 +6,7 @@ import test_tabs { BrowserTab }
 import server/scenarios { TestClient, wait }
 import ./account { joined }
 import ./decisions
-import ./fixtures { accept, dispatcher, offer, offers_seen_by, plan, post, terms }
+import ./fixtures { accept, dispatcher, offer, offers_seen_by, plan, post, revise, terms }
 import ./main { play }
 import ./offers
 import ./trips { Plan }
@@ -97,4 +97,55 @@ test "a load only goes on offer for the trip, and from the status, that its ship
 
 fn count_sent(ann: TestClient, trip: Str) -> Int {
   offers_seen_by(ann, trip).count(seen => seen.terms.price == 650 and seen.status is :waiting)
+}
+
+// ## A dispatcher cancels a trip
+
+// Every load here takes two spaces, and those that are swapped or repriced leave the same range.
+table CancelNews | stops_dispatcher: Bool {
+  load_on        | true
+  load_off       | true
+  load_swapped   | true
+  load_repriced  | true
+  new_time       | true
+  new_offer      | false
+}
+
+test "a trip is only canceled with the plan and the loads that the dispatcher saw"
+    with scenarios, test_tabs {
+  set_time_limit(2m)
+  (news, page) = (CancelNews.all[each(0..CancelNews.all.size)], each(Page.has_heard, :is_behind))
+  play(() => {
+    (dana, dev, ann) = (dispatcher("dana"), dispatcher("dev"), joined("ann"))
+    trip = post(dana)
+    (milk, eggs) = (offer(ann, trip, terms("Milk")), offer(ann, trip, terms("Eggs")))
+    accept(dev, [milk])
+    tab = dana.open_tab("/trips/{trip}")
+    tab.click("Cancel trip")
+    press(tab, "Yes, cancel it", page, () => {
+      if news is :load_off | :load_swapped | :load_repriced {
+        dev.send(Server.decisions.take_off(Seen.of(offers_seen_by(ann, trip)[0])))
+      }
+
+      match news {
+        :load_on | :load_swapped => accept(dev, [eggs])
+        :load_off => {}
+        :load_repriced => {
+          revise(ann, trip, milk, terms("Milk", price: 9_000))
+          accept(dev, [offers_seen_by(ann, trip)[0]])
+        }
+        :new_time => change_plan(dev, trip, plan(departs: "2027-04-09T06:00:00Z"))
+        :new_offer => _ = offer(ann, trip, terms("Ham"))
+      }
+    })
+
+    if news.stops_dispatcher {
+      expect ann.send(Server.trips.one(trip)).trip.stage == :open
+      expect tab.screen().contains("has changed")
+      tab.click("Cancel trip")
+      tab.click("Yes, cancel it")
+    }
+
+    expect ann.send(Server.trips.one(trip)).trip.stage == :canceled
+  })
 }
