@@ -32,6 +32,7 @@ Who does what:
 - Everyone who joins is a shipper. An admin is a dispatcher who can also give out roles.
 - A shipper can make up to 20 offers on a trip. One that's withdrawn still counts, and can be changed and offered again.
 - If a trip's time or an offer's status changes while its shipper is filling in the form, their first press is stopped, and they can press again.
+- Canceling a trip is stopped in the same way if its plan or any load on board has changed since the dispatcher saw it.
 - A trip has to leave within a year of being posted. Times are shown in each reader's own time zone.
 - An offer that doesn't fit can still be made, and waits in case a load comes off. Accepting one load declines no others.
 - A load that's taken off goes back to waiting. One that's declined can't be accepted until its shipper offers it again.

@@ -5,13 +5,14 @@ import server/two_worlds
 import ../share/reefer { Odor }
 import ./account { joined, signed_in }
 import ./fixtures {
-  accept, dispatcher, journey, offer, offers_seen_by, post, revise, revising, terms,
+  accept, dispatcher, journey, offer, offers_seen_by, plan, post, revise, revising, terms,
 }
 import ./main { play }
 import ./people { invited }
 import ./state { Goods }
 import ./decisions
 import ./offers { Offer }
+import ./trips { Commitment }
 
 // This fails if a user can see or change what's another's, or use what's only for staff. It finds
 // each export by itself. What the app is meant to share is listed here.
@@ -102,6 +103,8 @@ fn pry(outsider: TestClient, trip: Str, target: Str? = none) {
   _ = outsider.post_call(Server.decisions.accept(Seen.of([copy guess])))
   _ = outsider.post_call(Server.decisions.decline(Seen.of(guess), :fit))
   _ = outsider.post_call(Server.decisions.take_off(Seen.of(guess)))
+  commitment = Commitment { id: trip, plan: plan(), aboard: [Offer { ..guess, status: :accepted }] }
+  _ = outsider.post_call(Server.trips.cancel(Seen.of(commitment)))
   revise(outsider, trip, own, terms("Garlic", odor: :gives))
 }
 

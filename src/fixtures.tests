@@ -6,7 +6,7 @@ import ../share/reefer { Degrees, Load, Odor, Pallets, Range, Trailer }
 import ./offers { Journey, Offer, OfferOnTrip, Status, Terms }
 import ./people { invited }
 import ./state { Goods, Place, Plan, Price }
-import ./trips { Commitment, TripCard }
+import ./trips { Commitment }
 import ./decisions
 
 pub fn dispatcher(name: Str = "dana") -> TestClient { invited(name, :dispatcher).0 }
@@ -90,8 +90,9 @@ pub fn statuses(user: TestClient, trip_id: Str) -> List<Status> {
 }
 
 pub fn cancel(decider: TestClient, trip_id: Str) {
-  TripCard { id, plan: posted, spaces_left, .. } = decider.send(Server.trips.one(trip_id)).trip
-  decider.send(Server.trips.cancel(Seen.of(Commitment { id, plan: posted, spaces_left })))
+  posted = decider.send(Server.trips.one(trip_id)).trip.plan
+  aboard = offers_seen_by(decider, trip_id).filter(seen => seen.status is :accepted)
+  decider.send(Server.trips.cancel(Seen.of(Commitment { id: trip_id, plan: posted, aboard })))
 }
 
 // Returns a trip of 12 spaces that has one load on board, five offers that fit and one that

@@ -6,7 +6,7 @@ import ../share/reefer { Load, Range, Room, Trailer }
 import ../share/wording
 import ./access
 import ./notices
-import ./offers { ListedOffer }
+import ./offers { ListedOffer, Offer }
 import ./roles { Role }
 import ./state { State, Trip }
 
@@ -111,13 +111,16 @@ export mutation update(
 }
 
 // What a dispatcher goes by in canceling a trip.
-pub data Commitment { key id: Text, plan: Plan, spaces_left: Int }
+pub data Commitment { key id: Text, plan: Plan, aboard: List<Offer> }
 
 // The offers stay as they were, as a record of what had been agreed.
-export mutation cancel(_staff: Staff, edit db: State, edit tx: Tx, seen: Seen<Commitment>) {
+export mutation cancel(staff: Staff, edit db: State, edit tx: Tx, seen: Seen<Commitment>) {
   id = seen.value.id
   trip = access.open_trip(db, id, tx.now)
-  seen.check_unchanged(Commitment { id, plan: trip.plan, spaces_left: trip.room().spaces })
+  aboard = offers.on_trip(db, User.of_staff(staff), id)
+    .map(listed => copy listed.offer)
+    .filter(offer => offer.status is :accepted)
+  seen.check_unchanged(Commitment { id, plan: trip.plan, aboard })
   db.trips.put(id, Trip { ..trip, is_canceled: true })
   notices.tell_trip(db, edit tx, id, :canceled)
 }

@@ -119,7 +119,7 @@ test "a trip isn't canceled by someone who hasn't seen its latest load" with sce
     dana = dispatcher()
     trip = fixtures.post(dana)
     accept(dana, [offer(joined("ann"), trip, terms("Milk"))])
-    while_empty = Seen.of(Commitment { id: trip, plan: plan(), spaces_left: 10 })
+    while_empty = Seen.of(Commitment { id: trip, plan: plan(), aboard: [] })
     expect dana.send(Server.trips.cancel(while_empty)) fails e and e.message.contains("has changed")
   })
 }

@@ -4,6 +4,7 @@ import icons { Icon }
 import widgets/dialog
 import ../../share/reefer { Odor }
 import ../../share/wording
+import ../../src/offers { Offer }
 import ../../src/trips { Commitment, TripCard }
 import ./desk { Desk }
 import ./formats
@@ -16,6 +17,7 @@ import ./trip_form { EditTripDialog }
 view TripScreen(id: Text) at "/trips/{id}" in Shell {
   live page = await Server.trips.one(id)
   live trip = @page.trip
+  live offers = @page.offers.map(listed => copy listed.offer)
 
   <title>"{formats.route(@trip.plan)} · Cold Enough"</title>
   <header>
@@ -24,7 +26,11 @@ view TripScreen(id: Text) at "/trips/{id}" in Shell {
       <p>{formats.departure(@trip.plan.departs)}</p>
     </hgroup>
     if @trip.stage is :open {
-      if @page.room is none { <OfferButton trip={@trip}/> } else { <TripButtons trip={@trip}/> }
+      if @page.room is none {
+        <OfferButton trip={@trip}/>
+      } else {
+        <TripButtons trip={@trip} offers={@offers}/>
+      }
     }
   </header>
   match @trip.stage {
@@ -39,7 +45,7 @@ view TripScreen(id: Text) at "/trips/{id}" in Shell {
   if @page.room is some(room) {
     <Desk trip={@trip} room={room} offers={@page.offers}/>
   } else {
-    <OwnOffers trip={@trip} offers={@page.offers.map(listed => copy listed.offer)}/>
+    <OwnOffers trip={@trip} offers={@offers}/>
   }
 }
 
@@ -54,9 +60,9 @@ view OfferButton(trip: TripCard) {
   }
 }
 
-view TripButtons(trip: TripCard) {
-  live decision =
-    calls.deciding_on(Commitment { id: trip.id, plan: trip.plan, spaces_left: trip.spaces_left })
+view TripButtons(trip: TripCard, offers: List<Offer>) {
+  live aboard = offers.filter(offer => offer.status is :accepted)
+  live decision = calls.deciding_on(Commitment { id: trip.id, plan: trip.plan, aboard: @aboard })
   var is_editing = false
 
   <div class="row">
