@@ -104,6 +104,16 @@ test "the best-paying mix is suggested, and accepted in one press" with scenario
   })
 }
 
+test "a dispatcher accepts one load, and then the mix that's left" with scenarios, test_tabs {
+  play(() => {
+    dana = dispatcher()
+    tab = dana.open_tab("/trips/{busy_trip(dana, joined("ann"), joined("bo"))}")
+    tab.click("Accept: Tulips")
+    tab.click("Accept this mix")
+    expect goods_in(tab, "aboard") == ["Orange juice", "Butter", "Eggs", "Tulips"]
+  })
+}
+
 test "an offer that would take another's spaces says so" with scenarios, test_tabs {
   play(() => {
     (dana, ann) = (dispatcher(), joined("ann"))
