@@ -6,7 +6,9 @@ import test_tabs { BrowserTab }
 import server/scenarios { TestClient, wait }
 import ./account { joined }
 import ./decisions
-import ./fixtures { accept, dispatcher, offer, offers_seen_by, plan, post, revise, terms }
+import ./fixtures {
+  accept, busy_trip, dispatcher, offer, offers_seen_by, plan, post, revise, terms,
+}
 import ./main { play }
 import ./offers
 import ./trips { Plan }
@@ -147,5 +149,46 @@ test "a trip is only canceled with the plan and the loads that the dispatcher sa
     }
 
     expect ann.send(Server.trips.one(trip)).trip.stage == :canceled
+  })
+}
+
+// ## A dispatcher makes one decision after another
+
+// Each of these changes the suggested mix on the busy trip, and leaves Butter on offer.
+const first_presses: List<List<Text>> = [
+  ["Accept: Tulips"],
+  ["Decline: Tulips", "The price is too low"],
+  ["Take off: Orange juice", "Yes, take it off"],
+]
+
+// These come with whether a colleague's pressing one of those bears on them. Canceling has its own
+// test above.
+const second_presses: List<(List<Text>, Bool?)> = [
+  (["Accept this mix"], true),
+  (["Accept: Butter"], false),
+  (["Decline: Butter", "The price is too low"], false),
+  (["Cancel trip", "Yes, cancel it"], none),
+]
+
+test "a dispatcher is stopped by a colleague's decision that bears on theirs, and never by their own"
+    with scenarios, test_tabs {
+  set_time_limit(3m)
+  first = first_presses[each(0..first_presses.size)]
+  (second, is_affected) = second_presses[each(0..second_presses.size)]
+  is_own = each(true, false)
+  is_stopped = not is_own and (is_affected else return)
+  play(() => {
+    dana = dispatcher()
+    trip = busy_trip(dana, joined("ann"), joined("bo"))
+    (tab, colleague) = (dana.open_tab("/trips/{trip}"), dispatcher("dev").open_tab("/trips/{trip}"))
+    for button in first {
+      (if is_own { tab } else { colleague }).click(button)
+    }
+
+    wait(3s)
+    before = dana.send(Server.trips.one(trip))
+    for button in second { tab.click(button) }
+    expect (dana.send(Server.trips.one(trip)) == before) == is_stopped
+    expect tab.screen().contains("has changed") == is_stopped
   })
 }
