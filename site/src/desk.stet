@@ -9,6 +9,7 @@ import ./weighing
 
 pub view Desk(trip: TripCard, room: Room, offers: List<ListedOffer>) {
   var pointed_id: Text? = none
+  var accepted_here = 0
   live aboard = weighing.in_group(offers, :aboard, trip.stage, room)
   live waiting = weighing.in_group(offers, :waiting, trip.stage, room)
   live blocked = weighing.in_group(offers, :blocked, trip.stage, room)
@@ -31,7 +32,9 @@ pub view Desk(trip: TripCard, room: Room, offers: List<ListedOffer>) {
       <AboardRow listed={listed} trip={trip} chart={@chart}/>
     }
   </LoadList>
-  if @waiting.size > 1 { <Suggestion room={room} waiting={@waiting}/> }
+  // The key starts it over after this dispatcher's own Accept. `deciding_on` would otherwise take
+  // the new mix for someone else's change.
+  if @waiting.size > 1 { <Suggestion key={@accepted_here} room={room} waiting={@waiting}/> }
   if trip.stage is :open {
     <LoadList
       id="waiting"
@@ -48,6 +51,7 @@ pub view Desk(trip: TripCard, room: Room, offers: List<ListedOffer>) {
           pointed={@pointed}
           chart={@chart}
           on.point={@pointed_id = if value { some(copy listed.offer.id) } else { none }}
+          on.accepted={@accepted_here += 1}
         />
       }
     </LoadList>

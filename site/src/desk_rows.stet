@@ -51,6 +51,7 @@ pub view WaitingRow(
   pointed: Offer?,
   chart: Chart,
   on.point: Bool,
+  on.accepted,
 ) {
   live offer = listed.offer
   live decision = calls.deciding_on(List.filled(1, @offer))
@@ -76,6 +77,7 @@ pub view WaitingRow(
           on.point(false)
           await Server.decisions.accept(@decision.seen)
           toasts.show("“{goods}” is on board.", kind: :success)
+          await on.accepted()
         }
       >
         "Accept"
