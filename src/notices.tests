@@ -1,5 +1,5 @@
 import calls { Edit, Seen }
-import server/scenarios { Checkpoint, checkpoint, last_as_reply, wait }
+import server/scenarios { Checkpoint, checkpoint, last_as_reply, set_peer, wait }
 import ./account { joined }
 import ./decisions
 import ./fixtures { accept, cancel, dispatcher, offer, offers_seen_by, plan, post, terms }
@@ -78,5 +78,47 @@ test "each shipper is mailed about their own load, and no mail or log has a deal
     for secret in ["Caviar", "731.19", "Ingrid", "Wine"] {
       expect since.places_reached(secret).is_empty()
     }
+  })
+}
+
+// ## Mail that's held up
+
+fn while_relay_is_down(steps: fn()) {
+  wait(5s)
+  set_peer("smtp", :down, optional: true)
+  steps()
+  set_peer("smtp", :ok, optional: true)
+  wait(15m)
+}
+
+test "a late mail doesn't give a new time for a trip that's been canceled" with scenarios {
+  play(() => {
+    (dana, ann) = (dispatcher(), joined("ann"))
+    (trip, since) = (post(dana), checkpoint())
+    _ = offer(ann, trip, terms("Milk"))
+    while_relay_is_down(() => {
+      _ = dana.send(
+        Server.trips.update(trip, Edit.of(plan(), plan(departs: "2027-04-09T06:00:00Z")))
+      )
+      wait(2m)
+      cancel(dana, trip)
+    })
+
+    expect subjects(since, "ann").last() == "Trip canceled: 2 pallets from Fresno to Denver"
+  })
+}
+
+test "a late mail doesn't say that a load is waiting once its trip has left" with scenarios {
+  play(() => {
+    (dana, ann) = (dispatcher(), joined("ann"))
+    (trip, since) = (post(dana, plan(departs: "2027-03-01T09:10:00Z")), checkpoint())
+    accept(dana, [offer(ann, trip, terms("Milk"))])
+    while_relay_is_down(() => {
+      dana.send(Server.decisions.take_off(Seen.of(offers_seen_by(ann, trip)[0])))
+      wait(15m)
+    })
+
+    expect last_as_reply(since.outgoing_calls("MAIL ann")).body.lines()[2]
+      == "The trip has left without it."
   })
 }
