@@ -1,11 +1,14 @@
 import calls { Edit, Seen }
-import server/scenarios { Checkpoint, checkpoint, last_as_reply, set_peer, wait }
+import test_tabs { css }
+import server/scenarios { TestClient, Checkpoint, checkpoint, last_as_reply, set_peer, wait }
 import ./account { joined }
 import ./decisions
-import ./fixtures { accept, cancel, dispatcher, offer, offers_seen_by, plan, post, terms }
+import ./fixtures {
+  accept, cancel, dispatcher, goes_through, offer, offers_seen_by, plan, post, terms,
+}
 import ./main { play }
 import ./people { invited }
-import ./trips
+import ./trips { Plan }
 import ./offers { Terms }
 
 fn subjects(since: Checkpoint, name: Str) -> List<Text> {
@@ -120,5 +123,57 @@ test "a late mail doesn't say that a load is waiting once its trip has left" wit
 
     expect last_as_reply(since.outgoing_calls("MAIL ann")).body.lines()[2]
       == "The trip has left without it."
+  })
+}
+
+type Event = accept | decline | withdraw | reschedule | cancel | depart
+
+fn bring_about(event: Event, dana: TestClient, ann: TestClient, trip: Str) {
+  (seen, posted) = (offers_seen_by(ann, trip)[0], dana.send(Server.trips.one(trip)).trip.plan)
+  match event {
+    :accept => accept(dana, [seen])
+    :decline => dana.send(Server.decisions.decline(Seen.of(seen), :price))
+    :withdraw => ann.send(Server.offers.withdraw(Seen.of(seen)))
+    :reschedule => {
+      later = Plan { ..posted, departs: posted.departs + 1m }
+      _ = dana.send(Server.trips.update(trip, Edit.of(posted, later)))
+    }
+    :cancel => cancel(dana, trip)
+    :depart => wait(40m)
+  }
+}
+
+// What a mail may be headed, and has to say, by the badge on its shipper's screen.
+table wanted_mail(badge: Str) -> (List<Text>, Str) {
+  "Waiting"       => (["Not on board", "New departure time"], "is waiting for a decision")
+  "Accepted"      => (["Accepted", "New departure time"], "It's accepted.")
+  "Declined"      => (["Declined"], "It's declined.")
+  "Withdrawn"     => (["Withdrawn"], "You've withdrawn it.")
+  "Shipped"       => (["Shipped"], "The trip has left with it on board, to be kept at 0 to 4 °C.")
+  "Not taken"     => (["Not taken"], "The trip has left without it.")
+  "Trip canceled" => (["Trip canceled"], "has been canceled")
+  else            => panic("a new badge needs a row")
+}
+
+test "however late a mail is, it says what its shipper's screen does" with scenarios, test_tabs {
+  set_time_limit(3m)
+  mailed = each(Event.accept, :decline, :reschedule)
+  meanwhile = Event.all[each(0..Event.all.size)]
+  play(() => {
+    (dana, ann) = (dispatcher(), joined("ann"))
+    (trip, since) = (post(dana, plan(departs: "2027-03-01T09:30:00Z")), checkpoint())
+    _ = offer(ann, trip, terms("Milk"))
+    while_relay_is_down(() => {
+      bring_about(mailed, dana, ann, trip)
+      _ = goes_through(() => bring_about(meanwhile, dana, ann, trip))
+    })
+
+    // A cancellation is mailed as one even if the load had been declined.
+    badge = ann.open_tab("/trips/{trip}").texts(css(".standing"))[0]
+    (headlines, news) = wanted_mail(if meanwhile is :cancel { "Trip canceled" } else { badge })
+    expect not subjects(since, "ann").is_empty()
+    for sent in since.outgoing_calls("MAIL ann") {
+      expect headlines.has(Text(sent.header("subject").cut(':').0)) and sent.contains(news)
+    }
   })
 }
