@@ -38,6 +38,6 @@ Who does what:
 - A load that's taken off goes back to waiting. One that's declined can't be accepted until its shipper offers it again.
 - A dispatcher declines by picking one of three reasons, and can't write one, since that might name another shipper's goods.
 - Shippers aren't told whether other shippers' loads give off or absorb odors, so an offer can clash without their being warned.
-- A shipper is mailed when their load is accepted, declined or taken off, and when its trip is canceled or gets a new time. The mail has no goods or price, and its times are in UTC.
+- A shipper is mailed when their load is accepted, declined or taken off, and when its trip is canceled or gets a new time. The mail has no goods or price, and its times are in UTC. One that's held up says how things stand when it's sent.
 - Dispatchers see a shipper's name and email address beside each offer. Disabling a shipper leaves their offers as they are, for a dispatcher to decline or take off.
 - A trip is posted with a range and an odor of its own, for the carrier's other freight. Every shipper sees those.

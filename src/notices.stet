@@ -11,12 +11,13 @@ import server/private_rows
 import ../share/wording
 import ./mail_settings { Mailer }
 import ./state { database, Offer, State, Trip }
+import ./trips
 
 pub type Cause = decided | canceled | rescheduled
 Cause is Json
 
-// Mails may go out late or out of order, so each is written as it's sent, from the offer as it is
-// by then.
+// Mails may go out late or out of order, so each is written as it's sent, from the offer and its
+// trip as they are by then.
 data Notice { offer_id: Text, cause: Cause }
 Notice is Json { is_saved = true }
 
@@ -49,7 +50,7 @@ fn send(mailer: Mailer, site_url: Href, notice: Notice) {
   claim never uses private_rows.read_as  // So no mail has anyone's goods, price or note.
 
   Letter { shipper_id, subject, text } =
-    write(database.state(), site_url, notice.offer_id, notice.cause)
+    write(database.state(), Clock.now(), site_url, notice.offer_id, notice.cause)
   shipper = database.members().get(shipper_id) else return
   if shipper.disabled { return }
 
@@ -68,34 +69,35 @@ fn send(mailer: Mailer, site_url: Href, notice: Notice) {
 // `shipper_id` is whom it's for.
 pub data Letter { shipper_id: Text, subject: Text, text: Text }
 
-pub fn write(db: State, site_url: Href, offer_id: Str, cause: Cause) -> Letter {
+pub fn write(db: State, now: Moment, site_url: Href, offer_id: Str, cause: Cause) -> Letter {
   claim db.offers.row(offer_id)?.shipper_id == result.shipper_id
 
   offer = db.offers.get(offer_id) else panic("an offer is never removed")
   trip = db.trips.get(offer.trip_id) else panic("a trip is never removed")
-  (headline, news) = news_of(offer, trip)
+  (headline, news) = news_of(offer, trip, now)
+  may_still_go = trip.is_open(now) and offer.status is :waiting | :accepted
   link: Href = "{site_url}/trips/{offer.trip_id}"
   load: Text = "{offer.load.pallets.with_noun("pallet", "pallets")} from {trip.plan.origin} to {trip.plan.destination}"
   Letter {
     shipper_id: offer.shipper_id,
-    subject: "{if cause is :rescheduled { "New departure time" } else { headline }}: {load}",
+    subject: "{if cause is :rescheduled and may_still_go { "New departure time" } else { headline }}: {load}",
     text: "Your offer of {load}, leaving {utc_time(trip.plan.departs)}:\n\n{news}\n\n{link}\n",
   }
 }
 
-fn news_of(offer: Offer, trip: Trip) -> (Str, Text) {
-  if trip.is_canceled {
-    return ("Trip canceled", "The trip has been canceled, so this load won't go.")
-  }
-
-  match offer.status {
-    :accepted => (
-      "Accepted",
-      "It's accepted. For now, the trailer will be kept at {wording.range(trip.room().range)}.",
-    )
-    :waiting => ("Not on board", "It isn't on board, and is waiting for a decision.")
-    :declined(reason) => ("Declined", "It's declined. {reason.label()}.")
-    :withdrawn => ("Withdrawn", "You've withdrawn it.")
+// Returns a headline, and where the load stands.
+fn news_of(offer: Offer, trip: Trip, now: Moment) -> (Str, Text) {
+  range = wording.range(trip.room().range)
+  match (offer.status, trips.stage(trip, now)) {
+    (_, :canceled) => ("Trip canceled", "The trip has been canceled, so this load won't go.")
+    (:accepted, :open) =>
+      ("Accepted", "It's accepted. For now, the trailer will be kept at {range}.")
+    (:accepted, :departed) =>
+      ("Shipped", "The trip has left with it on board, to be kept at {range}.")
+    (:waiting, :open) => ("Not on board", "It isn't on board, and is waiting for a decision.")
+    (:waiting, :departed) => ("Not taken", "The trip has left without it.")
+    (:declined(reason), _) => ("Declined", "It's declined. {reason.label()}.")
+    (:withdrawn, _) => ("Withdrawn", "You've withdrawn it.")
   }
 }
 

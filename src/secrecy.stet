@@ -247,14 +247,15 @@ pub fn take_off_keeps_secret(
 pub fn mail_keeps_secret(
   a: State,
   b: State,
+  now: Moment,
   site_url: Href,
   offer_id: Str,
   cause: Cause,
 ) -> ProofOnly<Bool> fails nothing {
   claim result
 
-  first = notices.write(a, site_url, offer_id, cause)
-  second = notices.write(b, site_url, offer_id, cause)
+  first = notices.write(a, now, site_url, offer_id, cause)
+  second = notices.write(b, now, site_url, offer_id, cause)
   proof_only(if look_alike(a, b, first.shipper_id) { identical(first, second) })
 }
 
