@@ -1,10 +1,12 @@
 // What a dispatcher does and sees on a trip's screen.
 import test_tabs { BrowserTab, css }
-import server/scenarios { move_clock, wait }
-import ./account { joined }
+import server/scenarios { anonymous, checkpoint, move_clock, wait }
+import ./account { joined, mailed_code, signed_in }
 import ./fixtures { busy_trip, dispatcher, offer, post, revise, statuses, terms }
 import ./main { play }
 import ./offers { Terms }
+import ./people
+import ./reset
 
 fn goods_in(tab: BrowserTab, list: Str) -> List<Text> { tab.texts(css("#{list} h3")) }
 
@@ -81,6 +83,19 @@ test "a row has all of an offer, and the gauges follow what's accepted" with sce
 
     // The scale has 61 degrees, of which 30 are below 0.
     expect tab.attribute(css(".thermometer > span"), "style") == "left: 49.18%; width: 8.2%;"
+  })
+}
+
+test "two shippers who give the same name can be told apart without a mouse"
+    with scenarios, test_tabs {
+  play(() => {
+    (dana, since) = (dispatcher(), checkpoint())
+    trip = post(dana)
+    dana.send(Server.people.invite("ann", "mallory@example.com", :shipper))
+    anonymous().send(Server.reset.set_password(mailed_code("mallory", since), "a-password"))
+    for shipper in [joined("ann"), signed_in("mallory")] { _ = offer(shipper, trip, terms("Milk")) }
+    expect dana.open_tab("/trips/{trip}").texts(css("#waiting .shipper"))
+      == ["ann (ann@example.com)", "ann (mallory@example.com)"]
   })
 }
 
