@@ -99,6 +99,24 @@ test "two shippers who give the same name can be told apart without a mouse"
   })
 }
 
+test "wherever a dispatcher is given a shipper's name, the address is in plain sight"
+    with scenarios, test_tabs {
+  play(() => {
+    dana = dispatcher()
+    tab = dana.open_tab("/trips/{busy_trip(dana, joined("zelda"), joined("zeno"))}")
+    tab.click("Decline: Wine")
+    tab.click("The price is too low")
+    for list in ["#aboard", ".suggestion", "#waiting", "#blocked", "#closed"] {
+      expect tab.has_text(css(list), "@example.com")
+    }
+
+    for name in ["zelda", "zeno"] {
+      rest = tab.texts(css("main"))[0].replace("{name} ({name}@example.com)", "")
+      expect not rest.contains(name)
+    }
+  })
+}
+
 test "the best-paying mix is suggested, and accepted in one press" with scenarios, test_tabs {
   play(() => {
     dana = dispatcher()
