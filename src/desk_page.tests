@@ -23,7 +23,8 @@ test "each offer says what it would leave, and which others it would shut out"
     tab = dana.open_tab("/trips/{busy_trip(dana, joined("ann"), joined("bo"))}")
     expect summary(tab) == ["0 to 10 °C", "9 of 12", "Any", "$620"]
     expect goods_in(tab, "waiting") == ["Butter", "Onions", "Wine", "Eggs", "Tulips"]
-    expect tab.texts(css("#waiting .shipper")) == ["ann", "bo", "bo", "ann", "bo"]
+    expect tab.texts(css("#waiting .shipper"))
+      == ["ann", "bo", "bo", "ann", "bo"].map(name => "{name} ({name}@example.com)")
     expect tab.texts(css(".leaves")) == [
       "Leaves 0 to 4 °C and 5 spaces.",
       "Leaves 0 to 5 °C and 4 spaces.",
@@ -76,7 +77,7 @@ test "a row has all of an offer, and the gauges follow what's accepted" with sce
     tab = dana.open_tab("/trips/{trip}")
     expect tab.texts(css(".needs > span, .load .note, .price"))
       == ["0 to 4 °C", "3 pallets", "Gives off odors", "Dock 4, before noon", "$500"]
-    expect tab.attribute(css(".shipper"), "title") == "ann@example.com"
+    expect tab.texts(css(".shipper")) == ["ann (ann@example.com)"]
 
     tab.click("Accept: Leeks")
     expect tab.count(css(".floor > span")) == 10 and tab.count(css(".floor > .taken")) == 3
@@ -125,9 +126,9 @@ test "the best-paying mix is suggested, and accepted in one press" with scenario
     // Onions pay the most, but with Tulips they only come to $1,510.
     expect tab.texts(css(".suggestion h2, .suggestion li, .suggestion p")) == [
       "Best-paying mix: $1,930",
-      "Butter, $980 (ann)",
-      "Eggs, $540 (ann)",
-      "Tulips, $410 (bo)",
+      "Butter, $980 from ann (ann@example.com)",
+      "Eggs, $540 from ann (ann@example.com)",
+      "Tulips, $410 from bo (bo@example.com)",
       "Would leave 3 to 4 °C and no spaces.",
     ]
     tab.click("Accept this mix")

@@ -149,7 +149,7 @@ pub view ClosedRow(listed: ListedOffer, trip: TripCard, chart: Chart) {
 }
 
 view Shipper(listed: ListedOffer) {
-  <a class="shipper" href="mailto:{listed.contact}" title={listed.contact}>{listed.shipper}</a>
+  <a class="shipper" href="mailto:{listed.contact}">{formats.person(listed.shipper, listed.contact)}</a>
 }
 
 view DeclineMenu(offer: Offer) {

@@ -1,9 +1,12 @@
-// How the page writes routes, times and money.
+// How the page writes routes, people, times and money.
 import locale
 import ../../share/reefer { Odor }
 import ../../src/trips { Dollars, Plan }
 
 pub fn route(plan: Plan) -> Text { "{plan.origin} → {plan.destination}" }
+
+// Anyone can join under any name, and only their address is confirmed.
+pub fn person(name: Str, email: Str) -> Text { "{name} ({email})" }
 
 pub fn departure(at: Moment) -> Text {
   "{locale.moment_date(at, :short_weekday)}, {locale.date_time(at)}"

@@ -24,7 +24,7 @@ pub view Suggestion(room: Room, waiting: List<ListedOffer>) {
         for listed in @mix.chosen key listed.offer.id {
           <li>
             "{listed.offer.terms.goods}, {formats.money(listed.offer.terms.price)} "
-            <span class="muted">"({listed.shipper})"</span>
+            <span class="muted">"from {formats.person(listed.shipper, listed.contact)}"</span>
           </li>
         }
       </ul>
