@@ -148,6 +148,16 @@ test "a dispatcher accepts one load, and then the mix that's left" with scenario
   })
 }
 
+// U+202E has a browser draw the rest of its line backward, so that $109 reads as 901$.
+test "a shipper's goods can't turn their price around" with scenarios, test_tabs {
+  play(() => {
+    (dana, ann) = (dispatcher(), joined("ann"))
+    trip = post(dana)
+    _ = (offer(ann, trip, terms("Milk\u{202e}", price: 109)), offer(ann, trip, terms("Ham")))
+    expect dana.open_tab("/trips/{trip}").texts(css(".suggestion li"))[0].starts_with("Milk, $109")
+  })
+}
+
 test "an offer that would take another's spaces says so" with scenarios, test_tabs {
   play(() => {
     (dana, ann) = (dispatcher(), joined("ann"))
