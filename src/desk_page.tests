@@ -2,11 +2,12 @@
 import test_tabs { BrowserTab, css }
 import server/scenarios { anonymous, checkpoint, move_clock, wait }
 import ./account { joined, mailed_code, signed_in }
-import ./fixtures { busy_trip, dispatcher, offer, post, revise, statuses, terms }
+import ./fixtures { accept, busy_trip, dispatcher, offer, post, revise, statuses, terms }
 import ./main { play }
 import ./offers { Terms }
 import ./people
 import ./reset
+import ./state { Goods, UserName }
 
 fn goods_in(tab: BrowserTab, list: Str) -> List<Text> { tab.texts(css("#{list} h3")) }
 
@@ -155,6 +156,37 @@ test "a shipper's goods can't turn their price around" with scenarios, test_tabs
     trip = post(dana)
     _ = (offer(ann, trip, terms("Milk\u{202e}", price: 109)), offer(ann, trip, terms("Ham")))
     expect dana.open_tab("/trips/{trip}").texts(css(".suggestion li"))[0].starts_with("Milk, $109")
+  })
+}
+
+test "nothing that a shipper types changes the direction of a dispatcher's text"
+    with scenarios, test_tabs {
+  set_time_limit(2m)
+
+  // These are all of Unicode's embeddings, overrides and isolates.
+  mark = Char(each(0x202a, 0x202b, 0x202c, 0x202d, 0x202e, 0x2066, 0x2067, 0x2068, 0x2069))
+  play(() => {
+    (dana, since) = (dispatcher(), checkpoint())
+    name = UserName.of("Ann{mark}") else panic("that's short enough")
+    dana.send(Server.people.invite(name, "ann@example.com", :shipper))
+    anonymous().send(Server.reset.set_password(mailed_code("ann", since), "a-password"))
+    (trip, ann) = (post(dana), signed_in("ann"))
+    made = ["חלב", "Ham"].map(goods => {
+      offer(ann, trip, terms(Goods.of("{goods}{mark}") else panic("so is that"), pallets: 6))
+    })
+
+    tab = dana.open_tab("/trips/{trip}")
+    var screens = tab.texts(css("body"))
+    tab.click(css("#waiting > ul > :first-child .accept"))
+    tab.click(css("#aboard button"))
+    screens.append(tab.texts(css("body")))
+    for refused in made {
+      expect accept(dana, [refused]) fails e and not e.message.contains("{mark}")
+    }
+
+    screens.append(dana.open_tab("/people").texts(css("body")))
+    expect screens.all(text => not text.contains("{mark}"))
+    expect screens[0].contains("חלב, $500") and screens[2].contains("Ann (ann@example.com)")
   })
 }
 
