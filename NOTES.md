@@ -39,5 +39,6 @@ Who does what:
 - A dispatcher declines by picking one of three reasons, and can't write one, since that might name another shipper's goods.
 - Shippers aren't told whether other shippers' loads give off or absorb odors, so an offer can clash without their being warned.
 - A shipper is mailed when their load is accepted, declined or taken off, and when its trip is canceled or gets a new time. The mail has no goods or price, and its times are in UTC. One that's held up says how things stand when it's sent.
-- Dispatchers see a shipper's name and email address beside each offer. Disabling a shipper leaves their offers as they are, for a dispatcher to decline or take off.
+- Unseen marks that turn text around are left out of the goods and the names that dispatchers are shown.
+- Dispatchers see a shipper's name and email address beside each offer, and in the suggested mix. Disabling a shipper leaves their offers as they are, for a dispatcher to decline or take off.
 - A trip is posted with a range and an odor of its own, for the carrier's other freight. Every shipper sees those.

@@ -15,6 +15,17 @@ pub fn spaces(count: Int) -> Text {
   if count == 0 { "no spaces" } else { count.with_noun("space", "spaces") }
 }
 
+// Returns a shipper's goods or name, for a line that has other things on it. It leaves out the
+// unseen marks that set the direction of what follows, with which $109 can be drawn as 901$.
+pub fn inline(typed: Str) -> Text {
+  var kept = Text("")
+  for char in typed.chars {
+    if char is not '\u{202a}'..='\u{202e}' | '\u{2066}'..='\u{2069}' { kept.push_char(char) }
+  }
+
+  kept
+}
+
 // Says why a load can't join, in a sentence.
 pub fn clash(reason: Clash, room: Room, load: Load) -> Text {
   match reason {

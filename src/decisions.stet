@@ -99,11 +99,13 @@ fn current(db: State, user: User, now: Moment, id: Str, expected: Status) -> Off
   _ = access.open_trip(db, saved.trip_id, now)
   offer = offers.shown(db, user, id, saved)
   if saved.status != expected {
-    fail calls.invalid("“{offer.terms.goods}” {news_of(saved.status)}")
+    fail calls.invalid("{quoted(offer)} {news_of(saved.status)}")
   }
 
   offer
 }
+
+fn quoted(offer: Offer) -> Text { "“{wording.inline(offer.terms.goods)}”" }
 
 table news_of(status: Status) -> Str {
   :waiting     => "isn't on board anymore."
@@ -114,11 +116,11 @@ table news_of(status: Status) -> Str {
 
 fn put_on_board(edit db: State, user: User, now: Moment, offer: Offer) {
   saved = access.offer_to_decide(db, user, offer.id)
-  if saved.status is not :waiting { fail calls.invalid("“{offer.terms.goods}” is listed twice.") }
+  if saved.status is not :waiting { fail calls.invalid("{quoted(offer)} is listed twice.") }
   room = access.open_trip(db, saved.trip_id, now).room()
   if room.clashes(saved.load).first() is some(clash) {
     fail calls.invalid(
-      "“{offer.terms.goods}” can't go on board. {wording.clash(clash, room, saved.load)}"
+      "{quoted(offer)} can't go on board. {wording.clash(clash, room, saved.load)}"
     )
   }
 

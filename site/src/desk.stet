@@ -32,9 +32,12 @@ pub view Desk(trip: TripCard, room: Room, offers: List<ListedOffer>) {
       <AboardRow listed={listed} trip={trip} chart={@chart}/>
     }
   </LoadList>
+
   // The key starts it over after this dispatcher's own Accept. `deciding_on` would otherwise take
   // the new mix for someone else's change.
-  if @waiting.size > 1 { <Suggestion key={@accepted_here} room={room} waiting={@waiting}/> }
+  if @waiting.size > 1 {
+    <Suggestion key={@accepted_here} room={room} waiting={@waiting}/>
+  }
   if trip.stage is :open {
     <LoadList
       id="waiting"

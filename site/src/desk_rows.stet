@@ -18,7 +18,7 @@ import ./weighing { clashes_after }
 
 pub view AboardRow(listed: ListedOffer, trip: TripCard, chart: Chart) {
   live decision = calls.deciding_on(listed.offer)
-  live goods = listed.offer.terms.goods
+  live goods = wording.inline(listed.offer.terms.goods)
 
   fn take_off() {
     is_sure = await dialog.confirm(
@@ -73,7 +73,7 @@ pub view WaitingRow(
         class="small accept"
         aria-label="Accept: {@offer.terms.goods}"
         on.click={
-          goods = copy @offer.terms.goods
+          goods = wording.inline(@offer.terms.goods)
           on.point(false)
           await Server.decisions.accept(@decision.seen)
           toasts.show("“{goods}” is on board.", kind: :success)
@@ -112,7 +112,7 @@ view Consequences(room: Room, offer: Offer, candidates: List<ListedOffer>) {
           other = listed.offer
           reasons = clashes_after(room, offer, other).map(clash => clash.name).join(", ")
           <li>
-            "{other.terms.goods}, {formats.money(other.terms.price)} "
+            "{formats.goods_and_price(other.terms)} "
             <span class="muted">"({reasons})"</span>
           </li>
         }
@@ -149,7 +149,9 @@ pub view ClosedRow(listed: ListedOffer, trip: TripCard, chart: Chart) {
 }
 
 view Shipper(listed: ListedOffer) {
-  <a class="shipper" href="mailto:{listed.contact}">{formats.person(listed.shipper, listed.contact)}</a>
+  <a class="shipper" href="mailto:{listed.contact}">
+    {formats.person(listed.shipper, listed.contact)}
+  </a>
 }
 
 view DeclineMenu(offer: Offer) {

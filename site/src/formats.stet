@@ -1,12 +1,14 @@
 // How the page writes routes, people, times and money.
 import locale
 import ../../share/reefer { Odor }
+import ../../share/wording
+import ../../src/offers { Terms }
 import ../../src/trips { Dollars, Plan }
 
 pub fn route(plan: Plan) -> Text { "{plan.origin} → {plan.destination}" }
 
 // Anyone can join under any name, and only their address is confirmed.
-pub fn person(name: Str, email: Str) -> Text { "{name} ({email})" }
+pub fn person(name: Str, email: Str) -> Text { wording.inline("{name} ({email})") }
 
 pub fn departure(at: Moment) -> Text {
   "{locale.moment_date(at, :short_weekday)}, {locale.date_time(at)}"
@@ -15,6 +17,10 @@ pub fn departure(at: Moment) -> Text {
 // Freight is mostly priced in whole dollars, so cents only show when there are some.
 pub fn money(amount: Dollars) -> Text {
   locale.money(amount, "USD", decimals: if amount.units % 100 == 0 { 0 } else { 2 })
+}
+
+pub fn goods_and_price(terms: Terms) -> Text {
+  "{wording.inline(terms.goods)}, {money(terms.price)}"
 }
 
 pub table odor(kind: Odor) -> Str {

@@ -66,7 +66,7 @@ pub view LoadRow(
 
   <li class="load" tabindex="-1" ...>
     <div class="about">
-      <h3>{offer.terms.goods}</h3>
+      <h3>{wording.inline(offer.terms.goods)}</h3>
       byline()
       <p class="needs">
         <span class="range">{wording.range(load.range)}</span>

@@ -23,7 +23,7 @@ pub view Suggestion(room: Room, waiting: List<ListedOffer>) {
       <ul>
         for listed in @mix.chosen key listed.offer.id {
           <li>
-            "{listed.offer.terms.goods}, {formats.money(listed.offer.terms.price)} "
+            "{formats.goods_and_price(listed.offer.terms)} "
             <span class="muted">"from {formats.person(listed.shipper, listed.contact)}"</span>
           </li>
         }
