@@ -10,6 +10,7 @@ import server/compression
 import server/config
 import server/earlier_pages
 import server/http
+import server/members
 import server/private_rows
 import server/saved_state
 import ./access
@@ -21,6 +22,10 @@ import ./state { database }
 
 // Only access.read_deal can look at an offer's goods and price.
 claim never uses private_rows.read_as except [access.read_deal]
+
+// The proofs in secrecy.stet give both states the same accounts, so this keeps the list of those,
+// which has everyone's address, to staff and to the start.
+claim never uses members.Members.list except [people.list, people.add_first_admin]
 
 // Only decisions.accept puts a load on board, and it claims to check the terms that were seen.
 claim never uses state.State.accept except [decisions.accept]

@@ -11,6 +11,10 @@ pub table Role.rank(self) -> Int {
   :admin      => 5
 }
 
+// Whoever joins has rank 0. The rules and the secrecy proofs would say nothing of them if that were
+// enough for a dispatcher.
+claim Role.shipper.rank() == 0 < Role.dispatcher.rank() < Role.admin.rank()
+
 pub fn with_rank(rank: Int) -> Role {
   Role.all.filter(role => role.rank() <= rank).max_by(role => role.rank()) else :shipper
 }

@@ -30,8 +30,20 @@ pub data Plan { origin: Place, destination: Place, departs: Moment, trailer: Tra
 
 // `aboard` has the accepted loads, by their offers' ids. They're in the trip's own row so that this
 // `where` can see them all, and so a trip whose loads can't ride together can't even be built.
-pub data Trip { plan: Plan, aboard: Map<Text, Load> = Map(), is_canceled: Bool = false }
-  where plan.trailer.room_left(aboard.values()) is not none
+// Only this file can change `aboard`, so `State.accept` is the one way to put a load on.
+pub type Trip {
+  pub readonly plan: Plan,
+  pub readonly aboard: Map<Text, Load> = Map(),
+  pub readonly is_canceled: Bool = false,
+} where plan.trailer.room_left(aboard.values()) is not none
+
+pub Trip is store.Row
+
+pub fn Trip.new(plan: Plan) -> Trip { Trip { plan } }
+
+pub fn Trip.with_plan(self, plan: Plan) -> Trip { Trip { ..self, plan } }
+
+pub fn Trip.canceled(self) -> Trip { Trip { ..self, is_canceled: true } }
 
 pub fn Trip.room(self) -> Room {
   claim reefer.is_room_left(result, @plan.trailer, @aboard.values())

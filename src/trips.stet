@@ -83,7 +83,7 @@ export query one(user: User, db: State, now: Now, id: Text) -> TripPage {
 export mutation post(_staff: Staff, edit db: State, edit tx: Tx, plan: Plan) -> Text {
   check_departure(plan.departs, tx.now)
   id = tx.new_id()
-  db.trips.insert(id, Trip { plan })
+  db.trips.insert(id, Trip(plan))
   id
 }
 
@@ -105,7 +105,7 @@ export mutation update(
     fail calls.invalid("The route can't change once there are offers. Post a new trip instead.")
   }
 
-  db.trips.put(id, Trip { ..trip, plan })
+  db.trips.put(id, trip.with_plan(plan))
   if plan.departs != trip.plan.departs { notices.tell_trip(db, edit tx, id, :rescheduled) }
   plan
 }
@@ -121,7 +121,7 @@ export mutation cancel(staff: Staff, edit db: State, edit tx: Tx, seen: Seen<Com
     .map(listed => copy listed.offer)
     .filter(offer => offer.status is :accepted)
   seen.check_unchanged(Commitment { id, plan: trip.plan, aboard })
-  db.trips.put(id, Trip { ..trip, is_canceled: true })
+  db.trips.put(id, trip.canceled())
   notices.tell_trip(db, edit tx, id, :canceled)
 }
 
