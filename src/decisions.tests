@@ -4,11 +4,12 @@ import server/scenarios { TestClient, kill, move_clock, power_loss, start }
 import ../share/reefer { Odor }
 import ./account { joined, signed_in }
 import ./fixtures {
-  accept, dispatcher, goes_through, offer, offers_seen_by, plan, post, revise, revising, statuses,
-  terms,
+  accept, dispatcher, goes_through, journey, offer, offers_seen_by, plan, post, revise, revising,
+  statuses, terms,
 }
 import ./main { play }
 import ./offers { Terms }
+import ./state { Note }
 import ./trips
 
 fn left(user: TestClient, trip: Str) -> (Int, Int, Int) {
@@ -60,6 +61,30 @@ test "a load that clashes is refused with the reason, and so is its whole batch"
       accept(dana, [butter])
       expect accept(dana, [other]) fails e and e.message == refusal
     }
+  })
+}
+
+test "a mix that fills the largest trailer, a pallet at a time, goes on in one press"
+    with scenarios {
+  set_time_limit(2m)
+  play(() => {
+    dana = dispatcher()
+    trip = post(dana, plan(spaces: 66))
+    longest = Terms {
+      ..terms("Milk", pallets: 1),
+      note: Note.of("🧊".repeat(500)) else panic("it fits"),
+    }
+
+    for shipper in ["ann", "bo", "cy", "di"].map(name => joined(name)) {
+      for _ in 0..17 {
+        shipper.send(Server.offers.make(journey(shipper, trip), longest))
+      }
+    }
+
+    made = offers_seen_by(dana, trip)
+    expect accept(dana, made[..67]) fails e and e.message.ends_with("has no spaces left.")
+    accept(dana, made[..66])
+    expect left(dana, trip) == (0, 4, 0)
   })
 }
 

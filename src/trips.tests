@@ -73,6 +73,16 @@ test "a trip can't be edited so that its accepted loads no longer fit" with scen
   })
 }
 
+test "an edit from an old screen doesn't undo a colleague's" with scenarios {
+  play(() => {
+    (dana, dev) = (dispatcher("dana"), dispatcher("dev"))
+    trip = fixtures.post(dana)
+    change_plan(dev, trip, plan(odor: :gives))
+    expect change_plan(dana, trip, plan(spaces: 12)) fails e and e.kind is :invalid
+    expect dana.send(Server.trips.one(trip)).trip.plan == plan(odor: :gives)
+  })
+}
+
 test "a trip that shrinks as a load is accepted never has one that doesn't fit" with scenarios {
   set_time_limit(2m)
 
