@@ -44,7 +44,8 @@ The proofs trust Stet's store and sign-in, and say nothing of a call that panics
 Where they stop:
 - The secrecy proofs name each export, so a new one has none until it's added. Each is about one call. They don't cover timing, such as when a screen refreshes, what a dispatcher writes in a trip's note, or what a shipper can work out from a decision.
 - If the loads on board differ, the board is proved to have the same trips with the same figures, but not in the same order among those that leave at the same moment.
-- Only `decisions.accept` can reach `State.accept`, but a later mutation that edited the tables by hand would be held to the rules alone, and not to the terms that were seen.
+- They take the accounts to be the same in both states. The compiler checks that the staff's list of people is the only export that lists those.
+- Only the module src/state.stet can change a trip's loads, and only `decisions.accept` can reach its `State.accept`. But a later mutation that declined, took off or withdrew an offer would be held to the rules alone, and not to what was seen.
 - The page's proofs end at the lists. They take it that the views pass on the server's reply, and draw the answers.
 
 ## What's checked at run time
@@ -55,11 +56,13 @@ Where they stop:
 ## What's only tested
 - That dispatchers who accept at once get one winner, even through a crash or a bad disk, and that so does an accept against a changed offer or trailer. It rests on the store's saving one change at a time.
 - That any other call which should work does, including accepting several loads in one press, and that an edit saves what was typed. src/model.tests compares random steps with a plain model.
-- That a trip's edit or cancellation, or an offer or its change, is refused from an out-of-date screen, and that a lost reply or a restart saves nothing twice.
+- That a trip's edit or cancellation, or a change to an offer's terms, is refused from an out-of-date screen, and that the page passes on what was seen. src/old_screens.tests tries offering, deciding and canceling against what can happen meanwhile.
+- That a lost reply or a restart saves nothing twice.
 - That a visitor sees nothing, and that no other route, and no new id, gives away another shipper's offer. src/access.tests plays each scene in two worlds.
 - That no other mix pays more, which is compared with trying every subset.
 - The limit of 20 offers, and the year's notice.
-- Who is mailed and when, the accounts, and everything that the page draws and sends. src/model.tests reads back a dispatcher's lists on random trips.
+- That the board, a shipper's list of loads and a mail give the right range.
+- Who is mailed and when, that a late mail is still true, the accounts, and everything that the page draws and sends. src/model.tests reads back a dispatcher's lists on random trips.
 
 ## Reading the code
 Start with share/reefer.stet, which says what can ride together. src/state.stet has the saved data, src/rules.stet its rules, and src/access.stet who may see what. The page starts in site/src/app.stet, and site/src/weighing.stet works out what it tells a dispatcher.

@@ -30,7 +30,7 @@ pub data Plan { origin: Place, destination: Place, departs: Moment, trailer: Tra
 
 // `aboard` has the accepted loads, by their offers' ids. They're in the trip's own row so that this
 // `where` can see them all, and so a trip whose loads can't ride together can't even be built.
-// Only this file can change `aboard`, so `State.accept` is the one way to put a load on.
+// Only this module can change `aboard`, so `State.accept` is the one way to put a load on.
 pub type Trip {
   pub readonly plan: Plan,
   pub readonly aboard: Map<Text, Load> = Map(),
