@@ -15,7 +15,8 @@ pub type Pallets = Int where 1 <= it <= max_pallets, "Enter a whole number from 
 pub data Range { low: Degrees, high: Degrees }
   where low <= high, "The lowest temperature can't be above the highest."
 
-pub type Odor = neutral | gives | absorbs
+// `both` is for goods that give off odors and absorb them, as apples do.
+pub type Odor = neutral | gives | absorbs | both
 
 // A trailer as its dispatcher posts it. The range and the odor allow for the carrier's own freight,
 // which fills the rest of it.
@@ -25,6 +26,7 @@ pub data Trailer { spaces: Pallets, range: Range, odor: Odor }
 pub data Load { pallets: Pallets, range: Range, odor: Odor }
 
 // What a trailer has left for the next load. `odor` is that of whatever on board isn't neutral.
+// Those all have the same one, since no two kinds can ride together.
 pub data Room { spaces: Int, range: Range, odor: Odor }
 
 // A reason why a load can't join those on board.
@@ -34,7 +36,7 @@ pub type Clash = temperature | odor | space
 pub spec fn can_ride_together(trailer: Trailer, loads: [Load]) -> Bool {
   (any degree in coldest..=warmest { suits_all(degree, trailer, loads) })
     and loads.sum(load => load.pallets) <= trailer.spaces
-    and not (carries(:gives, trailer, loads) and carries(:absorbs, trailer, loads))
+    and keeps_odors_apart(trailer.odor, loads)
 }
 
 pub spec fn suits_all(degree: Int, trailer: Trailer, loads: [Load]) -> Bool {
@@ -42,8 +44,24 @@ pub spec fn suits_all(degree: Int, trailer: Trailer, loads: [Load]) -> Bool {
     and every load in loads { load.range.low <= degree <= load.range.high }
 }
 
-pub spec fn carries(odor: Odor, trailer: Trailer, loads: [Load]) -> Bool {
-  trailer.odor == odor or any load in loads { load.odor == odor }
+// Givers never ride with absorbers. Goods that do both count as each, though not toward themselves,
+// so they have to be the only ones that aren't neutral. `first` is what was there before the loads.
+pub spec fn keeps_odors_apart(first: Odor, loads: [Load]) -> Bool {
+  givers = how_many(:gives, first, loads)
+  absorbers = how_many(:absorbs, first, loads)
+  both = how_many(:both, first, loads)
+  if both == 0 { givers == 0 or absorbers == 0 } else { givers + absorbers + both == 1 }
+}
+
+pub spec fn how_many(odor: Odor, first: Odor, loads: [Load]) -> Int {
+  Int(first == odor) + loads.count(load => load.odor == odor)
+}
+
+// Whether `shared` is the odor of all of these that aren't neutral, and no two do both.
+pub spec fn is_odor_of(shared: Odor, first: Odor, loads: [Load]) -> Bool {
+  (shared == :gives) == (how_many(:gives, first, loads) > 0)
+    and (shared == :absorbs) == (how_many(:absorbs, first, loads) > 0)
+    and Int(shared == :both) == how_many(:both, first, loads)
 }
 
 // Returns what's left once all of these are on board, or none if they can't ride together.
@@ -64,8 +82,7 @@ pub spec fn is_room_left(room: Room, trailer: Trailer, loads: [Load]) -> Bool {
   })
     and room.spaces == trailer.spaces - loads.sum(load => load.pallets)
     and room.spaces >= 0
-    and (room.odor == :gives) == carries(:gives, trailer, loads)
-    and (room.odor == :absorbs) == carries(:absorbs, trailer, loads)
+    and is_odor_of(room.odor, trailer.odor, loads)
 }
 
 // Returns what's left with this load on board too, or none if it can't join.
@@ -92,8 +109,7 @@ pub fn Room.after_all(self, loads: [Load]) -> Room? {
 
     invariant room.spaces == @spaces - loads[..done].sum(it => it.pallets)
     invariant room.spaces >= 0 or done == 0
-    invariant (room.odor == :gives) == @carries_with(:gives, loads[..done])
-    invariant (room.odor == :absorbs) == @carries_with(:absorbs, loads[..done])
+    invariant is_odor_of(room.odor, @odor, loads[..done])
 
     room = try room.after(load)
   }
@@ -106,16 +122,12 @@ pub fn Room.after_all(self, loads: [Load]) -> Room? {
 pub spec fn Room.can_take(self, loads: [Load]) -> Bool {
   (any degree in coldest..=warmest { @suits_with(degree, loads) })
     and loads.sum(load => load.pallets) <= @spaces
-    and not (@carries_with(:gives, loads) and @carries_with(:absorbs, loads))
+    and keeps_odors_apart(@odor, loads)
 }
 
 pub spec fn Room.suits_with(self, degree: Int, loads: [Load]) -> Bool {
   @range.low <= degree <= @range.high
     and every load in loads { load.range.low <= degree <= load.range.high }
-}
-
-pub spec fn Room.carries_with(self, odor: Odor, loads: [Load]) -> Bool {
-  @odor == odor or any load in loads { load.odor == odor }
 }
 
 pub proof fn can_take_is_exact(room: Room, trailer: Trailer, aboard: [Load], loads: [Load]) {
@@ -176,7 +188,7 @@ pub fn Range.shared_with(self, other: Range) -> Range? {
 }
 
 pub table Odor.clashes_with(self, other: Odor) -> Bool {
-  :gives   | :absorbs => true
-  :absorbs | :gives   => true
-  _        | _        => false
+  :gives or :both   | :absorbs or :both => true
+  :absorbs or :both | :gives or :both   => true
+  _                 | _                 => false
 }

@@ -32,6 +32,17 @@ test "givers ride with givers and absorbers with absorbers, but never with each 
   expect Trailer { ..trailer, odor: :gives }.room_left([butter]) is none
 }
 
+test "goods that do both ride only with goods that do neither" {
+  (apples, water) = (load(1, 0, 4, :both), load(1, 0, 4))
+  other = load(1, 0, 4, each(Odor.gives, :absorbs, :both))
+  expect trailer.room_left([water, apples, water])?.odor == :both
+  expect trailer.room_left([apples, water, other]) is none
+  expect trailer.room_left([other, water, apples]) is none
+  expect Trailer { ..trailer, odor: :both }.room_left([water])?.odor == :both
+  expect Trailer { ..trailer, odor: :both }.room_left([other]) is none
+  expect Trailer { ..trailer, odor: other.odor }.room_left([apples]) is none
+}
+
 test "every reason for a clash is given" {
   room = Room { spaces: 2, range: Range { low: 0, high: 4 }, odor: :gives }
   expect room.clashes(load(3, 5, 9, :absorbs)) == [:temperature, :odor, :space]

@@ -31,8 +31,11 @@ pub fn clash(reason: Clash, room: Room, load: Load) -> Text {
   match reason {
     :temperature =>
       "It needs {range(load.range)}, and the trailer has to stay at {range(room.range)}."
-    :odor if load.odor is :gives => "It gives off odors, and goods on board absorb them."
-    :odor => "It absorbs odors, and goods on board give them off."
+    :odor => match (load.odor, room.odor) {
+      (:both, :both) => "It gives off odors and absorbs them, and so do goods on board."
+      (:gives, _) | (_, :absorbs) => "It gives off odors, and goods on board absorb them."
+      else => "It absorbs odors, and goods on board give them off."
+    }
     :space => "It needs {spaces(load.pallets)}, and the trailer has {spaces(room.spaces)} left."
   }
 }

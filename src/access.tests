@@ -61,6 +61,24 @@ test "a shipper can't tell the goods, price or odor of another's load on board" 
   })
 }
 
+test "a shipper can't tell whether another's load on board does both or neither" with scenarios {
+  set_time_limit(5m)
+  two_worlds.run(play, worlds => {
+    (dana, ann, bo) = (dispatcher(), joined("ann"), joined("bo"))
+    trip = post(dana)
+    seen = journey(ann, trip)
+    _ = worlds.secretly_either(
+      owner: ann,
+      outsiders: [bo, anonymous()],
+      () => ann.post_call(Server.offers.make(seen, terms("Apples", odor: :both))),
+      () => ann.post_call(Server.offers.make(seen, terms("Apples"))),
+    )
+    accept(dana, offers_seen_by(ann, trip))
+    _ = offer(bo, trip, terms("Butter", odor: :absorbs))
+    pry(bo, trip)
+  })
+}
+
 test "a shipper can't tell anything that's in another's waiting offer" with scenarios {
   set_time_limit(5m)
   two_worlds.run(play, worlds => {
@@ -125,7 +143,7 @@ fn set_up_users(name: Str) -> Customer {
   milk = offer(user, trip, terms("Milk"))
   cream = terms(Goods.of("Cream of {name}") else panic("that's short enough"))
   revise(user, trip, milk, cream)
-  for odor in [Odor.gives, Odor.absorbs] {
+  for odor in [Odor.gives, Odor.absorbs, Odor.both] {
     revise(user, trip, offer(user, trip, cream), terms("Leeks", odor: odor))
   }
 

@@ -75,6 +75,11 @@ pub fn accept(decider: TestClient, chosen: [Offer]) {
   decider.send(Server.decisions.accept(Seen.of(chosen.map(it => copy it))))
 }
 
+// Takes off a load that has been accepted on the terms of `made`.
+pub fn take_off(decider: TestClient, made: Offer) {
+  decider.send(Server.decisions.take_off(Seen.of(Offer { ..made, status: :accepted })))
+}
+
 // Whoever loses a race has to be told why, so a server's error fails the test.
 pub fn goes_through(call: fn() fails CallError) -> Bool {
   call() catch refusal {
@@ -93,6 +98,17 @@ pub fn cancel(decider: TestClient, trip_id: Str) {
   posted = decider.send(Server.trips.one(trip_id)).trip.plan
   aboard = offers_seen_by(decider, trip_id).filter(seen => seen.status is :accepted)
   decider.send(Server.trips.cancel(Seen.of(Commitment { id: trip_id, plan: posted, aboard })))
+}
+
+// Makes five offers that differ only in their odors and prices, and returns them in this order.
+pub fn grocers_offers(shipper: TestClient, trip_id: Str) -> List<Offer> {
+  [
+    terms("Apples", pallets: 3, odor: :both, price: 700),
+    terms("Pears", pallets: 3, odor: :both, price: 600),
+    terms("Butter", pallets: 3, odor: :absorbs, price: 500),
+    terms("Onions", pallets: 3, odor: :gives, price: 400),
+    terms("Juice", pallets: 3, price: 200),
+  ].map(offered => offer(shipper, trip_id, offered))
 }
 
 // Returns a trip of 12 spaces that has one load on board, five offers that fit and one that

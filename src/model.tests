@@ -34,9 +34,13 @@ fn Model.spaces_left(self) -> Int { @trailer.spaces - @aboard().sum(load => Int(
 
 fn Model.is_safe(self) -> Bool {
   odors = @aboard().map(load => load.odor) + [@trailer.odor]
-  not @shared_degrees().is_empty()
-    and @spaces_left() >= 0
-    and not (odors.has(:gives) and odors.has(:absorbs))
+  for i, source in odors {
+    for j, target in odors {
+      if i != j and source is :gives | :both and target is :absorbs | :both { return false }
+    }
+  }
+
+  not @shared_degrees().is_empty() and @spaces_left() >= 0
 }
 
 // Returns none if the step should be refused.
@@ -59,7 +63,8 @@ fn Model.after(self, step: Step, index: Int) -> Model? {
 fn random_load(edit rng: random.Rng, most_pallets: Int = 4) -> Load {
   (a, b) = (rng.below(7) - 3, rng.below(7) - 3)
   range = Range { low: Degrees(min(a, b)), high: Degrees(max(a, b)) }
-  Load { pallets: Pallets(1 + rng.below(most_pallets)), range, odor: Odor.all[rng.below(3)] }
+  pallets = Pallets(1 + rng.below(most_pallets))
+  Load { pallets, range, odor: Odor.all[rng.below(Odor.all.size)] }
 }
 
 fn random_step(edit rng: random.Rng) -> Step {

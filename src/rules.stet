@@ -147,18 +147,20 @@ spec fn State.loads_have_offers(self) -> Bool {
 pub proof fn new_state_is_valid() { claim State {}.is_valid() }
 
 // The harm, as a shipper would put it. If they've been told that their load is accepted, every
-// degree of the trip's range is safe for it, and nothing that it rides with taints it.
+// degree of the trip's range is safe for it, and nothing else that it rides with taints it. Nor
+// does it taint the carrier's own freight.
 pub proof fn accepted_load_is_safe(db: State, id: Text, other_id: Text) {
   require db.is_valid()
   claim if db.offers.row(id) is some(offer) and offer.status is :accepted {
     db.trips.row(offer.trip_id) is some(trip)
       and offer.load.range.low <= trip.room().range.low
       and trip.room().range.high <= offer.load.range.high
-      and if offer.load.odor is :absorbs {
-        trip.plan.trailer.odor is not :gives
-          and if db.offers.row(other_id) is some(other) and other.trip_id == offer.trip_id {
-            other.status is not :accepted or other.load.odor is not :gives
-          }
+      and not taints(trip.plan.trailer.odor, offer.load.odor)
+      and not taints(offer.load.odor, trip.plan.trailer.odor)
+      and if db.offers.row(other_id) is some(other) and other.trip_id == offer.trip_id {
+        other_id == id
+          or other.status is not :accepted
+          or not taints(other.load.odor, offer.load.odor)
       }
   }
 
@@ -166,6 +168,10 @@ pub proof fn accepted_load_is_safe(db: State, id: Text, other_id: Text) {
   trip = db.trips.row(offer.trip_id) else return
   prove reefer.suits_all(trip.room().range.low, trip.plan.trailer, trip.aboard.values())
   prove reefer.suits_all(trip.room().range.high, trip.plan.trailer, trip.aboard.values())
+}
+
+spec fn taints(source: reefer.Odor, target: reefer.Odor) -> Bool {
+  source is :gives | :both and target is :absorbs | :both
 }
 
 // The second invariant, in the form that a loop over several offers has to keep.

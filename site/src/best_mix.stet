@@ -8,8 +8,8 @@ pub data Bid { load: Load, cents: Int }
 pub data Mix { chosen: List<Int> = [], cents: Int = 0 }
 
 // Loads that ride together all suit the highest of their lowest temperatures, and have no givers or
-// no absorbers. So this tries each such degree with each odor left out, and only space is left to
-// settle.
+// no absorbers, or else one load that does both. So this tries each such degree with each of those,
+// and only space is left to settle.
 pub fn find(room: Room, bids: [Bid]) -> Mix {
   require room.spaces >= 0
   claim is_mix_of(result, bids) and room.can_take(loads_of(result, bids))
@@ -25,10 +25,8 @@ pub fn find(room: Room, bids: [Bid]) -> Mix {
       invariant best.cents >= 0
 
       mix = fill(room.spaces, bids, load => {
-        load.range.low <= degree <= min(load.range.high, room.range.high)
-          and load.odor != left_out
-          and not room.odor.clashes_with(load.odor)
-      })
+        may_join(room, degree, load) and load.odor != left_out and load.odor is not :both
+      })[room.spaces]
 
       if mix.cents > best.cents {
         prove mix.chosen.size > 0 and room.range.low <= degree <= room.range.high
@@ -36,15 +34,48 @@ pub fn find(room: Room, bids: [Bid]) -> Mix {
         best = mix
       }
     }
+
+    with_both = best_with_both(room, degree, bids)
+    if with_both.cents > best.cents { best = with_both }
   }
 
   best
 }
 
-// This is the knapsack problem. `best[n]` is the best mix so far that takes up to n spaces.
-fn fill(spaces: Int, bids: [Bid], is_allowed: fn(Load) -> Bool) -> Mix {
+// Returns the best mix at this degree that has one load that does both, and only neutral ones
+// beside it. It's empty if there's none.
+fn best_with_both(room: Room, degree: Int, bids: [Bid]) -> Mix {
+  require room.spaces >= 0 and degree >= room.range.low
+  claim result.cents == 0 or (is_mix_of(result, bids) and room.can_take(loads_of(result, bids)))
+
+  var best = Mix {}
+  if not bids.any(bid => bid.load.odor is :both) { return best }
+  neutral = fill(room.spaces, bids, load => may_join(room, degree, load) and load.odor is :neutral)
+  for position, bid in bids {
+    invariant best.cents == 0 or (is_mix_of(best, bids) and room.can_take(loads_of(best, bids)))
+
+    if bid.load.odor is not :both or not may_join(room, degree, bid.load) { continue }
+    beside = neutral.get(room.spaces - bid.load.pallets) else continue
+    cents = beside.cents + bid.cents
+    if cents > best.cents {
+      best = Mix { chosen: (beside.chosen + [position]).sorted(), cents }
+    }
+  }
+
+  best
+}
+
+// Whether this load can ride with what's on board at that degree, if there's space.
+fn may_join(room: Room, degree: Int, load: Load) -> Bool {
+  load.range.low <= degree <= min(load.range.high, room.range.high)
+    and not room.odor.clashes_with(load.odor)
+}
+
+// This is the knapsack problem. It returns the best mix that takes up to n spaces, for each n.
+fn fill(spaces: Int, bids: [Bid], is_allowed: fn(Load) -> Bool) -> List<Mix> {
   require spaces >= 0
-  claim is_packed(result, bids, bids.size, spaces, is_allowed)
+  claim result.size == spaces + 1
+  claim every n in 0..=spaces { is_packed(result[n], bids, bids.size, n, is_allowed) }
 
   var best = List.filled(spaces + 1, Mix {})
   for position, bid in bids {
@@ -69,7 +100,7 @@ fn fill(spaces: Int, bids: [Bid], is_allowed: fn(Load) -> Bool) -> Mix {
     }
   }
 
-  best[spaces]
+  best
 }
 
 // Whether it has no bid twice, and its price is theirs added up.

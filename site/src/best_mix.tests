@@ -15,6 +15,18 @@ test "two smaller loads can beat the one that pays the most" {
   expect find(room, bids) == Mix { chosen: [1, 2], cents: 950 }
 }
 
+test "a mix has at most one load that does both, and only neutral ones beside it" {
+  (apples, pears) = (bid(2, 0, 4, 700, :both), bid(2, 0, 4, 600, :both))
+  bids = [bid(2, 0, 4, 500, :absorbs), apples, pears, bid(2, 0, 4, 400, :gives), bid(2, 0, 4, 200)]
+  expect find(room, bids) == Mix { chosen: [1, 4], cents: 900 }
+  expect find(Room { ..room, odor: :both }, bids) == Mix { chosen: [4], cents: 200 }
+}
+
+test "a cheaper load that does both is chosen if it leaves space for more" {
+  bids = [bid(4, 0, 4, 300), bid(5, 0, 4, 700, :both), bid(2, 0, 4, 600, :both)]
+  expect find(room, bids + [bid(7, 0, 4, 5_000, :both)]) == Mix { chosen: [0, 2], cents: 900 }
+}
+
 fn random_bid(edit rng: random.Rng) -> Bid {
   (low, high) = (Degrees(rng.below(8) - 7), Degrees(rng.below(8)))
   shift = rng.below(7) - 3
@@ -24,7 +36,7 @@ fn random_bid(edit rng: random.Rng) -> Bid {
     Degrees(low + shift),
     Degrees(high + shift),
     1 + rng.below(9),
-    Odor.all[rng.below(3)],
+    Odor.all[rng.below(Odor.all.size)],
   )
 }
 

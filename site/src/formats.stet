@@ -27,4 +27,5 @@ pub table odor(kind: Odor) -> Str {
   :neutral => "Neither"
   :gives   => "Gives off odors"
   :absorbs => "Absorbs odors"
+  :both    => "Gives off and absorbs odors"
 }

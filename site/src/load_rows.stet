@@ -77,6 +77,9 @@ pub view LoadRow(
           :absorbs => <span class="badge hue-4">
             <Icon name={icons.droplet}/>{formats.odor(:absorbs)}
           </span>
+          :both => <span class="badge hue-5">
+            <Icon name={icons.wind}/><Icon name={icons.droplet}/>{formats.odor(:both)}
+          </span>
         }
       </p>
       if not offer.terms.note.is_blank() { <p class="note muted">{offer.terms.note}</p> }

@@ -123,4 +123,5 @@ table odor_limit(on_board: Odor) -> (Str, Str) {
   :neutral => ("Any", "Nothing on board minds")
   :gives   => ("No absorbers", "Goods on board give off odors")
   :absorbs => ("No givers", "Goods on board absorb odors")
+  :both    => ("No givers or absorbers", "Goods on board give off and absorb odors")
 }

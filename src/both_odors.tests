@@ -1,0 +1,101 @@
+// Goods that both give off odors and absorb them, as apples do.
+import calls { Edit }
+import tasks
+import server/scenarios { power_loss, start }
+import ../share/reefer { Odor }
+import ./account { joined }
+import ./fixtures {
+  accept, dispatcher, goes_through, grocers_offers, offer, plan, post, statuses, take_off, terms,
+}
+import ./main { play }
+import ./trips
+
+test "only juice can join apples, and anything can go on once they're off" with scenarios {
+  play(() => {
+    dana = dispatcher()
+    trip = post(dana)
+    made = grocers_offers(joined("ann"), trip)
+    accept(dana, [made[0]])
+    power_loss()
+    start([])
+    expect made[1..].map(it => goes_through(() => accept(dana, [copy it])))
+      == [false, false, false, true]
+
+    take_off(dana, made[0])
+    take_off(dana, made[4])
+    for next in made {
+      accept(dana, [copy next])
+      take_off(dana, next)
+    }
+  })
+}
+
+const it_gives = "It gives off odors, and goods on board absorb them."
+const it_absorbs = "It absorbs odors, and goods on board give them off."
+const it_does_both = "It gives off odors and absorbs them, and so do goods on board."
+
+// Returns none if they can ride together.
+table refusal_for(on_board: Odor, joining: Odor) -> Str? {
+  :both    | :both    => it_does_both
+  :both    | :gives   => it_gives
+  :both    | :absorbs => it_absorbs
+  :gives   | :both    => it_absorbs
+  :gives   | :absorbs => it_absorbs
+  :absorbs | :both    => it_gives
+  :absorbs | :gives   => it_gives
+  _        | _        => none
+}
+
+test "each odor is refused beside each other in words that are true of both" with scenarios {
+  is_own_freight = each(true, false)
+  play(() => {
+    (dana, ann) = (dispatcher(), joined("ann"))
+    for on_board in Odor.all {
+      for joining in Odor.all {
+        trip = post(dana, plan(odor: if is_own_freight { on_board } else { :neutral }))
+        if not is_own_freight {
+          accept(dana, [offer(ann, trip, terms("Ham", odor: on_board))])
+        }
+
+        jam = offer(ann, trip, terms("Jam", odor: joining))
+        if refusal_for(on_board, joining) is some(why) {
+          expect accept(dana, [jam]) fails e and e.message == "“Jam” can't go on board. {why}"
+        } else {
+          accept(dana, [jam])
+        }
+      }
+    }
+  })
+}
+
+test "a trip's own freight can't take on an odor beside apples, and can beside juice"
+    with scenarios {
+  edited = plan(odor: each(Odor.gives, :absorbs, :both))
+  play(() => {
+    (dana, ann) = (dispatcher(), joined("ann"))
+    (with_apples, with_juice) = (post(dana), post(dana))
+    accept(dana, [offer(ann, with_apples, terms("Apples", odor: :both))])
+    accept(dana, [offer(ann, with_juice, terms("Juice"))])
+    expect dana.send(Server.trips.update(with_apples, Edit.of(plan(), edited))) fails e
+      and e.message.starts_with("That temperature range or odor wouldn't suit")
+    _ = dana.send(Server.trips.update(with_juice, Edit.of(plan(), edited)))
+    expect dana.send(Server.trips.one(with_apples)).trip.plan == plan()
+    expect dana.send(Server.trips.one(with_juice)).trip.plan == edited
+  })
+}
+
+test "of apples and pears that are accepted at once, just one goes on board" with scenarios {
+  set_time_limit(2m)
+  play(() => {
+    (deciders, ann) = ([dispatcher("dana"), dispatcher("dev")], joined("ann"))
+    trip = post(deciders[0])
+    made = grocers_offers(ann, trip)
+    expect not goes_through(() => accept(deciders[0], made[..2]))
+    went_on = simulate(only: [], () => {
+      tasks.map_index(2, i => goes_through(() => accept(deciders[i], [made[i]])))
+    })
+
+    expect went_on[0] != went_on[1]
+    expect statuses(ann, trip)[..2].map(status => status is :accepted) == went_on
+  })
+}
