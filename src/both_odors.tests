@@ -1,6 +1,7 @@
 // Goods that both give off odors and absorb them, as apples do.
 import calls { Edit }
 import tasks
+import test_tabs { css }
 import server/scenarios { power_loss, start }
 import ../share/reefer { Odor }
 import ./account { joined }
@@ -97,5 +98,61 @@ test "of apples and pears that are accepted at once, just one goes on board" wit
 
     expect went_on[0] != went_on[1]
     expect statuses(ann, trip)[..2].map(status => status is :accepted) == went_on
+  })
+}
+
+// ## On the page
+
+test "apples shut out all but juice, and are suggested with it" with scenarios, test_tabs {
+  play(() => {
+    dana = dispatcher()
+    trip = post(dana)
+    _ = grocers_offers(joined("ann"), trip)
+    tab = dana.open_tab("/trips/{trip}")
+    expect tab.texts(css("#waiting .needs .badge")) == [
+      "Gives off and absorbs odors",
+      "Gives off and absorbs odors",
+      "Absorbs odors",
+      "Gives off odors",
+    ]
+    expect tab.texts(css("#waiting > ul > :first-child .shut-out li"))
+      == ["Pears, $600 (odor)", "Butter, $500 (odor)", "Onions, $400 (odor)"]
+    expect tab.texts(css(".suggestion h2, .suggestion li")) == [
+      "Best-paying mix: $900",
+      "Apples, $700 from ann (ann@example.com)",
+      "Juice, $200 from ann (ann@example.com)",
+    ]
+
+    tab.click("Accept: Apples")
+    expect tab.texts(css("#waiting h3")) == ["Juice"]
+    expect tab.texts(css("#blocked .verdict")) == [it_does_both, it_absorbs, it_gives]
+    expect tab.texts(css(".summary > :nth-child(3) dd"))
+      == ["No givers or absorbers", "Goods on board give off and absorb odors"]
+
+    tab.click("Take off: Apples")
+    tab.click("Yes, take it off")
+    expect tab.count(css("#waiting .accept")) == 5 and tab.is_visible("Nothing on board minds")
+  })
+}
+
+test "Both can be chosen for the carrier's own freight, and for a load" with scenarios, test_tabs {
+  play(() => {
+    (dana, ann) = (dispatcher(), joined("ann"))
+    trip = post(dana)
+    desk = dana.open_tab("/trips/{trip}")
+    desk.click("Edit trip")
+    desk.click("Both")
+    desk.click("Save")
+    expect dana.send(Server.trips.one(trip)).trip.plan == plan(odor: :both)
+
+    _ = offer(ann, trip, terms("Apples"))
+    dock = ann.open_tab("/trips/{trip}")
+    expect dock.is_visible("No givers or absorbers")
+    dock.click("Change: Apples")
+    expect dock.has_text(css("dialog"), "Apples do both.")
+    dock.click("Both")
+    dock.click("Send offer")
+    expect dock.texts(css(".needs .badge, .load > .verdict"))
+      == ["Gives off and absorbs odors", "It can't be accepted as things stand. {it_does_both}"]
   })
 }

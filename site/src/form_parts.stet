@@ -36,14 +36,14 @@ pub view OdorChoice(legend: Str, edit odor: Draft<Odor>) {
   <fieldset>
     <legend>{legend}</legend>
     <div class="row choices">
-      for choice in [Odor.gives, Odor.absorbs, Odor.neutral] {
+      for choice in [Odor.gives, Odor.absorbs, Odor.both, Odor.neutral] {
         <label>
           <input type="radio" value={choice.name} checked={edit @odor}/>
-          {formats.odor(choice)}
+          {if choice is :both { "Both" } else { formats.odor(choice) }}
         </label>
       }
     </div>
-    <small class="muted">"Onions and fish give them off. Butter and eggs absorb them."</small>
+    <small class="muted">"Onions and fish give them off. Butter and eggs absorb them. Apples do both."</small>
   </fieldset>
 }
 
