@@ -2,6 +2,7 @@
 // once, the second is checked against what the first has put on board.
 import calls { Seen }
 import server/backend { Tx, User }
+import server/members { Members }
 import ../share/declining { Reason }
 import ../share/reefer
 import ../share/wording
@@ -26,10 +27,11 @@ export mutation accept(user: User, edit db: State, edit tx: Tx, seen: Seen<List<
     }
   }
 
-  // A waiting load that fits is never refused.
-  claim if seen.value is [offer] and may_accept(old db, user, old tx.now, offer) { succeeds }
+  // A waiting load that fits is never refused, unless its shipper is disabled.
+  claim if seen.value is [offer] and may_accept(old db, user, old tx, offer) { succeeds }
 
   saved = seen.value.map(offer => current(db, user, tx.now, offer.id, expected: :waiting))
+  for offer in saved { check_shipper_enabled(db, user, tx.members, offer) }
   seen.check_unchanged(saved)
   for done, offer in saved {
     invariant done > 0 or identical(db, old db)
@@ -64,13 +66,14 @@ export mutation take_off(user: User, edit db: State, edit tx: Tx, seen: Seen<Off
   notices.tell_shipper(db, edit tx, seen.value.id, :decided)
 }
 
-spec fn may_accept(db: State, user: User, now: Moment, offer: Offer) -> Bool {
+spec fn may_accept(db: State, user: User, tx: Tx, offer: Offer) -> Bool {
   user.role >= Role.dispatcher.rank()
     and offer.status is :waiting
     and is_saved(db, offer)
     and db.offers.row(offer.id) is some(saved)
+    and tx.members.get(saved.shipper_id)?.disabled != true
     and db.trips.row(saved.trip_id) is some(trip)
-    and trip.is_open(now)
+    and trip.is_open(tx.now)
     and reefer.can_ride_together(trip.plan.trailer, trip.aboard.values() + [offer.terms.load])
 }
 
@@ -112,6 +115,12 @@ table news_of(status: Status) -> Str {
   :accepted    => "has already been accepted."
   :declined(_) => "has already been declined."
   :withdrawn   => "has been withdrawn by its shipper."
+}
+
+fn check_shipper_enabled(db: State, user: User, accounts: Members, offer: Offer) {
+  if access.offer_to_decide(db, user, offer.id).has_disabled_shipper(accounts) {
+    fail calls.invalid("{quoted(offer)} can't go on board. Its shipper is disabled.")
+  }
 }
 
 fn put_on_board(edit db: State, user: User, now: Moment, offer: Offer) {

@@ -11,6 +11,9 @@ import ./decisions
 
 pub fn dispatcher(name: Str = "dana") -> TestClient { invited(name, :dispatcher).0 }
 
+pub fn disable(staff: TestClient, id: Str) { staff.send(Server.people.set_disabled(id, true)) }
+pub fn enable(staff: TestClient, id: Str) { staff.send(Server.people.set_disabled(id, false)) }
+
 pub fn at(timestamp: Str) -> Moment { time.parse(timestamp) else panic("that's not a time") }
 
 // A scene starts on March 1 at 09:00, so this leaves in just under two days.

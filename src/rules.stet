@@ -72,6 +72,17 @@ pub State is saved_state.Stored {
     )
     proved require kept_accepted_deals
 
+    // One that was already on board may stay.
+    only_enabled_shippers = offers.all_changes(before.offers, (_, old_offer, new_offer) => {
+      offer = new_offer else return true
+      goes_on = offer.status is :accepted and old_offer?.status != :accepted
+      not (goes_on and offer.has_disabled_shipper(tx.members))
+    })
+
+    kept_only_enabled_shippers =
+      tx.keeps_rule("no load goes on board while its shipper is disabled", only_enabled_shippers)
+    proved require kept_only_enabled_shippers
+
     only_open_trips = trips.all_old_rows(before.trips, trip => trip.is_open(tx.now))
       and offers.all_changes(
         before.offers,

@@ -109,6 +109,11 @@ pub const store_options: saved_state.Options = saved_state.Options {
   },
 }
 
+// The accounts are the only record of this, so there's no copy to keep in step.
+pub fn Offer.has_disabled_shipper(self, accounts: members.Members) -> Bool {
+  accounts.get(@shipper_id)?.disabled == true
+}
+
 // ## Changing rows
 
 // Marks an offer as accepted, and puts its load on its trip.

@@ -159,3 +159,25 @@ test "each offer has a deal, which is its shipper's" {
     db.deals.remove("new")
   }) == rule
 }
+
+test "no load goes on board while its shipper is disabled" {
+  var tx = saved_state.fake_tx("dana", at("2027-03-01T09:00:00Z"), Role.dispatcher.rank())
+  bo = members.add_account(edit tx, "bo@example.com", members.no_password(), database).id
+  members.disable(edit tx, bo, members.allowed_by_app(), database)
+  var before = sample_state()
+  add_offer(edit before, "peas", bo)
+  add_offer(edit before, "ice", bo)
+  before.accept("ice")
+
+  (id, status, is_allowed) = each(
+    ("peas", Status.accepted, false),
+    ("milk", Status.accepted, true),
+    ("peas", Status.declined(:other), true),
+    ("ice", Status.waiting, true),
+  )
+  var after = copy before
+  decide(edit after, id, status)
+  saved_state.run_rules(before, after, edit tx)
+  expect tx.broken_rule.map(rule => Text(rule.text()))
+    == if is_allowed { none } else { "no load goes on board while its shipper is disabled" }
+}
