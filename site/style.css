@@ -99,7 +99,7 @@ fieldset .fields { grid-template-columns: 1fr 1fr }
 .suggestion > div { flex: 1 1 14rem; min-width: 0; overflow-wrap: anywhere }
 .suggestion :is(h2, p) { margin: 0 }
 .load > *, .bar { transition: opacity 120ms }
-.dimmed > :not(.track), .dimmed .bar, :is(#blocked, #closed) .bar { opacity: 0.45 }
+.dimmed > :not(.track), .dimmed .bar, :is(#blocked, #held, #closed) .bar { opacity: 0.45 }
 
 @media (max-width: 64rem) {
   .load-heading, .load { grid-template-columns: minmax(0, 1fr) }

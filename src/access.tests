@@ -94,6 +94,30 @@ test "a shipper can't tell anything that's in another's waiting offer" with scen
   })
 }
 
+// The outsiders know every password here, and Ann's own is meant to tell her that she's disabled.
+// So the scene tries signing in with a wrong one.
+test "a shipper can't tell whether another is disabled" with scenarios {
+  set_time_limit(5m)
+  two_worlds.run(
+    play,
+    worlds => {
+      (dana, (ann, ann_id), bo) = (dispatcher(), invited("ann"), joined("bo"))
+      trip = post(dana)
+      accept(dana, [offer(ann, trip, terms("Juice"))])
+      peas = offer(ann, trip, terms("Peas", pallets: 9, low: -25, high: -18))
+      _ = worlds.secretly(
+        owner: dana,
+        outsiders: [bo, anonymous()],
+        () => dana.post_call(Server.people.set_disabled(ann_id, true)),
+      )
+      pry(bo, trip, target: peas.id)
+      expect anonymous().send(Server.account.sign_in("ann@example.com", "a-bad-guess")) fails e
+        and e.message == "Those details don't match an account."
+    },
+    except: ["POST /_calls/account/sign_in"],
+  )
+}
+
 // The proofs in secrecy.stet give both states the same new ids, so only this would see one that
 // counts the offers.
 test "a shipper can't tell whether another has made an offer" with scenarios {

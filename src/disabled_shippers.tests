@@ -1,14 +1,17 @@
 // What becomes of a shipper's offers while they're disabled.
 import calls { Seen }
 import tasks
-import server/scenarios { checkpoint, power_loss, start, wait }
+import test_tabs { BrowserTab, css }
+import server/scenarios { checkpoint, move_clock, power_loss, start, wait }
 import ../share/reefer { Range }
 import ./account { joined }
 import ./decisions
 import ./fixtures {
-  accept, disable, dispatcher, enable, goes_through, offer, post, revise, statuses, take_off, terms,
+  accept, cancel, disable, dispatcher, enable, goes_through, offer, post, revise, statuses,
+  take_off, terms,
 }
 import ./main { play }
+import ./offers
 import ./people { invited }
 import ./trips
 
@@ -98,5 +101,98 @@ test "a load that's accepted as its shipper is disabled only goes on if that cam
     } else {
       expect once_disabled == [:waiting] and statuses(dev, trip) == [:waiting]
     }
+  })
+}
+
+// ## On a dispatcher's screen
+
+fn count_marks(tab: BrowserTab) -> Int { tab.count(css(".badge", text: "Shipper disabled")) }
+
+test "a disabled shipper's offer is marked and set aside, until they're enabled"
+    with scenarios, test_tabs {
+  play(() => {
+    (dana, ann, (bo, bo_id)) = (dispatcher(), joined("ann"), invited("bo"))
+    trip = post(dana)
+    eggs = terms("Eggs", pallets: 3, low: 0, high: 5, price: 300)
+    _ = (offer(ann, trip, milk), offer(ann, trip, eggs), offer(bo, trip, ice_cream))
+    tab = dana.open_tab("/trips/{trip}")
+    at_first = tab.texts(css("main"))
+    expect tab.texts(css(".suggestion h2, .suggestion li"))
+      == ["Best-paying mix: $5,000", "Ice cream, $5,000 from bo (bo@example.com)"]
+    expect tab.count(css(".shut-out li", text: "Ice cream, $5,000 (temperature)")) == 2
+
+    disable(dana, bo_id)
+    wait(3s)
+    expect tab.texts(css("#held h3, #held .shipper, #held .badge"))
+      == ["Ice cream", "bo (bo@example.com)", "Shipper disabled"]
+    expect count_marks(tab) == 1 and not tab.is_visible("Accept: Ice cream")
+    expect tab.texts(css("#waiting h3, #blocked h3")) == ["Milk", "Eggs"]
+    expect tab.texts(css("#waiting .success")) == List.filled(2, Text("Shuts out no other offer"))
+    expect tab.texts(css(".suggestion h2, .suggestion li")) == [
+      "Best-paying mix: $900",
+      "Milk, $600 from ann (ann@example.com)",
+      "Eggs, $300 from ann (ann@example.com)",
+    ]
+    expect dana.open_tab("/").is_visible("3 waiting")
+
+    enable(dana, bo_id)
+    wait(3s)
+    expect tab.texts(css("main")) == at_first
+  })
+}
+
+test "a dispatcher whose mix arrives after the disabling is told why it's refused"
+    with scenarios, test_tabs {
+  play(() => {
+    (dana, dev, (bo, bo_id)) = (dispatcher("dana"), dispatcher("dev"), invited("bo"))
+    trip = post(dana)
+    _ = (offer(joined("ann"), trip, milk), offer(bo, trip, cheese))
+    tab = dana.open_tab("/trips/{trip}")
+    tab.set_network(:late_request(5s))
+    tab.click("Accept this mix")
+    disable(dev, bo_id)
+    tab.set_network(:ok)
+    wait(10s)
+    expect tab.screen().contains(refusal_of("Cheese"))
+    expect statuses(dana, trip) == [:waiting, :waiting] and tab.texts(css("#held h3")) == ["Cheese"]
+  })
+}
+
+test "a load on board is marked, and can be taken off and declined" with scenarios, test_tabs {
+  play(() => {
+    (dana, (bo, bo_id)) = (dispatcher(), invited("bo"))
+    trip = post(dana)
+    accept(dana, [offer(bo, trip, ice_cream)])
+    disable(dana, bo_id)
+    tab = dana.open_tab("/trips/{trip}")
+    expect tab.texts(css("#aboard h3, #aboard .badge")) == ["Ice cream", "Shipper disabled"]
+    expect tab.texts(css(".summary dd:first-of-type"))
+      == ["−25 to −20 °C", "4 of 10", "Any", "$5,000"]
+
+    tab.click("Take off: Ice cream")
+    tab.click("Yes, take it off")
+    expect count_marks(tab) == 1 and not tab.is_visible("Accept: Ice cream")
+    tab.click("Decline: Ice cream")
+    tab.click("We can't take it this time")
+    expect tab.texts(css("#closed h3")) == ["Ice cream"] and count_marks(tab) == 0
+  })
+}
+
+test "an offer that doesn't fit is marked too, and none is once it or its trip has closed"
+    with scenarios, test_tabs {
+  is_canceled = each(true, false)
+  play(() => {
+    (dana, (bo, bo_id)) = (dispatcher(), invited("bo"))
+    trip = post(dana)
+    accept(dana, [offer(bo, trip, ice_cream)])
+    _ = offer(bo, trip, milk)
+    bo.send(Server.offers.withdraw(Seen.of(offer(bo, trip, cheese))))
+    disable(dana, bo_id)
+    tab = dana.open_tab("/trips/{trip}")
+    expect count_marks(tab) == 2 and tab.texts(css("#held h3")) == ["Milk"]
+
+    if is_canceled { cancel(dana, trip) } else { move_clock(45h) }
+    tab.reload()
+    expect count_marks(tab) == 0 and tab.texts(css("#closed h3")) == ["Milk", "Cheese"]
   })
 }

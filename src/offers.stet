@@ -1,12 +1,13 @@
 // The loads that shippers offer.
 import calls { Edit, Seen }
-import server/backend { Tx, User }
+import server/backend { Request, Tx, User }
+import server/members { Members }
 import server/private_rows { Private }
 import ../share/reefer { Load }
 import ./access
 import ./account
 import ./roles { Role }
-import ./state { Deal, Goods, Note, Plan, Price, State }
+import ./state { database, Deal, Goods, Note, Plan, Price, State }
 
 pub type Status = state.Status
 
@@ -71,6 +72,29 @@ pub fn on_trip(db: State, user: User, trip_id: Str) -> List<ListedOffer> {
     shipper: account.name_of(db, saved.shipper_id),
     contact: saved.contact,
   })
+}
+
+// The ids of the offers on a trip whose shippers are disabled. A query that takes `db` can't read
+// the accounts, so this is apart from `trips.one`, and a screen follows it every two seconds.
+export query of_disabled_shippers(user: User, request: Request, trip_id: Text) -> Set<Text> {
+  accounts = database.members()
+  database.read(request, db => disabled_on_trip(db, accounts, user, trip_id))
+}
+
+pub fn disabled_on_trip(db: State, accounts: Members, user: User, trip_id: Str) -> Set<Text> {
+  claim every id: Text {
+    result.has(id)
+      == (db.offers.row(id) is some(saved)
+        and saved.trip_id == trip_id
+        and (user.role >= Role.dispatcher.rank() or saved.shipper_id == user.id)
+        and accounts.get(saved.shipper_id)?.disabled == true)
+  }
+
+  Set.of(
+    access.offers_on(db, user, trip_id)
+      .filter(((_, saved)) => saved.has_disabled_shipper(accounts))
+      .map(((id, _)) => copy id)
+  )
 }
 
 // An offer is taken even if it doesn't fit now, since a load on board may yet be taken off.

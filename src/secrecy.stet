@@ -5,6 +5,7 @@
 import calls { Edit, Seen }
 import extra/data_table { Query }
 import server/backend { Now, Tx, User }
+import server/members { Members }
 import server/private_rows { Private }
 import ../share/declining { Reason }
 import ./access
@@ -131,6 +132,24 @@ pub fn history_keeps_secret(
     answer(() => history.past_trips(user, b, now, query)),
   )
   proof_only(identical(loads.0, loads.1) and identical(past.0, past.1))
+}
+
+// The two sets of accounts need only agree on this shipper's own.
+pub fn disabling_keeps_secret(
+  a: State,
+  b: State,
+  accounts_a: Members,
+  accounts_b: Members,
+  user: User,
+  trip_id: Text,
+) -> ProofOnly<Bool> fails nothing {
+  proved require is_outsider(user, a, b) and accounts_a.get(user.id) == accounts_b.get(user.id)
+  claim result
+
+  proof same_offers_on(a, b, user, trip_id)
+  first = offers.disabled_on_trip(a, accounts_a, user, trip_id)
+  second = offers.disabled_on_trip(b, accounts_b, user, trip_id)
+  proof_only(identical(first, second))
 }
 
 // ## Mutations

@@ -2,18 +2,20 @@
 import ../../share/reefer { Room }
 import ../../src/offers { ListedOffer }
 import ../../src/trips { TripCard }
-import ./desk_rows { AboardRow, BlockedRow, ClosedRow, WaitingRow }
+import ./desk_rows { AboardRow, BlockedRow, ClosedRow, HeldRow, WaitingRow }
 import ./load_rows { Chart, ListHeading }
 import ./suggestion { Suggestion }
 import ./weighing
 
-pub view Desk(trip: TripCard, room: Room, offers: List<ListedOffer>) {
+// `disabled_ids` are those of the offers whose shippers are disabled.
+pub view Desk(trip: TripCard, room: Room, offers: List<ListedOffer>, disabled_ids: Set<Text>) {
   var pointed_id: Text? = none
   var accepted_here = 0
-  live aboard = weighing.in_group(offers, :aboard, trip.stage, room)
-  live waiting = weighing.in_group(offers, :waiting, trip.stage, room)
-  live blocked = weighing.in_group(offers, :blocked, trip.stage, room)
-  live closed = weighing.in_group(offers, :closed, trip.stage, room)
+  live aboard = weighing.in_group(offers, disabled_ids, :aboard, trip.stage, room)
+  live waiting = weighing.in_group(offers, disabled_ids, :waiting, trip.stage, room)
+  live blocked = weighing.in_group(offers, disabled_ids, :blocked, trip.stage, room)
+  live held = weighing.in_group(offers, disabled_ids, :held, trip.stage, room)
+  live closed = weighing.in_group(offers, disabled_ids, :closed, trip.stage, room)
   live pointed =
     @waiting.first_where(listed => @pointed_id == listed.offer.id).map(listed => copy listed.offer)
   live chart = Chart {
@@ -29,7 +31,12 @@ pub view Desk(trip: TripCard, room: Room, offers: List<ListedOffer>) {
     empty="No loads have been accepted."
   >
     for listed in @aboard key listed.offer.id {
-      <AboardRow listed={listed} trip={trip} chart={@chart}/>
+      <AboardRow
+        listed={listed}
+        is_shipper_disabled={disabled_ids.has(listed.offer.id)}
+        trip={trip}
+        chart={@chart}
+      />
     }
   </LoadList>
 
@@ -64,6 +71,11 @@ pub view Desk(trip: TripCard, room: Room, offers: List<ListedOffer>) {
       for listed in @blocked key listed.offer.id {
         <BlockedRow listed={listed} room={room} chart={@chart}/>
       }
+    </LoadList>
+  }
+  if not @held.is_empty() {
+    <LoadList id="held" title="On hold" count={@held.size} chart={@chart}>
+      for listed in @held key listed.offer.id { <HeldRow listed={listed} chart={@chart}/> }
     </LoadList>
   }
   if not @closed.is_empty() {

@@ -16,7 +16,7 @@ import ./formats
 import ./load_rows { Chart, LoadRow, StandingBadge }
 import ./weighing { clashes_after }
 
-pub view AboardRow(listed: ListedOffer, trip: TripCard, chart: Chart) {
+pub view AboardRow(listed: ListedOffer, is_shipper_disabled: Bool, trip: TripCard, chart: Chart) {
   live decision = calls.deciding_on(listed.offer)
   live goods = wording.inline(listed.offer.terms.goods)
 
@@ -31,7 +31,10 @@ pub view AboardRow(listed: ListedOffer, trip: TripCard, chart: Chart) {
   }
 
   <LoadRow offer={listed.offer} chart={chart}>
-    view byline() { <Shipper listed={listed}/> }
+    view byline() {
+      <Shipper listed={listed}/>
+      if is_shipper_disabled and trip.stage is :open { <DisabledBadge/> }
+    }
     view buttons() {
       if trip.stage is :open {
         <button class="small" aria-label="Take off: {@goods}" on.click={await take_off()}>
@@ -138,6 +141,14 @@ pub view BlockedRow(listed: ListedOffer, room: Room, chart: Chart) {
   </LoadRow>
 }
 
+pub view HeldRow(listed: ListedOffer, chart: Chart) {
+  <LoadRow offer={listed.offer} chart={chart}>
+    view byline() { <Shipper listed={listed}/> <DisabledBadge/> }
+    view buttons() { <DeclineMenu offer={listed.offer}/> }
+    <p class="verdict muted">"It can't be accepted until its shipper is enabled again."</p>
+  </LoadRow>
+}
+
 pub view ClosedRow(listed: ListedOffer, trip: TripCard, chart: Chart) {
   <LoadRow offer={listed.offer} chart={chart}>
     view byline() { <Shipper listed={listed}/> }
@@ -153,6 +164,8 @@ view Shipper(listed: ListedOffer) {
     {formats.person(listed.shipper, listed.contact)}
   </a>
 }
+
+view DisabledBadge() { <span class="badge danger">"Shipper disabled"</span> }
 
 view DeclineMenu(offer: Offer) {
   live decision = calls.deciding_on(offer)

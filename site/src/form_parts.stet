@@ -43,7 +43,9 @@ pub view OdorChoice(legend: Str, edit odor: Draft<Odor>) {
         </label>
       }
     </div>
-    <small class="muted">"Onions and fish give them off. Butter and eggs absorb them. Apples do both."</small>
+    <small class="muted">
+      "Onions and fish give them off. Butter and eggs absorb them. Apples do both."
+    </small>
   </fieldset>
 }
 

@@ -16,6 +16,7 @@ import ./trip_form { EditTripDialog }
 
 view TripScreen(id: Text) at "/trips/{id}" in Shell {
   live page = await Server.trips.one(id)
+  live disabled_ids = await Server.offers.of_disabled_shippers(id)
   live trip = @page.trip
   live offers = @page.offers.map(listed => copy listed.offer)
 
@@ -43,7 +44,7 @@ view TripScreen(id: Text) at "/trips/{id}" in Shell {
   if not @trip.plan.note.is_blank() { <p class="note">{@trip.plan.note}</p> }
   <Summary trip={@trip} odor={@page.room?.odor}/>
   if @page.room is some(room) {
-    <Desk trip={@trip} room={room} offers={@page.offers}/>
+    <Desk trip={@trip} room={room} offers={@page.offers} disabled_ids={@disabled_ids}/>
   } else {
     <OwnOffers trip={@trip} offers={@offers}/>
   }

@@ -7,21 +7,25 @@ import ./load_rows
 
 // ## The lists
 
-pub type Group = aboard | waiting | blocked | closed
+// A waiting offer is `held` while its shipper is disabled, whether or not it fits.
+pub type Group = aboard | waiting | blocked | held | closed
 
+// `disabled_ids` are those of the offers whose shippers are disabled.
 pub fn in_group(
   offers: [ListedOffer],
+  disabled_ids: Set<Text>,
   group: Group,
   stage: Stage,
   room: Room,
 ) -> List<ListedOffer> {
-  offers.filter(listed => group_of(listed.offer, stage, room) == group)
+  offers.filter(listed => group_of(listed.offer, disabled_ids, stage, room) == group)
 }
 
-fn group_of(offer: Offer, stage: Stage, room: Room) -> Group {
+fn group_of(offer: Offer, disabled_ids: Set<Text>, stage: Stage, room: Room) -> Group {
   match load_rows.standing(offer.status, stage) {
     :accepted | :shipped => :aboard
     :canceled if offer.status is :accepted => :aboard
+    :waiting if disabled_ids.has(offer.id) => :held
     :waiting => if room.after(offer.terms.load) is none { :blocked } else { :waiting }
     else => :closed
   }
@@ -36,41 +40,51 @@ pub fn clashes_after(room: Room, chosen: Offer, other: Offer) -> List<Clash> {
   if chosen.id == other.id { [] } else { room.shuts_out(chosen.terms.load, other.terms.load) }
 }
 
-// On an open trip, a waiting offer is listed as fitting if it can ride with what's on board, and as
-// shut out if it can't. Only accepted offers are listed as on board.
+// On an open trip, a waiting offer is on hold if its shipper is disabled. Any other is listed as
+// fitting if it can ride with what's on board, and as shut out if it can't. Just the accepted
+// offers are listed as on board.
 pub proof fn groups_are_exact(
   room: Room,
   trailer: Trailer,
   aboard: [Load],
   offers: [ListedOffer],
+  disabled_ids: Set<Text>,
   listed: ListedOffer,
 ) {
   require reefer.is_room_left(room, trailer, aboard)
 
   spec is_waiting = offers.has(listed) and listed.offer.status is :waiting
   spec fits = reefer.can_ride_together(trailer, aboard + [listed.offer.terms.load])
-  claim in_group(offers, :waiting, :open, room).has(listed) == (is_waiting and fits)
-  claim in_group(offers, :blocked, :open, room).has(listed) == (is_waiting and not fits)
-  claim in_group(offers, :aboard, :open, room).has(listed)
+  spec is_disabled = disabled_ids.has(listed.offer.id)
+  claim in_group(offers, disabled_ids, :held, :open, room).has(listed)
+    == (is_waiting and is_disabled)
+  claim in_group(offers, disabled_ids, :waiting, :open, room).has(listed)
+    == (is_waiting and not is_disabled and fits)
+  claim in_group(offers, disabled_ids, :blocked, :open, room).has(listed)
+    == (is_waiting and not is_disabled and not fits)
+  claim in_group(offers, disabled_ids, :aboard, :open, room).has(listed)
     == (offers.has(listed) and listed.offer.status is :accepted)
 
   reefer.after_is_exact(room, trailer, aboard, listed.offer.terms.load)
 }
 
 // Beside an offer that fits are just the other waiting offers that fit now, but not along with it.
+// None of them is a disabled shipper's.
 pub proof fn shut_out_list_is_exact(
   room: Room,
   trailer: Trailer,
   aboard: [Load],
   offers: [ListedOffer],
+  disabled_ids: Set<Text>,
   chosen: Offer,
   other: ListedOffer,
 ) {
   require reefer.is_room_left(room, trailer, aboard)
   require reefer.can_ride_together(trailer, aboard + [chosen.terms.load])
-  claim shut_out_by(room, chosen, in_group(offers, :waiting, :open, room)).has(other)
+  claim shut_out_by(room, chosen, in_group(offers, disabled_ids, :waiting, :open, room)).has(other)
     == (offers.has(other)
       and other.offer.status is :waiting
+      and not disabled_ids.has(other.offer.id)
       and other.offer.id != chosen.id
       and reefer.can_ride_together(trailer, aboard + [other.offer.terms.load])
       and not reefer.can_ride_together(
@@ -78,7 +92,7 @@ pub proof fn shut_out_list_is_exact(
         aboard + [chosen.terms.load] + [other.offer.terms.load],
       ))
 
-  groups_are_exact(room, trailer, aboard, offers, other)
+  groups_are_exact(room, trailer, aboard, offers, disabled_ids, other)
   reefer.after_is_exact(room, trailer, aboard, chosen.terms.load)
   reefer.after_is_exact(room, trailer, aboard, other.offer.terms.load)
   if room.after(chosen.terms.load) is some(left) {
