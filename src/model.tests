@@ -5,17 +5,37 @@ import random
 import test_tabs { BrowserTab, css }
 import server/scenarios { TestClient }
 import ../share/reefer { Degrees, Load, Odor, Pallets, Range, Trailer }
-import ./account { joined }
+import ./account { joined, signed_in }
 import ./decisions
-import ./fixtures { accept, dispatcher, offer, offers_seen_by, plan, post, revise, statuses, terms }
+import ./fixtures {
+  accept, disable, dispatcher, enable, offer, offers_seen_by, plan, post, revise, statuses, terms,
+}
 import ./main { play }
 import ./offers { Offer, Status, Terms }
+import ./people { invited }
 import ./state { Goods, Plan, Price }
 import ./trips
 
-type Step = accept | decline | take_off | withdraw | revise(Load) | refit(Trailer)
+type Step =
+  | accept
+  | decline
+  | take_off
+  | withdraw
+  | revise(Load)
+  | refit(Trailer)
+  | disable_bo
+  | enable_bo
 
-data Model { trailer: Trailer, offers: List<(Load, Status)> }
+data Model { trailer: Trailer, offers: List<(Load, Status)>, is_bo_disabled: Bool = false }
+
+// Every third offer is Bo's, and the rest are Ann's.
+fn is_bos(index: Int) -> Bool { index % 3 == 1 }
+
+fn Model.is_shipper_disabled(self, index: Int) -> Bool { @is_bo_disabled and is_bos(index) }
+
+fn Model.is_signed_out(self, step: Step, index: Int) -> Bool {
+  step is :withdraw | :revise(_) and @is_shipper_disabled(index)
+}
 
 fn Model.aboard(self) -> List<Load> {
   @offers.filter(((_, status)) => status is :accepted).map(((load, _)) => load)
@@ -45,14 +65,17 @@ fn Model.is_safe(self) -> Bool {
 
 // Returns none if the step should be refused.
 fn Model.after(self, step: Step, index: Int) -> Model? {
+  if @is_signed_out(step, index) { return none }
   var next = copy self
   match (step, @offers[index].1) {
-    (:accept, :waiting) => next.offers[index].1 = :accepted
+    (:accept, :waiting) if not @is_shipper_disabled(index) => next.offers[index].1 = :accepted
     (:decline, :waiting) => next.offers[index].1 = :declined(:fit)
     (:take_off, :accepted) => next.offers[index].1 = :waiting
     (:withdraw, :waiting | :accepted) => next.offers[index].1 = :withdrawn
     (:revise(load), status) if status is not :accepted => next.offers[index] = (load, :waiting)
     (:refit(trailer), _) => next.trailer = trailer
+    (:disable_bo, _) => next.is_bo_disabled = true
+    (:enable_bo, _) => next.is_bo_disabled = false
     else => return none
   }
 
@@ -68,7 +91,7 @@ fn random_load(edit rng: random.Rng, most_pallets: Int = 4) -> Load {
 }
 
 fn random_step(edit rng: random.Rng) -> Step {
-  match rng.below(10) {
+  match rng.below(12) {
     0 => :decline
     1 => :take_off
     2 => :withdraw
@@ -77,20 +100,40 @@ fn random_step(edit rng: random.Rng) -> Step {
       Load { pallets, range, odor } = random_load(edit rng, most_pallets: 9)
       :refit(Trailer { spaces: pallets, range, odor })
     }
+    6 => :disable_bo
+    7 => :enable_bo
     else => :accept
   }
 }
 
-fn send_step(dana: TestClient, ann: TestClient, trip: Str, step: Step, seen: Offer) {
+data People { dana: TestClient, ann: TestClient, bo: TestClient, bo_id: Text }
+
+fn People.new() -> People {
+  (bo, bo_id) = invited("bo")
+  People { dana: dispatcher(), ann: joined("ann"), bo, bo_id }
+}
+
+fn People.shipper_of(self, index: Int) -> TestClient {
+  if is_bos(index) { @bo } else { @ann }
+}
+
+fn People.send_step(edit self, trip: Str, step: Step, index: Int) {
+  (dana, shipper) = (copy @dana, @shipper_of(index))
+  seen = offers_seen_by(dana, trip)[index]
   posted = dana.send(Server.trips.one(trip)).trip.plan
   match step {
     :accept => accept(dana, [copy seen])
     :decline => dana.send(Server.decisions.decline(Seen.of(seen), :fit))
     :take_off => dana.send(Server.decisions.take_off(Seen.of(seen)))
-    :withdraw => ann.send(Server.offers.withdraw(Seen.of(seen)))
-    :revise(load) => revise(ann, trip, seen, Terms { ..seen.terms, load })
+    :withdraw => shipper.send(Server.offers.withdraw(Seen.of(seen)))
+    :revise(load) => revise(shipper, trip, seen, Terms { ..seen.terms, load })
     :refit(trailer) =>
       _ = dana.send(Server.trips.update(trip, Edit.of(posted, Plan { ..posted, trailer })))
+    :disable_bo => disable(dana, @bo_id)
+    :enable_bo => {
+      enable(dana, @bo_id)
+      @bo = signed_in("bo")
+    }
   }
 }
 
@@ -98,29 +141,31 @@ test "the server allows just what the model does, and shows what it has left" wi
   set_time_limit(2m)
   seed = each(0..12)
   play(() => {
-    (dana, ann) = (dispatcher(), joined("ann"))
+    var cast = People()
+    (dana, ann) = (copy cast.dana, copy cast.ann)
     trip = post(dana, plan(spaces: 6))
     var rng = random.new(u64(seed)), model = Model { trailer: plan(spaces: 6).trailer, offers: [] }
-    for _ in 0..5 {
+    for index in 0..5 {
       load = random_load(edit rng)
-      _ = offer(ann, trip, Terms { ..terms("Milk"), load })
+      _ = offer(cast.shipper_of(index), trip, Terms { ..terms("Milk"), load })
       model.offers.push((load, :waiting))
     }
 
-    for _ in 0..50 {
+    for _ in 0..60 {
       (step, index) = (random_step(edit rng), rng.below(5))
-      seen = offers_seen_by(ann, trip)[index]
       if model.after(step, index) is some(next) {
-        send_step(dana, ann, trip, step, seen)
+        cast.send_step(trip, step, index)
         model = next
       } else {
-        expect send_step(dana, ann, trip, step, seen) fails e and e.kind is :invalid
+        expect cast.send_step(trip, step, index) fails e
+          and e.kind == if model.is_signed_out(step, index) { :signed_out } else { :invalid }
       }
 
       card = ann.send(Server.trips.one(trip)).trip
-      expect statuses(ann, trip) == model.offers.map(((_, status)) => status)
-      expect card.waiting == model.offers.count(((_, status)) => status is :waiting)
-      expect card.booked == state.Dollars(terms("Milk").price) * model.aboard().size
+      anns = model.indexes().filter(i => not is_bos(i)).map(i => model.offers[i].1)
+      expect statuses(dana, trip) == model.offers.map(((_, status)) => status)
+      expect statuses(ann, trip) == anns and card.waiting == anns.count(it => it is :waiting)
+      expect card.booked == state.Dollars(terms("Milk").price) * anns.count(it => it is :accepted)
       expect card.spaces_left == model.spaces_left()
       expect card.range.low == model.shared_degrees().min()
       expect card.range.high == model.shared_degrees().max()
@@ -151,15 +196,20 @@ fn Model.best_mix(self) -> List<Int> {
 fn check_desk(tab: BrowserTab, model: Model) {
   (fitting, all) = (model.fitting(), model.indexes())
   aboard = all.filter(i => model.offers[i].1 is :accepted)
-  blocked = all.filter(i => model.offers[i].1 is :waiting and not fitting.has(i))
+  held = all.filter(i => model.offers[i].1 is :waiting and model.is_shipper_disabled(i))
+  blocked =
+    all.filter(i => model.offers[i].1 is :waiting and not fitting.has(i) and not held.has(i))
   closed = all.filter(i => model.offers[i].1 is :declined(_) | :withdrawn)
   for (list, indexes) in [
     ("aboard", aboard),
     ("waiting", fitting),
     ("blocked", blocked),
+    ("held", held),
     ("closed", closed),
   ] {
     expect tab.texts(css("#{list} h3")) == indexes.map(i => Text(goods_at(i)))
+    expect tab.count(css("#{list} .badge", text: "Shipper disabled"))
+      == indexes.count(i => model.is_shipper_disabled(i) and not closed.has(i))
   }
 
   for row, chosen in fitting {
@@ -198,22 +248,28 @@ test "a dispatcher's lists follow the model, and the suggested mix goes on board
   set_time_limit(3m)
   seed = each(0..12)
   play(() => {
-    (dana, ann) = (dispatcher(), joined("ann"))
+    var cast = People()
+    dana = copy cast.dana
     trip = post(dana, plan(spaces: 8))
     var rng = random.new(u64(seed)), model = Model { trailer: plan(spaces: 8).trailer, offers: [] }
     for index in 0..8 {
       load = random_load(edit rng)
       price = Price.of(state.Dollars.units(100 << index)) else panic("that's within the limit")
-      _ = offer(ann, trip, Terms { ..terms(goods_at(index), price: price), load })
+      _ = offer(cast.shipper_of(index), trip, Terms {
+        ..terms(goods_at(index), price: price),
+        load,
+      })
+
       model.offers.push((load, :waiting))
     }
 
     tab = dana.open_tab("/trips/{trip}")
     check_desk(tab, model)
-    for _ in 0..3 {
-      (step, index) = (random_step(edit rng), rng.below(8))
+    var steps = List.filled_by(3, _ => (random_step(edit rng), rng.below(8)))
+    if seed % 2 == 0 { steps.insert(1, (:disable_bo, 0)) }
+    for (step, index) in steps {
       model = model.after(step, index) else continue
-      send_step(dana, ann, trip, step, offers_seen_by(ann, trip)[index])
+      cast.send_step(trip, step, index)
       tab.reload()
       check_desk(tab, model)
     }
@@ -224,7 +280,7 @@ test "a dispatcher's lists follow the model, and the suggested mix goes on board
       for index in mix { model.offers[index].1 = :accepted }
       expect tab.texts(css(".suggestion p")) == ["Would leave {model.room_in_words()}."]
       tab.click("Accept this mix")
-      expect statuses(ann, trip) == model.offers.map(((_, status)) => status)
+      expect statuses(dana, trip) == model.offers.map(((_, status)) => status)
       check_desk(tab, model)
     }
   })
