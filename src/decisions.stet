@@ -8,7 +8,7 @@ import ../share/reefer
 import ../share/wording
 import ./access
 import ./notices
-import ./offers { has_moved, is_saved, Offer, Status }
+import ./offers { changes_only, has_moved, is_saved, Offer, Status }
 import ./roles { Role }
 import ./state { State }
 
@@ -51,6 +51,7 @@ export mutation decline(
   reason: Reason,
 ) {
   claim if succeeds { has_moved(old db, db, seen.value, :declined(reason)) }
+  claim changes_only(old db, db, seen.value.id)
 
   seen.check_unchanged(current(db, user, tx.now, seen.value.id, expected: :waiting))
   db.set_status(seen.value.id, :declined(reason))
@@ -60,6 +61,7 @@ export mutation decline(
 // Takes an accepted load off its trip. It then waits like any other offer.
 export mutation take_off(user: User, edit db: State, edit tx: Tx, seen: Seen<Offer>) {
   claim if succeeds { has_moved(old db, db, seen.value, :waiting) }
+  claim changes_only(old db, db, seen.value.id)
 
   seen.check_unchanged(current(db, user, tx.now, seen.value.id, expected: :accepted))
   db.set_status(seen.value.id, :waiting)

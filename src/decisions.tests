@@ -215,3 +215,18 @@ test "a shipper can't decide, and nobody can once the trip has left" with scenar
     }
   })
 }
+
+test "an old screen doesn't take off a load that has been accepted on new terms" with scenarios {
+  play(() => {
+    (dana, dev, ann) = (dispatcher("dana"), dispatcher("dev"), joined("ann"))
+    trip = post(dana)
+    accept(dana, [offer(ann, trip, terms("Milk", price: 600))])
+    seen = offers_seen_by(dana, trip)[0]
+    ann.send(Server.offers.withdraw(Seen.of(seen)))
+    revise(ann, trip, offers_seen_by(ann, trip)[0], terms("Milk", price: 900))
+    accept(dev, offers_seen_by(dev, trip))
+    expect dana.send(Server.decisions.take_off(Seen.of(seen))) fails e
+      and e.message.contains("has changed")
+    expect offers_seen_by(ann, trip) == [Offer { ..seen, terms: terms("Milk", price: 900) }]
+  })
+}

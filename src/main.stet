@@ -1,6 +1,7 @@
 // Starts the server, which embeds the built page. Its settings are HOST, PORT, HOSTS, DATA,
 // STET_BEHIND_PROXY, ADMIN_EMAIL, ADMIN_PASSWORD and those in mail_settings.stet.
 
+import calls
 import cores
 import settings
 import system
@@ -15,6 +16,7 @@ import server/private_rows
 import server/saved_state
 import ./access
 import ./decisions
+import ./offers
 import ./people
 import ./routes
 import ./secrecy  // so that its claims are proved
@@ -29,6 +31,20 @@ claim never uses members.Members.list except [people.list, people.add_first_admi
 
 // Only decisions.accept puts a load on board, and it claims to check the terms that were seen.
 claim never uses state.State.accept except [decisions.accept]
+
+// Only these change an offer in any other way. Each claims to check what was seen of that offer,
+// and to change no other.
+claim never uses state.State.set_status except [
+  decisions.decline,
+  decisions.take_off,
+  offers.withdraw,
+]
+
+claim never uses state.State.put_offer except [state.State.set_status, offers.revise]
+
+// What was seen comes from the caller. A mutation can't make it up from the saved offer, and pass
+// it to one of those.
+claim never uses calls.Seen.of
 
 fn main() {
   system.private_file_modes()  // so that this machine's other users can't read what it saves

@@ -43,6 +43,13 @@ pub spec fn has_moved(before: State, after: State, seen: Offer, status: Status) 
   is_saved(before, seen) and is_saved(after, Offer { ..seen, status })
 }
 
+// Whether every other offer is as it was.
+pub spec fn changes_only(before: State, after: State, id: Text) -> Bool {
+  every other_id: Text {
+    other_id == id or after.offers.row(other_id) == before.offers.row(other_id)
+  }
+}
+
 // Whether the offer is on that trip, and the trip has that route and time.
 spec fn goes_on(db: State, id: Text, journey: Journey) -> Bool {
   db.offers.row(id)?.trip_id == journey.trip_id
@@ -121,7 +128,7 @@ export mutation make(user: User, edit db: State, edit tx: Tx, seen: Seen<Journey
   if trip.aboard.has(id) { panic("a new id isn't in use") }
   contact = tx.members.get(user.id)?.name else panic("whoever is signed in is a member")
   offer = state.Offer { trip_id, shipper_id: user.id, contact, load: terms.load, status: :waiting }
-  db.offers.insert(id, offer)
+  db.insert_offer(id, offer)
   db.deals.insert(id, deal_of(user, terms))
 }
 
@@ -138,6 +145,8 @@ export mutation revise(
       and goes_on(db, seen.value.id, seen.value.journey)
       and is_saved(db, Offer { id: seen.value.id, terms: result, status: :waiting })
   }
+
+  claim changes_only(old db, db, seen.value.id)
 
   id = seen.value.id
   saved = access.own_offer(db, user, id)
@@ -158,6 +167,7 @@ export mutation revise(
 // This also takes an accepted load off its trip.
 export mutation withdraw(user: User, edit db: State, edit tx: Tx, seen: Seen<Offer>) {
   claim if succeeds { has_moved(old db, db, seen.value, :withdrawn) }
+  claim changes_only(old db, db, seen.value.id)
 
   id = seen.value.id
   saved = access.own_offer(db, user, id)

@@ -6,7 +6,6 @@ import calls { Edit, Seen }
 import extra/data_table { Query }
 import server/backend { Now, Tx, User }
 import server/members { Members }
-import server/private_rows { Private }
 import ../share/declining { Reason }
 import ./access
 import ./decisions
@@ -48,20 +47,18 @@ pub spec fn is_outsider(user: User, a: State, b: State) -> Bool {
 
 // If `look_alike` asked for too much, the proofs below would pass and say little. So this shows
 // that it allows any change to another shipper's name, offer and deal.
-pub fn others_offers_may_differ(
-  edit db: State,
+pub proof fn others_offers_may_differ(
+  a: State,
+  b: State,
   shipper_id: Text,
+  other_id: Text,
   id: Text,
-  other: Offer,
-  deal: Deal,
-  name: UserName,
 ) {
-  proved require other.shipper_id != shipper_id and db.offers.row(id)?.shipper_id != shipper_id
-  claim look_alike(old db, db, shipper_id)
-
-  db.names.put(other.shipper_id, name)
-  db.offers.put(id, other)
-  db.deals.put(id, Private(other.shipper_id, deal))
+  require other_id != shipper_id
+  require a.offers.row(id)?.shipper_id != shipper_id and b.offers.row(id)?.shipper_id != shipper_id
+  require identical(a.trips, b.trips) and b.names.differs_only_at(a.names, other_id)
+  require b.offers.differs_only_at(a.offers, id) and b.deals.differs_only_at(a.deals, id)
+  claim look_alike(a, b, shipper_id)
 }
 
 // ## Queries

@@ -88,7 +88,9 @@ pub type State {
   // By user id.
   pub names: store.Table<Text, UserName> = store.Table(),
   pub trips: store.Table<Text, Trip, store.InMemory, TripIndexes> = store.Table(),
-  pub offers: store.Table<Text, Offer, store.InMemory, OfferIndexes> = store.Table(),
+
+  // Only this module can change these, so main.stet can limit who changes a status.
+  pub readonly offers: store.Table<Text, Offer, store.InMemory, OfferIndexes> = store.Table(),
 
   // By the offer's id. The owner is its shipper.
   pub deals: store.Table<Text, Private<Deal>> = store.Table(),
@@ -115,6 +117,9 @@ pub fn Offer.has_disabled_shipper(self, accounts: members.Members) -> Bool {
 }
 
 // ## Changing rows
+
+// This panics if the id is in use, so it can't change an offer that's there.
+pub fn State.insert_offer(edit self, id: Str, take offer: Offer) { @offers.insert(id, offer) }
 
 // Marks an offer as accepted, and puts its load on its trip.
 pub fn State.accept(edit self, id: Str) {
