@@ -28,7 +28,11 @@ export mutation accept(user: User, edit db: State, edit tx: Tx, seen: Seen<List<
   }
 
   // A waiting load that fits is never refused, unless its shipper is disabled.
-  claim if seen.value is [offer] and may_accept(old db, user, old tx, offer) { succeeds }
+  claim if seen.value is [offer]
+      and may_accept(old db, user, old tx.now, offer)
+      and has_enabled_shipper(old db, old tx.members, offer) {
+    succeeds
+  }
 
   saved = seen.value.map(offer => current(db, user, tx.now, offer.id, expected: :waiting))
   for offer in saved { check_shipper_enabled(db, user, tx.members, offer) }
@@ -68,15 +72,18 @@ export mutation take_off(user: User, edit db: State, edit tx: Tx, seen: Seen<Off
   notices.tell_shipper(db, edit tx, seen.value.id, :decided)
 }
 
-spec fn may_accept(db: State, user: User, tx: Tx, offer: Offer) -> Bool {
+spec fn may_accept(db: State, user: User, now: Moment, offer: Offer) -> Bool {
   user.role >= Role.dispatcher.rank()
     and offer.status is :waiting
     and is_saved(db, offer)
     and db.offers.row(offer.id) is some(saved)
-    and tx.members.get(saved.shipper_id)?.disabled != true
     and db.trips.row(saved.trip_id) is some(trip)
-    and trip.is_open(tx.now)
+    and trip.is_open(now)
     and reefer.can_ride_together(trip.plan.trailer, trip.aboard.values() + [offer.terms.load])
+}
+
+spec fn has_enabled_shipper(db: State, accounts: Members, offer: Offer) -> Bool {
+  db.offers.row(offer.id) is some(saved) and accounts.get(saved.shipper_id)?.disabled != true
 }
 
 // Whether these offers have been accepted since `before`, and no other offer, deal or plan has
@@ -126,9 +133,13 @@ fn check_shipper_enabled(db: State, user: User, accounts: Members, offer: Offer)
 }
 
 fn put_on_board(edit db: State, user: User, now: Moment, offer: Offer) {
+  claim if may_accept(old db, user, now, offer) { succeeds }
+
   saved = access.offer_to_decide(db, user, offer.id)
   if saved.status is not :waiting { fail calls.invalid("{quoted(offer)} is listed twice.") }
-  room = access.open_trip(db, saved.trip_id, now).room()
+  trip = access.open_trip(db, saved.trip_id, now)
+  room = trip.room()
+  proof reefer.after_is_exact(room, trip.plan.trailer, trip.aboard.values(), saved.load)
   if room.clashes(saved.load).first() is some(clash) {
     fail calls.invalid(
       "{quoted(offer)} can't go on board. {wording.clash(clash, room, saved.load)}"

@@ -59,6 +59,11 @@ fn best_with_both(room: Room, degree: Int, bids: [Bid]) -> Mix {
     cents = beside.cents + bid.cents
     if cents > best.cents {
       best = Mix { chosen: (beside.chosen + [position]).sorted(), cents }
+      prove room.suits_with(degree, loads_of(best, bids))
+      prove best.chosen.count(it => bids[it].load.odor == :both) == 1
+      prove reefer.how_many(:both, room.odor, loads_of(best, bids)) == 1
+      prove reefer.how_many(:gives, room.odor, loads_of(best, bids)) == 0
+      prove reefer.how_many(:absorbs, room.odor, loads_of(best, bids)) == 0
     }
   }
 
