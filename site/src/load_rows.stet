@@ -77,7 +77,7 @@ pub view LoadRow(
           :absorbs => <span class="badge hue-4">
             <Icon name={icons.droplet}/>{formats.odor(:absorbs)}
           </span>
-          :both => <span class="badge hue-5">
+          :both => <span class="badge hue-3">
             <Icon name={icons.wind}/><Icon name={icons.droplet}/>{formats.odor(:both)}
           </span>
         }
