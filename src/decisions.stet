@@ -27,6 +27,11 @@ export mutation accept(user: User, edit db: State, edit tx: Tx, seen: Seen<List<
     }
   }
 
+  // This doesn't go through the helper that the code and the rules share.
+  claim if succeeds {
+    every offer in seen.value { has_enabled_shipper(old db, old tx.members, offer) }
+  }
+
   // A waiting load that fits is never refused, unless its shipper is disabled.
   claim if seen.value is [offer]
       and may_accept(old db, user, old tx.now, offer)
