@@ -50,6 +50,6 @@ Who does what:
   - A waiting one is listed under "On hold", whether or not it would fit, with no Accept button. It's left out of the suggested mix, and of what other offers are said to shut out. It still counts as waiting, and can be declined.
   - Accepting it from an older screen is refused, with a message that its shipper is disabled. A mix that has it is refused whole.
   - A load that's on board stays, and counts as before, until a dispatcher takes it off.
-  - They aren't mailed about their loads.
+  - Mail about their loads is dropped, and isn't sent when they're enabled.
 - An odor is one of four: gives off, absorbs, Both or neither. A list shows Both as "Gives off and absorbs odors".
 - A trip is posted with a range and an odor of its own, for the carrier's other freight. Every shipper sees those.
