@@ -5,44 +5,45 @@ None.
 
 ## Rules that must always hold
 What rides together:
-1. The accepted loads of a trip share at least one whole degree, which is also in the range that the trip was posted with.
-2. They never take more pallet spaces than the trip has.
-3. Goods that give off odors never ride with other goods that absorb them. Goods marked Both count as each, though never toward themselves. So they ride only with goods that do neither, and two such loads never ride together, even from one shipper. The carrier's own freight counts like a load.
+1. The accepted loads of a trip share at least one whole degree, which is also in the range that the trip was posted with. That includes loads that never meet.
+2. On no leg do they take more pallet spaces than the trip has. At a stop, loads get off before others get on.
+3. Odors linger until the trip ends. Goods that absorb them get off before, or at, the place where other goods that give them off get on. Goods marked Both count as each, though never toward themselves. So they ride only with goods that do neither, and two such loads are never on one trip, even from one shipper. The carrier's own freight counts like a load that rides the whole way.
 4. All of that holds when dispatchers accept at once, and when a trip is edited.
 
 Who sees what:
 
-5. A shipper never sees another shipper's goods or prices, and learns nothing of their loads' odors, or of whether they're disabled.
-6. A shipper sees the trips, with the range and the spaces that are left on each, and their own offers.
+5. A shipper never sees another shipper's goods or prices, or whether they're disabled, and learns nothing of their loads beyond the trip's range and each leg's spaces left.
+6. A shipper sees the trips, with their stops, their range and the spaces that are left on each leg, and their own offers. Only dispatchers see which odors a leg can still take, and what gets off and on at each place.
 7. Dispatchers see every trip and every offer. A visitor who isn't signed in sees nothing.
 
 Who does what:
 
 8. Only a dispatcher posts, edits or cancels a trip, and accepts, declines or takes off a load.
 9. Only its shipper makes, changes or withdraws an offer.
-10. A load is only accepted while it's on offer, and on the terms that the dispatcher saw. Those can't change while it's on board.
-11. Nothing about a trip or its offers changes once it has left or been canceled.
-12. A trip's route can't change once it has had an offer. Its time, its trailer and its note can.
+10. A load is only accepted while it's on offer, and on the terms that the dispatcher saw, which include where it gets on and off. Those can't change while it's on board.
+11. Nothing about a trip or its offers changes once it has left its origin or been canceled.
+12. A trip's route, which includes its stops, can't change once it has had an offer. Its times, its trailer and its note can.
 13. Dispatchers don't make offers.
 14. No load goes on board while its shipper is disabled, even when one dispatcher accepts as another disables.
 15. An offer is only declined, taken off or withdrawn as the caller saw it.
+16. A load gets on at one of its trip's places, and off at a later one.
 
 ## Other rules
 - Temperatures are whole degrees Celsius from −30 to 30, and prices are in dollars, for the whole load.
-- Every signed-in shipper sees a trip's range and spaces left, whether or not they have a load on it. Someone who watches those learns each accepted load's pallets, and as much of its range as narrows the trip's.
+- Every signed-in shipper sees a trip's range and spaces left, whether or not they have a load on it. Someone who watches those learns each accepted load's pallets and legs, and as much of its range as narrows the trip's.
 - An accepted load can be withdrawn by its shipper, or taken off by a dispatcher, until its trip leaves.
 - An accepted load stays accepted when its trip gets a new time, even a much earlier one.
 - A shipper who is made a dispatcher may decide on their own earlier offers. They can't change them or offer them again, and their screen has no button to withdraw one.
 - Everyone who joins is a shipper. An admin is a dispatcher who can also give out roles.
 - A shipper can make up to 20 offers on a trip. One that's withdrawn still counts, and can be changed and offered again. An account's use has no further limit.
-- If a trip's time or an offer's status changes while its shipper is filling in the form, their first press is stopped, and they can press again.
+- If any of a trip's places or times, or an offer's status, changes while its shipper is filling in the form, their first press is stopped, and they can press again. If the places changed, a stop that they had chosen has to be chosen again.
 - Canceling a trip is stopped in the same way if its plan or any load on board has changed since the dispatcher saw it.
-- A trip has to leave within a year of being posted or last edited. Times are shown in each reader's own time zone.
+- A trip has to leave its origin within a year of being posted or last edited. Times are shown in each reader's own time zone.
 - An offer that doesn't fit can still be made, and waits in case a load comes off. Accepting one load declines no others.
 - A load that's taken off goes back to waiting. One that's declined can't be accepted until its shipper offers it again.
 - A dispatcher declines by picking one of three reasons, and can't write one, since that might name another shipper's goods.
 - Shippers aren't told whether other shippers' loads give off or absorb odors, so an offer can clash without their being warned.
-- A shipper is mailed when their load is accepted, declined or taken off, and when its trip is canceled or gets a new time. The mail has no goods or price, and its times are in UTC. One that's held up says how things stand when it's sent.
+- A shipper is mailed when their load is accepted, declined or taken off, and when its trip is canceled. A new time at a place is mailed only for the waiting or accepted loads that get on or off there, once for each load. So someone who gets on at a stop isn't told that the trip now closes earlier. The mail has the load's own two places, with their times where they have them, in UTC, and no goods or price. One that's held up says how things stand when it's sent.
 - Unseen marks that turn text around are left out of the goods and the names that dispatchers are shown.
 - Dispatchers see a shipper's name and email address beside each offer, and in the suggested mix.
 - Disabling or enabling a shipper changes no offer's status. While they're disabled:
@@ -53,3 +54,11 @@ Who does what:
   - Mail about their loads is dropped, and isn't sent when they're enabled.
 - An odor is one of four: gives off, absorbs, Both or neither. A list shows Both as "Gives off and absorbs odors".
 - A trip is posted with a range and an odor of its own, for the carrier's other freight. Every shipper sees those.
+- Stops:
+  - A trip has up to four. Each has a place that isn't another of the trip's, and a time that's later than the one before. That's when the truck leaves it, and the destination has no time.
+  - Two names are the same place if they differ only in capitals or spacing. The origin and the destination may be the same.
+  - An offer's form starts with the whole way. A trip without stops doesn't ask, and shows no legs.
+  - A refusal for space, of a load or of an edit to the trailer, names the first leg that's short. One for odor says that it would linger if the load meets none of the goods that it clashes with.
+  - Where legs differ, a list of trips gives the fewest and the most spaces left, and sorts by the fewest. Its search finds stops, among past trips too.
+  - My loads gives a load's own two places and their times. Every accepted load counts as shipped once the trip has left its origin.
+- The mix is titled "Best-paying mix", and pays the most, on a trip without stops or where up to 15 offers fit. Otherwise it's always titled "Suggested mix". It then pays at least what accepting the dearest offer that fits, again and again, would, taking the oldest on a tie.
