@@ -56,7 +56,7 @@ Who does what:
 - A trip is posted with a range and an odor of its own, for the carrier's other freight. Every shipper sees those.
 - Stops:
   - A trip has up to four. Each has a place that isn't another of the trip's, and a time that's later than the one before. That's when the truck leaves it, and the destination has no time.
-  - Two names are the same place if they differ only in capitals or spacing. The origin and the destination may be the same.
+  - Two names are the same place if they differ only in capitals, or in spaces around them. The origin and the destination may be the same.
   - An offer's form starts with the whole way. A trip without stops doesn't ask, and shows no legs.
   - A refusal for space, of a load or of an edit to the trailer, names the first leg that's short. One for odor says that it would linger if the load meets none of the goods that it clashes with.
   - Where legs differ, a list of trips gives the fewest and the most spaces left, and sorts by the fewest. Its search finds stops, among past trips too.

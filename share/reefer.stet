@@ -7,6 +7,8 @@ pub const warmest = 30
 // That's a double-decked trailer of Euro pallets.
 pub const max_pallets = 66
 
+pub const max_stops = 4
+
 // A form shows the message that follows each `where`.
 pub type Degrees = Int where coldest <= it <= warmest, "Enter a whole degree from −30 to 30."
 pub type Pallets = Int where 1 <= it <= max_pallets, "Enter a whole number from 1 to 66."

@@ -27,6 +27,9 @@ main > :is(.alert, .note) + .summary { margin-top: 1.5rem }
 .form-dialog legend { margin-bottom: 0.375rem; padding: 0; font-weight: 600 }
 .fields { display: grid; grid-template-columns: repeat(auto-fit, minmax(min(13rem, 100%), 1fr)); gap: 0.75rem 1rem }
 fieldset .fields { grid-template-columns: 1fr 1fr }
+.stop { display: grid; grid-template-columns: minmax(0, 1fr) minmax(0, 1fr) auto; gap: 0.5rem 1rem }
+.stop > button { grid-area: 1 / 3; margin-top: 1.625rem }
+@media (max-width: 40rem) { .stop > div { grid-column: 1 / 3 } }
 .presets { --gap: 0.375rem }
 .choices { gap: 0.25rem 1.25rem }
 

@@ -1,6 +1,7 @@
 import sim
 import tasks
 import server/scenarios { TestClient, kill, move_clock, power_loss, start }
+import ../share/plans { Note }
 import ../share/reefer { Odor }
 import ./account { joined, signed_in }
 import ./fixtures {
@@ -9,7 +10,6 @@ import ./fixtures {
 }
 import ./main { play }
 import ./offers { Terms }
-import ./state { Note }
 import ./trips
 
 fn left(user: TestClient, trip: Str) -> (Int, Int, Int) {

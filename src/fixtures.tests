@@ -2,10 +2,11 @@
 import calls { CallError, Edit, ExportCall, Seen }
 import time
 import server/scenarios { TestClient }
+import ../share/plans { Place, Plan, Stop, Stops }
 import ../share/reefer { Degrees, Load, Odor, Pallets, Range, Trailer }
 import ./offers { Journey, Offer, OfferOnTrip, Status, Terms }
 import ./people { invited }
-import ./state { Goods, Place, Plan, Price }
+import ./state { Goods, Price }
 import ./trips { Commitment }
 import ./decisions
 
@@ -29,6 +30,17 @@ pub fn plan(
   Plan { origin: "Fresno", destination, departs: at(departs), trailer, note: "" }
 }
 
+pub fn stop(place: Place, departs: Str) -> Stop { Stop { place, departs: at(departs) } }
+
+pub fn plan_via(stops: [Stop], direct: Plan = plan()) -> Plan {
+  Plan { ..direct, stops: Stops.of(stops.map(it => copy it)) else panic("that's too many") }
+}
+
+pub fn plan_with_stops(spaces: Pallets = 10, odor: Odor = :neutral) -> Plan {
+  stops = [stop("Reno", "2027-03-03T14:00:00Z"), stop("Salt Lake City", "2027-03-04T02:00:00Z")]
+  plan_via(stops, direct: plan(spaces: spaces, odor: odor))
+}
+
 pub fn post(poster: TestClient, posted: Plan = plan()) -> Text {
   poster.send(Server.trips.post(posted))
 }
@@ -45,8 +57,8 @@ pub fn terms(
 }
 
 pub fn journey(user: TestClient, trip_id: Str) -> Seen<Journey> {
-  Plan { origin, destination, departs, .. } = user.send(Server.trips.one(trip_id)).trip.plan
-  Seen.of(Journey { trip_id, origin, destination, departs })
+  Plan { origin, destination, departs, stops, .. } = user.send(Server.trips.one(trip_id)).trip.plan
+  Seen.of(Journey { trip_id, origin, destination, departs, stops })
 }
 
 // Makes an offer, and returns it as its shipper then sees it.

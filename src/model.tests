@@ -13,8 +13,8 @@ import ./fixtures {
 import ./main { play }
 import ./offers { Offer, Status, Terms }
 import ./people { invited }
-import ./state { Goods, Plan, Price }
-import ./trips
+import ./state { Goods, Price }
+import ./trips { Plan }
 
 type Step =
   | accept

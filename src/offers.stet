@@ -3,11 +3,12 @@ import calls { Edit, Seen }
 import server/backend { Request, Tx, User }
 import server/members { Members }
 import server/private_rows { Private }
+import ../share/plans { Note, Plan, Stops }
 import ../share/reefer { Load }
 import ./access
 import ./account
 import ./roles { Role }
-import ./state { database, Deal, Goods, Note, Plan, Price, State }
+import ./state { database, Deal, Goods, Price, State }
 
 pub type Status = state.Status
 
@@ -21,7 +22,13 @@ pub data Offer { key id: Text, terms: Terms, status: Status }
 pub data ListedOffer { offer: Offer, shipper: Text, contact: Text }
 
 // What a shipper goes by in making an offer for a trip.
-pub data Journey { key trip_id: Text, origin: Text, destination: Text, departs: Moment }
+pub data Journey {
+  key trip_id: Text,
+  origin: Text,
+  destination: Text,
+  departs: Moment,
+  stops: Stops,
+}
 
 // What a shipper goes by in sending an offer again, besides its terms.
 pub data OfferOnTrip { key id: Text, status: Status, journey: Journey }
@@ -50,12 +57,12 @@ pub spec fn changes_only(before: State, after: State, id: Text) -> Bool {
   }
 }
 
-// Whether the offer is on that trip, and the trip has that route and time.
+// Whether the offer is on that trip, and the trip has that route and those times.
 spec fn goes_on(db: State, id: Text, journey: Journey) -> Bool {
   db.offers.row(id)?.trip_id == journey.trip_id
     and db.trips.row(journey.trip_id) is some(trip)
     and (trip.plan.origin, trip.plan.destination) == (journey.origin, journey.destination)
-    and trip.plan.departs == journey.departs
+    and (trip.plan.departs, trip.plan.stops) == (journey.departs, journey.stops)
 }
 
 // Call this only for an offer that access.stet has given to `user`.
@@ -181,7 +188,8 @@ export mutation withdraw(user: User, edit db: State, edit tx: Tx, seen: Seen<Off
 }
 
 fn journey_of(trip_id: Str, plan: Plan) -> Journey {
-  Journey { trip_id, origin: plan.origin, destination: plan.destination, departs: plan.departs }
+  Plan { origin, destination, departs, stops, .. } = plan
+  Journey { trip_id, origin, destination, departs, stops }
 }
 
 fn deal_of(shipper: User, terms: Terms) -> Private<Deal> {

@@ -30,9 +30,8 @@ pub State is saved_state.Stored {
 
     // An offer is never removed, so a trip that has had one still does.
     keeps_routes = trips.all_changes(before.trips, (id, old_trip, new_trip) => {
-      (old_trip?.plan.origin == new_trip?.plan.origin
-          and old_trip?.plan.destination == new_trip?.plan.destination)
-        or old_trip is none
+      was = old_trip else return true
+      (new_trip is some(trip) and trip.plan.has_route_of(was.plan))
         or offers.count_by(it => it.trip, id) == 0
     })
 

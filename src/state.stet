@@ -7,26 +7,19 @@ import server/private_rows { Private }
 import server/saved_state
 import server/store
 import ../share/declining { Reason }
-import ../share/reefer { Load, Room, Trailer }
+import ../share/plans { Note, Plan }
+import ../share/reefer { Load, Room }
 import ./roles { Role }
 
 // A form shows the message that follows each `where`.
 pub type UserName = Text
   where not it.is_blank() and it.char_count() <= 100, "Enter a name of up to 100 characters."
 
-pub type Place = Text
-  where not it.is_blank() and it.char_count() <= 60, "Enter a place of up to 60 characters."
-
 pub type Goods = Text
   where not it.is_blank() and it.char_count() <= 60, "Name the goods in up to 60 characters."
 
 pub type Dollars = Decimal(2)
 pub type Price = Dollars where 0 < it <= 1_000_000, "Enter a price from $0.01 to $1,000,000."
-
-pub type Note = Text where it.char_count() <= 500, "Keep the note to 500 characters."
-
-// What a dispatcher posts. Every shipper may see all of it.
-pub data Plan { origin: Place, destination: Place, departs: Moment, trailer: Trailer, note: Note }
 
 // `aboard` has the accepted loads, by their offers' ids. They're in the trip's own row so that this
 // `where` can see them all, and so a trip whose loads can't ride together can't even be built.

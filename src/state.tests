@@ -1,6 +1,6 @@
 // These tests break each rule on purpose. The mutations never do, so nothing else would notice if a
 // rule were weakened or removed.
-import ./fixtures { at, plan, terms }
+import ./fixtures { at, plan, plan_with_stops, terms }
 
 fn sample_state() -> State {
   var sample = State {}
@@ -72,7 +72,7 @@ test "only a dispatcher posts, edits or cancels a trip" {
 }
 
 test "a trip's route doesn't change once it has had an offer" {
-  rerouted = each(plan(destination: "Reno"), Plan { ..plan(), origin: "Reno" })
+  rerouted = each(plan(destination: "Reno"), Plan { ..plan(), origin: "Reno" }, plan_with_stops())
   offered_on = each("denver", "deserted")
   expect broken_rule("dana", db => _ = db.trips.update("empty", it => { it.plan = rerouted }))
     is none

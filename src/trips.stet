@@ -1,7 +1,9 @@
 // The trips that dispatchers post.
 import calls { Edit, Seen }
 import fields
+import unicode
 import server/backend { Now, Staff, Tx, User }
+import ../share/plans
 import ../share/reefer { Load, Range, Room, Trailer }
 import ../share/wording
 import ./access
@@ -11,7 +13,7 @@ import ./roles { Role }
 import ./state { State, Trip }
 
 pub type Dollars = state.Dollars
-pub type Plan = state.Plan
+pub type Plan = plans.Plan
 
 pub type Stage = open | departed | canceled
 
@@ -82,6 +84,7 @@ export query one(user: User, db: State, now: Now, id: Text) -> TripPage {
 // Returns the new trip's id.
 export mutation post(_staff: Staff, edit db: State, edit tx: Tx, plan: Plan) -> Text {
   check_departure(plan.departs, tx.now)
+  check_stops(plan)
   id = tx.new_id()
   db.trips.insert(id, Trip(plan))
   id
@@ -97,11 +100,11 @@ export mutation update(
   trip = access.open_trip(db, id, tx.now)
   plan = change.over(trip.plan)
   check_departure(plan.departs, tx.now)
+  check_stops(plan)
   check_still_fit(plan.trailer, trip.aboard.values())
 
   // Shippers have priced their offers for this route.
-  is_rerouted = (plan.origin, plan.destination) != (trip.plan.origin, trip.plan.destination)
-  if is_rerouted and db.offers.count_by(it => it.trip, id) > 0 {
+  if not plan.has_route_of(trip.plan) and db.offers.count_by(it => it.trip, id) > 0 {
     fail calls.invalid("The route can't change once there are offers. Post a new trip instead.")
   }
 
@@ -146,5 +149,24 @@ fn check_departure(departs: Moment, now: Moment) {
 
   if departs > now + longest_notice {
     fail calls.invalid("Choose a time within the next year.", field: "departs")
+  }
+}
+
+fn check_stops(plan: Plan) {
+  var places = Set.of([unicode.name_key(plan.origin), unicode.name_key(plan.destination)])
+  var previous = plan.departs
+  for i, stop in plan.stops {
+    if not places.add(unicode.name_key(stop.place)) {
+      fail calls.invalid("That place is already on the route.", field: "stops[{i}].place")
+    }
+
+    if stop.departs <= previous {
+      fail calls.invalid(
+        "Choose a time that's later than the one before.",
+        field: "stops[{i}].departs",
+      )
+    }
+
+    previous = stop.departs
   }
 }

@@ -57,8 +57,8 @@ pub view ReviseOfferDialog(trip: TripCard, offer: Offer, on.close) {
 }
 
 fn journey_of(trip: TripCard) -> Journey {
-  Plan { origin, destination, departs, .. } = trip.plan
-  Journey { trip_id: trip.id, origin, destination, departs }
+  Plan { origin, destination, departs, stops, .. } = trip.plan
+  Journey { trip_id: trip.id, origin, destination, departs, stops }
 }
 
 view TermsFields(trip: TripCard, edit terms: Draft<Terms>) {

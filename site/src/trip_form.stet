@@ -1,7 +1,9 @@
 // The dialogs in which a dispatcher posts a trip and edits one.
 import editing { Draft }
+import icons { Icon }
 import router
 import widgets/dialog
+import ../../share/reefer
 import ../../src/trips { Plan }
 import ./form_parts { FormButtons, OdorChoice, RangeFields }
 import ./gauges
@@ -55,10 +57,45 @@ view PlanFields(edit plan: Draft<Plan>) {
     <Field label="Leaves" type="datetime-local" value={edit @plan.departs} required/>
     <Field label="Spare pallet spaces" type="number" value={edit @plan.trailer.spaces} required/>
   </div>
+  <StopFields plan={edit @plan}/>
   <RangeFields
     legend="What the trailer and your own freight allow"
     range={edit @plan.trailer.range}
   />
   <OdorChoice legend="Your own freight on this trip" odor={edit @plan.trailer.odor}/>
   <label>"Note for shippers" <textarea value={edit @plan.note}></textarea></label>
+}
+
+view StopFields(edit plan: Draft<Plan>) {
+  <fieldset>
+    <legend>"Stops on the way"</legend>
+    for i, _ in @plan.stops key i {
+      <div class="stop">
+        <Field label="Stop {i + 1}" value={edit @plan.stops[i].place} required/>
+        <Field
+          label="Leaves stop {i + 1}"
+          type="datetime-local"
+          value={edit @plan.stops[i].departs}
+          required
+        />
+
+        // The next row moves up under the pointer, and a double click mustn't take that too.
+        <button
+          type="button"
+          class="ghost icon"
+          aria-label="Remove stop {i + 1}"
+          on.click={if event.click_count < 2 { _ = @plan.stops.remove(i) }}
+        >
+          <Icon name={icons.x}/>
+        </button>
+      </div>
+    }
+    if @plan.stops.size < reefer.max_stops {
+      <div class="row">
+        <button type="button" class="small" on.click={_ = @plan.stops.add()}>
+          <Icon name={icons.plus}/>"Add a stop"
+        </button>
+      </div>
+    }
+  </fieldset>
 }
