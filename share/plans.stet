@@ -1,5 +1,5 @@
 // A trip as its dispatcher posts it. Every shipper may see all of it.
-import ./reefer { Trailer }
+import ./reefer { PlaceNumber, Room, Stretch, Trailer }
 
 // A form shows the message that follows each `where`.
 pub type Place = Text
@@ -25,4 +25,27 @@ pub fn Plan.has_route_of(self, other: Plan) -> Bool {
   (@origin, @destination) == (other.origin, other.destination)
     and @stops.size == other.stops.size
     and every i in 0..@stops.size { @stops[i].place == other.stops[i].place }
+}
+
+pub fn Plan.leg_count(self) -> Int { @stops.size + 1 }
+
+// The numbers of its places, in order.
+pub fn Plan.places(self) -> List<PlaceNumber> {
+  List.filled_by(@leg_count(), i => PlaceNumber(i)) + [reefer.destination]
+}
+
+pub fn Plan.goes_by(self, stretch: Stretch) -> Bool {
+  stretch.gets_on <= @stops.size
+    and (stretch.gets_off <= @stops.size or stretch.gets_off == reefer.destination)
+}
+
+// The number after the last stop's is taken for the destination's, so a leg ends at `leg + 1`.
+pub fn Plan.name_of(self, place: Int) -> Str {
+  if place == reefer.origin { return @origin }
+  if place <= @stops.size { @stops[place - 1].place } else { @destination }
+}
+
+// Returns the spaces that are left on each of its legs.
+pub fn Plan.spaces_in(self, room: Room) -> List<Int> {
+  List.filled_by(@leg_count(), leg => room.legs[leg].spaces)
 }

@@ -1,4 +1,5 @@
 // Words that the page and the server's refusals have in common.
+import ./plans { Plan }
 import ./reefer { Clash, Load, Range, Room }
 
 // This has a true minus sign, which is harder to miss than a hyphen.
@@ -15,6 +16,18 @@ pub fn spaces(count: Int) -> Text {
   if count == 0 { "no spaces" } else { count.with_noun("space", "spaces") }
 }
 
+// Says what's left on each leg, as in "3, 2 and 2 spaces by leg".
+pub fn spaces_by_leg(counts: [Int]) -> Text {
+  if counts is [only] { return spaces(only) }
+  last = counts.size - 1
+  "{counts[..last].map(count => "{count}").join(", ")} and {counts[last]} spaces by leg"
+}
+
+// Words to follow a count of spaces. There are none if the trip has only one leg.
+pub fn on_leg(plan: Plan, leg: Int) -> Text {
+  if plan.stops.is_empty() { "" } else { " from {plan.name_of(leg)} to {plan.name_of(leg + 1)}" }
+}
+
 // Returns a shipper's goods or name, for a line that has other things on it. It leaves out the
 // unseen marks that set the direction of what follows, with which $109 can be drawn as 901$.
 pub fn inline(typed: Str) -> Text {
@@ -27,16 +40,34 @@ pub fn inline(typed: Str) -> Text {
 }
 
 // Says why a load can't join, in a sentence.
-pub fn clash(reason: Clash, room: Room, load: Load) -> Text {
+pub fn clash(reason: Clash, room: Room, load: Load, plan: Plan) -> Text {
   match reason {
     :temperature =>
       "It needs {range(load.range)}, and the trailer has to stay at {range(room.range)}."
-    :odor => match (load.odor, room.odor) {
+    :odor => odor_clash(room, load)
+    :space => {
+      leg = room.first_short_leg(load) else panic("that's the reason")
+      left = spaces(room.legs[leg].spaces)
+      "It needs {spaces(load.pallets)}, and the trailer has {left} left{on_leg(plan, leg)}."
+    }
+  }
+}
+
+fn odor_clash(room: Room, load: Load) -> Text {
+  (gets_on, gets_off) = (load.stretch.gets_on, load.stretch.gets_off)
+  if room.legs[gets_on..gets_off].first_where(leg => leg.riding.clashes_with(load.odor))
+      is some(met) {
+    return match (load.odor, met.riding) {
       (:both, :both) => "It gives off odors and absorbs them, and so do goods on board."
       (:gives, _) | (_, :absorbs) => "It gives off odors, and goods on board absorb them."
       else => "It absorbs odors, and goods on board give them off."
     }
-    :space => "It needs {spaces(load.pallets)}, and the trailer has {spaces(room.spaces)} left."
+  }
+
+  if load.odor is :absorbs | :both and room.legs[gets_on].odor is :gives {
+    "It absorbs odors, and the odor of goods that ride before it would linger."
+  } else {
+    "It gives off odors, and its odor would linger for later goods that absorb them."
   }
 }
 

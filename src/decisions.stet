@@ -147,7 +147,7 @@ fn put_on_board(edit db: State, user: User, now: Moment, offer: Offer) {
   proof reefer.after_is_exact(room, trip.plan.trailer, trip.aboard.values(), saved.load)
   if room.clashes(saved.load).first() is some(clash) {
     fail calls.invalid(
-      "{quoted(offer)} can't go on board. {wording.clash(clash, room, saved.load)}"
+      "{quoted(offer)} can't go on board. {wording.clash(clash, room, saved.load, trip.plan)}"
     )
   }
 

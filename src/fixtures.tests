@@ -3,7 +3,7 @@ import calls { CallError, Edit, ExportCall, Seen }
 import time
 import server/scenarios { TestClient }
 import ../share/plans { Place, Plan, Stop, Stops }
-import ../share/reefer { Degrees, Load, Odor, Pallets, Range, Trailer }
+import ../share/reefer { Degrees, Load, Odor, Pallets, PlaceNumber, Range, Stretch, Trailer }
 import ./offers { Journey, Offer, OfferOnTrip, Status, Terms }
 import ./people { invited }
 import ./state { Goods, Price }
@@ -41,6 +41,12 @@ pub fn plan_with_stops(spaces: Pallets = 10, odor: Odor = :neutral) -> Plan {
   plan_via(stops, direct: plan(spaces: spaces, odor: odor))
 }
 
+// The places of `plan_with_stops`.
+pub const fresno = reefer.origin
+pub const reno = 1
+pub const salt_lake = 2
+pub const denver = reefer.destination
+
 pub fn post(poster: TestClient, posted: Plan = plan()) -> Text {
   poster.send(Server.trips.post(posted))
 }
@@ -54,6 +60,10 @@ pub fn terms(
   price: Price = 500,
 ) -> Terms {
   Terms { goods, price, load: Load { pallets, range: Range { low, high }, odor }, note: "" }
+}
+
+pub fn riding(gets_on: PlaceNumber, gets_off: PlaceNumber, offered: Terms) -> Terms {
+  Terms { ..offered, load: Load { ..offered.load, stretch: Stretch { gets_on, gets_off } } }
 }
 
 pub fn journey(user: TestClient, trip_id: Str) -> Seen<Journey> {

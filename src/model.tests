@@ -97,7 +97,7 @@ fn random_step(edit rng: random.Rng) -> Step {
     2 => :withdraw
     3 | 4 => :revise(random_load(edit rng))
     5 => {
-      Load { pallets, range, odor } = random_load(edit rng, most_pallets: 9)
+      Load { pallets, range, odor, .. } = random_load(edit rng, most_pallets: 9)
       :refit(Trailer { spaces: pallets, range, odor })
     }
     6 => :disable_bo

@@ -125,6 +125,7 @@ export mutation make(user: User, edit db: State, edit tx: Tx, seen: Seen<Journey
   access.check_may_offer(user)
   trip = access.open_trip(db, trip_id, tx.now)
   seen.check_unchanged(journey_of(trip_id, trip.plan))
+  check_on_route(terms.load, trip.plan)
   if access.offers_on(db, user, trip_id).size >= max_offers_per_trip {
     fail calls.invalid(
       "You've made {max_offers_per_trip} offers on this trip. Change one of those instead."
@@ -166,6 +167,7 @@ export mutation revise(
   journey = journey_of(saved.trip_id, trip.plan)
   seen.check_unchanged(OfferOnTrip { id, status: saved.status, journey })
   terms = change.over(shown(db, user, id, saved).terms)
+  check_on_route(terms.load, trip.plan)
   db.put_offer(id, state.Offer { ..saved, load: terms.load, status: :waiting })
   db.deals.put(id, deal_of(user, terms))
   terms
@@ -185,6 +187,10 @@ export mutation withdraw(user: User, edit db: State, edit tx: Tx, seen: Seen<Off
   }
 
   db.set_status(id, :withdrawn)
+}
+
+fn check_on_route(load: Load, plan: Plan) {
+  if not plan.goes_by(load.stretch) { fail calls.invalid("This trip doesn't stop there.") }
 }
 
 fn journey_of(trip_id: Str, plan: Plan) -> Journey {

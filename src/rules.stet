@@ -61,6 +61,16 @@ pub State is saved_state.Stored {
       tx.keeps_rule("dispatchers don't make offers", not is_dispatcher or sets_no_terms)
     proved require kept_roles_apart
 
+    // A trip's route can't change after that, so those places stay on it.
+    only_on_route = offers.all_changes(before.offers, (_, old_offer, new_offer) => {
+      offer = new_offer else return true
+      old_offer?.load == offer.load
+        or (trips.get(offer.trip_id) is some(trip) and trip.plan.goes_by(offer.load.stretch))
+    })
+
+    kept_on_route = tx.keeps_rule("a load gets on and off at its trip's places", only_on_route)
+    proved require kept_on_route
+
     keeps_accepted_deals = deals.all_changes(before.deals, (id, _, _) => {
       offers.get(id)?.status == :waiting and before.offers.get(id)?.status != :accepted
     })
@@ -157,8 +167,8 @@ spec fn State.loads_have_offers(self) -> Bool {
 pub proof fn new_state_is_valid() { claim State {}.is_valid() }
 
 // The harm, as a shipper would put it. If they've been told that their load is accepted, every
-// degree of the trip's range is safe for it, and nothing else that it rides with taints it. Nor
-// does it taint the carrier's own freight.
+// degree of the trip's range is safe for it, and nothing that would taint it gets on before it has
+// got off. Nor does it taint the carrier's own freight.
 pub proof fn accepted_load_is_safe(db: State, id: Text, other_id: Text) {
   require db.is_valid()
   claim if db.offers.row(id) is some(offer) and offer.status is :accepted {
@@ -171,6 +181,7 @@ pub proof fn accepted_load_is_safe(db: State, id: Text, other_id: Text) {
         other_id == id
           or other.status is not :accepted
           or not taints(other.load.odor, offer.load.odor)
+          or offer.load.stretch.gets_off <= other.load.stretch.gets_on
       }
   }
 

@@ -1,7 +1,7 @@
 // Proofs that a shipper learns nothing of another's offers, beyond the range and the spaces that
-// are left on a trip. Nothing calls these. Each takes two states that differ in any other way,
-// makes the same call on both, and claims that the two answers are the same, even if they're
-// refusals.
+// are left on each leg of a trip. Nothing calls these. Each takes two states that differ in any
+// other way, makes the same call on both, and claims that the two answers are the same, even if
+// they're refusals.
 import calls { Edit, Seen }
 import extra/data_table { Query }
 import server/backend { Now, Tx, User }
@@ -35,10 +35,10 @@ pub spec fn look_alike(a: State, b: State, shipper_id: Text) -> Bool {
     }
 }
 
-// This leaves out the odor on board, and how many loads there are.
+// This leaves out the odors on board, how many loads there are, and where each gets on and off.
 spec fn trips_look_alike(a: Trip, b: Trip) -> Bool {
   (a.plan, a.is_canceled) == (b.plan, b.is_canceled)
-    and (a.room().range, a.room().spaces) == (b.room().range, b.room().spaces)
+    and (a.room().range, a.spaces_by_leg()) == (b.room().range, b.spaces_by_leg())
 }
 
 pub spec fn is_outsider(user: User, a: State, b: State) -> Bool {

@@ -44,6 +44,21 @@ pub fn Trip.room(self) -> Room {
   @plan.trailer.room_left(@aboard.values()) else panic("the type rules that out")
 }
 
+pub fn Trip.spaces_by_leg(self) -> List<Int> {
+  claim result.size == @plan.stops.size + 1
+  claim every leg in 0..result.size {
+    result[leg]
+      == @plan.trailer.spaces
+        - @aboard.values().sum(load => if load.stretch.gets_on <= leg < load.stretch.gets_off {
+          load.pallets
+        } else {
+          0
+        })
+  }
+
+  @plan.spaces_in(@room())
+}
+
 pub fn Trip.is_open(self, now: Moment) -> Bool {
   // The rules and the mutations both call this, so only this claim would notice a mistake in it.
   claim if @is_canceled or now >= @plan.departs { not result } else { result }

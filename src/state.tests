@@ -107,6 +107,13 @@ test "dispatchers don't make offers" {
     == rule
 }
 
+test "a load gets on and off at its trip's places" {
+  stretch =
+    each(reefer.Stretch { gets_on: 0, gets_off: 1 }, reefer.Stretch { gets_on: 1, gets_off: 5 })
+  expect broken_rule("ann", db => _ = db.offers.update("milk", it => { it.load.stretch = stretch }))
+    == "a load gets on and off at its trip's places"
+}
+
 test "nothing changes once a trip has closed" {
   (rule, closed) = ("nothing changes once a trip has closed", each("gone", "off"))
   expect broken_rule("dana", db => db.trips.put(closed, Trip { plan: plan() })) == rule

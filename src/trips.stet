@@ -17,14 +17,15 @@ pub type Plan = plans.Plan
 
 pub type Stage = open | departed | canceled
 
-// A trip as a user sees it. `range` is what everything on board still shares. `waiting` and
-// `booked` only count the offers that this user may see.
+// A trip as a user sees it. `range` is what everything on board still shares, and `spaces_left` is
+// the fewest on any leg. `waiting` and `booked` only count the offers that this user may see.
 pub data TripCard {
   key id: Text,
   plan: Plan,
   stage: Stage,
   range: Range,
   spaces_left: Int,
+  spaces_by_leg: List<Int>,
   waiting: Int,
   booked: Dollars,
 }
@@ -44,13 +45,14 @@ pub fn stage(trip: Trip, now: Moment) -> Stage {
 
 pub fn card(db: State, user: User, now: Moment, id: Str, trip: Trip) -> TripCard {
   visible = offers.on_trip(db, user, id).map(listed => copy listed.offer)
-  room = trip.room()
+  spaces_by_leg = trip.spaces_by_leg()
   TripCard {
     id,
     plan: trip.plan,
     stage: stage(trip, now),
-    range: room.range,
-    spaces_left: room.spaces,
+    range: trip.room().range,
+    spaces_left: spaces_by_leg.min() else panic("every trip has a leg"),
+    spaces_by_leg,
     waiting: visible.count(offer => offer.status is :waiting),
     booked: visible
       .filter(offer => offer.status is :accepted)
@@ -67,7 +69,8 @@ export query one(user: User, db: State, now: Now, id: Text) -> TripPage {
   // The page works everything out from these, and site/src/weighing.stet's proofs start from them.
   claim succeeds == (db.trips.row(id) is not none)
   claim if succeeds and db.trips.row(id) is some(saved) {
-    (result.trip.range, result.trip.spaces_left) == (saved.room().range, saved.room().spaces)
+    (result.trip.range, result.trip.spaces_by_leg) == (saved.room().range, saved.spaces_by_leg())
+      and result.trip.spaces_left == saved.spaces_by_leg().min()
       and if user.role >= Role.dispatcher.rank() { result.room == saved.room() }
   }
 
@@ -101,7 +104,7 @@ export mutation update(
   plan = change.over(trip.plan)
   check_departure(plan.departs, tx.now)
   check_stops(plan)
-  check_still_fit(plan.trailer, trip.aboard.values())
+  check_still_fit(plan.trailer, trip.aboard.values(), trip.plan)
 
   // Shippers have priced their offers for this route.
   if not plan.has_route_of(trip.plan) and db.offers.count_by(it => it.trip, id) > 0 {
@@ -128,17 +131,22 @@ export mutation cancel(staff: Staff, edit db: State, edit tx: Tx, seen: Seen<Com
   notices.tell_trip(db, edit tx, id, :canceled)
 }
 
-fn check_still_fit(trailer: Trailer, aboard: [Load]) {
+// `route` is only for naming a leg.
+fn check_still_fit(trailer: Trailer, aboard: [Load], route: Plan) {
   claim succeeds == reefer.can_ride_together(trailer, aboard)
 
   if trailer.room_left(aboard) is not none { return }
-  pallets = aboard.sum(load => Int(load.pallets))
-  fail calls.invalid(
+  for leg in 0..route.leg_count() {
+    pallets = aboard.sum(load => load.pallets_on(leg))
     if pallets > trailer.spaces {
-      "The accepted loads take {wording.spaces(pallets)}. Take one off first."
-    } else {
-      "That temperature range or odor wouldn't suit the accepted loads. Take one off first."
+      fail calls.invalid(
+        "The accepted loads take {wording.spaces(pallets)}{wording.on_leg(route, leg)}. Take one off first."
+      )
     }
+  }
+
+  fail calls.invalid(
+    "That temperature range or odor wouldn't suit the accepted loads. Take one off first."
   )
 }
 

@@ -1,38 +1,57 @@
 // Finds the waiting offers that would pay the most together. It only suggests, and the server
 // checks whatever is accepted.
-import ../../share/reefer { Load, Odor, Room }
+import ../../share/reefer { Degrees, Load, Odor, Room }
 
 pub data Bid { load: Load, cents: Int }
 
-// `chosen` has positions in the list of bids, in order.
+// `chosen` has positions in the list of bids.
 pub data Mix { chosen: List<Int> = [], cents: Int = 0 }
+
+pub fn find(room: Room, bids: [Bid]) -> Mix {
+  require room.is_within_spaces()
+  claim is_mix_of(result, bids) and room.can_take(loads_of(result, bids))
+
+  mix_of(room, bids, best_for_one_leg(room, bids).chosen)
+}
+
+// Takes each wanted bid that fits. Every answer goes through this, so the searches need no proof.
+fn mix_of(room: Room, bids: [Bid], wanted: [Int]) -> Mix {
+  require room.is_within_spaces()
+  claim is_mix_of(result, bids) and room.can_take(loads_of(result, bids))
+
+  var mix = Mix {}, left = room
+  for position, bid in bids {
+    invariant is_mix_of(mix, bids) and every it in mix.chosen { it < position }
+    invariant room.leaves(left, loads_of(mix, bids))
+
+    if not wanted.has(position) { continue }
+    left = left.after(bid.load) else continue
+    mix = mix.plus(position, bid)
+  }
+
+  prove room.suits_with(left.range.low, loads_of(mix, bids))
+  mix
+}
+
+fn Mix.plus(self, position: Int, bid: Bid) -> Mix {
+  Mix { chosen: @chosen + [position], cents: @cents + bid.cents }
+}
+
+// ## A trip without stops
 
 // Loads that ride together all suit the highest of their lowest temperatures, and have no givers or
 // no absorbers, or else one load that does both. So this tries each such degree with each of those,
 // and only space is left to settle.
-pub fn find(room: Room, bids: [Bid]) -> Mix {
-  require room.spaces >= 0
-  claim is_mix_of(result, bids) and room.can_take(loads_of(result, bids))
-
+fn best_for_one_leg(room: Room, bids: [Bid]) -> Mix {
+  spaces = room.legs[0].spaces
   var best = Mix {}
-  prove room.suits_with(room.range.low, loads_of(best, bids))
-  for degree in Set.of(bids.map(bid => max(bid.load.range.low, room.range.low))) {
-    invariant is_mix_of(best, bids) and room.can_take(loads_of(best, bids))
-    invariant best.cents >= 0
-
+  for degree in degrees_to_try(room, bids) {
     for left_out in [Odor.gives, Odor.absorbs] {
-      invariant is_mix_of(best, bids) and room.can_take(loads_of(best, bids))
-      invariant best.cents >= 0
-
-      mix = fill(room.spaces, bids, load => {
+      mix = fill(spaces, bids, load => {
         may_join(room, degree, load) and load.odor != left_out and load.odor is not :both
-      })[room.spaces]
+      })[spaces]
 
-      if mix.cents > best.cents {
-        prove mix.chosen.size > 0 and room.range.low <= degree <= room.range.high
-        prove room.suits_with(degree, loads_of(mix, bids))
-        best = mix
-      }
+      if mix.cents > best.cents { best = mix }
     }
 
     with_both = best_with_both(room, degree, bids)
@@ -42,29 +61,21 @@ pub fn find(room: Room, bids: [Bid]) -> Mix {
   best
 }
 
+fn degrees_to_try(room: Room, bids: [Bid]) -> Set<Degrees> {
+  Set.of(bids.map(bid => max(bid.load.range.low, room.range.low)))
+}
+
 // Returns the best mix at this degree that has one load that does both, and only neutral ones
 // beside it. It's empty if there's none.
 fn best_with_both(room: Room, degree: Int, bids: [Bid]) -> Mix {
-  require room.spaces >= 0 and degree >= room.range.low
-  claim result.cents == 0 or (is_mix_of(result, bids) and room.can_take(loads_of(result, bids)))
-
+  spaces = room.legs[0].spaces
   var best = Mix {}
   if not bids.any(bid => bid.load.odor is :both) { return best }
-  neutral = fill(room.spaces, bids, load => may_join(room, degree, load) and load.odor is :neutral)
+  neutral = fill(spaces, bids, load => may_join(room, degree, load) and load.odor is :neutral)
   for position, bid in bids {
-    invariant best.cents == 0 or (is_mix_of(best, bids) and room.can_take(loads_of(best, bids)))
-
     if bid.load.odor is not :both or not may_join(room, degree, bid.load) { continue }
-    beside = neutral.get(room.spaces - bid.load.pallets) else continue
-    cents = beside.cents + bid.cents
-    if cents > best.cents {
-      best = Mix { chosen: (beside.chosen + [position]).sorted(), cents }
-      prove room.suits_with(degree, loads_of(best, bids))
-      prove best.chosen.count(it => bids[it].load.odor == :both) == 1
-      prove reefer.how_many(:both, room.odor, loads_of(best, bids)) == 1
-      prove reefer.how_many(:gives, room.odor, loads_of(best, bids)) == 0
-      prove reefer.how_many(:absorbs, room.odor, loads_of(best, bids)) == 0
-    }
+    beside = neutral.get(spaces - bid.load.pallets) else continue
+    if beside.cents + bid.cents > best.cents { best = beside.plus(position, bid) }
   }
 
   best
@@ -73,7 +84,7 @@ fn best_with_both(room: Room, degree: Int, bids: [Bid]) -> Mix {
 // Whether this load can ride with what's on board at that degree, if there's space.
 fn may_join(room: Room, degree: Int, load: Load) -> Bool {
   load.range.low <= degree <= min(load.range.high, room.range.high)
-    and not room.odor.clashes_with(load.odor)
+    and not room.legs[0].odor.clashes_with(load.odor)
 }
 
 // This is the knapsack problem. It returns the best mix that takes up to n spaces, for each n.

@@ -1,14 +1,16 @@
 import random
-import ../../share/reefer { Degrees, Pallets, Range, Trailer }
+import ../../share/reefer { Pallets, Range, Trailer }
 
 fn bid(pallets: Pallets, low: Degrees, high: Degrees, cents: Int, odor: Odor = :neutral) -> Bid {
   Bid { load: Load { pallets, range: Range { low, high }, odor }, cents }
 }
 
-const room = Room { spaces: 6, range: Range { low: 0, high: 10 }, odor: :neutral }
+const six_spaces = Trailer { spaces: 6, range: Range { low: 0, high: 10 }, odor: :neutral }
+const room = six_spaces.empty_room()
+const full_room = room.after(bid(6, 0, 10, 1).load) else panic("it fits")
 
 expect find(room, []) == Mix {}
-expect find(Room { ..room, spaces: 0 }, [bid(1, 0, 4, 100)]) == Mix {}
+expect find(full_room, [bid(1, 0, 4, 100)]) == Mix {}
 
 test "two smaller loads can beat the one that pays the most" {
   bids = [bid(5, 0, 4, 900, :gives), bid(3, 2, 8, 500, :absorbs), bid(3, 8, 12, 450)]
@@ -19,7 +21,8 @@ test "a mix has at most one load that does both, and only neutral ones beside it
   (apples, pears) = (bid(2, 0, 4, 700, :both), bid(2, 0, 4, 600, :both))
   bids = [bid(2, 0, 4, 500, :absorbs), apples, pears, bid(2, 0, 4, 400, :gives), bid(2, 0, 4, 200)]
   expect find(room, bids) == Mix { chosen: [1, 4], cents: 900 }
-  expect find(Room { ..room, odor: :both }, bids) == Mix { chosen: [4], cents: 200 }
+  expect find(Trailer { ..six_spaces, odor: :both }.empty_room(), bids)
+    == Mix { chosen: [4], cents: 200 }
 }
 
 test "a cheaper load that does both is chosen if it leaves space for more" {
@@ -50,7 +53,7 @@ test "no subset that can ride together pays more" (seed: u64, odor: Odor) {
   for next in bids { subsets += subsets.map(subset => subset + [next]) }
   safe = subsets.filter(subset => trailer.room_left(subset.map(it => it.load)) is not none)
 
-  mix = find(Room { spaces: trailer.spaces, range, odor }, bids)
+  mix = find(trailer.empty_room(), bids)
   expect mix.cents == safe.map(subset => subset.sum(it => it.cents)).max()
   expect mix.cents == mix.chosen.sum(position => bids[position].cents)
   expect safe.has(mix.chosen.map(position => bids[position]))

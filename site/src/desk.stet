@@ -43,7 +43,7 @@ pub view Desk(trip: TripCard, room: Room, offers: List<ListedOffer>, disabled_id
   // The key starts it over after this dispatcher's own Accept. `deciding_on` would otherwise take
   // the new mix for someone else's change.
   if @waiting.size > 1 {
-    <Suggestion key={@accepted_here} room={room} waiting={@waiting}/>
+    <Suggestion key={@accepted_here} plan={trip.plan} room={room} waiting={@waiting}/>
   }
   if trip.stage is :open {
     <LoadList
@@ -56,6 +56,7 @@ pub view Desk(trip: TripCard, room: Room, offers: List<ListedOffer>, disabled_id
       for listed in @waiting key listed.offer.id {
         <WaitingRow
           listed={listed}
+          plan={trip.plan}
           room={room}
           candidates={@waiting}
           pointed={@pointed}
@@ -69,7 +70,7 @@ pub view Desk(trip: TripCard, room: Room, offers: List<ListedOffer>, disabled_id
   if not @blocked.is_empty() {
     <LoadList id="blocked" title="Shut out" count={@blocked.size} chart={@chart}>
       for listed in @blocked key listed.offer.id {
-        <BlockedRow listed={listed} room={room} chart={@chart}/>
+        <BlockedRow listed={listed} plan={trip.plan} room={room} chart={@chart}/>
       }
     </LoadList>
   }

@@ -11,7 +11,7 @@ import ../../share/reefer { Room }
 import ../../share/wording
 import ../../src/decisions
 import ../../src/offers { ListedOffer, Offer }
-import ../../src/trips { TripCard }
+import ../../src/trips { Plan, TripCard }
 import ./formats
 import ./load_rows { Chart, LoadRow, StandingBadge }
 import ./weighing { clashes_after }
@@ -49,6 +49,7 @@ pub view AboardRow(listed: ListedOffer, is_shipper_disabled: Bool, trip: TripCar
 // are dimmed.
 pub view WaitingRow(
   listed: ListedOffer,
+  plan: Plan,
   room: Room,
   candidates: List<ListedOffer>,
   pointed: Offer?,
@@ -86,14 +87,14 @@ pub view WaitingRow(
         "Accept"
       </button>
     }
-    <Consequences room={room} offer={@offer} candidates={candidates}/>
+    <Consequences plan={plan} room={room} offer={@offer} candidates={candidates}/>
   </LoadRow>
 }
 
 const short_list_size = 4
 
 // What accepting an offer would leave, and which other offers it would shut out.
-view Consequences(room: Room, offer: Offer, candidates: List<ListedOffer>) {
+view Consequences(plan: Plan, room: Room, offer: Offer, candidates: List<ListedOffer>) {
   var shows_all = false
   live shut_out = weighing.shut_out_by(room, offer, candidates)
 
@@ -101,7 +102,7 @@ view Consequences(room: Room, offer: Offer, candidates: List<ListedOffer>) {
 
   <div class="verdict">
     <p class="leaves muted">
-      "Leaves {wording.range(left.range)} and {wording.spaces(left.spaces)}."
+      "Leaves {wording.range(left.range)} and {wording.spaces_by_leg(plan.spaces_in(left))}."
     </p>
     if @shut_out.is_empty() {
       <p class="success"><Icon name={icons.check}/>"Shuts out no other offer"</p>
@@ -129,14 +130,14 @@ view Consequences(room: Room, offer: Offer, candidates: List<ListedOffer>) {
   </div>
 }
 
-pub view BlockedRow(listed: ListedOffer, room: Room, chart: Chart) {
+pub view BlockedRow(listed: ListedOffer, plan: Plan, room: Room, chart: Chart) {
   load = listed.offer.terms.load
 
   <LoadRow offer={listed.offer} chart={chart}>
     view byline() { <Shipper listed={listed}/> }
     view buttons() { <DeclineMenu offer={listed.offer}/> }
     <p class="verdict danger">
-      {room.clashes(load).map(clash => wording.clash(clash, room, load)).join(" ")}
+      {room.clashes(load).map(clash => wording.clash(clash, room, load, plan)).join(" ")}
     </p>
   </LoadRow>
 }

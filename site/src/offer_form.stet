@@ -79,14 +79,23 @@ view TermsFields(trip: TripCard, edit terms: Draft<Terms>) {
 // Tells a shipper how a load that isn't on board would fare. It goes only by the odor that the trip
 // was posted with, since they aren't told that of the other loads.
 pub view Prospect(trip: TripCard, load: Load) {
-  room = Room { spaces: trip.spaces_left, range: trip.range, odor: trip.plan.trailer.odor }
+  room = known_room(trip)
 
   if room.after(load) is some(left) {
     <p class="verdict">
       "If it's accepted now, the trailer will be kept at {wording.range(left.range)}."
     </p>
   } else {
-    reasons = room.clashes(load).map(clash => wording.clash(clash, room, load))
+    reasons = room.clashes(load).map(clash => wording.clash(clash, room, load, trip.plan))
     <p class="verdict warning">"It can't be accepted as things stand. {reasons.join(" ")}"</p>
   }
+}
+
+fn known_room(trip: TripCard) -> Room {
+  var room = Room { ..trip.plan.trailer.empty_room(), range: trip.range }
+  for leg in 0..reefer.max_legs {
+    room.legs[leg].spaces = trip.spaces_by_leg[min(leg, trip.plan.stops.size)]
+  }
+
+  room
 }

@@ -6,12 +6,12 @@ import ../../share/reefer { Room }
 import ../../share/wording
 import ../../src/decisions
 import ../../src/offers { ListedOffer }
-import ../../src/trips { Dollars }
+import ../../src/trips { Dollars, Plan }
 import ./formats
 import ./weighing
 
 // `waiting` has the offers that fit.
-pub view Suggestion(room: Room, waiting: List<ListedOffer>) {
+pub view Suggestion(plan: Plan, room: Room, waiting: List<ListedOffer>) {
   live mix = weighing.propose(room, waiting)
   live decision = calls.deciding_on(@mix.chosen.map(listed => copy listed.offer))
 
@@ -29,7 +29,7 @@ pub view Suggestion(room: Room, waiting: List<ListedOffer>) {
         }
       </ul>
       <p class="muted">
-        "Would leave {wording.range(@mix.left.range)} and {wording.spaces(@mix.left.spaces)}."
+        "Would leave {wording.range(@mix.left.range)} and {wording.spaces_by_leg(plan.spaces_in(@mix.left))}."
       </p>
     </div>
     <button

@@ -42,7 +42,7 @@ view TripScreen(id: Text) at "/trips/{id}" in Shell {
     </p>
   }
   if not @trip.plan.note.is_blank() { <p class="note">{@trip.plan.note}</p> }
-  <Summary trip={@trip} odor={@page.room?.odor}/>
+  <Summary trip={@trip} odor={@page.room.map(room => room.legs[0].odor)}/>
   if @page.room is some(room) {
     <Desk trip={@trip} room={room} offers={@page.offers} disabled_ids={@disabled_ids}/>
   } else {

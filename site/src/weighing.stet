@@ -26,14 +26,18 @@ fn group_of(offer: Offer, disabled_ids: Set<Text>, stage: Stage, room: Room) -> 
     :accepted | :shipped => :aboard
     :canceled if offer.status is :accepted => :aboard
     :waiting if disabled_ids.has(offer.id) => :held
-    :waiting => if room.after(offer.terms.load) is none { :blocked } else { :waiting }
+    :waiting => if room.fits(offer.terms.load) { :waiting } else { :blocked }
     else => :closed
   }
 }
 
 // Returns those of the `waiting` group that accepting `chosen` would shut out.
 pub fn shut_out_by(room: Room, chosen: Offer, waiting: [ListedOffer]) -> List<ListedOffer> {
-  waiting.filter(other => not clashes_after(room, chosen, other.offer).is_empty())
+  left = room.after(chosen.terms.load) else return []
+  waiting.filter(other => {
+    load = other.offer.terms.load
+    not left.fits(load) and room.fits(load) and other.offer.id != chosen.id
+  })
 }
 
 pub fn clashes_after(room: Room, chosen: Offer, other: Offer) -> List<Clash> {
@@ -107,7 +111,7 @@ pub data Proposal { chosen: List<ListedOffer>, cents: Int, left: Room }
 
 // Returns the offers among `waiting` that would pay the most together.
 pub fn propose(room: Room, waiting: [ListedOffer]) -> Proposal {
-  require room.spaces >= 0
+  require room.is_within_spaces()
   claim room.can_take(result.chosen.map(listed => listed.offer.terms.load))
   claim every listed in result.chosen { waiting.has(listed) }
   claim if has_no_repeats(waiting) { has_no_repeats(result.chosen) }
