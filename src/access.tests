@@ -5,7 +5,8 @@ import server/two_worlds
 import ../share/reefer { Odor }
 import ./account { joined, signed_in }
 import ./fixtures {
-  accept, dispatcher, journey, offer, offers_seen_by, plan, post, revise, revising, terms,
+  accept, denver, dispatcher, fresno, journey, offer, offers_seen_by, plan, plan_with_stops, post,
+  reno, revise, revising, riding, salt_lake, terms,
 }
 import ./main { play }
 import ./people { invited }
@@ -76,6 +77,42 @@ test "a shipper can't tell whether another's load on board does both or neither"
     accept(dana, offers_seen_by(ann, trip))
     _ = offer(bo, trip, terms("Butter", odor: :absorbs))
     pry(bo, trip)
+  })
+}
+
+test "a shipper can't tell whether the odor of another's load would linger" with scenarios {
+  set_time_limit(5m)
+  two_worlds.run(play, worlds => {
+    (dana, ann, bo) = (dispatcher(), joined("ann"), joined("bo"))
+    trip = post(dana, plan_with_stops())
+    seen = journey(ann, trip)
+    _ = worlds.secretly_either(
+      owner: ann,
+      outsiders: [bo, anonymous()],
+      () => ann.post_call(
+        Server.offers.make(seen, riding(reno, salt_lake, terms("Leeks", odor: :gives)))
+      ),
+      () => ann.post_call(Server.offers.make(seen, riding(reno, salt_lake, terms("Leeks")))),
+    )
+    accept(dana, offers_seen_by(ann, trip))
+    _ = offer(bo, trip, riding(salt_lake, denver, terms("Butter", odor: :absorbs)))
+    expect bo.send(Server.trips.one(trip)).trip.spaces_by_leg == [10, 8, 10]
+    pry(bo, trip)
+  })
+}
+
+test "a shipper can't tell where another's waiting offer gets on and off" with scenarios {
+  set_time_limit(5m)
+  two_worlds.run(play, worlds => {
+    (trip, ann, bo) = (post(dispatcher(), plan_with_stops()), joined("ann"), joined("bo"))
+    seen = journey(ann, trip)
+    _ = worlds.secretly_either(
+      owner: ann,
+      outsiders: [bo, anonymous()],
+      () => ann.post_call(Server.offers.make(seen, riding(fresno, reno, terms("Peas")))),
+      () => ann.post_call(Server.offers.make(seen, riding(salt_lake, denver, terms("Peas")))),
+    )
+    pry(bo, trip, target: offers_seen_by(ann, trip)[0].id)
   })
 }
 
@@ -163,7 +200,7 @@ fn set_up_users(name: Str) -> Customer {
   expect signed_out.post("/_calls/sign_out", "").status() == 204
   ((clerk, _), (leaver, leaver_id)) =
     (invited("clerk-{name}", :dispatcher), invited("left-{name}", :dispatcher))
-  trip = post(clerk)
+  trip = post(clerk, plan_with_stops())
   milk = offer(user, trip, terms("Milk"))
   cream = terms(Goods.of("Cream of {name}") else panic("that's short enough"))
   revise(user, trip, milk, cream)

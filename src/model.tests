@@ -1,14 +1,15 @@
 // Takes random steps on one trip, and compares the server with a plain model after each. The model
-// tries every degree and every pair of loads, and shares no code with the server.
+// tries every degree, every leg and every pair of loads, and shares no code with the server.
 import calls { Edit, Seen }
 import random
 import test_tabs { BrowserTab, css }
 import server/scenarios { TestClient }
-import ../share/reefer { Degrees, Load, Odor, Pallets, Range, Trailer }
+import ../share/reefer { Degrees, Load, Odor, Pallets, PlaceNumber, Range, Stretch, Trailer }
 import ./account { joined, signed_in }
 import ./decisions
 import ./fixtures {
-  accept, disable, dispatcher, enable, offer, offers_seen_by, plan, post, revise, statuses, terms,
+  accept, disable, dispatcher, enable, offer, offers_seen_by, plan, plan_via, post, revise,
+  statuses, stop, terms,
 }
 import ./main { play }
 import ./offers { Offer, Status, Terms }
@@ -26,7 +27,23 @@ type Step =
   | disable_bo
   | enable_bo
 
-data Model { trailer: Trailer, offers: List<(Load, Status)>, is_bo_disabled: Bool = false }
+data Model {
+  trailer: Trailer,
+  stop_count: Int,
+  offers: List<(Load, Status)> = [],
+  is_bo_disabled: Bool = false,
+}
+
+// The first twelve seeds have no stops, and the rest have from one to four.
+fn plan_for(seed: Int, spaces: Pallets) -> Plan {
+  stops = [
+    stop("Reno", "2027-03-03T14:00:00Z"),
+    stop("Elko", "2027-03-03T20:00:00Z"),
+    stop("Provo", "2027-03-04T02:00:00Z"),
+    stop("Moab", "2027-03-04T08:00:00Z"),
+  ]
+  plan_via(stops[..if seed < 12 { 0 } else { 1 + (seed / 2) % 4 }], direct: plan(spaces: spaces))
+}
 
 // Every third offer is Bo's, and the rest are Ann's.
 fn is_bos(index: Int) -> Bool { index % 3 == 1 }
@@ -50,17 +67,31 @@ fn Model.shared_degrees(self) -> List<Int> {
   shared
 }
 
-fn Model.spaces_left(self) -> Int { @trailer.spaces - @aboard().sum(load => Int(load.pallets)) }
+// This drives the route, and notes the spaces that are left as the truck leaves each place.
+fn Model.spaces_left(self) -> List<Int> {
+  var free = Int(@trailer.spaces), by_leg = List<Int>()
+  for place in 0..=@stop_count {
+    for load in @aboard() {
+      if load.stretch.gets_off == place { free += load.pallets }
+      if load.stretch.gets_on == place { free -= load.pallets }
+    }
+
+    by_leg.push(free)
+  }
+
+  by_leg
+}
 
 fn Model.is_safe(self) -> Bool {
-  odors = @aboard().map(load => load.odor) + [@trailer.odor]
-  for i, source in odors {
-    for j, target in odors {
-      if i != j and source is :gives | :both and target is :absorbs | :both { return false }
+  goods = @aboard().map(load => (load.odor, load.stretch)) + [(@trailer.odor, reefer.whole_way)]
+  for i, (source, sources_stretch) in goods {
+    for j, (target, targets_stretch) in goods {
+      if i == j or targets_stretch.gets_off <= sources_stretch.gets_on { continue }
+      if source is :gives | :both and target is :absorbs | :both { return false }
     }
   }
 
-  not @shared_degrees().is_empty() and @spaces_left() >= 0
+  not @shared_degrees().is_empty() and @spaces_left().all(free => free >= 0)
 }
 
 // Returns none if the step should be refused.
@@ -83,21 +114,34 @@ fn Model.after(self, step: Step, index: Int) -> Model? {
 }
 
 // These are drawn from few values, so that they often only just fit or only just clash.
-fn random_load(edit rng: random.Rng, most_pallets: Int = 4) -> Load {
+fn random_load(edit rng: random.Rng, stop_count: Int, most_pallets: Int = 4) -> Load {
   (a, b) = (rng.below(7) - 3, rng.below(7) - 3)
   range = Range { low: Degrees(min(a, b)), high: Degrees(max(a, b)) }
   pallets = Pallets(1 + rng.below(most_pallets))
-  Load { pallets, range, odor: Odor.all[rng.below(Odor.all.size)] }
+  load = Load { pallets, range, odor: Odor.all[rng.below(Odor.all.size)] }
+  if stop_count == 0 { return load }
+
+  // These all share 0 °C, so that their places often decide.
+  gets_on = rng.below(stop_count + 1)
+  gets_off = gets_on + 1 + rng.below(stop_count + 1 - gets_on)
+  Load {
+    ..load,
+    range: Range { low: Degrees(min(a, 0)), high: Degrees(max(b, 0)) },
+    stretch: Stretch {
+      gets_on: PlaceNumber(gets_on),
+      gets_off: if gets_off > stop_count { reefer.destination } else { PlaceNumber(gets_off) },
+    },
+  }
 }
 
-fn random_step(edit rng: random.Rng) -> Step {
+fn random_step(edit rng: random.Rng, stop_count: Int) -> Step {
   match rng.below(12) {
     0 => :decline
     1 => :take_off
     2 => :withdraw
-    3 | 4 => :revise(random_load(edit rng))
+    3 | 4 => :revise(random_load(edit rng, stop_count))
     5 => {
-      Load { pallets, range, odor, .. } = random_load(edit rng, most_pallets: 9)
+      Load { pallets, range, odor, .. } = random_load(edit rng, stop_count, most_pallets: 9)
       :refit(Trailer { spaces: pallets, range, odor })
     }
     6 => :disable_bo
@@ -138,21 +182,22 @@ fn People.send_step(edit self, trip: Str, step: Step, index: Int) {
 }
 
 test "the server allows just what the model does, and shows what it has left" with scenarios {
-  set_time_limit(2m)
-  seed = each(0..12)
+  set_time_limit(4m)
+  seed = each(0..24)
   play(() => {
     var cast = People()
     (dana, ann) = (copy cast.dana, copy cast.ann)
-    trip = post(dana, plan(spaces: 6))
-    var rng = random.new(u64(seed)), model = Model { trailer: plan(spaces: 6).trailer, offers: [] }
+    posted = plan_for(seed, 6)
+    (trip, stop_count) = (post(dana, posted), posted.stops.size)
+    var rng = random.new(u64(seed)), model = Model { trailer: posted.trailer, stop_count }
     for index in 0..5 {
-      load = random_load(edit rng)
+      load = random_load(edit rng, stop_count)
       _ = offer(cast.shipper_of(index), trip, Terms { ..terms("Milk"), load })
       model.offers.push((load, :waiting))
     }
 
     for _ in 0..60 {
-      (step, index) = (random_step(edit rng), rng.below(5))
+      (step, index) = (random_step(edit rng, stop_count), rng.below(5))
       if model.after(step, index) is some(next) {
         cast.send_step(trip, step, index)
         model = next
@@ -166,7 +211,8 @@ test "the server allows just what the model does, and shows what it has left" wi
       expect statuses(dana, trip) == model.offers.map(((_, status)) => status)
       expect statuses(ann, trip) == anns and card.waiting == anns.count(it => it is :waiting)
       expect card.booked == state.Dollars(terms("Milk").price) * anns.count(it => it is :accepted)
-      expect card.spaces_left == model.spaces_left()
+      expect card.spaces_by_leg == model.spaces_left()
+      expect card.spaces_left == model.spaces_left().min()
       expect card.range.low == model.shared_degrees().min()
       expect card.range.high == model.shared_degrees().max()
     }
@@ -235,9 +281,11 @@ fn Model.room_in_words(self) -> Text {
   }
 
   spaces = match @spaces_left() {
-    0 => Text("no spaces")
-    1 => Text("1 space")
-    left => "{left} spaces"
+    [0] => Text("no spaces")
+    [1] => Text("1 space")
+    [left] => "{left} spaces"
+    legs =>
+      "{legs[..@stop_count].map(left => "{left}").join(", ")} and {legs[@stop_count]} spaces by leg"
   }
 
   "{range} °C and {spaces}"
@@ -250,10 +298,11 @@ test "a dispatcher's lists follow the model, and the suggested mix goes on board
   play(() => {
     var cast = People()
     dana = copy cast.dana
-    trip = post(dana, plan(spaces: 8))
-    var rng = random.new(u64(seed)), model = Model { trailer: plan(spaces: 8).trailer, offers: [] }
+    posted = plan_for(seed, 8)
+    (trip, stop_count) = (post(dana, posted), posted.stops.size)
+    var rng = random.new(u64(seed)), model = Model { trailer: posted.trailer, stop_count }
     for index in 0..8 {
-      load = random_load(edit rng)
+      load = random_load(edit rng, stop_count)
       price = Price.of(state.Dollars.units(100 << index)) else panic("that's within the limit")
       _ = offer(cast.shipper_of(index), trip, Terms {
         ..terms(goods_at(index), price: price),
@@ -265,7 +314,7 @@ test "a dispatcher's lists follow the model, and the suggested mix goes on board
 
     tab = dana.open_tab("/trips/{trip}")
     check_desk(tab, model)
-    var steps = List.filled_by(3, _ => (random_step(edit rng), rng.below(8)))
+    var steps = List.filled_by(3, _ => (random_step(edit rng, stop_count), rng.below(8)))
     if seed % 2 == 0 { steps.insert(1, (:disable_bo, 0)) }
     for (step, index) in steps {
       model = model.after(step, index) else continue
