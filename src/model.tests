@@ -293,8 +293,8 @@ fn Model.room_in_words(self) -> Text {
 
 test "a dispatcher's lists follow the model, and the suggested mix goes on board"
     with scenarios, test_tabs {
-  set_time_limit(3m)
-  seed = each(0..12)
+  set_time_limit(5m)
+  seed = each(0..20)
   play(() => {
     var cast = People()
     dana = copy cast.dana

@@ -7,11 +7,27 @@ pub data Bid { load: Load, cents: Int }
 // `chosen` has positions in the list of bids.
 pub data Mix { chosen: List<Int> = [], cents: Int = 0 }
 
-pub fn find(room: Room, bids: [Bid]) -> Mix {
+const most_bids_to_try_all = 15
+
+// Whether `find` is sure to pay the most.
+pub fn is_exact(leg_count: Int, bid_count: Int) -> Bool {
+  leg_count == 1 or bid_count <= most_bids_to_try_all
+}
+
+// `bids` are those that fit, oldest first.
+pub fn find(room: Room, bids: [Bid], leg_count: Int) -> Mix {
   require room.is_within_spaces()
   claim is_mix_of(result, bids) and room.can_take(loads_of(result, bids))
 
-  mix_of(room, bids, best_for_one_leg(room, bids).chosen)
+  proposed = if leg_count == 1 {
+    best_for_one_leg(room, bids)
+  } else if is_exact(leg_count, bids.size) {
+    best_from(0, room, bids)
+  } else {
+    best_guess(room, bids, leg_count)
+  }
+
+  mix_of(room, bids, proposed.chosen)
 }
 
 // Takes each wanted bid that fits. Every answer goes through this, so the searches need no proof.
@@ -35,6 +51,58 @@ fn mix_of(room: Room, bids: [Bid], wanted: [Int]) -> Mix {
 
 fn Mix.plus(self, position: Int, bid: Bid) -> Mix {
   Mix { chosen: @chosen + [position], cents: @cents + bid.cents }
+}
+
+// ## A trip with stops
+
+// Tries every set of the bids from this position on that can ride together.
+fn best_from(position: Int, room: Room, bids: [Bid]) -> Mix {
+  bid = bids.get(position) else return Mix {}
+  without_it = best_from(position + 1, room, bids)
+  left = room.after(bid.load) else return without_it
+  with_it = best_from(position + 1, left, bids).plus(position, bid)
+  if with_it.cents >= without_it.cents { with_it } else { without_it }
+}
+
+// This begins from taking the dearest bid that fits, again and again, and tries to beat that by
+// taking first those that pay the most for their space. It does so at each degree, and for each leg
+// from which the trailer could be given over to odors.
+fn best_guess(room: Room, bids: [Bid], leg_count: Int) -> Mix {
+  positions = List.filled_by(bids.size, i => i)
+  var best = take_in_turn(room, bids, positions.sorted_by(i => -bids[i].cents))
+  by_rate = positions.sorted_by(i => -bids[i].rate(leg_count))
+  for degree in degrees_to_try(room, bids) {
+    suited = by_rate.filter(i => bids[i].load.range.low <= degree <= bids[i].load.range.high)
+    for tainted_from in 0..=leg_count {
+      mix = take_in_turn(room, bids, suited.filter(i => match bids[i].load.odor {
+        :neutral => true
+        :absorbs => bids[i].last_leg(leg_count) < tainted_from
+        :gives | :both => bids[i].load.stretch.gets_on >= tainted_from
+      }))
+
+      if mix.cents > best.cents { best = mix }
+    }
+  }
+
+  best
+}
+
+fn take_in_turn(room: Room, bids: [Bid], positions: [Int]) -> Mix {
+  var mix = Mix {}, left = room
+  for position in positions {
+    left = left.after(bids[position].load) else continue
+    mix = mix.plus(position, bids[position])
+  }
+
+  mix
+}
+
+fn Bid.last_leg(self, leg_count: Int) -> Int { min(@load.stretch.gets_off, leg_count) - 1 }
+
+// What it pays for one space on one leg.
+fn Bid.rate(self, leg_count: Int) -> F64 {
+  legs = @last_leg(leg_count) - @load.stretch.gets_on + 1
+  F64(@cents) / F64(@load.pallets * legs)
 }
 
 // ## A trip without stops

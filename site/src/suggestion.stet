@@ -7,18 +7,25 @@ import ../../share/wording
 import ../../src/decisions
 import ../../src/offers { ListedOffer }
 import ../../src/trips { Dollars, Plan }
+import ./best_mix
 import ./formats
 import ./weighing
 
 // `waiting` has the offers that fit.
 pub view Suggestion(plan: Plan, room: Room, waiting: List<ListedOffer>) {
-  live mix = weighing.propose(room, waiting)
+  live mix = weighing.propose(room, waiting, plan.leg_count())
+  live title = if best_mix.is_exact(plan.leg_count(), waiting.size) {
+    "Best-paying mix"
+  } else {
+    "Suggested mix"
+  }
+
   live decision = calls.deciding_on(@mix.chosen.map(listed => copy listed.offer))
 
-  <aside class="suggestion" aria-label="Best-paying mix">
+  <aside class="suggestion" aria-label={@title}>
     <div>
       <h2>
-        <Icon name={icons.sparkles}/>"Best-paying mix: {formats.money(Dollars.units(@mix.cents))}"
+        <Icon name={icons.sparkles}/>"{@title}: {formats.money(Dollars.units(@mix.cents))}"
       </h2>
       <ul>
         for listed in @mix.chosen key listed.offer.id {

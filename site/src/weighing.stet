@@ -109,8 +109,8 @@ pub proof fn shut_out_list_is_exact(
 // `cents` is what the chosen offers pay in all, and `left` is the room once they're on board.
 pub data Proposal { chosen: List<ListedOffer>, cents: Int, left: Room }
 
-// Returns the offers among `waiting` that would pay the most together.
-pub fn propose(room: Room, waiting: [ListedOffer]) -> Proposal {
+// Returns the offers among `waiting` that would pay the most together, or else a good mix.
+pub fn propose(room: Room, waiting: [ListedOffer], leg_count: Int) -> Proposal {
   require room.is_within_spaces()
   claim room.can_take(result.chosen.map(listed => listed.offer.terms.load))
   claim every listed in result.chosen { waiting.has(listed) }
@@ -122,7 +122,7 @@ pub fn propose(room: Room, waiting: [ListedOffer]) -> Proposal {
     cents: listed.offer.terms.price.units,
   })
 
-  mix = best_mix.find(room, bids)
+  mix = best_mix.find(room, bids, leg_count)
   chosen = mix.chosen.map(position => copy waiting[position])
   loads = chosen.map(listed => listed.offer.terms.load)
   prove identical(loads, best_mix.loads_of(mix, bids))
