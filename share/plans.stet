@@ -45,6 +45,11 @@ pub fn Plan.name_of(self, place: Int) -> Str {
   if place <= @stops.size { @stops[place - 1].place } else { @destination }
 }
 
+// Returns when the truck leaves that place, or none for the destination.
+pub fn Plan.time_at(self, place: Int) -> Moment? {
+  if place == reefer.origin { @departs } else { @stops.get(place - 1)?.departs }
+}
+
 // Returns the spaces that are left on each of its legs.
 pub fn Plan.spaces_in(self, room: Room) -> List<Int> {
   List.filled_by(@leg_count(), leg => room.legs[leg].spaces)

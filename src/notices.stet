@@ -8,6 +8,8 @@ import server/backend { Tx }
 import server/jobs
 import server/mail
 import server/private_rows
+import ../share/plans { Plan }
+import ../share/reefer { Stretch }
 import ../share/wording
 import ./mail_settings { Mailer }
 import ./state { database, Offer, State, Trip }
@@ -33,10 +35,18 @@ pub fn tell_shipper(db: State, edit tx: Tx, offer_id: Str, cause: Cause) {
   Notices {}.add(edit tx, offer.shipper_id, Notice { offer_id, cause })
 }
 
-// Tells each shipper whose load is waiting or on board.
-pub fn tell_trip(db: State, edit tx: Tx, trip_id: Str, cause: Cause) {
+// Tells each shipper whose load is waiting or on board, if the news concerns its two places.
+pub fn tell_trip(
+  db: State,
+  edit tx: Tx,
+  trip_id: Str,
+  cause: Cause,
+  concerns: fn(Stretch) -> Bool,
+) {
   for row in db.offers.all_with_key(it => it.trip, trip_id) {
-    if row.value().status is :waiting | :accepted { tell_shipper(db, edit tx, row.key(), cause) }
+    if row.value().status is :waiting | :accepted and concerns(row.value().load.stretch) {
+      tell_shipper(db, edit tx, row.key(), cause)
+    }
   }
 }
 
@@ -77,11 +87,13 @@ pub fn write(db: State, now: Moment, site_url: Href, offer_id: Str, cause: Cause
   (headline, news) = news_of(offer, trip, now)
   may_still_go = trip.is_open(now) and offer.status is :waiting | :accepted
   link: Href = "{site_url}/trips/{offer.trip_id}"
-  load: Text = "{offer.load.pallets.with_noun("pallet", "pallets")} from {trip.plan.origin} to {trip.plan.destination}"
+  Stretch { gets_on, gets_off } = offer.load.stretch
+  load: Text = "{offer.load.pallets.with_noun("pallet", "pallets")} from {trip.plan.name_of(gets_on)} to {trip.plan.name_of(gets_off)}"
+  new_time = if gets_off == reefer.destination { "New departure time" } else { "New time" }
   Letter {
     shipper_id: offer.shipper_id,
-    subject: "{if cause is :rescheduled and may_still_go { "New departure time" } else { headline }}: {load}",
-    text: "Your offer of {load}, leaving {utc_time(trip.plan.departs)}:\n\n{news}\n\n{link}\n",
+    subject: "{if cause is :rescheduled and may_still_go { new_time } else { headline }}: {load}",
+    text: "Your offer of {load}, {times_of(offer.load.stretch, trip.plan)}:\n\n{news}\n\n{link}\n",
   }
 }
 
@@ -98,6 +110,14 @@ fn news_of(offer: Offer, trip: Trip, now: Moment) -> (Str, Text) {
     (:waiting, :departed) => ("Not taken", "The trip has left without it.")
     (:declined(reason), _) => ("Declined", "It's declined. {reason.label()}.")
     (:withdrawn, _) => ("Withdrawn", "You've withdrawn it.")
+  }
+}
+
+fn times_of(stretch: Stretch, plan: Plan) -> Text {
+  leaves = plan.time_at(stretch.gets_on) else panic("a load gets on at one of its trip's places")
+  match plan.time_at(stretch.gets_off) {
+    some(at_stop) => "leaving {utc_time(leaves)} and off by {utc_time(at_stop)}"
+    none => "leaving {utc_time(leaves)}"
   }
 }
 

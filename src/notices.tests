@@ -4,7 +4,8 @@ import server/scenarios { TestClient, Checkpoint, checkpoint, last_as_reply, set
 import ./account { joined }
 import ./decisions
 import ./fixtures {
-  accept, cancel, dispatcher, goes_through, offer, offers_seen_by, plan, post, terms,
+  accept, at, cancel, denver, dispatcher, fresno, goes_through, offer, offers_seen_by, plan,
+  plan_with_stops, post, reno, riding, salt_lake, statuses, terms,
 }
 import ./main { play }
 import ./people { invited }
@@ -81,6 +82,68 @@ test "each shipper is mailed about their own load, and no mail or log has a deal
     for secret in ["Caviar", "731.19", "Ingrid", "Wine"] {
       expect since.places_reached(secret).is_empty()
     }
+  })
+}
+
+// ## Stops
+
+fn last_opening(since: Checkpoint, name: Str) -> Text {
+  Text(last_as_reply(since.outgoing_calls("MAIL {name}@example.com")).body.lines()[0])
+}
+
+test "a mail gives a load's own places, and a new time goes to those who get on or off there"
+    with scenarios {
+  play(() => {
+    (dana, ann, bo, cy) = (dispatcher(), joined("ann"), joined("bo"), joined("cy"))
+    (trip, since) = (post(dana, plan_with_stops()), checkpoint())
+    accept(dana, [
+      offer(ann, trip, riding(fresno, reno, terms("Milk"))),
+      offer(bo, trip, riding(reno, denver, terms("Juice", pallets: 8))),
+      offer(cy, trip, riding(salt_lake, denver, terms("Cheese"))),
+    ])
+    expect subjects(since, "bo") == ["Accepted: 8 pallets from Reno to Denver"]
+    expect last_opening(since, "bo")
+      == "Your offer of 8 pallets from Reno to Denver, leaving 2027-03-03 at 14:00 UTC:"
+
+    var later = plan_with_stops()
+    later.stops[0].departs = at("2027-03-03T16:00:00Z")
+    moved = checkpoint()
+    _ = dana.send(Server.trips.update(trip, Edit.of(plan_with_stops(), later)))
+    expect subjects(moved, "ann") == ["New time: 2 pallets from Fresno to Reno"]
+    expect last_opening(moved, "ann")
+      == "Your offer of 2 pallets from Fresno to Reno, leaving 2027-03-03 at 06:00 UTC and off by 2027-03-03 at 16:00 UTC:"
+    expect subjects(moved, "bo") == ["New departure time: 8 pallets from Reno to Denver"]
+    expect last_opening(moved, "bo").ends_with("leaving 2027-03-03 at 16:00 UTC:")
+    expect subjects(moved, "cy").is_empty()
+    expect statuses(dana, trip) == [:accepted, :accepted, :accepted]
+
+    cancel(dana, trip)
+    expect subjects(moved, "cy") == ["Trip canceled: 2 pallets from Salt Lake City to Denver"]
+  })
+}
+
+test "a waiting load gets one mail for new times, and none for a place that it only passes"
+    with scenarios {
+  (at_fresno, at_reno, at_salt_lake, mail_counts) = each(
+    (1h, 0h, 0h, [1, 1, 0]),
+    (0h, 1h, 0h, [1, 0, 0]),
+    (0h, 0h, 1h, [0, 0, 1]),
+    (1h, 1h, 1h, [1, 1, 1]),
+  )
+  play(() => {
+    (dana, ann, bo, cy) = (dispatcher(), joined("ann"), joined("bo"), joined("cy"))
+    (trip, since) = (post(dana, plan_with_stops()), checkpoint())
+    _ = offer(ann, trip, riding(fresno, reno, terms("Milk")))
+    _ = offer(bo, trip, terms("Wine"))
+    _ = offer(cy, trip, riding(salt_lake, denver, terms("Cheese")))
+    cy.send(Server.offers.withdraw(Seen.of(offer(cy, trip, riding(fresno, reno, terms("Ham"))))))
+
+    var later = plan_with_stops()
+    later.departs += at_fresno
+    later.stops[0].departs += at_reno
+    later.stops[1].departs += at_salt_lake
+    _ = dana.send(Server.trips.update(trip, Edit.of(plan_with_stops(), later)))
+    expect ["ann", "bo", "cy"].map(name => subjects(since, name).size) == mail_counts
   })
 }
 

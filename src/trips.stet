@@ -112,7 +112,17 @@ export mutation update(
   }
 
   db.trips.put(id, trip.with_plan(plan))
-  if plan.departs != trip.plan.departs { notices.tell_trip(db, edit tx, id, :rescheduled) }
+  moved = plan.places().filter(place => plan.time_at(place) != trip.plan.time_at(place))
+  if not moved.is_empty() {
+    notices.tell_trip(
+      db,
+      edit tx,
+      id,
+      :rescheduled,
+      stretch => moved.has(stretch.gets_on) or moved.has(stretch.gets_off),
+    )
+  }
+
   plan
 }
 
@@ -128,7 +138,7 @@ export mutation cancel(staff: Staff, edit db: State, edit tx: Tx, seen: Seen<Com
     .filter(offer => offer.status is :accepted)
   seen.check_unchanged(Commitment { id, plan: trip.plan, aboard })
   db.trips.put(id, trip.canceled())
-  notices.tell_trip(db, edit tx, id, :canceled)
+  notices.tell_trip(db, edit tx, id, :canceled, _ => true)
 }
 
 // `route` is only for naming a leg.
