@@ -41,6 +41,7 @@ fieldset .fields { grid-template-columns: 1fr 1fr }
 
 .gauge { display: inline-grid; gap: 0.25rem; justify-items: end; padding-block: 0.5rem; vertical-align: middle }
 @media (max-width: 40rem) { .gauge { justify-items: start; padding-top: 0; vertical-align: top } }
+.lines > small { display: block }
 .row-link { font-weight: 600 }
 .gauge .thermometer { width: 8rem }
 .thermometer { position: relative; display: block; height: 0.5rem; border-radius: 1rem; background: var(--border) }
@@ -65,6 +66,7 @@ fieldset .fields { grid-template-columns: 1fr 1fr }
 .load .about { display: flex; flex-wrap: wrap; align-content: center; align-items: center; gap: 0.25rem 0.5rem; padding-block: 0.75rem }
 .load h3 { margin: 0; font-size: 1rem; overflow-wrap: anywhere }
 .load .about > p { flex-basis: 100%; margin: 0; font-size: 0.875rem }
+.stretch { overflow-wrap: anywhere }
 .needs { display: flex; flex-wrap: wrap; align-items: center; gap: 0.25rem 0.75rem }
 .needs .range { font-weight: 600 }
 .deal { grid-area: 1 / 4; display: grid; align-content: center; justify-items: end; gap: 0.375rem; padding-block: 0.75rem }

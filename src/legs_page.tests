@@ -1,12 +1,15 @@
 // What the page shows of a trip with stops.
+import calls { Edit }
 import test_tabs { BrowserTab, css }
-import server/scenarios
+import server/scenarios { wait }
 import ./account { joined }
 import ./fixtures {
-  denver, dispatcher, fresno, offer, plan, plan_with_stops, post, reno, riding, salt_lake, terms,
+  accept, denver, dispatcher, fresno, offer, offers_seen_by, plan, plan_via, plan_with_stops, post,
+  reno, riding, salt_lake, statuses, terms,
 }
 import ./main { play }
 import ./trips
+import ../share/reefer
 
 fn shut_out_by(tab: BrowserTab, row: Int) -> List<Text> {
   tab.texts(css("#waiting > ul > :nth-child({row}) .shut-out li"))
@@ -34,7 +37,10 @@ test "what an offer leaves and shuts out, and the mix, go leg by leg" with scena
       == ["Wine, $1,500 (space)", "Tulips, $500 (space)", "Cheese, $350 (space)"]
     expect tab.texts(css(".suggestion :is(h2, p)"))
       == ["Best-paying mix: $1,700", "Would leave 0 to 4 °C and 0, 6 and 4 spaces by leg."]
+    expect tab.texts(css(".suggestion li"))[2]
+      == "Tulips, $500 (Reno → Salt Lake City) from ann (ann@example.com)"
     tab.click("Accept this mix")
+    expect tab.texts(css("#blocked .stretch")) == ["Fresno → Denver", "Reno → Denver"]
     expect tab.texts(css("#aboard h3")) == ["Milk", "Eggs", "Tulips", "Cheese"]
     expect ann.send(Server.trips.one(trip)).trip.spaces_by_leg == [0, 6, 4]
   })
@@ -56,5 +62,79 @@ test "the mix is only called suggested on a trip with stops where over 15 offers
       expect tab.texts(css(".suggestion h2")) == ["{title}: $2,500"]
       tab.close()
     }
+  })
+}
+
+// ## A shipper's places
+
+fn fill_in_offer(tab: BrowserTab) {
+  tab.click("Offer a load")
+  tab.type("Goods", "Eggs")
+  tab.type("Pallets", "3")
+  tab.type("Price for the load ($)", "250")
+  tab.click("Chilled")
+  tab.click("Neither")
+}
+
+test "a shipper's form starts with the whole way, and says how other places would fare"
+    with scenarios, test_tabs {
+  play(() => {
+    (dana, ann) = (dispatcher(), joined("ann"))
+    trip = post(dana, plan_with_stops())
+    accept(dana, [offer(joined("bo"), trip, riding(reno, denver, terms("Juice", pallets: 8)))])
+    tab = ann.open_tab("/trips/{trip}")
+    fill_in_offer(tab)
+    expect tab.texts(css("option"))
+      == ["Fresno", "Reno", "Salt Lake City", "Reno", "Salt Lake City", "Denver"]
+    expect tab.has_text(css(".verdict"), "has 2 spaces left from Reno to Salt Lake City.")
+    tab.click("Send offer")
+    expect tab.texts(css(".stretch")) == ["Fresno → Denver"]
+
+    tab.click("Change: Eggs")
+    tab.type("Gets on at", "Reno")
+    tab.type("Gets off at", "Reno")
+    tab.click("Send offer")
+    expect tab.is_visible("A load has to get off at a later place than it gets on.")
+    tab.type("Gets on at", "Fresno")
+    expect tab.has_text(css("dialog .verdict"), "If it's accepted now")
+    tab.click("Send offer")
+    expect tab.texts(css(".stretch")) == ["Fresno → Reno"]
+    expect offers_seen_by(ann, trip)[0].terms
+      == riding(fresno, reno, terms("Eggs", pallets: 3, price: 250))
+  })
+}
+
+test "a stop has to be chosen again if the route changes as a shipper types"
+    with scenarios, test_tabs {
+  rerouted = each(plan(), plan_via(plan_with_stops().stops[1..]))
+  play(() => {
+    (dana, ann) = (dispatcher(), joined("ann"))
+    trip = post(dana, plan_with_stops())
+    tab = ann.open_tab("/trips/{trip}")
+    fill_in_offer(tab)
+    tab.type("Gets on at", "Reno")
+    _ = dana.send(Server.trips.update(trip, Edit.of(plan_with_stops(), rerouted)))
+    wait(3s)
+    for _ in 0..2 { tab.click("Send offer") }
+    expect statuses(ann, trip).is_empty() and tab.value("Gets on at") == ""
+
+    // The first press that could be sent is stopped too, as it is for any change to the trip.
+    tab.type("Gets on at", "Fresno")
+    tab.click("Send offer")
+    expect statuses(ann, trip).is_empty()
+    tab.click("Send offer")
+    expect offers_seen_by(ann, trip).map(made => made.terms.load.stretch) == [reefer.whole_way]
+  })
+}
+
+test "My loads gives a load's own places, with their times" with scenarios, test_tabs {
+  play(() => {
+    (trip, ann) = (post(dispatcher(), plan_with_stops()), joined("ann"))
+    _ = offer(ann, trip, riding(fresno, reno, terms("Milk")))
+    _ = offer(ann, trip, riding(salt_lake, denver, terms("Cheese")))
+    tab = ann.open_tab("/loads")
+    expect tab.texts(css("tbody td:nth-child(2)")) == ["Salt Lake City → Denver", "Fresno → Reno"]
+    expect tab.texts(css("tbody td:nth-child(3)"))
+      == ["Thu, Mar 4, 2027, 2:00 AM", "Wed, Mar 3, 2027, 6:00 AM Off by Wed, Mar 3, 2027, 2:00 PM"]
   })
 }

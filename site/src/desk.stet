@@ -76,7 +76,9 @@ pub view Desk(trip: TripCard, room: Room, offers: List<ListedOffer>, disabled_id
   }
   if not @held.is_empty() {
     <LoadList id="held" title="On hold" count={@held.size} chart={@chart}>
-      for listed in @held key listed.offer.id { <HeldRow listed={listed} chart={@chart}/> }
+      for listed in @held key listed.offer.id {
+        <HeldRow listed={listed} plan={trip.plan} chart={@chart}/>
+      }
     </LoadList>
   }
   if not @closed.is_empty() {

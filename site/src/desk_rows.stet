@@ -30,7 +30,7 @@ pub view AboardRow(listed: ListedOffer, is_shipper_disabled: Bool, trip: TripCar
     if is_sure { await Server.decisions.take_off(@decision.seen) }
   }
 
-  <LoadRow offer={listed.offer} chart={chart}>
+  <LoadRow offer={listed.offer} plan={trip.plan} chart={chart}>
     view byline() {
       <Shipper listed={listed}/>
       if is_shipper_disabled and trip.stage is :open { <DisabledBadge/> }
@@ -63,6 +63,7 @@ pub view WaitingRow(
 
   <LoadRow
     offer={@offer}
+    plan={plan}
     chart={chart}
     class.dimmed={@is_dimmed}
     on.pointerenter={on.point(true)}
@@ -133,7 +134,7 @@ view Consequences(plan: Plan, room: Room, offer: Offer, candidates: List<ListedO
 pub view BlockedRow(listed: ListedOffer, plan: Plan, room: Room, chart: Chart) {
   load = listed.offer.terms.load
 
-  <LoadRow offer={listed.offer} chart={chart}>
+  <LoadRow offer={listed.offer} plan={plan} chart={chart}>
     view byline() { <Shipper listed={listed}/> }
     view buttons() { <DeclineMenu offer={listed.offer}/> }
     <p class="verdict danger">
@@ -142,8 +143,8 @@ pub view BlockedRow(listed: ListedOffer, plan: Plan, room: Room, chart: Chart) {
   </LoadRow>
 }
 
-pub view HeldRow(listed: ListedOffer, chart: Chart) {
-  <LoadRow offer={listed.offer} chart={chart}>
+pub view HeldRow(listed: ListedOffer, plan: Plan, chart: Chart) {
+  <LoadRow offer={listed.offer} plan={plan} chart={chart}>
     view byline() { <Shipper listed={listed}/> <DisabledBadge/> }
     view buttons() { <DeclineMenu offer={listed.offer}/> }
     <p class="verdict muted">"It can't be accepted until its shipper is enabled again."</p>
@@ -151,7 +152,7 @@ pub view HeldRow(listed: ListedOffer, chart: Chart) {
 }
 
 pub view ClosedRow(listed: ListedOffer, trip: TripCard, chart: Chart) {
-  <LoadRow offer={listed.offer} chart={chart}>
+  <LoadRow offer={listed.offer} plan={trip.plan} chart={chart}>
     view byline() { <Shipper listed={listed}/> }
     view buttons() {
       <StandingBadge shown={load_rows.standing(listed.offer.status, trip.stage)}/>

@@ -1,11 +1,15 @@
 // How the page writes routes, people, times and money.
 import locale
-import ../../share/reefer { Odor }
+import ../../share/reefer { Odor, Stretch }
 import ../../share/wording
 import ../../src/offers { Terms }
 import ../../src/trips { Dollars, Plan }
 
 pub fn route(plan: Plan) -> Text { "{plan.origin} → {plan.destination}" }
+
+pub fn stretch(plan: Plan, ridden: Stretch) -> Text {
+  "{plan.name_of(ridden.gets_on)} → {plan.name_of(ridden.gets_off)}"
+}
 
 // Anyone can join under any name, and only their address is confirmed.
 pub fn person(name: Str, email: Str) -> Text { wording.inline("{name} ({email})") }

@@ -4,7 +4,7 @@ import icons { Icon }
 import ../../share/reefer { Degrees, Range }
 import ../../share/wording
 import ../../src/offers { Offer, Status }
-import ../../src/trips
+import ../../src/trips { Plan }
 import ./formats
 import ./gauges { Span }
 
@@ -56,6 +56,7 @@ pub view Legend() {
 // `byline` goes under the goods' name, `buttons` under the price, and `children` beside the bar.
 pub view LoadRow(
   offer: Offer,
+  plan: Plan,
   chart: Chart,
   byline: view(),
   buttons: view(),
@@ -68,6 +69,9 @@ pub view LoadRow(
     <div class="about">
       <h3>{wording.inline(offer.terms.goods)}</h3>
       byline()
+      if not plan.stops.is_empty() {
+        <p class="stretch">{formats.stretch(plan, load.stretch)}</p>
+      }
       <p class="needs">
         <span class="range">{wording.range(load.range)}</span>
         <span>{load.pallets.with_noun("pallet", "pallets")}</span>

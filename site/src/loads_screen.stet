@@ -14,6 +14,7 @@ data Row {
   goods: Text,
   route: Text,
   departs: Moment,
+  off_by: Moment?,
   standing: Standing,
   safe_range: Text,
   trailer_range: Text,
@@ -25,13 +26,16 @@ Row is fields.Fields
 
 fn row_of(own: OwnLoad) -> Row {
   terms = own.offer.terms
+  stretch = terms.load.stretch
   standing = load_rows.standing(own.offer.status, own.stage)
   Row {
     id: own.offer.id,
     trip_id: own.trip_id,
     goods: terms.goods,
-    route: formats.route(own.plan),
-    departs: own.plan.departs,
+    route: formats.stretch(own.plan, stretch),
+    departs: own.plan.time_at(stretch.gets_on)
+      else panic("a load gets on at one of its trip's places"),
+    off_by: own.plan.time_at(stretch.gets_off),
     standing,
     safe_range: wording.range(terms.load.range),
     trailer_range: if standing is :accepted | :shipped { wording.range(own.range) } else { "–" },
@@ -68,7 +72,12 @@ view LoadsScreen() at "/loads" in Shell {
       view cell(row, field) {
         match field {
           "goods" => <a class="row-link" href="/trips/{row.trip_id}">{row.goods}</a>
-          "departs" => "{formats.departure(row.departs)}"
+          "departs" => <span class="lines">
+            "{formats.departure(row.departs)}"
+            if row.off_by is some(at) {
+              <small class="muted">"Off by {formats.departure(at)}"</small>
+            }
+          </span>
           "standing" => <StandingBadge shown={row.standing}/>
           "price" => "{formats.money(row.price)}"
           else => "{@table.cell_text(row, field)}"

@@ -2,7 +2,7 @@
 import calls
 import editing { Draft }
 import widgets/dialog
-import ../../share/reefer { Load, Room }
+import ../../share/reefer { Load, PlaceNumber, Room, Stretch }
 import ../../share/wording
 import ../../src/offers { Journey, Offer, OfferOnTrip, Terms }
 import ../../src/trips { Plan, TripCard }
@@ -68,11 +68,70 @@ view TermsFields(trip: TripCard, edit terms: Draft<Terms>) {
     <Field label="Pallets" type="number" value={edit @terms.load.pallets} required/>
     <Field label="Price for the load ($)" inputmode="decimal" value={edit @terms.price} required/>
   </div>
+  <StretchFields plan={trip.plan} stretch={edit @terms.load.stretch}/>
   <RangeFields legend="Safe temperature range" range={edit @terms.load.range}/>
   <OdorChoice legend="Odors" odor={edit @terms.load.odor}/>
   <label>"Note for the dispatcher" <textarea value={edit @terms.note}></textarea></label>
   <div role="status">
-    if @terms.load.value() is some(load) { <Prospect trip={trip} load={load}/> }
+    if @terms.load.value() is some(load) and trip.plan.goes_by(load.stretch) {
+      <Prospect trip={trip} load={load}/>
+    }
+  </div>
+}
+
+view StretchFields(plan: Plan, edit stretch: Draft<Stretch>) {
+  var chosen_on = plan
+
+  // A stop goes by its number, which may mean another place once the route has changed.
+  task forget_stops {
+    restart on plan
+
+    if plan.has_route_of(@chosen_on) { return }
+    @chosen_on = plan
+    if @stretch.gets_on.value() != reefer.origin { editing.enter(edit @stretch.gets_on, "") }
+    if @stretch.gets_off.value() != reefer.destination { editing.enter(edit @stretch.gets_off, "") }
+  }
+
+  if plan.stops.is_empty() and @stretch.value() == reefer.whole_way { return }
+
+  places = plan.places()
+
+  <fieldset form-part={edit @stretch}>
+    <legend class="sr-only">"Where it gets on and off"</legend>
+    <div class="fields">
+      <PlaceChoice
+        label="Gets on at"
+        plan={plan}
+        choices={places[..plan.leg_count()]}
+        place={edit @stretch.gets_on}
+      />
+      <PlaceChoice
+        label="Gets off at"
+        plan={plan}
+        choices={places[1..]}
+        place={edit @stretch.gets_off}
+      />
+    </div>
+  </fieldset>
+}
+
+view PlaceChoice(
+  label: Str,
+  plan: Plan,
+  choices: List<PlaceNumber>,
+  edit place: Draft<PlaceNumber>,
+) {
+  <div>
+    <label>
+      {label}
+      <select value={edit @place} required>
+        if @place.value() is none { <option value="">"Choose a place"</option> }
+        for choice in choices { <option value="{choice}">{plan.name_of(choice)}</option> }
+      </select>
+    </label>
+    if @place.value() is some(chosen) and plan.time_at(chosen) is some(at) {
+      <small class="muted">{formats.departure(at)}</small>
+    }
   </div>
 }
 

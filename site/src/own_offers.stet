@@ -41,7 +41,7 @@ view OwnOffer(trip: TripCard, offer: Offer, chart: Chart) {
     if is_sure { await Server.offers.withdraw(@decision.seen) }
   }
 
-  <LoadRow offer={offer} chart={chart}>
+  <LoadRow offer={offer} plan={trip.plan} chart={chart}>
     view byline() { <StandingBadge shown={@standing}/> }
     view buttons() {
       if trip.stage is :open and offer.status is not :accepted {

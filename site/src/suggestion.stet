@@ -31,6 +31,9 @@ pub view Suggestion(plan: Plan, room: Room, waiting: List<ListedOffer>) {
         for listed in @mix.chosen key listed.offer.id {
           <li>
             "{formats.goods_and_price(listed.offer.terms)} "
+            if not plan.stops.is_empty() {
+              "({formats.stretch(plan, listed.offer.terms.load.stretch)}) "
+            }
             <span class="muted">"from {formats.person(listed.shipper, listed.contact)}"</span>
           </li>
         }
