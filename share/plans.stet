@@ -29,6 +29,9 @@ pub fn Plan.has_route_of(self, other: Plan) -> Bool {
 
 pub fn Plan.leg_count(self) -> Int { @stops.size + 1 }
 
+// Lists its stops, with a dot between them since a place's name may have a comma.
+pub fn Plan.via(self) -> Text { @stops.map(stop => copy stop.place).join(" · ") }
+
 // The numbers of its places, in order.
 pub fn Plan.places(self) -> List<PlaceNumber> {
   List.filled_by(@leg_count(), i => PlaceNumber(i)) + [reefer.destination]

@@ -41,7 +41,7 @@ fieldset .fields { grid-template-columns: 1fr 1fr }
 
 .gauge { display: inline-grid; gap: 0.25rem; justify-items: end; padding-block: 0.5rem; vertical-align: middle }
 @media (max-width: 40rem) { .gauge { justify-items: start; padding-top: 0; vertical-align: top } }
-.lines > small { display: block }
+.lines > small { display: block; max-width: 22rem; white-space: normal; overflow-wrap: anywhere }
 .row-link { font-weight: 600 }
 .gauge .thermometer { width: 8rem }
 .thermometer { position: relative; display: block; height: 0.5rem; border-radius: 1rem; background: var(--border) }
@@ -54,6 +54,30 @@ fieldset .fields { grid-template-columns: 1fr 1fr }
 .summary { --pallet: 1.125rem }
 .summary .thermometer { margin-top: 0.5rem; height: 0.75rem }
 .summary .floor { margin-top: 0.25rem }
+
+/* A trip's legs. A line joins its places, down the page on a phone and across it otherwise. */
+.itinerary { display: grid; gap: 0.75rem; border: 0; padding: 0 }
+.itinerary :is(h2, h3, p, ol, li, dl, dt, dd) { margin: 0 }
+.itinerary ol { display: grid; max-width: none; padding: 0 0 0 0.375rem; list-style: none; font-size: 0.875rem; overflow-wrap: anywhere }
+.itinerary li { position: relative; display: grid; gap: 0.5rem; padding: 0 0 1rem 1.125rem; border: 0 solid var(--primary); border-left-width: 2px }
+.itinerary li:last-child { padding-bottom: 0; border-color: transparent }
+.itinerary li::before { content: ""; position: absolute; top: 0; left: -7px; width: 12px; height: 12px; border-radius: 50%; background: var(--primary) }
+.itinerary h3 { font-size: 1rem; line-height: 1.25 }
+.place { margin-top: -0.25rem }
+.leg { display: grid; align-content: start; gap: 0.25rem; padding: 0.625rem 0.75rem; border: 1px solid var(--border); border-radius: var(--radius); background: var(--card); --pallet: 0.875rem }
+.moves { display: grid; grid-template-columns: 1.75rem minmax(0, 1fr); align-content: start; gap: 0.125rem 0.375rem }
+.moves:empty { display: none }
+.moves dt { grid-column: 1; font-weight: 600 }
+.moves dd { grid-column: 2 }
+
+@media (min-width: 64rem) {
+  .itinerary ol { grid-auto-flow: column; grid-auto-columns: minmax(0, 1fr); grid-template-rows: auto auto auto; padding-top: 0.375rem }
+  .itinerary li { grid-row: span 3; grid-template-rows: subgrid; padding: 1.125rem 0.75rem 0 0; border-width: 2px 0 0 }
+  .itinerary li::before { top: -7px; left: 0 }
+  .leg { grid-row: 2 }
+  .moves { grid-row: 3 }
+  .itinerary li:last-child .moves { grid-row: 2 / span 2 }
+}
 
 /* Lists of loads. The heading and each row have the same columns, so the bars line up with the scale. */
 .loads { display: grid; gap: 0; border: 0; padding: 0 }

@@ -30,7 +30,8 @@ export query past_trips(user: User, db: State, now: Now, query: Query) -> Server
   words = query.search_words()
   var found = access.closed_trips(db, user, now)
   found.retain(((_, trip)) => {
-    words.all(word => text_search.contains("{trip.plan.origin} {trip.plan.destination}", word))
+    places = "{trip.plan.origin} {trip.plan.via()} {trip.plan.destination}"
+    words.all(word => text_search.contains(places, word))
   })
 
   found.sort_by(((_, trip)) => trip.plan.departs)

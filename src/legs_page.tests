@@ -1,11 +1,11 @@
 // What the page shows of a trip with stops.
 import calls { Edit }
 import test_tabs { BrowserTab, css }
-import server/scenarios { wait }
+import server/scenarios { move_clock, wait }
 import ./account { joined }
 import ./fixtures {
-  accept, denver, dispatcher, fresno, offer, offers_seen_by, plan, plan_via, plan_with_stops, post,
-  reno, riding, salt_lake, statuses, terms,
+  accept, cancel, denver, dispatcher, fresno, offer, offers_seen_by, plan, plan_via,
+  plan_with_stops, post, reno, riding, salt_lake, statuses, terms,
 }
 import ./main { play }
 import ./trips
@@ -61,6 +61,108 @@ test "the mix is only called suggested on a trip with stops where over 15 offers
       tab.reload()
       expect tab.texts(css(".suggestion h2")) == ["{title}: $2,500"]
       tab.close()
+    }
+  })
+}
+
+// ## The legs
+
+fn moves(tab: BrowserTab) -> List<Text> { tab.texts(css(".itinerary :is(h3, dt, dd)")) }
+
+test "everyone sees each leg, and only a dispatcher what gets off and on"
+    with scenarios, test_tabs {
+  play(() => {
+    (dana, ann) = (dispatcher(), joined("ann"))
+    trip = post(dana, plan_with_stops())
+    accept(dana, [
+      offer(ann, trip, riding(fresno, reno, terms("Milk", pallets: 7))),
+      offer(ann, trip, riding(reno, denver, terms("Juice", pallets: 8))),
+      offer(ann, trip, riding(fresno, reno, terms("Eggs", pallets: 3))),
+    ])
+    _ = offer(ann, trip, riding(reno, salt_lake, terms("Tulips")))
+
+    (desk, dock) = (dana.open_tab("/trips/{trip}"), ann.open_tab("/trips/{trip}"))
+    for tab in [desk, dock] {
+      expect tab.texts(css(".summary dd:first-of-type"))[1] == "0 to 2 of 10"
+      expect tab.texts(css(".place p, .leg > :is(.muted, strong)")) == [
+        "Leaves Wed, Mar 3, 2027, 6:00 AM", "To Reno", "0 of 10 spaces left",
+        "Leaves Wed, Mar 3, 2027, 2:00 PM", "To Salt Lake City", "2 of 10 spaces left",
+        "Leaves Thu, Mar 4, 2027, 2:00 AM", "To Denver", "2 of 10 spaces left",
+      ]
+    }
+
+    expect moves(desk) == [
+      "Fresno", "On", "Milk (7 pallets)", "Eggs (3 pallets)",
+      "Reno", "Off", "Milk (7 pallets)", "Eggs (3 pallets)", "On", "Juice (8 pallets)",
+      "Salt Lake City",
+      "Denver", "Off", "Juice (8 pallets)",
+    ]
+    places: List<Text> = ["Fresno", "Reno", "Salt Lake City", "Denver"]
+    expect moves(dock) == places and not dock.screen().contains("Odors")
+
+    cancel(dana, trip)
+    desk.reload()
+    expect moves(desk) == places
+  })
+}
+
+test "a dispatcher sees which odors each leg can still take" with scenarios, test_tabs {
+  play(() => {
+    (dana, ann) = (dispatcher(), joined("ann"))
+    trip = post(dana, plan_with_stops())
+    accept(dana, [offer(ann, trip, riding(reno, salt_lake, terms("Onions", odor: :gives)))])
+    for (gets_on, gets_off) in [(fresno, reno), (fresno, salt_lake), (salt_lake, denver)] {
+      _ = offer(ann, trip, riding(gets_on, gets_off, terms("Butter", odor: :absorbs)))
+    }
+
+    _ = offer(ann, trip, riding(fresno, reno, terms("Apples", odor: :both)))
+    tab = dana.open_tab("/trips/{trip}")
+    expect tab.texts(css(".odors")) == ["Odors: Any", "Odors: No absorbers", "Odors: No absorbers"]
+    expect tab.texts(css(".summary dd:first-of-type"))[2] == "Varies by leg"
+    expect tab.texts(css("#waiting :is(h3, .stretch)"))
+      == ["Butter", "Fresno → Reno", "Apples", "Fresno → Reno"]
+    expect shut_out_by(tab, 2) == ["Butter, $500 (odor)"]
+    expect tab.texts(css("#blocked .verdict")) == [
+      "It absorbs odors, and goods on board give them off.",
+      "It absorbs odors, and the odor of goods that ride before it would linger.",
+    ]
+
+    tab.click("Accept: Apples")
+    expect tab.texts(css(".odors"))[0] == "Odors: No givers or absorbers"
+  })
+}
+
+test "a trip without stops shows no legs, and asks for no places" with scenarios, test_tabs {
+  play(() => {
+    (dana, ann) = (dispatcher(), joined("ann"))
+    trip = post(dana)
+    accept(dana, [offer(ann, trip, terms("Milk"))])
+    (desk, dock) = (dana.open_tab("/trips/{trip}"), ann.open_tab("/trips/{trip}"))
+    dock.click("Offer a load")
+    for tab in [desk, dock] { expect tab.count(css(".itinerary, .stretch, select")) == 0 }
+  })
+}
+
+test "the lists of trips show their stops and the spread of spaces, and find a stop"
+    with scenarios, test_tabs {
+  play(() => {
+    (dana, ann) = (dispatcher(), joined("ann"))
+    (_, trip) = (post(dana, plan(destination: "Boise")), post(dana, plan_with_stops()))
+    accept(dana, [
+      offer(ann, trip, riding(fresno, reno, terms("Milk", pallets: 7))),
+      offer(ann, trip, riding(reno, denver, terms("Juice", pallets: 8))),
+    ])
+    for (user, address) in [(ann, "/"), (dana, "/past")] {
+      tab = user.open_tab(address)
+      for typed in ["Reno", "salt lake"] {
+        tab.type("Search by place", typed)
+        wait(1s)
+        expect tab.texts(css("tbody td:is(:nth-child(1), :nth-child(4))"))
+          == ["Fresno → Denver via Reno · Salt Lake City", "2 to 3 of 10"]
+      }
+
+      tab.close()
+      move_clock(45h)
     }
   })
 }

@@ -22,6 +22,7 @@ pub type Stage = open | departed | canceled
 pub data TripCard {
   key id: Text,
   plan: Plan,
+  via: Text,  // A table can't search the list of stops.
   stage: Stage,
   range: Range,
   spaces_left: Int,
@@ -49,6 +50,7 @@ pub fn card(db: State, user: User, now: Moment, id: Str, trip: Trip) -> TripCard
   TripCard {
     id,
     plan: trip.plan,
+    via: trip.plan.via(),
     stage: stage(trip, now),
     range: trip.room().range,
     spaces_left: spaces_by_leg.min() else panic("every trip has a leg"),

@@ -3,7 +3,7 @@ import locale
 import ../../share/reefer { Odor, Stretch }
 import ../../share/wording
 import ../../src/offers { Terms }
-import ../../src/trips { Dollars, Plan }
+import ../../src/trips { Dollars, Plan, TripCard }
 
 pub fn route(plan: Plan) -> Text { "{plan.origin} → {plan.destination}" }
 
@@ -32,4 +32,19 @@ pub table odor(kind: Odor) -> Str {
   :gives   => "Gives off odors"
   :absorbs => "Absorbs odors"
   :both    => "Gives off and absorbs odors"
+}
+
+// Which odors can still be taken, and why.
+pub table odor_limit(on_board: Odor) -> (Str, Str) {
+  :neutral => ("Any", "Nothing on board minds")
+  :gives   => ("No absorbers", "Goods on board give off odors")
+  :absorbs => ("No givers", "Goods on board absorb odors")
+  :both    => ("No givers or absorbers", "Goods on board give off and absorb odors")
+}
+
+// Gives the fewest and the most, if the legs differ.
+pub fn spaces_left(trip: TripCard) -> Text {
+  most = trip.spaces_by_leg.max() else panic("every trip has a leg")
+  left = if most == trip.spaces_left { "{most}" } else { "{trip.spaces_left} to {most}" }
+  "{left} of {trip.plan.trailer.spaces}"
 }

@@ -2,13 +2,14 @@
 import calls
 import icons { Icon }
 import widgets/dialog
-import ../../share/reefer { Odor }
+import ../../share/reefer { Room }
 import ../../share/wording
 import ../../src/offers { Offer }
 import ../../src/trips { Commitment, TripCard }
 import ./desk { Desk }
 import ./formats
 import ./gauges { Floor, Thermometer }
+import ./itinerary { Itinerary }
 import ./layout { Shell }
 import ./offer_form { NewOfferDialog }
 import ./own_offers { OwnOffers }
@@ -42,7 +43,10 @@ view TripScreen(id: Text) at "/trips/{id}" in Shell {
     </p>
   }
   if not @trip.plan.note.is_blank() { <p class="note">{@trip.plan.note}</p> }
-  <Summary trip={@trip} odor={@page.room.map(room => room.legs[0].odor)}/>
+  <Summary trip={@trip} room={@page.room}/>
+  if not @trip.plan.stops.is_empty() {
+    <Itinerary trip={@trip} room={@page.room} offers={@offers}/>
+  }
   if @page.room is some(room) {
     <Desk trip={@trip} room={room} offers={@page.offers} disabled_ids={@disabled_ids}/>
   } else {
@@ -89,9 +93,15 @@ view TripButtons(trip: TripCard, offers: List<Offer>) {
   }
 }
 
-// `odor` is that of everything on board, which only a dispatcher is told.
-view Summary(trip: TripCard, odor: Odor?) {
+// The `room` has the odors of everything on board, which only a dispatcher is told.
+view Summary(trip: TripCard, room: Room?) {
   trailer = trip.plan.trailer
+  legs = (room else trailer.empty_room()).legs
+  (odor_limit, reason) = if legs.all(leg => leg.odor == legs[0].odor) {
+    formats.odor_limit(legs[0].odor)
+  } else {
+    ("Varies by leg", "Odors linger until the trip ends")
+  }
 
   <dl class="stats summary">
     <div>
@@ -101,28 +111,21 @@ view Summary(trip: TripCard, odor: Odor?) {
     </div>
     <div>
       <dt>"Spaces left"</dt>
-      <dd>"{trip.spaces_left} of {trailer.spaces}"</dd>
+      <dd>{formats.spaces_left(trip)}</dd>
       <dd><Floor spaces={trailer.spaces} left={trip.spaces_left}/></dd>
     </div>
-    if odor is not none or trailer.odor is not :neutral {
+    if room is not none or trailer.odor is not :neutral {
       <div>
         <dt>"Odors"</dt>
-        <dd>{odor_limit(odor else trailer.odor).0}</dd>
-        <dd>{odor_limit(odor else trailer.odor).1}</dd>
+        <dd>{odor_limit}</dd>
+        <dd>{reason}</dd>
       </div>
     }
     <div>
       <dt>
-        if odor is none { "You've booked" } else { "Booked" }
+        if room is none { "You've booked" } else { "Booked" }
       </dt>
       <dd>{formats.money(trip.booked)}</dd>
     </div>
   </dl>
-}
-
-table odor_limit(on_board: Odor) -> (Str, Str) {
-  :neutral => ("Any", "Nothing on board minds")
-  :gives   => ("No absorbers", "Goods on board give off odors")
-  :absorbs => ("No givers", "Goods on board absorb odors")
-  :both    => ("No givers or absorbers", "Goods on board give off and absorb odors")
 }

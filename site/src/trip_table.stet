@@ -8,7 +8,7 @@ import ./gauges { Floor, Thermometer }
 // A shipper's cards only count their own offers.
 pub fn columns(is_dispatcher: Bool) -> List<Column> {
   [
-    data_table.column("plan.origin", "Route", also_shows: ["plan.destination"]),
+    data_table.column("plan.origin", "Route", also_shows: ["via", "plan.destination"]),
     data_table.column("plan.departs", "Leaves", searchable: false),
     data_table.column("range.low", "Shared range", searchable: false),
     data_table.column("spaces_left", "Spaces left", searchable: false),
@@ -29,14 +29,19 @@ pub view TripCell(trip: TripCard, field: Text) {
   spaces = trip.plan.trailer.spaces
 
   match field {
-    "plan.origin" => <a class="row-link" href="/trips/{trip.id}">{formats.route(trip.plan)}</a>
+    "plan.origin" => <span class="lines">
+      <a class="row-link" href="/trips/{trip.id}">{formats.route(trip.plan)}</a>
+      if not trip.plan.stops.is_empty() {
+        <small class="muted">"via {trip.via}"</small>
+      }
+    </span>
     "plan.departs" => "{formats.departure(trip.plan.departs)}"
     "range.low" => {
       <span class="gauge">{wording.range(trip.range)} <Thermometer range={trip.range}/></span>
     }
     "spaces_left" => {
       <span class="gauge">
-        "{trip.spaces_left} of {spaces}"
+        {formats.spaces_left(trip)}
         <Floor spaces={spaces} left={trip.spaces_left}/>
       </span>
     }
