@@ -76,7 +76,6 @@ fieldset .fields { grid-template-columns: 1fr 1fr }
   .itinerary li::before { top: -7px; left: 0 }
   .leg { grid-row: 2 }
   .moves { grid-row: 3 }
-  .itinerary li:last-child .moves { grid-row: 2 / span 2 }
 }
 
 /* Lists of loads. The heading and each row have the same columns, so the bars line up with the scale. */
