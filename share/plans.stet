@@ -22,6 +22,12 @@ pub data Plan {
 
 // Whether both have the same places in the same order, whatever their times.
 pub fn Plan.has_route_of(self, other: Plan) -> Bool {
+  // The rules and the mutations both call this and `goes_by`, so only their claims would notice a
+  // mistake in them.
+  claim result
+    == ((@origin, @destination) == (other.origin, other.destination)
+      and @stops.map(stop => stop.place) == other.stops.map(stop => stop.place))
+
   (@origin, @destination) == (other.origin, other.destination)
     and @stops.size == other.stops.size
     and every i in 0..@stops.size { @stops[i].place == other.stops[i].place }
@@ -38,6 +44,10 @@ pub fn Plan.places(self) -> List<PlaceNumber> {
 }
 
 pub fn Plan.goes_by(self, stretch: Stretch) -> Bool {
+  claim result == (@places().has(stretch.gets_on) and @places().has(stretch.gets_off))
+
+  prove @places()[min(stretch.gets_on, @stops.size + 1)] >= stretch.gets_on
+  prove @places()[min(stretch.gets_off, @stops.size + 1)] >= stretch.gets_off
   stretch.gets_on <= @stops.size
     and (stretch.gets_off <= @stops.size or stretch.gets_off == reefer.destination)
 }

@@ -105,6 +105,50 @@ pub spec fn is_leg_left(left: Leg, leg: Int, spaces: Int, first: Odor, loads: [L
     and Int(left.odor == :both) == how_many(:both, leg, first, loads)
 }
 
+// The same rule in the owner's words: goods that absorb odors get off before, or at, the place
+// where other goods that give them off get on.
+pub spec fn taints(source: Load, target: Load) -> Bool {
+  source.odor is :gives | :both
+    and target.odor is :absorbs | :both
+    and target.stretch.gets_off > source.stretch.gets_on
+}
+
+pub spec fn has_no_taint(own: Odor, loads: [Load]) -> Bool {
+  (every load in loads { not own.clashes_with(load.odor) }) and every i in 0..loads.size {
+    every j in 0..loads.size { i == j or not taints(loads[i], loads[j]) }
+  }
+}
+
+// `Load.odor_on` is shared by the code and its claims, so this holds it to those words.
+pub proof fn odors_by_leg_are_exact(own: Odor, loads: [Load]) {
+  claim (every leg in 0..max_legs { keeps_odors_apart(leg, own, loads) })
+    == has_no_taint(own, loads)
+
+  last = loads.last() else return
+  rest = loads[..loads.size - 1]
+  odors_by_leg_are_exact(own, rest)
+  prove every leg in 0..max_legs {
+    keeps_odors_apart(leg, own, loads)
+      == (keeps_odors_apart(leg, own, rest)
+        and not own.clashes_with(last.odor_on(leg))
+        and every other in rest { not other.odor_on(leg).clashes_with(last.odor_on(leg)) })
+  }
+
+  prove every other in rest {
+    (taints(other, last) or taints(last, other))
+      == any leg in 0..max_legs { other.odor_on(leg).clashes_with(last.odor_on(leg)) }
+  } by {
+    clash_is_taint(other, last)
+  }
+
+  prove own.clashes_with(last.odor) == own.clashes_with(last.odor_on(last.stretch.gets_on))
+}
+
+proof fn clash_is_taint(a: Load, b: Load) {
+  claim (taints(a, b) or taints(b, a))
+    == any leg in 0..max_legs { a.odor_on(leg).clashes_with(b.odor_on(leg)) }
+}
+
 pub fn Trailer.empty_room(self) -> Room {
   Room { range: @range, legs: [Leg { spaces: @spaces, odor: @odor, riding: @odor }; max_legs] }
 }
@@ -154,6 +198,10 @@ pub fn Room.first_short_leg(self, load: Load) -> Int? {
 // Returns what's left with this load on board too, or none if it can't join.
 pub fn Room.after(self, load: Load) -> Room? {
   claim (result is none) == not @clashes(load).is_empty()
+  claim if result is some(left) {
+    left.range == @range.shared_with(load.range)
+      and every leg in 0..max_legs { left.legs[leg] == @legs[leg].after(leg, load) }
+  }
 
   if not @fits(load) { return none }
   var legs = @legs

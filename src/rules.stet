@@ -187,6 +187,7 @@ pub proof fn accepted_load_is_safe(db: State, id: Text, other_id: Text) {
 
   offer = db.offers.row(id) else return
   trip = db.trips.row(offer.trip_id) else return
+  reefer.odors_by_leg_are_exact(trip.plan.trailer.odor, trip.aboard.values())
   prove reefer.suits_all(trip.room().range.low, trip.plan.trailer, trip.aboard.values())
   prove reefer.suits_all(trip.room().range.high, trip.plan.trailer, trip.aboard.values())
 }

@@ -45,7 +45,7 @@ pub fn Trip.room(self) -> Room {
 }
 
 pub fn Trip.spaces_by_leg(self) -> List<Int> {
-  claim result.size == @plan.stops.size + 1
+  claim result.size == @plan.stops.size + 1 and every left in result { left >= 0 }
   claim every leg in 0..result.size {
     result[leg]
       == @plan.trailer.spaces

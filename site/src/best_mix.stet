@@ -49,7 +49,7 @@ fn mix_of(room: Room, bids: [Bid], wanted: [Int]) -> Mix {
   mix
 }
 
-fn Mix.plus(self, position: Int, bid: Bid) -> Mix {
+fn Mix.plus(take self, position: Int, bid: Bid) -> Mix {
   Mix { chosen: @chosen + [position], cents: @cents + bid.cents }
 }
 
