@@ -206,6 +206,7 @@ fn set_up_users(name: Str) -> Customer {
   revise(user, trip, milk, cream)
   for odor in [Odor.gives, Odor.absorbs, Odor.both] {
     revise(user, trip, offer(user, trip, cream), terms("Leeks", odor: odor))
+    _ = offer(user, trip, riding(reno, denver, terms("Leeks", odor: odor)))
   }
 
   accept(clerk, [offer(user, trip, cream)])

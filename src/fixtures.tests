@@ -32,6 +32,15 @@ pub fn plan(
 
 pub fn stop(place: Place, departs: Str) -> Stop { Stop { place, departs: at(departs) } }
 
+pub fn four_stops() -> List<Stop> {
+  [
+    stop("Reno", "2027-03-03T14:00:00Z"),
+    stop("Elko", "2027-03-03T20:00:00Z"),
+    stop("Provo", "2027-03-04T02:00:00Z"),
+    stop("Moab", "2027-03-04T08:00:00Z"),
+  ]
+}
+
 pub fn plan_via(stops: [Stop], direct: Plan = plan()) -> Plan {
   Plan { ..direct, stops: Stops.of(stops.map(it => copy it)) else panic("that's too many") }
 }

@@ -2,14 +2,16 @@
 import calls { Edit, Seen }
 import tasks
 import server/scenarios { TestClient, move_clock }
+import ../share/plans { Note }
 import ../share/reefer { Pallets, PlaceNumber, Range }
 import ./account { joined }
 import ./fixtures {
-  accept, denver, dispatcher, fresno, goes_through, journey, offer, offers_seen_by, plan_with_stops,
-  post, reno, revise, riding, salt_lake, statuses, take_off, terms,
+  accept, denver, dispatcher, four_stops, fresno, goes_through, journey, offer, offers_seen_by,
+  plan, plan_via, plan_with_stops, post, reno, revise, riding, salt_lake, statuses, take_off, terms,
 }
 import ./main { play }
 import ./offers { Terms }
+import ./state { Goods }
 import ./trips
 
 fn spaces_left(user: TestClient, trip: Str) -> List<Int> {
@@ -119,6 +121,33 @@ test "goods that give off odors can't go before others that absorb them" with sc
       expect dana.send(Server.trips.update(trip, refit)) fails e
         and e.message.starts_with("That temperature range or odor wouldn't suit")
     }
+  })
+}
+
+test "a mix that fills every leg of the largest trailer, a pallet at a time, goes on in one press"
+    with scenarios {
+  set_time_limit(5m)
+  play(() => {
+    dana = dispatcher()
+    trip = post(dana, plan_via(four_stops(), direct: plan(spaces: 66)))
+
+    // No character takes more bytes to send than this one.
+    longest = Terms {
+      ..terms(Goods.of("\u{1}".repeat(60)) else panic("it fits"), pallets: 1, price: 999_999.99),
+      note: Note.of("\u{1}".repeat(500)) else panic("it fits"),
+    }
+
+    seen = journey(dana, trip)
+    for number in 0..17 {
+      shipper = joined("shipper{number}")
+      for i in 0..20 {
+        offered = riding(PlaceNumber(i % 5), PlaceNumber(i % 5 + 1), longest)
+        shipper.send(Server.offers.make(seen, offered))
+      }
+    }
+
+    accept(dana, offers_seen_by(dana, trip)[..330])
+    expect spaces_left(dana, trip) == [0, 0, 0, 0, 0]
   })
 }
 

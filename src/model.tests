@@ -8,8 +8,8 @@ import ../share/reefer { Degrees, Load, Odor, Pallets, PlaceNumber, Range, Stret
 import ./account { joined, signed_in }
 import ./decisions
 import ./fixtures {
-  accept, disable, dispatcher, enable, offer, offers_seen_by, plan, plan_via, post, revise,
-  statuses, stop, terms,
+  accept, disable, dispatcher, enable, four_stops, offer, offers_seen_by, plan, plan_via, post,
+  revise, statuses, terms,
 }
 import ./main { play }
 import ./offers { Offer, Status, Terms }
@@ -36,13 +36,8 @@ data Model {
 
 // The first twelve seeds have no stops, and the rest have from one to four.
 fn plan_for(seed: Int, spaces: Pallets) -> Plan {
-  stops = [
-    stop("Reno", "2027-03-03T14:00:00Z"),
-    stop("Elko", "2027-03-03T20:00:00Z"),
-    stop("Provo", "2027-03-04T02:00:00Z"),
-    stop("Moab", "2027-03-04T08:00:00Z"),
-  ]
-  plan_via(stops[..if seed < 12 { 0 } else { 1 + (seed / 2) % 4 }], direct: plan(spaces: spaces))
+  stop_count = if seed < 12 { 0 } else { 1 + (seed / 2) % 4 }
+  plan_via(four_stops()[..stop_count], direct: plan(spaces: spaces))
 }
 
 // Every third offer is Bo's, and the rest are Ann's.

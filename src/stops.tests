@@ -4,7 +4,9 @@ import test_tabs { BrowserTab, css }
 import server/scenarios { TestClient }
 import ../share/plans { Plan, Stop, Stops }
 import ./account { joined }
-import ./fixtures { dispatcher, journey, offer, plan, plan_via, plan_with_stops, post, stop, terms }
+import ./fixtures {
+  dispatcher, four_stops, journey, offer, plan, plan_via, plan_with_stops, post, stop, terms,
+}
 import ./main { play }
 import ./offers
 import ./trips
@@ -43,12 +45,7 @@ test "a stop needs a place of its own, and a later time than the one before" wit
 test "a trip can have four stops, and not five" with scenarios {
   play(() => {
     dana = dispatcher()
-    stops = [
-      stop("Reno", "2027-03-03T14:00:00Z"),
-      stop("Elko", "2027-03-03T20:00:00Z"),
-      stop("Provo", "2027-03-04T02:00:00Z"),
-      stop("Moab", "2027-03-04T08:00:00Z"),
-    ]
+    stops = four_stops()
     with_four = Server.trips.post(plan_via(stops))
     expect saved_plan(dana, dana.send(with_four)).stops == stops
 
