@@ -1,7 +1,7 @@
 # Notes
 
 ## Open questions
-None.
+- Should a shipper who gets on at a stop be mailed when the origin gets a new time? It moves their last chance to withdraw. The ticket mails only those who get on or off at that place, so today they aren't.
 
 ## Rules that must always hold
 What rides together:
@@ -43,7 +43,7 @@ Who does what:
 - A load that's taken off goes back to waiting. One that's declined can't be accepted until its shipper offers it again.
 - A dispatcher declines by picking one of three reasons, and can't write one, since that might name another shipper's goods.
 - Shippers aren't told whether other shippers' loads give off or absorb odors, so an offer can clash without their being warned.
-- A shipper is mailed when their load is accepted, declined or taken off, and when its trip is canceled. A new time at a place is mailed only for the waiting or accepted loads that get on or off there, once for each load. So someone who gets on at a stop isn't told that the trip now closes earlier. The mail has the load's own two places, with their times where they have them, in UTC, and no goods or price. One that's held up says how things stand when it's sent.
+- A shipper is mailed when their load is accepted, declined or taken off, and when its trip is canceled. A new time at a place is mailed only for the waiting or accepted loads that get on or off there, once for each load. The mail has the load's own two places, with their times where they have them, in UTC, and no goods or price. One that's held up says how things stand when it's sent.
 - Unseen marks that turn text around are left out of the goods and the names that dispatchers are shown.
 - Dispatchers see a shipper's name and email address beside each offer, and in the suggested mix.
 - Disabling or enabling a shipper changes no offer's status. While they're disabled:
@@ -55,10 +55,11 @@ Who does what:
 - An odor is one of four: gives off, absorbs, Both or neither. A list shows Both as "Gives off and absorbs odors".
 - A trip is posted with a range and an odor of its own, for the carrier's other freight. Every shipper sees those.
 - Stops:
-  - A trip has up to four. Each has a place that isn't another of the trip's, and a time that's later than the one before. That's when the truck leaves it, and the destination has no time.
+  - A trip has up to four. Each has a place that isn't another of the trip's, and a time that's later than the one before. That's when the truck leaves it, and it needn't be within the year. The destination has no time.
   - Two names are the same place if they differ only in capitals, or in spaces around them. The origin and the destination may be the same.
   - An offer's form starts with the whole way. A trip without stops doesn't ask, and shows no legs.
   - A refusal for space, of a load or of an edit to the trailer, names the first leg that's short. One for odor says that it would linger if the load meets none of the goods that it clashes with.
+  - A canceled trip lists no loads getting off or on.
   - Where legs differ, a list of trips gives the fewest and the most spaces left, and sorts by the fewest. Its search finds stops, among past trips too.
   - My loads gives a load's own two places and their times. Every accepted load counts as shipped once the trip has left its origin.
 - The mix is titled "Best-paying mix", and pays the most, on a trip without stops or where up to 15 offers fit. Otherwise it's always titled "Suggested mix". It then pays at least what accepting the dearest offer that fits, again and again, would, taking the oldest on a tie.

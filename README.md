@@ -2,8 +2,10 @@
 
 A refrigerated carrier's spare space board. It accepts part loads only while one trailer temperature still suits everything on board.
 
-- **Dispatchers** post trips with spare pallet spaces. Beside each offer they see what it would leave and which other offers it would shut out, and the page suggests the mix that would pay the most. A disabled shipper's offers are marked, and can't be accepted.
-- **Shippers** offer loads with a price, a pallet count, a safe range, and whether the goods give off odors, absorb them, do both or do neither. They see the range that their trip will be kept in, are mailed each decision, and never see each other's goods or prices.
+- **Dispatchers** post trips with spare pallet spaces and up to four stops, so a space can be sold again once it's empty. Beside each offer they see what it would leave and which other offers it would shut out, and the page suggests a mix to accept. A disabled shipper's offers are marked, and can't be accepted.
+- **Shippers** offer loads with a price, a pallet count, a safe range, the places where they get on and off, and whether the goods give off odors, absorb them, do both or do neither. They see the range that their trip will be kept in, are mailed each decision, and never see each other's goods or prices.
+
+The mix pays the most on a trip without stops, and on any trip where up to 15 offers fit. Beyond that it may fall short, and is titled "Suggested mix", but it pays at least what accepting the dearest offer that fits, again and again, would. It's kept under a second for up to four stops, 66 spaces and 200 offers. More offers are allowed, and take longer.
 
 SPEC.md is the brief, and NOTES.md has the rules.
 
@@ -23,22 +25,23 @@ The proofs trust Stet's store and sign-in, and say nothing of a call that panics
 | In a user's words | Where |
 |-|-|
 | **What rides together** | |
-| A set of loads is let on just when they share a whole degree with each other and the trailer, fit its spaces, and don't mix odor givers with absorbers, where goods marked Both count as each toward everything else. The range that's worked out has exactly the degrees that suit them all. | share/reefer.stet |
+| A set of loads is let on just when they share a whole degree with each other and the trailer, fit its spaces on every leg, and all goods that absorb odors get off by the place where any others that give them off get on. Goods marked Both count as each toward everything else, and the carrier's own freight rides the whole way. The range that's worked out has exactly the degrees that suit them all. | share/reefer.stet |
 | Accepting a load or taking one off leaves loads that can ride together, and an edited trailer only passes its check if they still can. | src/state.stet, src/trips.stet |
-| A trip's loads are exactly its accepted offers. So every degree of its range is safe for each of those, and none that absorbs odors rides with other goods that give them off. That covers Both, and the carrier's own freight. | src/rules.stet |
+| The spaces left on a leg are the trailer's, less the pallets that ride that leg, and are never below zero. | src/state.stet, src/trips.stet |
+| A trip's loads are exactly its accepted offers. So every degree of its range is safe for each of those, and none that absorbs odors rides with or after other goods that give them off. That covers Both, and the carrier's own freight. | src/rules.stet |
 | **What every mutation keeps, even one that's added later** | |
 | Every offer has goods and a price, which are its own shipper's. | src/rules.stet |
 | Only a dispatcher posts, edits or cancels a trip, or decides on an offer. Only its shipper sets an offer's terms or withdraws it, and a dispatcher never makes an offer or sets its terms. | src/rules.stet |
-| Only a waiting offer is accepted, and its terms don't change while it's on board. A trip's route doesn't change once it has had an offer. No trip or offer changes once the trip has left or been canceled. | src/rules.stet |
+| Only a waiting offer is accepted, and its terms don't change while it's on board. A load gets on and off at its trip's own places. A trip's route, with its stops, doesn't change once it has had an offer. No trip or offer changes once the trip has left its origin or been canceled. | src/rules.stet, share/plans.stet |
 | No load goes on board while its shipper is disabled. | src/rules.stet, src/decisions.stet |
 | An offer is only accepted, declined, taken off or withdrawn if it's saved just as the caller says that they saw it. Today's mutations are proved to check that, and to change no other offer. The compiler refuses a new one that changes an offer by itself, or makes up what was seen with `Seen.of`. | src/decisions.stet, src/offers.stet, src/main.stet |
 | **What today's mutations do** | |
-| A new offer is saved with the terms that were sent. An offer is only made, changed or offered again for the route and the time that its shipper says that they saw, and from the status that they saw. | src/decisions.stet, src/offers.stet |
+| A new offer is saved with the terms that were sent. An offer is only made, changed or offered again for the route and the times that its shipper says that they saw, and from the status that they saw. | src/decisions.stet, src/offers.stet |
 | A dispatcher who accepts one waiting load, as it's saved, isn't refused if it fits, its trip is open and its shipper isn't disabled. | src/decisions.stet |
 | **Who sees what** | |
 | A trip's screen is sent all of its offers for a dispatcher, and just their own for a shipper, each with its saved terms and status. | src/trips.stet, src/offers.stet, src/access.stet |
 | Of those offers, it's told just which have a disabled shipper. A shipper's answer is the same whoever else is disabled. | src/offers.stet, src/secrecy.stet |
-| What a shipper is sent depends on other shippers' offers only through each trip's range and spaces left. So it has nothing of their goods, prices, notes, names, addresses, odors or statuses, or of how many there are. That covers the board, a trip's screen, the two history lists, and the reply or refusal to making, changing, withdrawing, accepting, declining or taking off an offer. | src/secrecy.stet |
+| What a shipper is sent depends on other shippers' offers only through each trip's range and each leg's spaces left. So it has nothing of their goods, prices, notes, names, addresses, odors or statuses, or of how many there are. That covers the board, a trip's screen, the two history lists, and the reply or refusal to making, changing, withdrawing, accepting, declining or taking off an offer. | src/secrecy.stet |
 | The same goes for what a mail says about a shipper's offer. Its writing can't read anyone's goods, price or note. | src/secrecy.stet, src/notices.stet |
 | **What a dispatcher is told** | |
 | On an open trip, a waiting offer is listed as fitting just when its shipper isn't disabled and it can ride with what's on board. Beside it are just the other offers in that list that can't ride along with it. A disabled shipper's is listed as on hold. | site/src/weighing.stet, share/reefer.stet |
@@ -58,28 +61,29 @@ Where they stop:
 
 ## What's only tested
 - That dispatchers who accept at once get one winner, even through a crash or a bad disk, and that so does an accept against a changed offer or trailer, or against disabling its shipper. It rests on the store's saving one change at a time.
-- That any other call which should work does, including accepting several loads in one press, and that an edit saves what was typed. src/model.tests compares random steps with a plain model.
+- That each stop has a place of its own and a later time, which leg or odor a refusal names, and the spaces that an offer or a mix is said to leave on each leg.
+- That any other call which should work does, including accepting several loads in one press, and that an edit saves what was typed. src/model.tests compares random steps with a plain model, on trips with up to four stops.
 - That a trip's edit or cancellation, or a change to an offer's terms, is refused from an out-of-date screen, and that the page passes on what was seen. src/old_screens.tests tries offering, deciding and canceling against what can happen meanwhile.
 - That a lost reply or a restart saves nothing twice.
 - That a visitor sees nothing, and that no other route, and no new id, gives away another shipper's offer. src/access.tests plays each scene in two worlds.
 - That nothing else tells a shipper whether another is disabled, that disabling changes no offer's status, and where the "Shipper disabled" mark is drawn. An open screen shows it within about two seconds.
 - That the compiler does refuse a mutation that goes by an id alone. test/unseen_changes.sh plants six.
-- That no other mix pays more, which is compared with trying every subset.
+- That no other mix pays more, which is compared with trying every subset, and that a "Suggested mix" pays at least what taking the dearest would. Its speed was only measured by hand: in Chromium, a screen with four stops, 66 spaces and 200 offers showed its mix in about a quarter of a second.
 - The limit of 20 offers, and the year's notice.
-- That the board, a shipper's list of loads and a mail give the right range.
+- That the board, a shipper's list of loads and a mail give the right range, places and times.
 - Who is mailed and when, that a late mail is still true, the accounts, and everything that the page draws and sends. src/model.tests reads back a dispatcher's lists on random trips.
 
 ## Reading the code
-Start with share/reefer.stet, which says what can ride together. src/state.stet has the saved data, src/rules.stet its rules, and src/access.stet who may see what. The page starts in site/src/app.stet, and site/src/weighing.stet works out what it tells a dispatcher.
+Start with share/reefer.stet, which says what can ride together. share/plans.stet has a trip's places and times, src/state.stet the saved data, src/rules.stet its rules, and src/access.stet who may see what. The page starts in site/src/app.stet, and site/src/weighing.stet works out what it tells a dispatcher.
 
 The page uses Stet's look, data tables, dialogs, menus, toasts and icons. It leaves two parts that might have fit:
 - widgets/range_slider, since a safe range is copied from a product sheet, and a slider makes it easy to be a degree off.
-- extra/data_table for a trip's loads, since they're a chart, with one band that runs unbroken through the rows of several lists.
+- extra/data_table for a trip's loads, since they're a chart, with one band that runs unbroken through the rows of several lists. Nor is it used for the legs, which are a route with one order, and have lists at each place.
 
 ## Putting it online
 Stet's pages are experimental.
 
-Once an odor has been saved as Both, a release from before that choice can't read the data, so going back to one takes a backup.
+Once an odor has been saved as Both, or a trip with stops, a release from before that choice can't read the data, so going back to one takes a backup.
 
 For a hosting service, run `stet release --verify --target x86_64-linux-gnu` and then `stet deploy docker`, which adds a Dockerfile and out/backup. Ship everything in out/, and give it these settings. `stet doc DEPLOY BACKUPS` has the rest.
 - HOST=0.0.0.0 serves other machines, and PORT is 8080 by default. HOSTS lists the names that people call it by, separated by commas, such as notes.example.com or a router's nas.lan or nas.fritz.box. The server refuses any other, apart from an address or a local name such as localhost.
