@@ -227,11 +227,18 @@ pub fn Room.after_all(self, loads: [Load]) -> Room? {
   for done, load in loads {
     invariant if @is_within_spaces() { @leaves(room, loads[..done]) }
 
+    proof stays_takeable(self, loads, done + 1)
     room = try room.after(load)
   }
 
   prove if @is_within_spaces() { @suits_with(room.range.low, loads) }
   room
+}
+
+// If all the loads can be taken, so can the first few.
+proof fn stays_takeable(room: Room, loads: [Load], count: Int) {
+  require 0 <= count <= loads.size
+  claim if room.can_take(loads) { room.can_take(loads[..count]) }
 }
 
 pub fn Room.is_within_spaces(self) -> Bool {

@@ -167,7 +167,10 @@ fn Trip.loads_with(self, id: Str, load: Load) -> Map<Text, Load> {
   aboard[id] = load
 
   // The higher of the two lowest temperatures is a degree that they all still share.
-  prove reefer.suits_all(max(@room().range.low, load.range.low), @plan.trailer, aboard.values())
+  spec degree = max(@room().range.low, load.range.low)
+  prove degree <= @room().range.high and degree <= load.range.high
+  prove reefer.suits_all(degree, @plan.trailer, @aboard.values())
+  prove reefer.suits_all(degree, @plan.trailer, aboard.values())
   aboard
 }
 
