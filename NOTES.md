@@ -1,7 +1,7 @@
 # Notes
 
 ## Open questions
-- Should a shipper who gets on at a stop be mailed when the origin gets a new time? It moves their last chance to withdraw. The ticket mails only those who get on or off at that place, so today they aren't.
+- Should "Find room for a load" tell a shipper that other shippers' odors rule a trip out? The ticket leaves out trips that don't suit the load's odors, but trying each odor would then tell a shipper what the others' loads do, against rules 5 and 6. So those rules stand, and a shipper can be shown a trip that a dispatcher's search leaves out.
 
 ## Rules that must always hold
 What rides together:
@@ -28,6 +28,11 @@ Who does what:
 15. An offer is only declined, taken off or withdrawn as the caller saw it.
 16. A load gets on at one of its trip's places, and off at a later one.
 
+Looking for room:
+
+17. A trip that could accept the load now is never left out.
+18. Looking changes no trip or offer, and mails nobody.
+
 ## Other rules
 - Temperatures are whole degrees Celsius from −30 to 30, and prices are in dollars, for the whole load.
 - Every signed-in shipper sees a trip's range and spaces left, whether or not they have a load on it. Someone who watches those learns each accepted load's pallets and legs, and as much of its range as narrows the trip's.
@@ -43,7 +48,7 @@ Who does what:
 - A load that's taken off goes back to waiting. One that's declined can't be accepted until its shipper offers it again.
 - A dispatcher declines by picking one of three reasons, and can't write one, since that might name another shipper's goods.
 - Shippers aren't told whether other shippers' loads give off or absorb odors, so an offer can clash without their being warned.
-- A shipper is mailed when their load is accepted, declined or taken off, and when its trip is canceled. A new time at a place is mailed only for the waiting or accepted loads that get on or off there, once for each load. The mail has the load's own two places, with their times where they have them, in UTC, and no goods or price. One that's held up says how things stand when it's sent.
+- A shipper is mailed when their load is accepted, declined or taken off, and when its trip is canceled. A new time at the origin is mailed for every waiting or accepted load, and one at a stop only for those that get on or off there. One edit sends one mail for each load. The mail has the load's own two places, with their times where they have them, in UTC, and no goods or price. If the origin's time has moved and the load gets on at a stop, it also gives that time as the last chance to withdraw. One that's held up says how things stand when it's sent, so it gives no last chance for a load that can no longer be withdrawn.
 - Unseen marks that turn text around are left out of the goods and the names that dispatchers are shown.
 - Dispatchers see a shipper's name and email address beside each offer, and in the suggested mix.
 - Disabling or enabling a shipper changes no offer's status. While they're disabled:
@@ -63,3 +68,9 @@ Who does what:
   - Where legs differ, a list of trips gives the fewest and the most spaces left, and sorts by the fewest. Its search finds stops, among past trips too.
   - My loads gives a load's own two places and their times. Every accepted load counts as shipped once the trip has left its origin.
 - The mix is titled "Best-paying mix", and pays the most, on a trip without stops or where up to 15 offers fit. Otherwise it's always titled "Suggested mix". It then pays at least what accepting the dearest offer that fits, again and again, would, taking the oldest on a tie.
+- "Find room for a load":
+  - It lists the open trips that go that way, have the spaces on each of the load's legs, share a degree with it and suit its odors. Waiting offers take no room.
+  - A dispatcher's search counts every odor on board. A shipper's counts only the carrier's own freight and their own accepted loads, and the board says so.
+  - From and To each match any place whose name contains what's typed, ignoring capitals and spaces around it, but not accents. One pair is enough, if From comes before To and the load fits between them. A blank From is the origin, and a blank To the destination.
+  - The pallets, the range and the odors are all needed, as in an offer. A form that's refused or canceled leaves the list as it was.
+  - The load is remembered while its user opens trips and comes back, until "Clear", a reload or signing out. "Clear" also empties the search by place, so that every trip is back.
