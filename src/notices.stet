@@ -15,7 +15,8 @@ import ./mail_settings { Mailer }
 import ./state { database, Offer, State, Trip }
 import ./trips
 
-pub type Cause = decided | canceled | rescheduled
+// `origin_moved` is a new time at the origin, whether or not the stops have new ones too.
+pub type Cause = decided | canceled | rescheduled | origin_moved
 Cause is Json
 
 // Mails may go out late or out of order, so each is written as it's sent, from the offer and its
@@ -90,10 +91,17 @@ pub fn write(db: State, now: Moment, site_url: Href, offer_id: Str, cause: Cause
   Stretch { gets_on, gets_off } = offer.load.stretch
   load: Text = "{offer.load.pallets.with_noun("pallet", "pallets")} from {trip.plan.name_of(gets_on)} to {trip.plan.name_of(gets_off)}"
   new_time = if gets_off == reefer.destination { "New departure time" } else { "New time" }
+  has_new_time = cause is :rescheduled | :origin_moved and may_still_go
+  last_chance: Text = if cause is :origin_moved and may_still_go and gets_on != reefer.origin {
+    " The trip now leaves {trip.plan.origin} on {utc_time(trip.plan.departs)}, which is your last chance to withdraw."
+  } else {
+    ""
+  }
+
   Letter {
     shipper_id: offer.shipper_id,
-    subject: "{if cause is :rescheduled and may_still_go { new_time } else { headline }}: {load}",
-    text: "Your offer of {load}, {times_of(offer.load.stretch, trip.plan)}:\n\n{news}\n\n{link}\n",
+    subject: "{if has_new_time { new_time } else { headline }}: {load}",
+    text: "Your offer of {load}, {times_of(offer.load.stretch, trip.plan)}:\n\n{news}{last_chance}\n\n{link}\n",
   }
 }
 

@@ -122,10 +122,10 @@ test "a mail gives a load's own places, and a new time goes to those who get on 
   })
 }
 
-test "a waiting load gets one mail for new times, and none for a place that it only passes"
+test "a waiting load gets one mail for new times, and none for a stop that it only passes"
     with scenarios {
   (at_fresno, at_reno, at_salt_lake, mail_counts) = each(
-    (1h, 0h, 0h, [1, 1, 0]),
+    (1h, 0h, 0h, [1, 1, 1]),
     (0h, 1h, 0h, [1, 0, 0]),
     (0h, 0h, 1h, [0, 0, 1]),
     (1h, 1h, 1h, [1, 1, 1]),
@@ -144,6 +144,66 @@ test "a waiting load gets one mail for new times, and none for a place that it o
     later.stops[1].departs += at_salt_lake
     _ = dana.send(Server.trips.update(trip, Edit.of(plan_with_stops(), later)))
     expect ["ann", "bo", "cy"].map(name => subjects(since, name).size) == mail_counts
+  })
+}
+
+fn last_news(since: Checkpoint, name: Str) -> Text {
+  Text(last_as_reply(since.outgoing_calls("MAIL {name}@example.com")).body.lines()[2])
+}
+
+fn leaving_fresno(departs: Str) -> Plan { Plan { ..plan_with_stops(), departs: at(departs) } }
+
+test "the origin's new time is mailed as the last chance to withdraw a load that gets on at a stop"
+    with scenarios {
+  play(() => {
+    (dana, ann, bo) = (dispatcher(), joined("ann"), joined("bo"))
+    (trip, since) = (post(dana, plan_with_stops()), checkpoint())
+    accept(dana, [offer(ann, trip, riding(fresno, reno, terms("Milk", pallets: 7, low: 1)))])
+    _ = offer(bo, trip, riding(salt_lake, denver, terms("Cheese")))
+    expect subjects(since, "ann").size == 1
+
+    (earlier, moved) = (leaving_fresno("2027-03-03T05:00:00Z"), checkpoint())
+    _ = dana.send(Server.trips.update(trip, Edit.of(plan_with_stops(), earlier)))
+    expect subjects(moved, "ann") == ["New time: 7 pallets from Fresno to Reno"]
+    expect last_news(moved, "ann")
+      == "It's accepted. For now, the trailer will be kept at 1 to 4 °C."
+    expect subjects(moved, "bo") == ["New departure time: 2 pallets from Salt Lake City to Denver"]
+    expect last_opening(moved, "bo")
+      == "Your offer of 2 pallets from Salt Lake City to Denver, leaving 2027-03-04 at 02:00 UTC:"
+    expect last_news(moved, "bo")
+      == "It isn't on board, and is waiting for a decision. The trip now leaves Fresno on 2027-03-03 at 05:00 UTC, which is your last chance to withdraw."
+
+    var later = copy earlier
+    later.stops[0].departs += 1h
+    _ = dana.send(Server.trips.update(trip, Edit.of(earlier, later)))
+    expect subjects(moved, "ann").size == 2 and subjects(moved, "bo").size == 1
+  })
+}
+
+test "each load gets its own mail, which only gives the last chance if the origin's time moved"
+    with scenarios {
+  at_fresno = each(0h, 1h)
+  play(() => {
+    (dana, ann) = (dispatcher(), joined("ann"))
+    trip = post(dana, plan_with_stops())
+    accept(dana, [offer(ann, trip, riding(reno, salt_lake, terms("Milk")))])
+    _ = offer(ann, trip, riding(reno, denver, terms("Eggs")))
+    dana.send(Server.decisions.decline(Seen.of(offer(ann, trip, terms("Ham"))), :price))
+    wait(5s)
+
+    var later = plan_with_stops()
+    later.departs += at_fresno
+    later.stops[0].departs += 1h
+    since = checkpoint()
+    _ = dana.send(Server.trips.update(trip, Edit.of(plan_with_stops(), later)))
+    expect subjects(since, "ann").sorted() == [
+      "New departure time: 2 pallets from Reno to Denver",
+      "New time: 2 pallets from Reno to Salt Lake City",
+    ]
+
+    for sent in since.outgoing_calls("MAIL ann") {
+      expect sent.contains("last chance") == (at_fresno > 0h)
+    }
   })
 }
 
@@ -204,6 +264,35 @@ fn bring_about(event: Event, dana: TestClient, ann: TestClient, trip: Str) {
     :cancel => cancel(dana, trip)
     :depart => wait(40m)
   }
+}
+
+test "a late mail gives the last chance to withdraw as it is by then, if there still is one"
+    with scenarios {
+  (meanwhile, last_chance) = each(
+    (Event.reschedule, some("09:31")),
+    (:accept, some("09:30")),
+    (:decline, none),
+    (:withdraw, none),
+    (:cancel, none),
+    (:depart, none),
+  )
+  play(() => {
+    (dana, ann) = (dispatcher(), joined("ann"))
+    (trip, since) = (post(dana, plan_with_stops()), checkpoint())
+    _ = offer(ann, trip, riding(reno, denver, terms("Milk")))
+    while_relay_is_down(() => {
+      sooner = leaving_fresno("2027-03-01T09:30:00Z")
+      _ = dana.send(Server.trips.update(trip, Edit.of(plan_with_stops(), sooner)))
+      bring_about(meanwhile, dana, ann, trip)
+    })
+
+    mails = since.outgoing_calls("MAIL ann")
+    expect not mails.is_empty()
+    match last_chance {
+      some(time) => expect mails.any(sent => sent.contains("{time} UTC, which is your last chance"))
+      none => expect not mails.any(sent => sent.contains("last chance"))
+    }
+  })
 }
 
 // What a mail may be headed, and has to say, by the badge on its shipper's screen.

@@ -115,7 +115,10 @@ export mutation update(
 
   db.trips.put(id, trip.with_plan(plan))
   moved = plan.places().filter(place => plan.time_at(place) != trip.plan.time_at(place))
-  if not moved.is_empty() {
+  if moved.has(reefer.origin) {
+    // That's the last chance to withdraw any load, wherever it gets on.
+    notices.tell_trip(db, edit tx, id, :origin_moved, _ => true)
+  } else if not moved.is_empty() {
     notices.tell_trip(
       db,
       edit tx,
