@@ -1,5 +1,5 @@
 // A trip as its dispatcher posts it. Every shipper may see all of it.
-import ./reefer { PlaceNumber, Room, Stretch, Trailer }
+import ./reefer { PlaceNumber, Range, Room, Stretch, Trailer }
 
 // A form shows the message that follows each `where`.
 pub type Place = Text
@@ -66,4 +66,12 @@ pub fn Plan.time_at(self, place: Int) -> Moment? {
 // Returns the spaces that are left on each of its legs.
 pub fn Plan.spaces_in(self, room: Room) -> List<Int> {
   List.filled_by(@leg_count(), leg => room.legs[leg].spaces)
+}
+
+// Returns the room that's left, as far as every shipper may know it. Its only odor is that of the
+// carrier's own freight.
+pub fn Plan.public_room(self, range: Range, spaces_by_leg: [Int]) -> Room {
+  var room = Room { ..@trailer.empty_room(), range }
+  for leg in 0..reefer.max_legs { room.legs[leg].spaces = spaces_by_leg[min(leg, @stops.size)] }
+  room
 }

@@ -66,6 +66,10 @@ pub fn Load.odor_on(self, leg: Int) -> Odor {
   if leg < @stretch.gets_on and @odor is :absorbs | :both { :absorbs } else { :neutral }
 }
 
+pub fn Load.has_odor_clash(self, other: Load) -> Bool {
+  any leg in 0..max_legs { @odor_on(leg).clashes_with(other.odor_on(leg)) }
+}
+
 // The brief's rule, in its own terms. No code calls this, and the claims below hold the code to it.
 pub spec fn can_ride_together(trailer: Trailer, loads: [Load]) -> Bool {
   (any degree in coldest..=warmest { suits_all(degree, trailer, loads) })

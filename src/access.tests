@@ -6,7 +6,7 @@ import ../share/reefer { Odor }
 import ./account { joined, signed_in }
 import ./fixtures {
   accept, denver, dispatcher, fresno, journey, offer, offers_seen_by, plan, plan_with_stops, post,
-  reno, revise, revising, riding, salt_lake, terms,
+  reno, revise, revising, riding, salt_lake, terms, wanted, with_room,
 }
 import ./main { play }
 import ./people { invited }
@@ -23,6 +23,7 @@ test "each route keeps users apart" with scenarios {
     :shared("/_calls/account/join"),
     :shared("/_calls/reset/*"),
     :shared("/_calls/trips/upcoming"),
+    :shared("/_calls/room_search/find"),
     :shared_input("/_calls/trips/one", "id"),
     :shared_input("/_calls/offers/make", "trip_id"),
   ])
@@ -171,9 +172,14 @@ test "a shipper can't tell whether another has made an offer" with scenarios {
   })
 }
 
-// Makes an offer that gives off odors, which may clash with a secret. Then it guesses the terms of
-// `target`, or else of its own offer, in each call that compares them. Last, it changes its own.
+// Looks for room with each odor, and makes an offer that gives off odors, any of which may clash
+// with a secret. Then it guesses the terms of `target`, or else of its own offer, in each call that
+// compares them. Last, it changes its own.
 fn pry(outsider: TestClient, trip: Str, target: Str? = none) {
+  for odor in Odor.all {
+    expect with_room(outsider, wanted("", "", odor: odor)) == [trip]
+  }
+
   guessed = terms("Peas", pallets: 9, low: -25, high: -18)
   own = offer(outsider, trip, terms("Onions", odor: :gives))
   guess = Offer { id: target else own.id, terms: guessed, status: :waiting }

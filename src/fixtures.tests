@@ -6,6 +6,7 @@ import ../share/plans { Place, Plan, Stop, Stops }
 import ../share/reefer { Degrees, Load, Odor, Pallets, PlaceNumber, Range, Stretch, Trailer }
 import ./offers { Journey, Offer, OfferOnTrip, Status, Terms }
 import ./people { invited }
+import ./room_search { Wanted }
 import ./state { Goods, Price }
 import ./trips { Commitment }
 import ./decisions
@@ -157,4 +158,31 @@ pub fn busy_trip(dana: TestClient, ann: TestClient, bo: TestClient) -> Text {
   _ = offer(bo, trip, terms("Tulips", pallets: 2, low: 1, high: 8, price: 410))
   _ = offer(ann, trip, terms("Ice cream", pallets: 2, low: -25, high: -18, price: 890))
   trip
+}
+
+// ## Looking for room
+
+// Posts three trips, which leave in this order, and returns their ids. A has Ann's milk on board.
+pub fn three_trips(dana: TestClient, ann: TestClient) -> (Text, Text, Text) {
+  a = post(dana, plan_with_stops())
+  accept(dana, [offer(ann, a, riding(fresno, reno, terms("Milk", pallets: 7, low: 1)))])
+  b = post(dana, plan(spaces: 6, departs: "2027-03-04T06:00:00Z"))
+  from_reno = plan(spaces: 8, low: 0, high: 10, odor: :gives, departs: "2027-03-05T06:00:00Z")
+  (a, b, post(dana, Plan { ..from_reno, origin: "Reno" }))
+}
+
+pub fn wanted(
+  from: Str,
+  to: Str,
+  pallets: Pallets = 2,
+  low: Degrees = 0,
+  high: Degrees = 4,
+  odor: Odor = :neutral,
+) -> Wanted {
+  Wanted { from, to, pallets, range: Range { low, high }, odor }
+}
+
+// Returns the ids of the trips that are found, in the order that they were posted.
+pub fn with_room(user: TestClient, load: Wanted) -> List<Text> {
+  user.send(Server.room_search.find(load)).into_list().sorted()
 }

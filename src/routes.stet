@@ -9,6 +9,7 @@ import ./notices
 import ./offers
 import ./people
 import ./reset
+import ./room_search
 import ./state { database }
 import ./trips
 
@@ -27,6 +28,7 @@ pub fn add(edit router: backend.Router) {
   offers.add_routes(edit router)
   people.add_routes(edit router)
   reset.add_routes(edit router)
+  room_search.add_routes(edit router)
   trips.add_routes(edit router)
   backend.add_sign_out(edit router, database)
   router.background(() => account_mail.send_codes(database))

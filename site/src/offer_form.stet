@@ -2,7 +2,7 @@
 import calls
 import editing { Draft }
 import widgets/dialog
-import ../../share/reefer { Load, PlaceNumber, Room, Stretch }
+import ../../share/reefer { Load, PlaceNumber, Stretch }
 import ../../share/wording
 import ../../src/offers { Journey, Offer, OfferOnTrip, Terms }
 import ../../src/trips { Plan, TripCard }
@@ -138,7 +138,7 @@ view PlaceChoice(
 // Tells a shipper how a load that isn't on board would fare. It goes only by the odor that the trip
 // was posted with, since they aren't told that of the other loads.
 pub view Prospect(trip: TripCard, load: Load) {
-  room = known_room(trip)
+  room = trip.plan.public_room(trip.range, trip.spaces_by_leg)
 
   if room.after(load) is some(left) {
     <p class="verdict">
@@ -148,13 +148,4 @@ pub view Prospect(trip: TripCard, load: Load) {
     reasons = room.clashes(load).map(clash => wording.clash(clash, room, load, trip.plan))
     <p class="verdict warning">"It can't be accepted as things stand. {reasons.join(" ")}"</p>
   }
-}
-
-fn known_room(trip: TripCard) -> Room {
-  var room = Room { ..trip.plan.trailer.empty_room(), range: trip.range }
-  for leg in 0..reefer.max_legs {
-    room.legs[leg].spaces = trip.spaces_by_leg[min(leg, trip.plan.stops.size)]
-  }
-
-  room
 }
