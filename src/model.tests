@@ -9,11 +9,12 @@ import ./account { joined, signed_in }
 import ./decisions
 import ./fixtures {
   accept, disable, dispatcher, enable, four_stops, offer, offers_seen_by, plan, plan_via, post,
-  revise, statuses, terms,
+  revise, statuses, terms, with_room,
 }
 import ./main { play }
 import ./offers { Offer, Status, Terms }
 import ./people { invited }
+import ./room_search { Wanted }
 import ./state { Goods, Price }
 import ./trips { Plan }
 
@@ -210,6 +211,75 @@ test "the server allows just what the model does, and shows what it has left" wi
       expect card.spaces_left == model.spaces_left().min()
       expect card.range.low == model.shared_degrees().min()
       expect card.range.high == model.shared_degrees().max()
+    }
+  })
+}
+
+// ## Looking for room
+
+// What Ann may know, which is everything but the odors of Bo's loads.
+fn Model.without_bos_odors(self) -> Model {
+  var known = copy self
+  for index in @indexes() {
+    if is_bos(index) { known.offers[index].0.odor = :neutral }
+  }
+
+  known
+}
+
+// This puts the load on board between each pair of places that matches.
+fn Model.has_room_for(self, wanted: Wanted) -> Bool {
+  names = ["fresno", "reno", "elko", "provo", "moab"][..@stop_count + 1].map(name => Text(name))
+    + [Text("denver")]
+  (from, to) = (wanted.from.trim().lower_ascii(), wanted.to.trim().lower_ascii())
+  last = names.size - 1
+  for on in 0..last {
+    for off in on + 1..=last {
+      if not (if from == "" { on == 0 } else { names[on].contains(from) }) { continue }
+      if not (if to == "" { off == last } else { names[off].contains(to) }) { continue }
+
+      gets_off = if off == last { reefer.destination } else { PlaceNumber(off) }
+      stretch = Stretch { gets_on: PlaceNumber(on), gets_off }
+      load = Load { pallets: wanted.pallets, range: wanted.range, odor: wanted.odor, stretch }
+      if (Model { ..self, offers: @offers + [(load, Status.accepted)] }).is_safe() { return true }
+    }
+  }
+
+  false
+}
+
+fn random_wanted(edit rng: random.Rng, stop_count: Int) -> Wanted {
+  Load { pallets, range, odor, .. } = random_load(edit rng, stop_count)
+  from = ["", " ", "o", "NO", "Reno ", "el", "v"][rng.below(7)]
+  to = ["", " ", "o", "EN", " Reno", "el", "v"][rng.below(7)]
+  Wanted { from, to, pallets, range, odor }
+}
+
+test "a trip is found just when the model has room, going by the odors that its user may know"
+    with scenarios {
+  set_time_limit(4m)
+  seed = each(10..24)
+  play(() => {
+    var cast = People()
+    (dana, ann) = (copy cast.dana, copy cast.ann)
+    posted = plan_for(seed, 8)
+    (trip, stop_count) = (post(dana, posted), posted.stops.size)
+    var rng = random.new(u64(seed)), model = Model { trailer: posted.trailer, stop_count }
+    for index in 0..5 {
+      load = random_load(edit rng, stop_count)
+      _ = offer(cast.shipper_of(index), trip, Terms { ..terms("Milk"), load })
+      model.offers.push((load, :waiting))
+    }
+
+    for _ in 0..30 {
+      (step, index) = (random_step(edit rng, stop_count), rng.below(5))
+      model = model.after(step, index) else continue
+      cast.send_step(trip, step, index)
+      for _ in 0..4 {
+        wanted = random_wanted(edit rng, stop_count)
+        expect with_room(dana, wanted).has(trip) == model.has_room_for(wanted)
+        expect with_room(ann, wanted).has(trip) == model.without_bos_odors().has_room_for(wanted)
+      }
     }
   })
 }
