@@ -33,6 +33,12 @@ fieldset .fields { grid-template-columns: 1fr 1fr }
 .presets { --gap: 0.375rem }
 .choices { gap: 0.25rem 1.25rem }
 
+/* What the board is narrowed to */
+.room-summary { display: flex; align-items: start; gap: 0.75rem; padding: 0.875rem 1rem; border-radius: var(--radius); background: color-mix(in srgb, var(--primary) 10%, var(--card)) }
+.room-summary > div { flex: 1; min-width: 0; overflow-wrap: anywhere }
+.room-summary > button { border: 1px solid var(--input); background: var(--card) }
+.room-summary :is(h2, p) { margin: 0 0 0.25rem }
+
 /* Gauges. A range's color goes from deep blue, through teal, to green as it gets warmer. */
 .frozen { --climate: light-dark(#4257c9, #8c9cf5) }
 .chilled { --climate: light-dark(#0b86b8, #4fc0ea) }
