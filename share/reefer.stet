@@ -67,6 +67,8 @@ pub fn Load.odor_on(self, leg: Int) -> Odor {
 }
 
 pub fn Load.has_odor_clash(self, other: Load) -> Bool {
+  claim result == (taints(self, other) or taints(other, self))
+
   any leg in 0..max_legs { @odor_on(leg).clashes_with(other.odor_on(leg)) }
 }
 

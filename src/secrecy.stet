@@ -13,6 +13,7 @@ import ./history
 import ./notices { Cause }
 import ./offers { Journey, OfferOnTrip, Terms }
 import ./roles { Role }
+import ./room_search { Wanted }
 import ./state { Deal, Offer, State, Trip, UserName }
 import ./trips
 
@@ -109,6 +110,22 @@ pub fn board_keeps_secret(a: State, b: State, user: User, now: Now) -> ProofOnly
     (every card in first { second.has(card) })
       and if identical(a.trips, b.trips) { identical(first, second) }
   )
+}
+
+// So no search, with whatever odor, tells a shipper anything of another's odors.
+pub fn search_keeps_secret(
+  a: State,
+  b: State,
+  user: User,
+  now: Now,
+  wanted: Wanted,
+) -> ProofOnly<Bool> fails nothing {
+  proved require is_outsider(user, a, b)
+  claim result
+
+  first = room_search.find(user, a, now, wanted) catch _ { return proof_only(false) }
+  second = room_search.find(user, b, now, wanted) catch _ { return proof_only(false) }
+  proof_only(every id: Text { first.has(id) == second.has(id) })
 }
 
 pub fn history_keeps_secret(
