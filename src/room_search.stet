@@ -48,7 +48,6 @@ export query find(user: User, db: State, now: Now, wanted: Wanted) -> Set<Text> 
           and should_list(db, user, seen, saved, wanted))
     }
 
-    prove identical(db.trips.row(id), some(trip))
     if has_room(db, user, id, trip, wanted, from, to) { _ = found.add(id) }
   }
 
@@ -68,7 +67,6 @@ fn stretches_between(plan: Plan, from: Str, to: Str) -> List<Stretch> {
 
   starts = places_named(plan, from, if_blank: reefer.origin)
   ends = places_named(plan, to, if_blank: reefer.destination)
-  prove plan.places()[0] == reefer.origin and plan.places()[plan.leg_count()] == reefer.destination
   pairs(starts, ends)
 }
 
@@ -92,7 +90,8 @@ fn places_named(plan: Plan, key: Str, if_blank: PlaceNumber) -> List<PlaceNumber
   plan.places().filter(place => unicode.name_key(plan.name_of(place)).contains(key))
 }
 
-// Whether the load fits between any two places that match, as far as `user` may know.
+// Whether the load fits between any two places that match, as far as `user` may know. `from` and
+// `to` are passed in so that they're only worked out once.
 fn has_room(
   db: State,
   user: User,
@@ -105,12 +104,7 @@ fn has_room(
   proved require from == unicode.name_key(wanted.from) and to == unicode.name_key(wanted.to)
   claim result == should_list(db, user, id, trip, wanted)
 
-  stretches = stretches_between(trip.plan, from, to)
-  prove every stretch in stretches {
-    stretches.has(stretch) and goes_that_way(trip.plan, stretch, wanted)
-  }
-
-  fits_on_any(db, user, id, trip, wanted, stretches)
+  fits_on_any(db, user, id, trip, wanted, stretches_between(trip.plan, from, to))
 }
 
 fn fits_on_any(
@@ -202,6 +196,8 @@ spec fn suits_own_loads(db: State, shipper_id: Str, trip_id: Str, load: Load) ->
   }
 }
 
+// ## Lemmas
+
 proof fn lists_what_fits(db: State, user: User, id: Text, wanted: Wanted) {
   claim if db.is_valid() and db.trips.row(id) is some(trip) and could_accept(trip, wanted) {
     should_list(db, user, id, trip, wanted)
@@ -227,7 +223,6 @@ proof fn seems_to_fit(db: State, user: User, id: Text, trip: Trip, load: Load) {
   aboard = trip.aboard.values()
   reefer.after_is_exact(trip.room(), trip.plan.trailer, aboard, load)
   reefer.odors_by_leg_are_exact(trip.plan.trailer.odor, aboard + [load])
-  prove (aboard + [load])[aboard.size] == load
   prove every i in 0..aboard.size {
     (aboard + [load])[i] == aboard[i]
       and not (reefer.taints(aboard[i], load) or reefer.taints(load, aboard[i]))
