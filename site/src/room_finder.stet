@@ -24,8 +24,8 @@ pub view FindRoomDialog(current: Wanted?, on.find: Wanted, on.close) {
     >
       <h2>"Find room for a load"</h2>
       <div class="fields">
-        <Field label="From" placeholder="Where the trip starts" value={edit @draft.from} autofocus/>
-        <Field label="To" placeholder="Where the trip ends" value={edit @draft.to}/>
+        <Field label="From" placeholder="Blank for the origin" value={edit @draft.from} autofocus/>
+        <Field label="To" placeholder="Blank for the destination" value={edit @draft.to}/>
         <Field label="Pallets" type="number" value={edit @draft.pallets} required/>
       </div>
       <RangeFields legend="Safe temperature range" range={edit @draft.range}/>
