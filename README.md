@@ -8,7 +8,7 @@ A refrigerated carrier's spare space board. It accepts part loads only while one
 
 The mix pays the most on a trip without stops, and on any trip where up to 15 offers fit. Beyond that it may fall short, and is titled "Suggested mix", but it pays at least what accepting the dearest offer that fits, again and again, would. It's kept under a second for up to four stops, 66 spaces and 200 offers. More offers are allowed, and take longer.
 
-SPEC.md is the brief, and NOTES.md has the rules.
+SPEC.md is the brief, NOTES.md has the rules, and REVIEWS.md has what reviews have found.
 
 ## Starting it
 It's written in Stet, and its tests and `stet run --watch` need Node 22.15 or later.
@@ -26,39 +26,43 @@ The proofs trust Stet's store and sign-in, and say nothing of a call that panics
 | In a user's words | Where |
 |-|-|
 | **What rides together** | |
-| A set of loads is let on just when they share a whole degree with each other and the trailer, fit its spaces on every leg, and all goods that absorb odors get off by the place where any others that give them off get on. Goods marked Both count as each toward everything else, and the carrier's own freight rides the whole way. The range that's worked out has exactly the degrees that suit them all. | share/reefer.stet |
+| Loads can ride together exactly when three things hold. They share a whole degree with each other and the trailer. They fit its spaces on every leg. And goods that absorb odors get off before, or at, the place where any that give them off get on. Goods marked Both count as each toward all others, and the carrier's own freight rides the whole way. | share/reefer.stet |
+| A trip's range has exactly the degrees that suit the trailer and every load on board. | share/reefer.stet |
 | Accepting a load or taking one off leaves loads that can ride together, and an edited trailer only passes its check if they still can. | src/state.stet, src/trips.stet |
 | The spaces left on a leg are the trailer's, less the pallets that ride that leg, and are never below zero. | src/state.stet, src/trips.stet |
 | A trip's loads are exactly its accepted offers. So every degree of its range is safe for each of those, and none that absorbs odors rides with or after other goods that give them off. That covers Both, and the carrier's own freight. | src/rules.stet |
-| **What every mutation keeps, even one that's added later** | |
+| **What holds for every change to the data, even one that's added later** | |
 | Every offer has goods and a price, which are its own shipper's. | src/rules.stet |
 | Only a dispatcher posts, edits or cancels a trip, or decides on an offer. Only its shipper sets an offer's terms or withdraws it, and a dispatcher never makes an offer or sets its terms. | src/rules.stet |
 | Only a waiting offer is accepted, and its terms don't change while it's on board. A load gets on and off at its trip's own places. A trip's route, with its stops, doesn't change once it has had an offer. No trip or offer changes once the trip has left its origin or been canceled. | src/rules.stet, share/plans.stet |
 | No load goes on board while its shipper is disabled. | src/rules.stet, src/decisions.stet |
-| An offer is only accepted, declined, taken off or withdrawn if it's saved just as the caller says that they saw it. Today's mutations are proved to check that, and to change no other offer. The compiler refuses a new one that changes an offer by itself, or makes up what was seen with `Seen.of`. | src/decisions.stet, src/offers.stet, src/main.stet |
-| **What today's mutations do** | |
-| A new offer is saved with the terms that were sent. An offer is only made, changed or offered again for the route and the times that its shipper says that they saw, and from the status that they saw. | src/decisions.stet, src/offers.stet |
+| An offer is only accepted, declined, taken off or withdrawn if it's still just as the caller's page had it, and no other offer changes. That's proved of today's code, and the compiler refuses new code that changes an offer by another way. | src/decisions.stet, src/offers.stet, src/main.stet |
+| **Offering and accepting** | |
+| A new offer is saved with the terms that were sent. An offer is only made, changed or offered again if the trip's route and times, and the offer's status, are still as its shipper's page had them. | src/decisions.stet, src/offers.stet |
 | A dispatcher who accepts one waiting load, as it's saved, isn't refused if it fits, its trip is open and its shipper isn't disabled. | src/decisions.stet |
 | **Who sees what** | |
 | A trip's screen is sent all of its offers for a dispatcher, and just their own for a shipper, each with its saved terms and status. | src/trips.stet, src/offers.stet, src/access.stet |
-| Of those offers, it's told just which have a disabled shipper. A shipper's answer is the same whoever else is disabled. | src/offers.stet, src/secrecy.stet |
-| What a shipper is sent depends on other shippers' offers only through each trip's range and each leg's spaces left. So it has nothing of their goods, prices, notes, names, addresses, odors or statuses, or of how many there are. That covers the board, a trip's screen, the two history lists, and the reply or refusal to making, changing, withdrawing, accepting, declining or taking off an offer. | src/secrecy.stet |
-| The same goes for what a mail says about a shipper's offer. Its writing can't read anyone's goods, price or note. | src/secrecy.stet, src/notices.stet |
-| The trips that a shipper's search for room finds are the same whatever the odors of other shippers' loads, or anything else of theirs but each trip's range and each leg's spaces left. | src/secrecy.stet |
+| That screen is told exactly which of those offers have a disabled shipper. It tells a shipper nothing of who else is disabled. | src/offers.stet, src/secrecy.stet |
+| All that a shipper is sent of other shippers' offers is each trip's range and each leg's spaces left. They're never sent the others' goods, prices, notes, names, addresses or odors, or anything of an offer that isn't on board. That covers the board, a trip's screen, My loads, Past trips, and the reply or refusal to making, changing, withdrawing, accepting, declining or taking off an offer. | src/secrecy.stet |
+| The same goes for a mail about a shipper's offer, which doesn't even have their own goods, price or note. | src/secrecy.stet, src/notices.stet |
+| The same goes for a shipper's search for room, so trying each odor tells them nothing of the others' odors. | src/secrecy.stet |
 | **Finding room** | |
 | Whoever looks, the server never leaves out an open trip on which the load could ride with what's on board, between two places that match From and To. | src/room_search.stet |
-| A dispatcher gets just those trips. A shipper gets just the open trips on which, between two such places, the load has the spaces, shares a degree, and suits the odors of the carrier's freight and of their own accepted loads. | src/room_search.stet |
+| A dispatcher gets only those trips. A shipper also gets those that nothing but another shipper's odors rules out, and no more. | src/room_search.stet |
 | **What a dispatcher is told** | |
-| On an open trip, a waiting offer is listed as fitting just when its shipper isn't disabled and it can ride with what's on board. Beside it are just the other offers in that list that can't ride along with it. A disabled shipper's is listed as on hold. | site/src/weighing.stet, share/reefer.stet |
-| The suggested mix is taken from the offers that are listed as fitting. It can ride with what's on board, has no offer twice, and pays what it says. | site/src/weighing.stet, site/src/best_mix.stet |
+| On an open trip, a waiting offer is listed as fitting exactly when its shipper isn't disabled and it can ride with what's on board. Beside it are all the offers in that list that it would shut out, and no others. A disabled shipper's offer is listed as on hold. | site/src/weighing.stet, share/reefer.stet |
+| The suggested mix is taken from the offers that are listed as fitting. It can ride with what's on board, has no offer twice, and its total is their prices added up. That it pays the most is only tested. | site/src/weighing.stet, site/src/best_mix.stet |
 
-Where they stop:
-- The secrecy proofs name each export, so a new one has none until it's added. Each is about one call. They don't cover timing, such as when a screen refreshes, what a dispatcher writes in a trip's note, or what a shipper can work out from a decision.
-- If the loads on board differ, the board is proved to have the same trips with the same figures, but not in the same order among those that leave at the same moment.
-- Apart from the query for disabled shippers, they take the accounts to be the same in both states. The compiler checks that the staff's list of people is the only export that lists those.
-- Only the module src/state.stet can change an offer's status or a trip's loads, and src/main.stet lists who may call each of its methods that do. A new method there needs a line of its own in that list.
-- The search's proofs end at the ids that the server sends. They trust Stet's `unicode.name_key` to ignore capitals and spaces, and share with the code the function that gives a place's name.
-- The page's proofs end at the lists. They take it that the views pass on the server's reply, and draw the answers.
+Where the proofs stop:
+- **The range and the spaces left do give something away.** A shipper who watches them change learns each accepted load's pallets and places, and as much of its safe range as narrows the trip's.
+- **The other secrets are proved one reply at a time.** That doesn't cover when a screen refreshes, the order of trips that leave at the same moment, what a dispatcher writes in a trip's note, or what a shipper can work out from a decision.
+- **The server knows what a page had, and not what its user had read.** Stopping a press when an offer has only just changed is the page's job, which is only tested. REVIEWS.md has a case that it misses.
+- **A place matches From or To if its name contains what's typed.** Accents, apostrophes and spaces inside the name have to be the same, or the trip is left out. Ignoring capitals and the spaces around a name is only tested, and so is looking up a place's name.
+- **Nothing is proved about what the page draws.** The proofs end at the trips that a search finds and the lists that are worked out for a dispatcher.
+
+If you change the code:
+- A new export has no proof of secrecy until you add one to src/secrecy.stet. Those proofs leave out other people's accounts, apart from who is disabled. The compiler checks that only the staff's list of people lists the accounts.
+- Only src/state.stet can change an offer's status or a trip's loads, and src/main.stet lists who may call each method that does. A new one needs a line in that list.
 
 ## What's checked at run time
 - A trip's type tests that its loads can ride together whenever one is built.
