@@ -26,6 +26,6 @@ Each of these was seen, and is either in the notes or not ruled out by them.
 - 1,200 searches and 160 accepts on 40 random trips, against a model of my own. The list's keeping up, on its second page too, and as a trip leaves.
 - 30 races between two dispatchers over space, odor and temperature. A repeated offer, a double click on Accept, and a row that slides under the pointer.
 - A visitor's and another shipper's calls, a dispatcher's inviting an admin again, and two shippers on one device.
-- The ticket's mail, a relay that defers one recipient, and `kill -9` with mail queued while the relay was down.
+- The ticket's mail, and `kill -9` with mail queued while the relay was down. A mail that the relay deferred held up no other, though I didn't wait for its retry.
 - Two dispatchers editing the same stops, a reload in the middle of a form, the hours when clocks change, a stop in the year 9999, and odd ways to write a price.
 - 330 loads with full notes, accepted in one press and then canceled. A mix of 200 offers and a board of 2,000 trips each showed in under half a second.
