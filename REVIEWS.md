@@ -29,3 +29,35 @@ Each of these was seen, and is either in the notes or not ruled out by them.
 - The ticket's mail, and `kill -9` with mail queued while the relay was down. A mail that the relay deferred held up no other, though I didn't wait for its retry.
 - Two dispatchers editing the same stops, a reload in the middle of a form, the hours when clocks change, a stop in the year 9999, and odd ways to write a price.
 - 330 loads with full notes, accepted in one press and then canceled. A mix of 200 offers and a board of 2,000 trips each showed in under half a second.
+
+## 2027-01-09, a second review, of c896d50
+
+The code is as it was above, so those two bugs are still open. I ran the built server, with a local mail relay, and its page in Chromium, and looked where that review didn't. I found three more bugs.
+
+### Bugs
+1. **A temperature that's pasted with a true minus sign is saved as above zero.**
+   - Input: Bo's Wine (10 to 15 °C) is on board. Ann offers Ice cream, presses "Frozen", and pastes `−20` into Highest. That's U+2212, the minus that the page itself writes, and README.md expects a range to be copied from a product sheet.
+   - Right: −25 to −20 °C, which can't ride with the wine, or else a message at the field. `2,5` in the same field is stopped, with "You typed 2,5, which this field would take for 25."
+   - Seen: the field shows 20, and the offer is saved as −25 to 20 °C with no warning. A dispatcher accepts it, and the ice cream rides at 10 to 15 °C. An en dash (`–20`) does the same, and `−18` in both fields is saved as 18 °C. In "Post a trip", `−18` as the highest posts −30 to 18 °C. `−25` and `−18` together are refused, but only because 25 is above 18.
+2. **When two people disable the same account at once, it ends up enabled.**
+   - Input: two admins have People open, and both go to press Disable for the same shipper. One presses first. The other presses a twentieth or a fifth of a second after their own screen has caught up.
+   - Right: the account stays disabled, as both meant. With the same timing on "Make shipper" or "Make dispatcher", the second press is stopped, with "That changed just as you pressed it, so nothing was done."
+   - Seen: the button turns into Enable under the pointer, and the press enables the account, with no message to either of them. The same happens to a dispatcher's account, which can see every price.
+3. **A route between places with Hebrew names is drawn backward.**
+   - Input: post a trip from `חיפה` (Haifa) to `אילת` (Eilat).
+   - Right: the arrow points from Haifa to Eilat.
+   - Seen: Eilat is on the left, and the arrow points from it to Haifa, in the trip's title, each offer's row and the mix. "Legs", on the same screen, has the right order.
+
+### For the owner to decide
+- **A shipper can't tell which load a mail is about.** Hal offered Milk and Cream on one trip, 2 pallets each. One was accepted and one declined, and he got "Accepted: 2 pallets from Fresno to Denver" and "Declined: 2 pallets from Fresno to Denver", with the same link. NOTES.md keeps the goods out of mail, and nothing else tells the two apart.
+- **No dispatcher is mailed when an accepted load is withdrawn,** which NOTES.md allows until the trip leaves.
+- **A shipper may never be mailed that their accepted load's trip is canceled.** That's so if they were disabled for those few seconds, as NOTES.md says. It's also so if the relay is down for over three days, which the notes don't say. On a simulated clock, the mail came after an outage of 60 hours, and not after one of 80.
+
+### What held
+- An upgrade from the release before stops, with loads on board and a dispatcher's old tab open, which was told to reload. A mail that the relay had deferred came through that upgrade, five minutes later.
+- The live data file cut short or removed, and a second server on the same data. Each was refused at the start.
+- Joining with an invited, a taken or a disabled address, and probing for who is disabled. A disabled invitation's link, eight races between admins who demote or disable each other, a dispatcher demoted with a trip open, and Back after signing out.
+- Two gaps that README.md names: another shipper's waiting offers caused no refresh of an open screen, and didn't reorder trips that leave together.
+- Prices typed in seven languages' settings, a place pasted with a tab or a line break, and sorting My loads.
+- A form or a confirmation that's open as its offer is changed, accepted or taken off, or its trip canceled. A tap on a row that has just slid, and Enter held down on Accept.
+- 1,000 offers on a trip, with and without stops, showed their mix in 1.3 seconds. Searching 15,000 past trips, and a shipper's list of 5,000 loads, each took under a quarter of a second.
