@@ -33,8 +33,13 @@ Looking for room:
 17. A trip that could accept the load now is never left out.
 18. Looking changes no trip or offer, and mails nobody.
 
+What's typed:
+
+19. A temperature is saved as its user gave it, or is refused.
+
 ## Other rules
 - Temperatures are whole degrees Celsius from −30 to 30, and prices are in dollars, for the whole load.
+- In every form, a hyphen, a true minus or an en dash right before a temperature's digits means below zero, and a plus means above. Spaces around the number, and "°C" after it, are ignored. Anything else, such as "2.0", "0 °F" or "− 20", gets a message at its field, and nothing is saved. So does a count of pallets that isn't one whole number.
 - Every signed-in shipper sees a trip's range and spaces left, whether or not they have a load on it. Someone who watches those learns each accepted load's pallets and legs, and as much of its range as narrows the trip's.
 - An accepted load can be withdrawn by its shipper, or taken off by a dispatcher, until its trip leaves.
 - An accepted load stays accepted when its trip gets a new time, even a much earlier one.

@@ -1,10 +1,28 @@
 // Words that the page and the server's refusals have in common.
+import unicode
 import ./plans { Plan }
-import ./reefer { Clash, Load, Range, Room }
+import ./reefer { Clash, Degrees, Load, Range, Room }
 
 // This has a true minus sign, which is harder to miss than a hyphen.
 pub fn degrees(degree: Int) -> Text {
   if degree < 0 { "−{-degree}" } else { "{degree}" }
+}
+
+// Reads a temperature as it's typed, or copied from this page or a product sheet. Returns none for
+// anything that isn't a whole degree Celsius in range, and never skips a character to get one.
+pub fn read_degrees(typed: Str) -> Degrees? {
+  whole = unicode.trim(typed)
+  var plain = Text("")
+  for char in unicode.trim(whole.strip_suffix("°C") else whole).chars {
+    match char {
+      // These are the three hyphens, the en dash and the true minus.
+      '-' | '\u{2010}' | '\u{2011}' | '\u{2013}' | '\u{2212}' => plain.push('-')
+      '+' => plain.push('+')
+      else => plain.add("{try unicode.digit_value(char)}")
+    }
+  }
+
+  Degrees.of(try plain.to_int())
 }
 
 pub fn range(shared: Range) -> Text {
@@ -73,3 +91,16 @@ fn odor_clash(room: Room, load: Load) -> Text {
 
 expect range(Range { low: -25, high: -18 }) == "−25 to −18 °C"
 expect range(Range { low: 0, high: 0 }) == "0 °C"
+
+test "a temperature that the page has written reads back as itself" {
+  for degree in reefer.coldest..=reefer.warmest {
+    expect read_degrees(degrees(degree)) == degree
+    expect read_degrees(range(Range { low: degree, high: degree })) == degree
+  }
+}
+
+test "a sign or a unit isn't a temperature by itself, and has to be in its place" {
+  for typed in ["", " ", "−", "°C", "− °C", "− 20", "20−", "°C 20", "20 °C °C", "9".repeat(30)] {
+    expect read_degrees(typed) is none
+  }
+}

@@ -76,6 +76,21 @@ test "what isn't a whole degree Celsius gets a message at its field, and makes n
   })
 }
 
+test "a temperature can't be left blank, and its field leaves a phone its whole keyboard"
+    with scenarios, test_tabs {
+  play(() => {
+    (trip, ann) = (post(dispatcher()), joined("ann"))
+    tab = ann.open_tab("/trips/{trip}")
+    begin_ice_cream(tab)
+    tab.type("Highest (°C)", "")
+    tab.click("Send offer")
+    expect tab.texts(css(".field-error")) == ["This is required."]
+    for label in ["Lowest (°C)", "Highest (°C)"] {
+      expect tab.attribute(label, "inputmode") is none and tab.attribute(label, "type") is none
+    }
+  })
+}
+
 test "a trip is posted below zero, and found there" with scenarios, test_tabs {
   play(() => {
     dana = dispatcher()

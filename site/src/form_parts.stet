@@ -1,6 +1,7 @@
 // The fields that a trip's form and an offer's form have in common.
 import editing { Draft }
-import ../../share/reefer { Odor, Range }
+import ../../share/reefer { Degrees, Odor, Range }
+import ../../share/wording
 import ./formats
 import ./layout { Field }
 
@@ -14,8 +15,8 @@ pub view RangeFields(legend: Str, edit range: Draft<Range>) {
   <fieldset form-part={edit @range}>
     <legend>{legend}</legend>
     <div class="fields">
-      <Field label="Lowest (°C)" type="number" value={edit @range.low} required/>
-      <Field label="Highest (°C)" type="number" value={edit @range.high} required/>
+      <DegreesField label="Lowest (°C)" degrees={edit @range.low}/>
+      <DegreesField label="Highest (°C)" degrees={edit @range.high}/>
     </div>
     <div class="row presets">
       for preset in Preset.all {
@@ -30,6 +31,25 @@ pub view RangeFields(legend: Str, edit range: Draft<Range>) {
       }
     </div>
   </fieldset>
+}
+
+// This is a plain text field. One of type "number" drops what it doesn't know, such as a true
+// minus, and an `inputmode` would give some phones a keypad that has no minus.
+view DegreesField(label: Str, edit degrees: Draft<Degrees>) {
+  live is_misfit = @degrees.value() is none and not @degrees.text().is_empty()
+
+  <Field
+    label={label}
+    form-part={edit @degrees}
+    form-problem={if @is_misfit { "Enter a whole degree from −30 to 30." }}
+    value={@degrees.text()}
+    required
+    on.input={match wording.read_degrees(value) {
+      some(degree) => editing.enter(edit @degrees, "{degree}", shown: value)
+      none if value.is_empty() => editing.enter(edit @degrees, "")
+      none => editing.enter_invalid(edit @degrees, value)
+    }}
+  />
 }
 
 pub view OdorChoice(legend: Str, edit odor: Draft<Odor>) {

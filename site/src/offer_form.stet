@@ -65,7 +65,7 @@ view TermsFields(trip: TripCard, edit terms: Draft<Terms>) {
   <p class="muted">"{formats.route(trip.plan)}, {formats.departure(trip.plan.departs)}"</p>
   <Field label="Goods" value={edit @terms.goods} required autofocus/>
   <div class="fields">
-    <Field label="Pallets" type="number" value={edit @terms.load.pallets} required/>
+    <Field label="Pallets" inputmode="numeric" value={edit @terms.load.pallets} required/>
     <Field label="Price for the load ($)" inputmode="decimal" value={edit @terms.price} required/>
   </div>
   <StretchFields plan={trip.plan} stretch={edit @terms.load.stretch}/>

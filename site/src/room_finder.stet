@@ -26,7 +26,7 @@ pub view FindRoomDialog(current: Wanted?, on.find: Wanted, on.close) {
       <div class="fields">
         <Field label="From" placeholder="Blank for the origin" value={edit @draft.from} autofocus/>
         <Field label="To" placeholder="Blank for the destination" value={edit @draft.to}/>
-        <Field label="Pallets" type="number" value={edit @draft.pallets} required/>
+        <Field label="Pallets" inputmode="numeric" value={edit @draft.pallets} required/>
       </div>
       <RangeFields legend="Safe temperature range" range={edit @draft.range}/>
       <OdorChoice legend="Odors" odor={edit @draft.odor}/>

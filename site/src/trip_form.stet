@@ -55,7 +55,12 @@ view PlanFields(edit plan: Draft<Plan>) {
     <Field label="From" value={edit @plan.origin} required autofocus/>
     <Field label="To" value={edit @plan.destination} required/>
     <Field label="Leaves" type="datetime-local" value={edit @plan.departs} required/>
-    <Field label="Spare pallet spaces" type="number" value={edit @plan.trailer.spaces} required/>
+    <Field
+      label="Spare pallet spaces"
+      inputmode="numeric"
+      value={edit @plan.trailer.spaces}
+      required
+    />
   </div>
   <StopFields plan={edit @plan}/>
   <RangeFields
