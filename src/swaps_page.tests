@@ -1,11 +1,14 @@
 // A shipper swaps their terms just as a dispatcher goes to press Accept.
 import calls { Seen }
+import random
 import test_tabs { BrowserTab, css }
 import server/scenarios { becomes_true, TestClient, wait }
 import ./account { joined }
-import ./fixtures { dispatcher, offer, offers_seen_by, post, revise, terms }
+import ./decisions
+import ./fixtures { accept, dispatcher, offer, offers_seen_by, plan, post, revise, terms }
 import ./main { play }
 import ./offers { Offer }
+import ./state { Dollars, Goods, Price }
 
 const cheap_milk = terms("Milk", price: 100)
 
@@ -68,5 +71,132 @@ test "so is a mix that has it" with scenarios, test_tabs {
     wait(3s)
     tab.click("Accept this mix")
     expect on_board(dana, trip) == ["Juice 200.00", "Milk 100.00"] and not is_told(tab)
+  })
+}
+
+// ## Any way of doing it
+
+// In the last three, the cheap offer has long been somewhere else on the screen.
+type Swap = changed | offered_again | offered_anew | after_decline | slid_up | no_longer_shut_out
+
+test "however a cheap load gets under the pointer, the press is stopped for two seconds"
+    with scenarios, test_tabs {
+  set_time_limit(4m)
+  swap = Swap.all[each(0..Swap.all.size)]
+  (button, rivals) = each(("Accept: Milk", 0), ("Accept this mix", 1), ("Accept this mix", 2))
+  play(() => {
+    (dana, ann, bo) = (dispatcher(), joined("ann"), joined("bo"))
+    trip = post(dana)
+    for _ in 0..rivals { _ = offer(bo, trip, terms("Juice", pallets: 1, price: 200)) }
+    dear = offer(ann, trip, terms("Cream", pallets: 5, price: 900))
+    cheap = terms("Milk", pallets: 6, odor: :absorbs, price: 100)
+    if swap is :after_decline | :slid_up | :no_longer_shut_out { _ = offer(ann, trip, cheap) }
+    if swap is :after_decline {
+      dana.send(Server.decisions.decline(Seen.of(newest(ann, trip)), :price))
+    }
+
+    spare = newest(ann, trip)
+    if swap is :no_longer_shut_out {
+      accept(dana, [offer(ann, trip, terms("Leeks", odor: :gives))])
+    }
+
+    tab = dana.open_tab("/trips/{trip}")
+    wait(5s)
+
+    if swap is not :changed { withdraw(ann, dear) }
+    if swap is not :slid_up { wait(3s) }
+    match swap {
+      :changed => revise(ann, trip, dear, cheap)
+      :offered_again => revise(ann, trip, newest(ann, trip), cheap)
+      :offered_anew => _ = offer(ann, trip, cheap)
+      :after_decline => revise(ann, trip, spare, cheap)
+      :slid_up => {}
+      :no_longer_shut_out => withdraw(ann, newest(ann, trip))
+    }
+
+    expect becomes_true(1s, () => tab.texts(css("#waiting h3"))[rivals..] == ["Milk"])
+    for delay in [100ms, 1700ms] {
+      wait(delay)
+      tab.click(button)
+      expect on_board(dana, trip).is_empty() and is_told(tab)
+    }
+
+    wait(400ms)
+    tab.click(button)
+    expect on_board(dana, trip).size == rivals + 1 and not is_told(tab)
+  })
+}
+
+fn newest(shipper: TestClient, trip: Str) -> Offer {
+  copy (offers_seen_by(shipper, trip).last() else panic("they've made one"))
+}
+
+test "going Back to a trip doesn't hide a swap that was made meanwhile" with scenarios, test_tabs {
+  play(() => {
+    (dana, ann) = (dispatcher(), joined("ann"))
+    trip = post(dana)
+    milk = offer(ann, trip, terms("Milk", price: 900))
+    tab = dana.open_tab("/trips/{trip}")
+    tab.click("Board")
+    withdraw_and_offer_for_less(ann, trip, milk, true)
+    wait(5s)
+    tab.back()
+    expect becomes_true(1s, () => tab.texts(css("#waiting .price")) == ["$100"])
+    wait(100ms)
+    tab.click("Accept: Milk")
+    expect on_board(dana, trip).is_empty() and is_told(tab)
+  })
+}
+
+// Each of these is one offer's goods, with how long ago its shipper last sent it.
+type Ages = Map<Text, Duration>
+
+fn pass(edit ages: Ages, time: Duration) {
+  wait(time)
+  for goods in ages.keys() { ages[goods] = ages[goods] + time }
+}
+
+test "whatever shippers do, no load goes on board until its terms have been shown for two seconds"
+    with scenarios, test_tabs {
+  set_time_limit(4m)
+  seed = each(0..6)
+  play(() => {
+    (dana, shippers) = (dispatcher(), [joined("ann"), joined("bo")])
+    trip = post(dana, plan(spaces: 66))
+    tab = dana.open_tab("/trips/{trip}")
+    var rng = random.new(u64(seed)), ages = Ages()
+    for step in 0..24 {
+      shipper = shippers[rng.below(2)]
+      open = offers_seen_by(shipper, trip).filter(seen => seen.status is not :accepted)
+      goods = Goods.of("Load {step}") else panic("that's short enough")
+      sent = terms(goods, pallets: 1, price: Price(Dollars(900 - step)))
+      ages[goods] = 0s
+      match open.get(rng.below(open.size + 1)) {
+        some(chosen) if chosen.status is :waiting and rng.below(2) == 0 => withdraw(shipper, chosen)
+        some(chosen) => revise(shipper, trip, chosen, sent)
+        none => _ = offer(shipper, trip, sent)
+      }
+
+      pass(edit ages, [200ms, 600ms, 1500ms, 3s][rng.below(4)])
+      rows = tab.texts(css("#waiting h3"))
+      if rows.is_empty() or rng.below(2) == 0 { continue }
+
+      is_mix = rows.size > 1 and rng.below(3) == 0
+      pressed = if is_mix { rows } else { [copy rows[rng.below(rows.size)]] }
+      button: Text = if is_mix { "Accept this mix" } else { "Accept: {pressed[0]}" }
+      count = on_board(dana, trip).size
+      tab.click(button)
+      if on_board(dana, trip).size > count {
+        expect pressed.all(name => ages[name] >= 2s)
+      } else {
+        // Once she has been told, and has had time to look, she isn't stopped again.
+        expect is_told(tab)
+        pass(edit ages, 3s)
+        tab.click(button)
+      }
+
+      expect on_board(dana, trip).size == count + pressed.size
+      pass(edit ages, 600ms)
+    }
   })
 }
