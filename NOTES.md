@@ -20,7 +20,7 @@ Who does what:
 
 8. Only a dispatcher posts, edits or cancels a trip, and accepts, declines or takes off a load.
 9. Only its shipper makes, changes or withdraws an offer.
-10. A load is only accepted while it's on offer, and on the terms that the dispatcher saw, which include where it gets on and off. Those can't change while it's on board.
+10. A load is only accepted while it's on offer, and on terms that the dispatcher had time to see, which include where it gets on and off. Those can't change while it's on board.
 11. Nothing about a trip or its offers changes once it has left its origin or been canceled.
 12. A trip's route, which includes its stops, can't change once it has had an offer. Its times, its trailer and its note can.
 13. Dispatchers don't make offers.
@@ -47,6 +47,12 @@ What's typed:
 - Everyone who joins is a shipper. An admin is a dispatcher who can also give out roles.
 - A shipper can make up to 20 offers on a trip. One that's withdrawn still counts, and can be changed and offered again. An account's use has no further limit.
 - If any of a trip's places or times, or an offer's status, changes while its shipper is filling in the form, their first press is stopped, and they can press again. If the places changed, a stop that they had chosen has to be chosen again.
+- For two seconds after a shipper's change reaches a dispatcher's screen, every press that would accept one of these is stopped with a message:
+  - an offer that's new, changed or offered again;
+  - one that the change has brought into "Offers that fit", or one of that shipper's that it has moved up or down that list;
+  - the mix, if the change has altered it or it has one of those.
+
+  When they return to the trip that they last had open, what changed meanwhile counts from then. What dispatchers do starts no such wait, and nor does opening another trip or reloading.
 - Canceling a trip is stopped in the same way if its plan or any load on board has changed since the dispatcher saw it.
 - A trip has to leave its origin within a year of being posted or last edited. Times are shown in each reader's own time zone.
 - An offer that doesn't fit can still be made, and waits in case a load comes off. Accepting one load declines no others.

@@ -6,6 +6,8 @@ A refrigerated carrier's spare space board. It accepts part loads only while one
 - **Shippers** offer loads with a price, a pallet count, a safe range, the places where they get on and off, and whether the goods give off odors, absorb them, do both or do neither. They see the range that their trip will be kept in, are mailed each decision, and never see each other's goods or prices.
 - **Both** can press "Find room for a load", and the board lists only the trips that go that way and could take it. A shipper's search leaves other shippers' odors aside, since it would give them away, so it can list a trip that a dispatcher's doesn't.
 
+A shipper can't swap their terms under a dispatcher's pointer. **For two seconds** after an offer appears, changes or comes back, pressing its Accept, or "Accept this mix" if it alters the mix, is stopped with a message. After that, an offer or a mix that changed while it stayed on the screen still stops one press, unless one was stopped already.
+
 The mix pays the most on a trip without stops, and on any trip where up to 15 offers fit. Beyond that it may fall short, and is titled "Suggested mix", but it pays at least what accepting the dearest offer that fits, again and again, would. It's kept under a second for up to four stops, 66 spaces and 200 offers. More offers are allowed, and take longer.
 
 SPEC.md is the brief, NOTES.md has the rules, and REVIEWS.md has what reviews have found.
@@ -56,7 +58,7 @@ The proofs trust Stet's store and sign-in, and say nothing of a call that panics
 Where the proofs stop:
 - **The range and the spaces left do give something away.** A shipper who watches them change learns each accepted load's pallets and places, and as much of its safe range as narrows the trip's.
 - **The other secrets are proved one reply at a time.** That doesn't cover when a screen refreshes, the order of trips that leave at the same moment, what a dispatcher writes in a trip's note, or what a shipper can work out from a decision.
-- **The server knows what a page had, and not what its user had read.** Stopping a press when an offer has only just changed is the page's job, which is only tested. REVIEWS.md has a case that it misses.
+- **The server knows what a page had, and not what its user had read.** Stopping a press when an offer has only just changed is the page's job, which is only tested, in src/swaps_page.tests. The two seconds run whether or not the dispatcher is looking. If a row that was already listed is only pushed under the pointer, by a rival's row or by the mix above it, that's left to Stet, which drops a click for 0.7 seconds and misses some taps.
 - **A place matches From or To if its name contains what's typed.** Accents, apostrophes and spaces inside the name have to be the same, or the trip is left out. Ignoring capitals and the spaces around a name is only tested, and so is looking up a place's name.
 - **Nothing is proved about what the page draws.** The proofs end at the trips that a search finds and the lists that are worked out for a dispatcher.
 

@@ -2,7 +2,7 @@
 import calls { Seen }
 import random
 import test_tabs { BrowserTab, css }
-import server/scenarios { becomes_true, TestClient, wait }
+import server/scenarios { TestClient, wait }
 import ./account { joined }
 import ./decisions
 import ./fixtures { accept, dispatcher, offer, offers_seen_by, plan, post, revise, terms }
@@ -32,6 +32,16 @@ fn on_board(dana: TestClient, trip: Str) -> List<Text> {
     .map(seen => "{seen.terms.goods} {seen.terms.price}")
 }
 
+// This looks more often than `becomes_true`, so that a wait can be counted from the change's draw.
+fn soon_shows(is_shown: fn() -> Bool) -> Bool {
+  for _ in 0..100 {
+    if is_shown() { return true }
+    wait(10ms)
+  }
+
+  false
+}
+
 fn is_told(tab: BrowserTab) -> Bool { tab.screen().contains("has changed") }
 
 test "Accept is stopped if the load was withdrawn and has just come back for less"
@@ -44,7 +54,7 @@ test "Accept is stopped if the load was withdrawn and has just come back for les
     tab = dana.open_tab("/trips/{trip}")
     tab.hover("Accept: Milk")
     withdraw_and_offer_for_less(ann, trip, milk, is_new)
-    expect becomes_true(1s, () => tab.texts(css("#waiting .price")) == ["$100"])
+    expect soon_shows(() => tab.texts(css("#waiting .price")) == ["$100"])
     wait(100ms)
     tab.click("Accept: Milk")
     expect on_board(dana, trip).is_empty() and is_told(tab)
@@ -64,7 +74,7 @@ test "so is a mix that has it" with scenarios, test_tabs {
     tab = dana.open_tab("/trips/{trip}")
     tab.hover("Accept this mix")
     withdraw_and_offer_for_less(ann, trip, milk, is_new)
-    expect becomes_true(1s, () => tab.is_visible("Best-paying mix: $300"))
+    expect soon_shows(() => tab.is_visible("Best-paying mix: $300"))
     wait(100ms)
     tab.click("Accept this mix")
     expect on_board(dana, trip).is_empty() and is_told(tab)
@@ -114,7 +124,7 @@ test "however a cheap load gets under the pointer, the press is stopped for two 
       :no_longer_shut_out => withdraw(ann, newest(ann, trip))
     }
 
-    expect becomes_true(1s, () => tab.texts(css("#waiting h3"))[rivals..] == ["Milk"])
+    expect soon_shows(() => tab.texts(css("#waiting h3"))[rivals..] == ["Milk"])
     for delay in [100ms, 1700ms] {
       wait(delay)
       tab.click(button)
@@ -141,7 +151,7 @@ test "going Back to a trip doesn't hide a swap that was made meanwhile" with sce
     withdraw_and_offer_for_less(ann, trip, milk, true)
     wait(5s)
     tab.back()
-    expect becomes_true(1s, () => tab.texts(css("#waiting .price")) == ["$100"])
+    expect soon_shows(() => tab.texts(css("#waiting .price")) == ["$100"])
     wait(100ms)
     tab.click("Accept: Milk")
     expect on_board(dana, trip).is_empty() and is_told(tab)
@@ -198,5 +208,55 @@ test "whatever shippers do, no load goes on board until its terms have been show
       expect on_board(dana, trip).size == count + pressed.size
       pass(edit ages, 600ms)
     }
+  })
+}
+
+// ## Presses that go through
+
+test "a shipper can't keep a rival's load from being accepted" with scenarios, test_tabs {
+  play(() => {
+    (dana, ann) = (dispatcher(), joined("ann"))
+    trip = post(dana)
+    milk = offer(ann, trip, terms("Milk", price: 900))
+    _ = offer(joined("bo"), trip, terms("Juice", price: 200))
+    tab = dana.open_tab("/trips/{trip}")
+    withdraw_and_offer_for_less(ann, trip, milk, false)
+    wait(1s)
+    tab.click("Accept: Juice")
+    expect on_board(dana, trip) == ["Juice 200.00"]
+  })
+}
+
+test "a dispatcher's own decisions don't hold up their next press" with scenarios, test_tabs {
+  play(() => {
+    (dana, ann) = (dispatcher(), joined("ann"))
+    trip = post(dana)
+    accept(dana, [offer(ann, trip, terms("Wine", low: 10, high: 15))])
+    for goods in [Goods("Milk"), "Ham", "Eggs", "Jam"] { _ = offer(ann, trip, terms(goods)) }
+    tab = dana.open_tab("/trips/{trip}")
+    for button in [
+      "Take off: Wine", "Yes, take it off", "Accept: Milk", "Accept: Ham", "Accept this mix",
+    ] {
+      tab.click(button)
+    }
+
+    expect on_board(dana, trip).size == 4
+  })
+}
+
+test "a stopped press leaves the keyboard on its button" with scenarios, test_tabs {
+  play(() => {
+    (dana, ann) = (dispatcher(), joined("ann"))
+    trip = post(dana)
+    milk = offer(ann, trip, terms("Milk", price: 900))
+    tab = dana.open_tab("/trips/{trip}")
+    tab.focus("Accept: Milk")
+    revise(ann, trip, milk, cheap_milk)
+    wait(1s)
+    tab.press("enter")
+    expect on_board(dana, trip).is_empty() and is_told(tab)
+    wait(3s)
+    tab.press("enter")
+    expect on_board(dana, trip) == ["Milk 100.00"]
   })
 }

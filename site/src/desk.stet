@@ -2,6 +2,7 @@
 import ../../share/reefer { Room }
 import ../../src/offers { ListedOffer }
 import ../../src/trips { TripCard }
+import ./accepting { Sight }
 import ./desk_rows { AboardRow, BlockedRow, ClosedRow, HeldRow, WaitingRow }
 import ./load_rows { Chart, ListHeading }
 import ./suggestion { Suggestion }
@@ -16,11 +17,24 @@ pub view Desk(trip: TripCard, room: Room, offers: List<ListedOffer>, disabled_id
   live blocked = weighing.in_group(offers, disabled_ids, :blocked, trip.stage, room)
   live held = weighing.in_group(offers, disabled_ids, :held, trip.stage, room)
   live closed = weighing.in_group(offers, disabled_ids, :closed, trip.stage, room)
+  live mix = if @waiting.size > 1 {
+    weighing.propose(room, @waiting, trip.plan.leg_count())
+  } else {
+    none
+  }
+
+  live sight = Sight { trip_id: trip.id, offers, fitting: @waiting, mix: @mix?.chosen else [] }
   live pointed =
     @waiting.first_where(listed => @pointed_id == listed.offer.id).map(listed => copy listed.offer)
   live chart = Chart {
     ..load_rows.chart_for(offers.map(listed => copy listed.offer), room.range),
     preview: if @pointed is some(offer) { room.after(offer.terms.load)?.range } else { none },
+  }
+
+  task watch_for_swaps {
+    restart on @sight
+
+    accepting.notice(@sight)
   }
 
   <LoadList
@@ -42,8 +56,8 @@ pub view Desk(trip: TripCard, room: Room, offers: List<ListedOffer>, disabled_id
 
   // The key starts it over after this dispatcher's own Accept. `deciding_on` would otherwise take
   // the new mix for someone else's change.
-  if @waiting.size > 1 {
-    <Suggestion key={@accepted_here} plan={trip.plan} room={room} waiting={@waiting}/>
+  if @mix is some(mix) {
+    <Suggestion key={@accepted_here} plan={trip.plan} mix={mix} fitting_count={@waiting.size}/>
   }
   if trip.stage is :open {
     <LoadList

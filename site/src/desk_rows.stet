@@ -12,6 +12,7 @@ import ../../share/wording
 import ../../src/decisions
 import ../../src/offers { ListedOffer, Offer }
 import ../../src/trips { Plan, TripCard }
+import ./accepting { AcceptButton }
 import ./formats
 import ./load_rows { Chart, LoadRow, StandingBadge }
 import ./weighing { clashes_after }
@@ -58,7 +59,6 @@ pub view WaitingRow(
   on.accepted,
 ) {
   live offer = listed.offer
-  live decision = calls.deciding_on(List.filled(1, @offer))
   live is_dimmed = pointed is some(chosen) and not clashes_after(room, chosen, @offer).is_empty()
 
   <LoadRow
@@ -74,19 +74,20 @@ pub view WaitingRow(
     view byline() { <Shipper listed={listed}/> }
     view buttons() {
       <DeclineMenu offer={@offer}/>
-      <button
+      <AcceptButton
+        offers={[@offer]}
         class="small accept"
         aria-label="Accept: {@offer.terms.goods}"
-        on.click={
+        on.accept={
           goods = wording.inline(@offer.terms.goods)
           on.point(false)
-          await Server.decisions.accept(@decision.seen)
+          await Server.decisions.accept(value)
           toasts.show("“{goods}” is on board.", kind: :success)
           await on.accepted()
         }
       >
         "Accept"
-      </button>
+      </AcceptButton>
     }
     <Consequences plan={plan} room={room} offer={@offer} candidates={candidates}/>
   </LoadRow>

@@ -1,34 +1,29 @@
 // Suggests the offers that would pay the most together, and accepts them in one press.
-import calls
 import icons { Icon }
 import widgets/toasts
-import ../../share/reefer { Room }
 import ../../share/wording
 import ../../src/decisions
-import ../../src/offers { ListedOffer }
 import ../../src/trips { Dollars, Plan }
+import ./accepting { AcceptButton }
 import ./best_mix
 import ./formats
-import ./weighing
+import ./weighing { Proposal }
 
-// `waiting` has the offers that fit.
-pub view Suggestion(plan: Plan, room: Room, waiting: List<ListedOffer>) {
-  live mix = weighing.propose(room, waiting, plan.leg_count())
-  live title = if best_mix.is_exact(plan.leg_count(), waiting.size) {
+// `fitting_count` is how many offers the mix was chosen from.
+pub view Suggestion(plan: Plan, mix: Proposal, fitting_count: Int) {
+  live title = if best_mix.is_exact(plan.leg_count(), fitting_count) {
     "Best-paying mix"
   } else {
     "Suggested mix"
   }
 
-  live decision = calls.deciding_on(@mix.chosen.map(listed => copy listed.offer))
-
   <aside class="suggestion" aria-label={@title}>
     <div>
       <h2>
-        <Icon name={icons.sparkles}/>"{@title}: {formats.money(Dollars.units(@mix.cents))}"
+        <Icon name={icons.sparkles}/>"{@title}: {formats.money(Dollars.units(mix.cents))}"
       </h2>
       <ul>
-        for listed in @mix.chosen key listed.offer.id {
+        for listed in mix.chosen key listed.offer.id {
           <li>
             "{formats.goods_and_price(listed.offer.terms)} "
             if not plan.stops.is_empty() {
@@ -39,18 +34,20 @@ pub view Suggestion(plan: Plan, room: Room, waiting: List<ListedOffer>) {
         }
       </ul>
       <p class="muted">
-        "Would leave {wording.range(@mix.left.range)} and {wording.spaces_by_leg(plan.spaces_in(@mix.left))}."
+        "Would leave {wording.range(mix.left.range)} and {wording.spaces_by_leg(plan.spaces_in(mix.left))}."
       </p>
     </div>
-    <button
+    <AcceptButton
+      offers={mix.chosen.map(listed => copy listed.offer)}
+      is_mix
       class="primary"
-      on.click={
-        count = @mix.chosen.size
-        await Server.decisions.accept(@decision.seen)
+      on.accept={
+        count = mix.chosen.size
+        await Server.decisions.accept(value)
         toasts.show("Accepted {count.with_noun("load", "loads")}.", kind: :success)
       }
     >
       "Accept this mix"
-    </button>
+    </AcceptButton>
   </aside>
 }
