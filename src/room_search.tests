@@ -1,6 +1,7 @@
 // Which trips are found for a load. src/room_search_page.tests has the board.
 import calls { Seen }
 import server/scenarios { checkpoint, move_clock, wait }
+import ../share/plans { Place }
 import ./account { joined }
 import ./fixtures {
   accept, cancel, denver, dispatcher, offer, plan, plan_via, post, reno, riding, salt_lake, stop,
@@ -51,6 +52,29 @@ test "a name matches in any capitals, as one piece, and at either end of a round
     for from in ["canon", "city cañon", "fresno cañon", "x".repeat(5_000)] {
       expect with_room(bo, wanted(from, "")).is_empty()
     }
+  })
+}
+
+test "a name matches whatever its accents, its apostrophe and its spaces" with scenarios {
+  play(() => {
+    (dana, bo) = (dispatcher(), joined("bo"))
+    names: List<Place> = [
+      "Montréal",
+      "Cañon City",
+      "İzmir",
+      "Coeur d'Alene",
+      "Salt  Lake City",
+      "Salt\u{a0}Lake City",
+    ]
+    ids = names.map(name => post(dana, plan(destination: name)))
+    for (to, index) in [
+      ("montreal", 0), ("canon", 1), ("Cañon", 1), ("izmir", 2), ("Coeur d’Alene", 3),
+    ] {
+      expect with_room(bo, wanted("", to)) == [copy ids[index]]
+    }
+
+    for to in ["Salt Lake City", "salt   lake"] { expect with_room(bo, wanted("", to)) == ids[4..] }
+    expect with_room(bo, wanted("", "SaltLake")).is_empty()
   })
 }
 
