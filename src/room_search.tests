@@ -1,7 +1,8 @@
 // Which trips are found for a load. src/room_search_page.tests has the board.
 import calls { Seen }
+import random
 import server/scenarios { checkpoint, move_clock, wait }
-import ../share/plans { Place }
+import ../share/plans { Place, Plan }
 import ./account { joined }
 import ./fixtures {
   accept, cancel, denver, dispatcher, offer, plan, plan_via, post, reno, riding, salt_lake, stop,
@@ -120,5 +121,72 @@ test "looking for room changes no trip or offer, and mails nobody" with scenario
     wait(1m)
     expect [a, b, c].map(id => dana.send(Server.trips.one(id))) == pages
     expect since.outgoing_calls("MAIL").is_empty()
+  })
+}
+
+// ## Any way of writing a name
+
+const plain_names: List<Text> = [
+  "san jose", "san juan", "sainte anne", "coeur d'alene", "l'anse", "el cajon", "o'neill",
+]
+
+// Returns the ways to write a character that a reader takes for the same.
+table ways_to_write(plain: Char) -> List<Text> {
+  'a'  => ["a", "A", "á", "Â", "a\u{308}", "ą"]
+  'c'  => ["c", "C", "ç", "Č"]
+  'e'  => ["e", "E", "é", "È", "e\u{301}", "ệ"]
+  'i'  => ["i", "I", "İ", "ı", "ï"]
+  'l'  => ["l", "L", "ł"]
+  'n'  => ["n", "N", "ñ", "N\u{303}"]
+  'o'  => ["o", "O", "ö", "ø", "Ő"]
+  '\'' => ["'", "’", "‘"]
+  ' '  => [" ", "  ", "\u{a0}", "\t", " \u{202f}", "\u{3000}"]
+  else => ["{plain}"]
+}
+
+fn respelled(edit rng: random.Rng, plain: Str) -> Place {
+  var written = Text("")
+  for char in plain.chars {
+    ways = ways_to_write(char)
+    written.add(ways[rng.below(ways.size)])
+  }
+
+  Place.of(written) else panic("no name here is blank or long")
+}
+
+test "however two people write a name, a part of it finds just the trips that have that part"
+    with scenarios {
+  seed = each(0..3)
+  play(() => {
+    (dana, bo) = (dispatcher(), joined("bo"))
+    var rng = random.new(u64(seed))
+
+    // Each trip has its name as its origin, its stop or its destination.
+    posted = List.filled_by(plain_names.size, index => {
+      name = respelled(edit rng, plain_names[index])
+      route = match (index + seed) % 3 {
+        0 => Plan { ..plan(destination: "Y"), origin: name }
+        1 => plan_via([stop(name, "2027-03-03T14:00:00Z")], direct: Plan {
+          ..plan(destination: "Y"),
+          origin: "X",
+        })
+        else => Plan { ..plan(destination: name), origin: "X" }
+      }
+
+      (post(dana, route), copy plain_names[index], (index + seed) % 3)
+    })
+
+    for _ in 0..40 {
+      whole = plain_names[rng.below(plain_names.size)]
+      start = rng.below(whole.size - 1)
+      piece = whole[start..start + 2 + rng.below(whole.size - start - 1)].trim()
+      part: Text = if rng.below(5) == 0 { piece.replace(" ", "") } else { piece }
+      having = posted.filter(((_, name, _)) => name.contains(part))
+      typed = respelled(edit rng, part)
+      expect with_room(bo, wanted(typed, ""))
+        == having.filter(((_, _, place)) => place != 2).map(((id, _, _)) => copy id)
+      expect with_room(bo, wanted("", typed))
+        == having.filter(((_, _, place)) => place != 0).map(((id, _, _)) => copy id)
+    }
   })
 }
