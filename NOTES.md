@@ -82,6 +82,6 @@ What's typed:
 - "Find room for a load":
   - It lists the open trips that go that way, have the spaces on each of the load's legs, share a degree with it and suit its odors. Waiting offers take no room.
   - A dispatcher's search counts every odor on board. A shipper's counts only the carrier's own freight and their own accepted loads, and the board says so.
-  - From and To each match any place whose name contains what's typed, ignoring capitals and spaces around it, but not accents. One pair is enough, if From comes before To and the load fits between them. A blank From is the origin, and a blank To the destination.
+  - From and To each match any place whose name contains what's typed, ignoring capitals, accents, whether an apostrophe is straight or curly, spaces around it, and the kind and number of spaces between words. That's looser than what makes two stops the same place. One pair is enough, if From comes before To and the load fits between them. A blank From is the origin, and a blank To the destination.
   - The pallets, the range and the odors are all needed, as in an offer. A form that's refused or canceled leaves the list as it was.
   - The load is remembered while its user opens trips and comes back, until "Clear", a reload or signing out. "Clear" also empties the search by place, so that every trip is back.

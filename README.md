@@ -59,7 +59,7 @@ Where the proofs stop:
 - **The range and the spaces left do give something away.** A shipper who watches them change learns each accepted load's pallets and places, and as much of its safe range as narrows the trip's.
 - **The other secrets are proved one reply at a time.** That doesn't cover when a screen refreshes, the order of trips that leave at the same moment, what a dispatcher writes in a trip's note, or what a shipper can work out from a decision.
 - **The server knows what a page had, and not what its user had read.** Stopping a press when an offer has only just changed is the page's job, which is only tested, in src/swaps_page.tests. The two seconds run whether or not the dispatcher is looking. If a row that was already listed is only pushed under the pointer, by a rival's row or by the mix above it, that's left to Stet, which drops a click for 0.7 seconds and misses some taps.
-- **A place matches From or To if its name contains what's typed.** Accents, apostrophes and spaces inside the name have to be the same, or the trip is left out. Ignoring capitals and the spaces around a name is only tested, and so is looking up a place's name.
+- **A place matches From or To if its name contains what's typed.** Ignoring capitals, accents, the shape of an apostrophe and the kind and number of spaces is only tested, and so is looking up a place's name. Other spellings don't match, so "St." doesn't find "Saint", nor "SaltLake" "Salt Lake", and that trip is left out.
 - **Nothing is proved about what the page draws.** The proofs end at the trips that a search finds and the lists that are worked out for a dispatcher.
 
 If you change the code:

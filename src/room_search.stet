@@ -1,4 +1,5 @@
 // Finds the open trips that have room for a load.
+import text_search
 import unicode
 import server/backend { Now, User }
 import ../share/plans { Plan }
@@ -37,7 +38,7 @@ export query find(user: User, db: State, now: Now, wanted: Wanted) -> Set<Text> 
     lists_what_fits(db, user, id, wanted)
   }
 
-  (from, to) = (unicode.name_key(wanted.from), unicode.name_key(wanted.to))
+  (from, to) = (search_key(wanted.from), search_key(wanted.to))
   open = access.open_trips(db, now)
   var found = Set<Text>()
   for done, (id, trip) in open {
@@ -54,6 +55,13 @@ export query find(user: User, db: State, now: Now, wanted: Wanted) -> Set<Text> 
   found
 }
 
+// Returns a name without its capitals and accents, with straight apostrophes, and with one space
+// between its words. `name_key` comes first, since `fold` leaves out some scripts' capitals and
+// doesn't compose Korean.
+fn search_key(name: Str) -> Text {
+  unicode.words(text_search.fold(unicode.name_key(name))).join(" ")
+}
+
 fn Wanted.riding(self, stretch: Stretch) -> Load {
   claim (result.pallets, result.range, result.odor, result.stretch)
     == (@pallets, @range, @odor, stretch)
@@ -61,7 +69,7 @@ fn Wanted.riding(self, stretch: Stretch) -> Load {
   Load { pallets: @pallets, range: @range, odor: @odor, stretch }
 }
 
-// `from` and `to` have been through `unicode.name_key`.
+// `from` and `to` have been through `search_key`.
 fn stretches_between(plan: Plan, from: Str, to: Str) -> List<Stretch> {
   claim every stretch: Stretch { result.has(stretch) == runs_between(plan, stretch, from, to) }
 
@@ -87,7 +95,7 @@ fn places_named(plan: Plan, key: Str, if_blank: PlaceNumber) -> List<PlaceNumber
   }
 
   if key.is_empty() { return [if_blank] }
-  plan.places().filter(place => unicode.name_key(plan.name_of(place)).contains(key))
+  plan.places().filter(place => search_key(plan.name_of(place)).contains(key))
 }
 
 // Whether the load fits between any two places that match, as far as `user` may know. `from` and
@@ -101,7 +109,7 @@ fn has_room(
   from: Str,
   to: Str,
 ) -> Bool {
-  proved require from == unicode.name_key(wanted.from) and to == unicode.name_key(wanted.to)
+  proved require from == search_key(wanted.from) and to == search_key(wanted.to)
   claim result == should_list(db, user, id, trip, wanted)
 
   fits_on_any(db, user, id, trip, wanted, stretches_between(trip.plan, from, to))
@@ -155,7 +163,7 @@ spec fn could_accept(trip: Trip, wanted: Wanted) -> Bool {
 }
 
 spec fn goes_that_way(plan: Plan, stretch: Stretch, wanted: Wanted) -> Bool {
-  runs_between(plan, stretch, unicode.name_key(wanted.from), unicode.name_key(wanted.to))
+  runs_between(plan, stretch, search_key(wanted.from), search_key(wanted.to))
 }
 
 spec fn runs_between(plan: Plan, stretch: Stretch, from: Str, to: Str) -> Bool {
@@ -165,7 +173,7 @@ spec fn runs_between(plan: Plan, stretch: Stretch, from: Str, to: Str) -> Bool {
 }
 
 spec fn is_named(plan: Plan, place: Int, key: Str, if_blank: Int) -> Bool {
-  if key == "" { place == if_blank } else { unicode.name_key(plan.name_of(place)).contains(key) }
+  if key == "" { place == if_blank } else { search_key(plan.name_of(place)).contains(key) }
 }
 
 spec fn fits_for(db: State, user: User, id: Str, trip: Trip, load: Load) -> Bool {

@@ -46,11 +46,16 @@ test "a name matches in any capitals, as one piece, and at either end of a round
     (dana, bo) = (dispatcher(), joined("bo"))
     stops = [stop(" Cañon City ", "2027-03-03T14:00:00Z"), stop("Πάφος", "2027-03-04T14:00:00Z")]
     trip = post(dana, plan_via(stops, direct: plan(destination: "FRESNO")))
-    for (from, to) in [("fresno", "fresno"), ("CAÑON C", "ΠΆΦΟΣ"), ("can\u{303}on", "ΟΣ")] {
+    for (from, to) in [
+      ("fresno", "fresno"),
+      ("CAÑON C", "ΠΆΦΟΣ"),
+      ("can\u{303}on", "ΟΣ"),
+      ("canon", "παφος"),
+    ] {
       expect with_room(bo, wanted(from, to)) == [trip]
     }
 
-    for from in ["canon", "city cañon", "fresno cañon", "x".repeat(5_000)] {
+    for from in ["canyon", "city cañon", "fresno cañon", "x".repeat(5_000)] {
       expect with_room(bo, wanted(from, "")).is_empty()
     }
   })
@@ -76,6 +81,17 @@ test "a name matches whatever its accents, its apostrophe and its spaces" with s
 
     for to in ["Salt Lake City", "salt   lake"] { expect with_room(bo, wanted("", to)) == ids[4..] }
     expect with_room(bo, wanted("", "SaltLake")).is_empty()
+  })
+}
+
+test "other spellings don't match, and stops that differ by an accent are still two places"
+    with scenarios {
+  play(() => {
+    (dana, bo) = (dispatcher(), joined("bo"))
+    stops = [stop("León", "2027-03-03T14:00:00Z"), stop("Leon", "2027-03-04T14:00:00Z")]
+    trip = post(dana, plan_via(stops, direct: plan(destination: "Saint Paul")))
+    expect with_room(bo, wanted("leon", "león")) == [trip]
+    expect with_room(bo, wanted("", "St. Paul")).is_empty()
   })
 }
 
