@@ -1,7 +1,7 @@
 // What the page shows of a trip with stops.
 import calls { Edit }
 import test_tabs { BrowserTab, css }
-import server/scenarios { move_clock, wait }
+import server/scenarios { move_clock, TestClient, wait }
 import ./account { joined }
 import ./fixtures {
   accept, cancel, denver, dispatcher, fresno, offer, offers_seen_by, plan, plan_via,
@@ -238,5 +238,60 @@ test "My loads gives a load's own places, with their times" with scenarios, test
     expect tab.texts(css("tbody td:nth-child(2)")) == ["Salt Lake City → Denver", "Fresno → Reno"]
     expect tab.texts(css("tbody td:nth-child(3)"))
       == ["Thu, Mar 4, 2027, 2:00 AM", "Wed, Mar 3, 2027, 6:00 AM Off by Wed, Mar 3, 2027, 2:00 PM"]
+  })
+}
+
+// ## A shipper's own odors
+
+const reassured = "If it's accepted now, the trailer will be kept at 0 to 4 °C."
+
+fn onions_on_board(dana: TestClient, ann: TestClient) -> Text {
+  trip = post(dana, plan_with_stops())
+  accept(dana, [offer(ann, trip, riding(reno, salt_lake, terms("Onions", odor: :gives)))])
+  trip
+}
+
+// Returns what the form said before it was sent.
+fn offer_butter(tab: BrowserTab, gets_on: Str, gets_off: Str) -> Text {
+  fill_in_offer(tab)
+  tab.type("Goods", "Butter")
+  tab.type("Pallets", "2")
+  tab.click("Absorbs odors")
+  tab.type("Gets on at", gets_on)
+  tab.type("Gets off at", gets_off)
+  said = tab.texts(css("dialog .verdict")).join("")
+  tab.click("Send offer")
+  said
+}
+
+test "a shipper is told when a load clashes with one of her own, until she withdraws that"
+    with scenarios, test_tabs {
+  play(() => {
+    ann = joined("ann")
+    tab = ann.open_tab("/trips/{onions_on_board(dispatcher(), ann)}")
+    verdicts: List<Text> = [
+      reassured,
+      "It can't be accepted as things stand. It absorbs odors, and goods on board give them off.",
+      "It can't be accepted as things stand. It absorbs odors, and the odor of goods that ride before it would linger.",
+    ]
+    expect offer_butter(tab, "Fresno", "Reno") == verdicts[0]
+    expect offer_butter(tab, "Fresno", "Denver") == verdicts[1]
+    expect offer_butter(tab, "Salt Lake City", "Denver") == verdicts[2]
+    expect tab.texts(css(".verdict"))[1..] == verdicts
+    tab.click(css("li:nth-child(3) button", text: "Change"))
+    expect tab.texts(css("dialog .verdict")) == [copy verdicts[1]]
+    tab.click("Cancel")
+
+    tab.click("Withdraw: Onions")
+    tab.click("Yes, withdraw it")
+    expect tab.texts(css(".verdict")) == List.filled(3, Text(reassured))
+  })
+}
+
+test "another shipper's odors don't change what a shipper is told" with scenarios, test_tabs {
+  play(() => {
+    tab = joined("bo").open_tab("/trips/{onions_on_board(dispatcher(), joined("ann"))}")
+    expect offer_butter(tab, "Fresno", "Denver") == reassured
+    expect tab.texts(css(".verdict")) == [Text(reassured)]
   })
 }
