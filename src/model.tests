@@ -3,7 +3,7 @@
 import calls { Edit, Seen }
 import random
 import test_tabs { BrowserTab, css }
-import server/scenarios { TestClient }
+import server/scenarios { TestClient, wait }
 import ../share/reefer { Degrees, Load, Odor, Pallets, PlaceNumber, Range, Stretch, Trailer }
 import ./account { joined, signed_in }
 import ./decisions
@@ -396,6 +396,43 @@ test "a dispatcher's lists follow the model, and the suggested mix goes on board
       tab.click("Accept this mix")
       expect statuses(dana, trip) == model.offers.map(((_, status)) => status)
       check_desk(tab, model)
+    }
+  })
+}
+
+// ## What a shipper reads
+
+test "a shipper is reassured just when the model takes her load, leaving aside others' odors"
+    with scenarios, test_tabs {
+  set_time_limit(4m)
+  seed = each(10..20)
+  play(() => {
+    var cast = People()
+    posted = plan_for(seed, 12)
+    (trip, stop_count) = (post(cast.dana, posted), posted.stops.size)
+    var rng = random.new(u64(seed)), model = Model { trailer: posted.trailer, stop_count }
+    for index in 0..9 {
+      load = random_load(edit rng, stop_count)
+      _ = offer(cast.shipper_of(index), trip, Terms { ..terms("Milk"), load })
+      model.offers.push((load, :waiting))
+    }
+
+    tab = cast.ann.open_tab("/trips/{trip}")
+    for _ in 0..16 {
+      (step, index) = (random_step(edit rng, stop_count), rng.below(9))
+      model = model.after(step, index) else continue
+      cast.send_step(trip, step, index)
+      wait(1s)
+      for row, own in model.indexes().filter(i => not is_bos(i)) {
+        if model.offers[own].1 is not :waiting { continue }
+        said = tab.texts(css(".load:nth-child({row + 1}) .verdict")).join("")
+        if model.without_bos_odors().after(:accept, own) is some(next) {
+          range = next.room_in_words().cut_text(" and ").0
+          expect said == "If it's accepted now, the trailer will be kept at {range}."
+        } else {
+          expect said.starts_with("It can't be accepted as things stand. It ")
+        }
+      }
     }
   })
 }
