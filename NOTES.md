@@ -1,7 +1,7 @@
 # Notes
 
 ## Open questions
-- Should "Find room for a load" tell a shipper that other shippers' odors rule a trip out? The ticket leaves out trips that don't suit the load's odors, but trying each odor would then tell a shipper what the others' loads do, against rules 5 and 6. So those rules stand, and a shipper can be shown a trip that a dispatcher's search leaves out.
+None.
 
 ## Rules that must always hold
 What rides together:
@@ -58,7 +58,7 @@ What's typed:
 - An offer that doesn't fit can still be made, and waits in case a load comes off. Accepting one load declines no others.
 - A load that's taken off goes back to waiting. One that's declined can't be accepted until its shipper offers it again.
 - A dispatcher declines by picking one of three reasons, and can't write one, since that might name another shipper's goods.
-- Shippers aren't told whether other shippers' loads give off or absorb odors, so an offer can clash without their being warned.
+- The offer form, and a shipper's waiting row, say when a load can't be accepted as things stand, and why. They count the odors of the carrier's freight and of that shipper's own accepted loads. Other shippers' odors never change what they're told, there or in their search, so an offer can clash without their being warned.
 - A shipper is mailed when their load is accepted, declined or taken off, and when its trip is canceled. A new time at the origin is mailed for every waiting or accepted load, and one at a stop only for those that get on or off there. One edit sends one mail for each load. The mail has the load's own two places, with their times where they have them, in UTC, and no goods or price. If the origin's time has moved and the load gets on at a stop, it also gives that time as the last chance to withdraw. One that's held up says how things stand when it's sent, so it gives no last chance for a load that can no longer be withdrawn.
 - Unseen marks that turn text around are left out of the goods and the names that dispatchers are shown.
 - Dispatchers see a shipper's name and email address beside each offer, and in the suggested mix.

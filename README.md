@@ -51,6 +51,8 @@ The proofs trust Stet's store and sign-in, and say nothing of a call that panics
 | **Finding room** | |
 | Whoever looks, the server never leaves out an open trip on which the load could ride with what's on board, between two places that match From and To. | src/room_search.stet |
 | A dispatcher gets only those trips. A shipper also gets those that nothing but another shipper's odors rules out, and no more. | src/room_search.stet |
+| **What a shipper is told** | |
+| Counting a shipper's own loads, if their odors can ride together, rules out exactly the loads that would clash with one of them. That the form and the row count the right ones, and give the right reason, is only tested. | share/reefer.stet |
 | **What a dispatcher is told** | |
 | On an open trip, a waiting offer is listed as fitting exactly when its shipper isn't disabled and it can ride with what's on board. Beside it are all the offers in that list that it would shut out, and no others. A disabled shipper's offer is listed as on hold. | site/src/weighing.stet, share/reefer.stet |
 | The suggested mix is taken from the offers that are listed as fitting. It can ride with what's on board, has no offer twice, and its total is their prices added up. That it pays the most is only tested. | site/src/weighing.stet, site/src/best_mix.stet |
@@ -86,7 +88,7 @@ If you change the code:
 - That looking for room mails nobody and changes nothing. It's a query, so the compiler doesn't let it edit the data.
 - The limit of 20 offers, and the year's notice.
 - That the board, a shipper's list of loads and a mail give the right range, places and times, including the last chance to withdraw.
-- Who is mailed and when, that a late mail is still true, the accounts, and everything that the page draws and sends. src/model.tests reads back a dispatcher's lists on random trips.
+- Who is mailed and when, that a late mail is still true, the accounts, and everything that the page draws and sends. src/model.tests reads back a dispatcher's lists, and what a shipper is told of each waiting load, on random trips.
 
 ## Reading the code
 Start with share/reefer.stet, which says what can ride together. share/plans.stet has a trip's places and times, src/state.stet the saved data, src/rules.stet its rules, src/access.stet who may see what, and src/room_search.stet which trips have room for a load. The page starts in site/src/app.stet, and site/src/weighing.stet works out what it tells a dispatcher.

@@ -241,6 +241,44 @@ pub fn Room.after_all(self, loads: [Load]) -> Room? {
   room
 }
 
+// Returns this room with the odors of these loads counted too. They're on board, so it already
+// allows for their spaces and their ranges.
+pub fn Room.with_odors_of(self, loads: [Load]) -> Room {
+  claim if every leg in 0..max_legs { keeps_odors_apart(leg, @legs[leg].odor, loads) } {
+    every next: Load {
+      result.fits(next)
+        == (@fits(next) and every load in loads { not (taints(load, next) or taints(next, load)) })
+    }
+  }
+
+  claim result.range == @range
+
+  var legs = @legs
+  for leg in 0..max_legs { legs[leg] = @legs[leg].with_odors_of(leg, loads) }
+  Room { range: @range, legs }
+}
+
+fn Leg.with_odors_of(self, leg: Int, loads: [Load]) -> Leg {
+  claim result.spaces == @spaces
+  claim if keeps_odors_apart(leg, @odor, loads) {
+    every odor: Odor {
+      result.odor.clashes_with(odor)
+        == (@odor.clashes_with(odor) or any load in loads { load.odor_on(leg).clashes_with(odor) })
+    }
+  }
+
+  var left = self
+  for done, load in loads {
+    invariant left.spaces == @spaces
+    invariant (left.odor == @odor and every it in loads[..done] { it.odor_on(leg) is :neutral })
+      or (left.odor is not :neutral and any it in loads[..done] { it.odor_on(leg) == left.odor })
+
+    left = Leg { ..left.after(leg, load), spaces: @spaces }
+  }
+
+  left
+}
+
 // If all the loads can be taken, so can the first few.
 proof fn stays_takeable(room: Room, loads: [Load], count: Int) {
   require 0 <= count <= loads.size

@@ -10,7 +10,8 @@ import ./form_parts { FormButtons, OdorChoice, RangeFields }
 import ./formats
 import ./layout { Field }
 
-pub view NewOfferDialog(trip: TripCard, on.close) {
+// In this file, `others` are the rest of this shipper's offers on the trip.
+pub view NewOfferDialog(trip: TripCard, others: List<Offer>, on.close) {
   var draft = Draft<Terms>.blank()
   live decision = calls.deciding_on(journey_of(trip))
 
@@ -24,13 +25,13 @@ pub view NewOfferDialog(trip: TripCard, on.close) {
       }
     >
       <h2>"Offer a load"</h2>
-      <TermsFields trip={trip} terms={edit @draft}/>
+      <TermsFields trip={trip} others={others} terms={edit @draft}/>
       <FormButtons submit="Send offer" on.cancel={on.close()}/>
     </form>
   </dialog.Dialog>
 }
 
-pub view ReviseOfferDialog(trip: TripCard, offer: Offer, on.close) {
+pub view ReviseOfferDialog(trip: TripCard, offer: Offer, others: List<Offer>, on.close) {
   var draft = Draft.of(offer.terms)
   live decision =
     calls.deciding_on(OfferOnTrip { id: offer.id, status: offer.status, journey: journey_of(trip) })
@@ -50,7 +51,7 @@ pub view ReviseOfferDialog(trip: TripCard, offer: Offer, on.close) {
           "This offer is {if offer.status is :withdrawn { "withdrawn" } else { "declined" }}. Sending it puts it back on offer."
         </p>
       }
-      <TermsFields trip={trip} terms={edit @draft}/>
+      <TermsFields trip={trip} others={others} terms={edit @draft}/>
       <FormButtons submit="Send offer" on.cancel={on.close()}/>
     </form>
   </dialog.Dialog>
@@ -61,7 +62,7 @@ fn journey_of(trip: TripCard) -> Journey {
   Journey { trip_id: trip.id, origin, destination, departs, stops }
 }
 
-view TermsFields(trip: TripCard, edit terms: Draft<Terms>) {
+view TermsFields(trip: TripCard, others: List<Offer>, edit terms: Draft<Terms>) {
   <p class="muted">"{formats.route(trip.plan)}, {formats.departure(trip.plan.departs)}"</p>
   <Field label="Goods" value={edit @terms.goods} required autofocus/>
   <div class="fields">
@@ -74,7 +75,7 @@ view TermsFields(trip: TripCard, edit terms: Draft<Terms>) {
   <label>"Note for the dispatcher" <textarea value={edit @terms.note}></textarea></label>
   <div role="status">
     if @terms.load.value() is some(load) and trip.plan.goes_by(load.stretch) {
-      <Prospect trip={trip} load={load}/>
+      <Prospect trip={trip} others={others} load={load}/>
     }
   </div>
 }
@@ -135,10 +136,11 @@ view PlaceChoice(
   </div>
 }
 
-// Tells a shipper how a load that isn't on board would fare. It goes only by the odor that the trip
-// was posted with, since they aren't told that of the other loads.
-pub view Prospect(trip: TripCard, load: Load) {
-  room = trip.plan.public_room(trip.range, trip.spaces_by_leg)
+// Tells a shipper how a load that isn't on board would fare. It goes by the odors of the carrier's
+// freight and of their own accepted loads, since they aren't told those of other shippers.
+pub view Prospect(trip: TripCard, others: List<Offer>, load: Load) {
+  own_aboard = others.filter(offer => offer.status is :accepted).map(offer => offer.terms.load)
+  room = trip.plan.public_room(trip.range, trip.spaces_by_leg).with_odors_of(own_aboard)
 
   if room.after(load) is some(left) {
     <p class="verdict">

@@ -16,14 +16,17 @@ pub view OwnOffers(trip: TripCard, offers: List<Offer>) {
       <p class="empty">"You haven't offered a load for this trip."</p>
     } else {
       <ul>
-        for offer in offers { <OwnOffer trip={trip} offer={offer} chart={@chart}/> }
+        for offer in offers {
+          others = offers.filter(other => other.id != offer.id)
+          <OwnOffer trip={trip} offer={offer} others={others} chart={@chart}/>
+        }
       </ul>
       <load_rows.Legend/>
     }
   </section>
 }
 
-view OwnOffer(trip: TripCard, offer: Offer, chart: Chart) {
+view OwnOffer(trip: TripCard, offer: Offer, others: List<Offer>, chart: Chart) {
   live decision = calls.deciding_on(offer)
   live goods = offer.terms.goods
   live standing = load_rows.standing(offer.status, trip.stage)
@@ -56,7 +59,9 @@ view OwnOffer(trip: TripCard, offer: Offer, chart: Chart) {
         </button>
       }
     }
-    if @standing is :waiting { <Prospect trip={trip} load={offer.terms.load}/> }
+    if @standing is :waiting {
+      <Prospect trip={trip} others={others} load={offer.terms.load}/>
+    }
     if @standing is :accepted {
       <p class="verdict">
         "The trailer will be kept at {wording.range(trip.range)}. Other loads may change that, but only within your range."
@@ -64,7 +69,7 @@ view OwnOffer(trip: TripCard, offer: Offer, chart: Chart) {
     }
     if offer.status is :declined(reason) { <p class="verdict">"{reason.label()}."</p> }
     if @is_revising {
-      <ReviseOfferDialog trip={trip} offer={offer} on.close={@is_revising = false}/>
+      <ReviseOfferDialog trip={trip} offer={offer} others={others} on.close={@is_revising = false}/>
     }
   </LoadRow>
 }

@@ -29,7 +29,7 @@ view TripScreen(id: Text) at "/trips/{id}" in Shell {
     </hgroup>
     if @trip.stage is :open {
       if @page.room is none {
-        <OfferButton trip={@trip}/>
+        <OfferButton trip={@trip} offers={@offers}/>
       } else {
         <TripButtons trip={@trip} offers={@offers}/>
       }
@@ -54,14 +54,14 @@ view TripScreen(id: Text) at "/trips/{id}" in Shell {
   }
 }
 
-view OfferButton(trip: TripCard) {
+view OfferButton(trip: TripCard, offers: List<Offer>) {
   var is_offering = false
 
   <button class="primary" on.click={@is_offering = true}>
     <Icon name={icons.plus}/>"Offer a load"
   </button>
   if @is_offering {
-    <NewOfferDialog trip={trip} on.close={@is_offering = false}/>
+    <NewOfferDialog trip={trip} others={offers} on.close={@is_offering = false}/>
   }
 }
 
