@@ -60,7 +60,7 @@ What's typed:
 - A dispatcher declines by picking one of three reasons, and can't write one, since that might name another shipper's goods.
 - The offer form, and a shipper's waiting row, say when a load can't be accepted as things stand, and why. They count the odors of the carrier's freight and of that shipper's own accepted loads. Other shippers' odors never change what they're told, there or in their search, so an offer can clash without their being warned.
 - A shipper is mailed when their load is accepted, declined or taken off, and when its trip is canceled. A new time at the origin is mailed for every waiting or accepted load, and one at a stop only for those that get on or off there. One edit sends one mail for each load. The mail has the load's own two places, with their times where they have them, in UTC, and no goods or price. If the origin's time has moved and the load gets on at a stop, it also gives that time as the last chance to withdraw. One that's held up says how things stand when it's sent, so it gives no last chance for a load that can no longer be withdrawn.
-- Unseen marks that turn text around are left out of the goods and the names that dispatchers are shown.
+- On every screen, a name in Hebrew or Arabic reads from right to left within itself, and the line around it from left to right. So a price comes after its goods, an arrow points from the earlier place to the later, and stops are listed in order. Unseen marks that turn text around are left out of the goods, places and people's names that are shown, though they're saved.
 - Dispatchers see a shipper's name and email address beside each offer, and in the suggested mix.
 - Disabling or enabling a shipper changes no offer's status. While they're disabled:
   - Each of their waiting or accepted offers on an open trip is marked "Shipper disabled" on a dispatcher's screen.

@@ -79,6 +79,7 @@ If you change the code:
 - That any other call which should work does, including accepting several loads in one press, and that an edit saves what was typed. src/model.tests compares random steps with a plain model, on trips with up to four stops.
 - That a trip's edit or cancellation, or a change to an offer's terms, is refused from an out-of-date screen, and that the page passes on what was seen. src/old_screens.tests tries offering, deciding and canceling against what can happen meanwhile.
 - That a temperature or a count of pallets is taken as it was typed or pasted, or else refused. src/numbers_page.tests tries ways of writing one in every form. A temperature's field asks a phone for its ordinary keyboard, which has a minus, but no real phone has been tried.
+- That no name can reorder a price, an arrow or the rest of its line. src/directions_page.tests measures that on each screen, in Chromium.
 - That a lost reply or a restart saves nothing twice.
 - That a visitor sees nothing, and that no other route, and no new id, gives away another shipper's offer. src/access.tests plays each scene in two worlds.
 - That nothing else tells a shipper whether another is disabled, that disabling changes no offer's status, and where the "Shipper disabled" mark is drawn. An open screen shows it within about two seconds.

@@ -43,15 +43,21 @@ pub fn spaces_by_leg(counts: [Int]) -> Text {
 
 // Words to follow a count of spaces. There are none if the trip has only one leg.
 pub fn on_leg(plan: Plan, leg: Int) -> Text {
-  if plan.stops.is_empty() { "" } else { " from {plan.name_of(leg)} to {plan.name_of(leg + 1)}" }
+  if plan.stops.is_empty() { return "" }
+  " from {inline(plan.name_of(leg))} to {inline(plan.name_of(leg + 1))}"
 }
 
-// Returns a shipper's goods or name, for a line that has other things on it. It leaves out the
-// unseen marks that set the direction of what follows, with which $109 can be drawn as 901$.
+// Returns a name that someone typed, for a line that has other things on it. It leaves out the
+// unseen marks that set the direction of what follows, with which $109 can be drawn as 901$. A
+// paragraph's end becomes a space, since it would also end whatever sets the name apart.
 pub fn inline(typed: Str) -> Text {
   var kept = Text("")
   for char in typed.chars {
-    if char is not '\u{202a}'..='\u{202e}' | '\u{2066}'..='\u{2069}' { kept.push_char(char) }
+    match char {
+      '\u{61c}' | '\u{200e}' | '\u{200f}' | '\u{202a}'..='\u{202e}' | '\u{2066}'..='\u{2069}' => {}
+      '\n' | '\r' | '\u{1c}'..='\u{1e}' | '\u{85}' | '\u{2029}' => kept.push(' ')
+      else => kept.push_char(char)
+    }
   }
 
   kept

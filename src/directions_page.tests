@@ -52,6 +52,10 @@ test "an arrow points from the origin to the destination" with scenarios, test_t
       expect tab.texts(css(route)) == ["חיפה → אילת"]
       expect is_left_of(tab, css("{route} *", text: "חיפה"), css("{route} *", text: "אילת"))
     }
+
+    expect dana.open_tab("/trips/{trip}").title()
+      == "\u{200e}חיפה\u{200e} → \u{200e}אילת\u{200e} · Cold Enough"
+    expect dana.open_tab("/trips/{post(dana)}").title() == "Fresno → Denver · Cold Enough"
   })
 }
 

@@ -13,8 +13,8 @@ import ../../src/decisions
 import ../../src/offers { ListedOffer, Offer }
 import ../../src/trips { Plan, TripCard }
 import ./accepting { AcceptButton }
-import ./formats
 import ./load_rows { Chart, LoadRow, StandingBadge }
+import ./names { GoodsAndPrice, NameAndEmail }
 import ./weighing { clashes_after }
 
 pub view AboardRow(listed: ListedOffer, is_shipper_disabled: Bool, trip: TripCard, chart: Chart) {
@@ -118,7 +118,7 @@ view Consequences(plan: Plan, room: Room, offer: Offer, candidates: List<ListedO
           other = listed.offer
           reasons = clashes_after(room, offer, other).map(clash => clash.name).join(", ")
           <li>
-            "{formats.goods_and_price(other.terms)} "
+            <GoodsAndPrice terms={other.terms}/> " "
             <span class="muted">"({reasons})"</span>
           </li>
         }
@@ -164,7 +164,7 @@ pub view ClosedRow(listed: ListedOffer, trip: TripCard, chart: Chart) {
 
 view Shipper(listed: ListedOffer) {
   <a class="shipper" href="mailto:{listed.contact}">
-    {formats.person(listed.shipper, listed.contact)}
+    <NameAndEmail name={listed.shipper} email={listed.contact}/>
   </a>
 }
 

@@ -1,18 +1,7 @@
-// How the page writes routes, people, times and money.
+// How the page writes times, money, odors and spaces.
 import locale
-import ../../share/reefer { Odor, Stretch }
-import ../../share/wording
-import ../../src/offers { Terms }
-import ../../src/trips { Dollars, Plan, TripCard }
-
-pub fn route(plan: Plan) -> Text { "{plan.origin} → {plan.destination}" }
-
-pub fn stretch(plan: Plan, ridden: Stretch) -> Text {
-  "{plan.name_of(ridden.gets_on)} → {plan.name_of(ridden.gets_off)}"
-}
-
-// Anyone can join under any name, and only their address is confirmed.
-pub fn person(name: Str, email: Str) -> Text { wording.inline("{name} ({email})") }
+import ../../share/reefer { Odor }
+import ../../src/trips { Dollars, TripCard }
 
 pub fn departure(at: Moment) -> Text {
   "{locale.moment_date(at, :short_weekday)}, {locale.date_time(at)}"
@@ -21,10 +10,6 @@ pub fn departure(at: Moment) -> Text {
 // Freight is mostly priced in whole dollars, so cents only show when there are some.
 pub fn money(amount: Dollars) -> Text {
   locale.money(amount, "USD", decimals: if amount.units % 100 == 0 { 0 } else { 2 })
-}
-
-pub fn goods_and_price(terms: Terms) -> Text {
-  "{wording.inline(terms.goods)}, {money(terms.price)}"
 }
 
 pub table odor(kind: Odor) -> Str {

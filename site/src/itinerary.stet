@@ -5,6 +5,7 @@ import ../../src/offers { Offer }
 import ../../src/trips { TripCard }
 import ./formats
 import ./gauges { Floor }
+import ./names { Name }
 
 // Only a dispatcher has the `room`, and only they are shown the odors and who gets off and on.
 pub view Itinerary(trip: TripCard, room: Room?, offers: List<Offer>) {
@@ -16,7 +17,7 @@ pub view Itinerary(trip: TripCard, room: Room?, offers: List<Offer>) {
       for place in trip.plan.places() {
         <li>
           <div class="place">
-            <h3>{trip.plan.name_of(place)}</h3>
+            <h3><Name typed={trip.plan.name_of(place)}/></h3>
             if trip.plan.time_at(place) is some(at) {
               <p class="muted">"Leaves {formats.departure(at)}"</p>
             }
@@ -46,7 +47,7 @@ view Moves(title: Str, loads: List<Offer>) {
   <dt>{title}</dt>
   for offer in loads {
     <dd>
-      "{wording.inline(offer.terms.goods)} "
+      <Name typed={offer.terms.goods}/> " "
       <span class="muted">"({offer.terms.load.pallets.with_noun("pallet", "pallets")})"</span>
     </dd>
   }
@@ -56,7 +57,7 @@ view LegFrom(place: PlaceNumber, trip: TripCard, room: Room?) {
   (spaces, left) = (trip.plan.trailer.spaces, trip.spaces_by_leg[place])
 
   <div class="leg">
-    <p class="muted">"To {trip.plan.name_of(place + 1)}"</p>
+    <p class="muted">"To " <Name typed={trip.plan.name_of(place + 1)}/></p>
     <strong>"{left} of {wording.spaces(spaces)} left"</strong>
     <Floor spaces={spaces} left={left}/>
     if room is some(known) {

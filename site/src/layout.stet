@@ -5,6 +5,7 @@ import router
 import widgets/dialog
 import widgets/toasts
 import ../../src/account
+import ./names { Name }
 import ./sign_in { SignInAgain }
 
 // Goes around every screen.
@@ -48,7 +49,7 @@ pub view Shell(children: view()) in Layout {
       <div class="row">
         <a class="account" href="/account" aria-label="Your account">
           <Avatar name={@name}/>
-          <span class="wide-only">{@name}</span>
+          <span class="wide-only"><Name typed={@name}/></span>
         </a>
         <button class="ghost small" on.click={Server.sign_out("/")}>"Sign out"</button>
       </div>

@@ -7,6 +7,7 @@ import ../../src/offers { Offer, Status }
 import ../../src/trips { Plan }
 import ./formats
 import ./gauges { Span }
+import ./names { Name, Route }
 
 // `preview` is what the band would narrow to, if the offer that's pointed at were accepted.
 pub data Chart { scale: Range, band: Range, preview: Range? = none }
@@ -67,10 +68,10 @@ pub view LoadRow(
 
   <li class="load" tabindex="-1" ...>
     <div class="about">
-      <h3>{wording.inline(offer.terms.goods)}</h3>
+      <h3><Name typed={offer.terms.goods}/></h3>
       byline()
       if not plan.stops.is_empty() {
-        <p class="stretch">{formats.stretch(plan, load.stretch)}</p>
+        <p class="stretch"><Route plan={plan} stretch={load.stretch}/></p>
       }
       <p class="needs">
         <span class="range">{wording.range(load.range)}</span>

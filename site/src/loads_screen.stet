@@ -1,18 +1,22 @@
 // A shipper's offers on every trip.
 import fields
 import extra/data_table { DataTable }
+import ../../share/reefer { Stretch }
 import ../../share/wording
 import ../../src/history { OwnLoad }
-import ../../src/trips { Dollars }
+import ../../src/trips { Dollars, Plan }
 import ./formats
 import ./layout { Shell }
 import ./load_rows { Standing, StandingBadge }
+import ./names { Name, Route }
 
 data Row {
   id: Text,
   trip_id: Text,
   goods: Text,
-  route: Text,
+  route: Text,  // for sorting and searching
+  plan: Plan,
+  stretch: Stretch,
   departs: Moment,
   off_by: Moment?,
   standing: Standing,
@@ -32,7 +36,9 @@ fn row_of(own: OwnLoad) -> Row {
     id: own.offer.id,
     trip_id: own.trip_id,
     goods: terms.goods,
-    route: formats.stretch(own.plan, stretch),
+    route: "{own.plan.name_of(stretch.gets_on)} → {own.plan.name_of(stretch.gets_off)}",
+    plan: own.plan,
+    stretch,
     departs: own.plan.time_at(stretch.gets_on)
       else panic("a load gets on at one of its trip's places"),
     off_by: own.plan.time_at(stretch.gets_off),
@@ -71,7 +77,8 @@ view LoadsScreen() at "/loads" in Shell {
     <DataTable table={@table} label="My loads">
       view cell(row, field) {
         match field {
-          "goods" => <a class="row-link" href="/trips/{row.trip_id}">{row.goods}</a>
+          "goods" => <a class="row-link" href="/trips/{row.trip_id}"><Name typed={row.goods}/></a>
+          "route" => <Route plan={row.plan} stretch={row.stretch}/>
           "departs" => <span class="lines">
             "{formats.departure(row.departs)}"
             if row.off_by is some(at) {

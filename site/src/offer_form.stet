@@ -9,6 +9,7 @@ import ../../src/trips { Plan, TripCard }
 import ./form_parts { FormButtons, OdorChoice, RangeFields }
 import ./formats
 import ./layout { Field }
+import ./names { Route }
 
 // In this file, `others` are the rest of this shipper's offers on the trip.
 pub view NewOfferDialog(trip: TripCard, others: List<Offer>, on.close) {
@@ -63,7 +64,7 @@ fn journey_of(trip: TripCard) -> Journey {
 }
 
 view TermsFields(trip: TripCard, others: List<Offer>, edit terms: Draft<Terms>) {
-  <p class="muted">"{formats.route(trip.plan)}, {formats.departure(trip.plan.departs)}"</p>
+  <p class="muted"><Route plan={trip.plan}/> ", {formats.departure(trip.plan.departs)}"</p>
   <Field label="Goods" value={edit @terms.goods} required autofocus/>
   <div class="fields">
     <Field label="Pallets" inputmode="numeric" value={edit @terms.load.pallets} required/>

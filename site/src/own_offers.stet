@@ -28,7 +28,7 @@ pub view OwnOffers(trip: TripCard, offers: List<Offer>) {
 
 view OwnOffer(trip: TripCard, offer: Offer, others: List<Offer>, chart: Chart) {
   live decision = calls.deciding_on(offer)
-  live goods = offer.terms.goods
+  live goods = wording.inline(offer.terms.goods)
   live standing = load_rows.standing(offer.status, trip.stage)
   var is_revising = false
 

@@ -2,8 +2,8 @@
 import ../../src/account
 import ../../src/people { Person }
 import ../../src/roles { Role }
-import ./formats
 import ./layout { Field, Shell }
+import ./names { NameAndEmail }
 
 view PeopleScreen() at "/people" in Shell {
   live everyone = await Server.people.list()
@@ -42,7 +42,7 @@ view PeopleScreen() at "/people" in Shell {
 view PersonRow(person: Person, is_admin: Bool) {
   <li tabindex="-1">
     <div>
-      {formats.person(person.name, person.email)}
+      <NameAndEmail name={person.name} email={person.email}/>
       <small>
         {person.role.name}
         if person.is_invited { ", invited" }

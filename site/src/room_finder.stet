@@ -65,8 +65,18 @@ pub fn headline(with_room: Int, listed: Int) -> Text {
 }
 
 fn describe(wanted: Wanted) -> Text {
-  from: Text = if wanted.from.is_blank() { "the origin" } else { "“{wanted.from.trim()}”" }
-  to: Text = if wanted.to.is_blank() { "the destination" } else { "“{wanted.to.trim()}”" }
+  from: Text = if wanted.from.is_blank() {
+    "the origin"
+  } else {
+    "“{wording.inline(wanted.from.trim())}”"
+  }
+
+  to: Text = if wanted.to.is_blank() {
+    "the destination"
+  } else {
+    "“{wording.inline(wanted.to.trim())}”"
+  }
+
   odor = if wanted.odor is :neutral { "No odor" } else { formats.odor(wanted.odor) }
   "{wanted.pallets.with_noun("pallet", "pallets")} at {wording.range(wanted.range)}, from {from} to {to}. {odor}."
 }

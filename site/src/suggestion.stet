@@ -7,6 +7,7 @@ import ../../src/trips { Dollars, Plan }
 import ./accepting { AcceptButton }
 import ./best_mix
 import ./formats
+import ./names { GoodsAndPrice, NameAndEmail, Route }
 import ./weighing { Proposal }
 
 // `fitting_count` is how many offers the mix was chosen from.
@@ -25,11 +26,13 @@ pub view Suggestion(plan: Plan, mix: Proposal, fitting_count: Int) {
       <ul>
         for listed in mix.chosen key listed.offer.id {
           <li>
-            "{formats.goods_and_price(listed.offer.terms)} "
+            <GoodsAndPrice terms={listed.offer.terms}/> " "
             if not plan.stops.is_empty() {
-              "({formats.stretch(plan, listed.offer.terms.load.stretch)}) "
+              "(" <Route plan={plan} stretch={listed.offer.terms.load.stretch}/> ") "
             }
-            <span class="muted">"from {formats.person(listed.shipper, listed.contact)}"</span>
+            <span class="muted">
+              "from " <NameAndEmail name={listed.shipper} email={listed.contact}/>
+            </span>
           </li>
         }
       </ul>

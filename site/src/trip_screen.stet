@@ -11,6 +11,7 @@ import ./formats
 import ./gauges { Floor, Thermometer }
 import ./itinerary { Itinerary }
 import ./layout { Shell }
+import ./names { Route }
 import ./offer_form { NewOfferDialog }
 import ./own_offers { OwnOffers }
 import ./trip_form { EditTripDialog }
@@ -21,10 +22,10 @@ view TripScreen(id: Text) at "/trips/{id}" in Shell {
   live trip = @page.trip
   live offers = @page.offers.map(listed => copy listed.offer)
 
-  <title>"{formats.route(@trip.plan)} · Cold Enough"</title>
+  <title>"{names.route_title(@trip.plan)} · Cold Enough"</title>
   <header>
     <hgroup>
-      <h1>{formats.route(@trip.plan)}</h1>
+      <h1><Route plan={@trip.plan}/></h1>
       <p>{formats.departure(@trip.plan.departs)}</p>
     </hgroup>
     if @trip.stage is :open {

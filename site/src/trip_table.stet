@@ -4,6 +4,7 @@ import ../../share/wording
 import ../../src/trips { TripCard }
 import ./formats
 import ./gauges { Floor, Thermometer }
+import ./names { Name, Route }
 
 // A shipper's cards only count their own offers.
 pub fn columns(is_dispatcher: Bool) -> List<Column> {
@@ -30,9 +31,14 @@ pub view TripCell(trip: TripCard, field: Text) {
 
   match field {
     "plan.origin" => <span class="lines">
-      <a class="row-link" href="/trips/{trip.id}">{formats.route(trip.plan)}</a>
+      <a class="row-link" href="/trips/{trip.id}"><Route plan={trip.plan}/></a>
       if not trip.plan.stops.is_empty() {
-        <small class="muted">"via {trip.via}"</small>
+        <small class="muted">
+          for i, stop in trip.plan.stops key i {
+            if i == 0 { "via " } else { " · " }
+            <Name typed={stop.place}/>
+          }
+        </small>
       }
     </span>
     "plan.departs" => "{formats.departure(trip.plan.departs)}"
