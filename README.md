@@ -12,6 +12,16 @@ The mix pays the most on a trip without stops, and on any trip where up to 15 of
 
 SPEC.md is the brief, NOTES.md has the rules, and REVIEWS.md has what reviews have found.
 
+## Limits
+Reviews found these, and they remain:
+- **Two people who disable one account at nearly the same time can leave it enabled.** The first press turns the other's Disable into Enable, and neither is told. Look at the button afterward.
+- **A shipper isn't warned of a clash with another shipper's odors,** in their search, the offer form or their row, since that would give those odors away.
+- **The range and the spaces left say a lot** about the loads on board, as "Where the proofs stop" explains.
+- **A much earlier time can leave no chance to withdraw.** A trip can be moved to a few seconds from now, and its accepted loads then count as shipped.
+- **A mail doesn't name the goods,** so those about two loads with the same pallets and places can't be told apart. The trip's screen says which is which.
+- **No dispatcher is mailed when an accepted load is withdrawn.**
+- **A mail can be lost, even a cancellation's.** It's never sent if its shipper is disabled just then, or if the relay is down for over three days.
+
 ## Starting it
 It's written in Stet, and its tests and `stet run --watch` need Node 22.15 or later.
 
@@ -60,7 +70,7 @@ The proofs trust Stet's store and sign-in, and say nothing of a call that panics
 Where the proofs stop:
 - **The range and the spaces left do give something away.** A shipper who watches them change learns each accepted load's pallets and places, and as much of its safe range as narrows the trip's.
 - **The other secrets are proved one reply at a time.** That doesn't cover when a screen refreshes, the order of trips that leave at the same moment, what a dispatcher writes in a trip's note, or what a shipper can work out from a decision.
-- **The server knows what a page had, and not what its user had read.** Stopping a press when an offer has only just changed is the page's job, which is only tested, in src/swaps_page.tests. The two seconds run whether or not the dispatcher is looking. If a row that was already listed is only pushed under the pointer, by a rival's row or by the mix above it, that's left to Stet, which drops a click for 0.7 seconds and misses some taps.
+- **The server knows what a page had, and not what its user had read.** Stopping a press when an offer has only just changed is the page's job, which is only tested, in src/swaps_page.tests. The two seconds run whether or not the dispatcher is looking. If a row that was already listed is only pushed under the pointer, by a rival's row or by the mix above it, that's left to Stet, which drops a click for 0.7 seconds and misses some taps. A shipper who keeps altering the mix can keep its button stopped, but not the Accept of a rival's load that was already listed.
 - **A place matches From or To if its name contains what's typed.** Ignoring capitals, accents, the shape of an apostrophe and the kind and number of spaces is only tested, and so is looking up a place's name. Other spellings don't match, so "St." doesn't find "Saint", nor "SaltLake" "Salt Lake", and that trip is left out.
 - **Nothing is proved about what the page draws.** The proofs end at the trips that a search finds and the lists that are worked out for a dispatcher.
 
@@ -84,7 +94,7 @@ If you change the code:
 - That a visitor sees nothing, and that no other route, and no new id, gives away another shipper's offer. src/access.tests plays each scene in two worlds.
 - That nothing else tells a shipper whether another is disabled, that disabling changes no offer's status, and where the "Shipper disabled" mark is drawn. An open screen shows it within about two seconds.
 - That the compiler does refuse a mutation that goes by an id alone. test/unseen_changes.sh plants six.
-- That no other mix pays more, which is compared with trying every subset, and that a "Suggested mix" pays at least what taking the dearest would. Its speed was only measured by hand: in Chromium, a screen with four stops, 66 spaces and 200 offers showed its mix in about a quarter of a second.
+- That no other mix pays more, which is compared with trying every subset, and that a "Suggested mix" pays at least what taking the dearest would. Its speed was only measured by hand: in Chromium, a screen with four stops, 66 spaces and 200 offers showed its mix in under half a second.
 - That the board lists and counts the trips that were found, keeps up, and can be searched, sorted and cleared, and which names match what's typed. src/model.tests compares searches with its plain model. By hand, a search of 2,000 trips with four stops each, whose places all matched, took under 60 ms on the server.
 - That looking for room mails nobody and changes nothing. It's a query, so the compiler doesn't let it edit the data.
 - The limit of 20 offers, and the year's notice.
@@ -92,7 +102,7 @@ If you change the code:
 - Who is mailed and when, that a late mail is still true, the accounts, and everything that the page draws and sends. src/model.tests reads back a dispatcher's lists, and what a shipper is told of each waiting load, on random trips.
 
 ## Reading the code
-Start with share/reefer.stet, which says what can ride together. share/plans.stet has a trip's places and times, src/state.stet the saved data, src/rules.stet its rules, src/access.stet who may see what, and src/room_search.stet which trips have room for a load. The page starts in site/src/app.stet, and site/src/weighing.stet works out what it tells a dispatcher.
+Start with share/reefer.stet, which says what can ride together. share/plans.stet has a trip's places and times, src/state.stet the saved data, src/rules.stet its rules, src/access.stet who may see what, and src/room_search.stet which trips have room for a load. The page starts in site/src/app.stet, and site/src/weighing.stet works out what it tells a dispatcher. site/src/accepting.stet says when their press is stopped.
 
 The page uses Stet's look, data tables, dialogs, menus, toasts and icons. It leaves two parts that might have fit:
 - widgets/range_slider, since a safe range is copied from a product sheet, and a slider makes it easy to be a degree off.

@@ -1,4 +1,5 @@
 # Reviews
+Each review describes the commit that it names. README.md lists what remains, under "Limits", and the rest has been fixed.
 
 ## 2027-01-09, of dee66ff
 
