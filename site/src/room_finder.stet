@@ -65,18 +65,11 @@ pub fn headline(with_room: Int, listed: Int) -> Text {
 }
 
 fn describe(wanted: Wanted) -> Text {
-  from: Text = if wanted.from.is_blank() {
-    "the origin"
-  } else {
-    "“{wording.inline(wanted.from.trim())}”"
-  }
-
-  to: Text = if wanted.to.is_blank() {
-    "the destination"
-  } else {
-    "“{wording.inline(wanted.to.trim())}”"
-  }
-
+  (from, to) = (quoted(wanted.from) else "the origin", quoted(wanted.to) else "the destination")
   odor = if wanted.odor is :neutral { "No odor" } else { formats.odor(wanted.odor) }
   "{wanted.pallets.with_noun("pallet", "pallets")} at {wording.range(wanted.range)}, from {from} to {to}. {odor}."
+}
+
+fn quoted(typed: Str) -> Text? {
+  if typed.is_blank() { none } else { "“{wording.inline(typed.trim())}”" }
 }
