@@ -1,11 +1,9 @@
 // The board, and posting, editing and canceling a trip, through the page.
-import calls { Seen }
 import test_tabs { BrowserTab, css, open_tab }
 import server/scenarios { wait }
 import ./account { join_by_form, joined }
-import ./fixtures { accept, dispatcher, offer, offers_seen_by, plan, post, terms }
+import ./fixtures { accept, dispatcher, offer, offers_seen_by, plan, post, terms, withdraw }
 import ./main { play }
-import ./offers
 import ./trips
 
 fn fill_in_trip(tab: BrowserTab) {
@@ -116,7 +114,7 @@ test "a trip isn't canceled with a load that came on in place of another"
     accept(dev, [offer(ann, trip, terms("Milk"))])
     tab = dana.open_tab("/trips/{trip}")
     tab.click("Cancel trip")
-    ann.send(Server.offers.withdraw(Seen.of(offers_seen_by(ann, trip)[0])))
+    withdraw(ann, offers_seen_by(ann, trip)[0])
     accept(dev, [offer(joined("bo"), trip, terms("Vaccine", price: 90_000))])
     wait(3s)
     tab.click("Yes, cancel it")

@@ -6,7 +6,8 @@ import server/scenarios { power_loss, start }
 import ../share/reefer { Odor }
 import ./account { joined }
 import ./fixtures {
-  accept, dispatcher, goes_through, grocers_offers, offer, plan, post, statuses, take_off, terms,
+  accept, as_accepted, dispatcher, goes_through, grocers_offers, offer, plan, post, statuses,
+  take_off, terms,
 }
 import ./main { play }
 import ./trips
@@ -22,11 +23,11 @@ test "only juice can join apples, and anything can go on once they're off" with 
     expect made[1..].map(it => goes_through(() => accept(dana, [copy it])))
       == [false, false, false, true]
 
-    take_off(dana, made[0])
-    take_off(dana, made[4])
+    take_off(dana, as_accepted(made[0]))
+    take_off(dana, as_accepted(made[4]))
     for next in made {
       accept(dana, [copy next])
-      take_off(dana, next)
+      take_off(dana, as_accepted(next))
     }
   })
 }

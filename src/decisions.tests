@@ -1,12 +1,12 @@
 import sim
 import tasks
-import server/scenarios { TestClient, kill, move_clock, power_loss, start }
+import server/scenarios { TestClient, move_clock, power_loss, start }
 import ../share/plans { Note }
 import ../share/reefer { Odor }
 import ./account { joined, signed_in }
 import ./fixtures {
   accept, dispatcher, goes_through, journey, offer, offers_seen_by, plan, post, revise, revising,
-  statuses, terms,
+  statuses, terms, withdraw,
 }
 import ./main { play }
 import ./offers { Terms }
@@ -29,9 +29,9 @@ test "each accepted load narrows the range, and it widens again as they come off
     start([])
     expect left(ann, trip) == (4, 6, 3) and left(bo, trip) == (4, 6, 3)
 
-    dana.send(Server.decisions.take_off(Seen.of(offers_seen_by(ann, trip)[0])))
+    fixtures.take_off(dana, offers_seen_by(ann, trip)[0])
     expect left(bo, trip) == (4, 16, 6)
-    bo.send(Server.offers.withdraw(Seen.of(offers_seen_by(bo, trip)[0])))
+    withdraw(bo, offers_seen_by(bo, trip)[0])
     expect left(ann, trip) == (-5, 20, 10) and statuses(dana, trip) == [:waiting, :withdrawn]
   })
 }
@@ -173,17 +173,15 @@ test "a decision from an old screen is refused with what has happened" with scen
     made =
       [terms("Milk"), terms("Eggs"), terms("Ham"), terms("Jam")].map(it => offer(ann, trip, it))
     accept(dana, [made[0]])
-    dana.send(Server.decisions.decline(Seen.of(made[1]), :price))
-    ann.send(Server.offers.withdraw(Seen.of(made[2])))
+    fixtures.decline(dana, made[1], :price)
+    withdraw(ann, made[2])
     revise(ann, trip, made[3], terms("Jam", price: 5))
     for i, news in ["already been accepted", "already been declined", "withdrawn", "has changed"] {
       expect accept(dana, [made[i]]) fails e and e.message.contains(news)
-      expect dana.send(Server.decisions.decline(Seen.of(made[i]), :fit)) fails e
-        and e.message.contains(news)
+      expect fixtures.decline(dana, made[i], :fit) fails e and e.message.contains(news)
     }
 
-    expect dana.send(Server.decisions.take_off(Seen.of(made[3]))) fails e
-      and e.message == "“Jam” isn't on board anymore."
+    expect fixtures.take_off(dana, made[3]) fails e and e.message == "“Jam” isn't on board anymore."
     expect statuses(ann, trip) == [:accepted, :declined(:price), :withdrawn, :waiting]
   })
 }
@@ -208,10 +206,8 @@ test "a shipper can't decide, and nobody can once the trip has left" with scenar
     move_clock(45h)
     for (user, refusal) in [(ann, "Only a dispatcher can"), (dana, "This trip has already left.")] {
       expect accept(user, [milk]) fails e and e.message.starts_with(refusal)
-      expect user.send(Server.decisions.decline(Seen.of(milk), :fit)) fails e
-        and e.message.starts_with(refusal)
-      expect user.send(Server.decisions.take_off(Seen.of(eggs))) fails e
-        and e.message.starts_with(refusal)
+      expect fixtures.decline(user, milk, :fit) fails e and e.message.starts_with(refusal)
+      expect fixtures.take_off(user, eggs) fails e and e.message.starts_with(refusal)
     }
   })
 }
@@ -222,11 +218,10 @@ test "an old screen doesn't take off a load that has been accepted on new terms"
     trip = post(dana)
     accept(dana, [offer(ann, trip, terms("Milk", price: 600))])
     seen = offers_seen_by(dana, trip)[0]
-    ann.send(Server.offers.withdraw(Seen.of(seen)))
+    withdraw(ann, seen)
     revise(ann, trip, offers_seen_by(ann, trip)[0], terms("Milk", price: 900))
     accept(dev, offers_seen_by(dev, trip))
-    expect dana.send(Server.decisions.take_off(Seen.of(seen))) fails e
-      and e.message.contains("has changed")
+    expect fixtures.take_off(dana, seen) fails e and e.message.contains("has changed")
     expect offers_seen_by(ann, trip) == [Offer { ..seen, terms: terms("Milk", price: 900) }]
   })
 }

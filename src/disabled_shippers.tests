@@ -1,17 +1,14 @@
 // What becomes of a shipper's offers while they're disabled.
-import calls { Seen }
 import tasks
 import test_tabs { BrowserTab, css }
 import server/scenarios { checkpoint, move_clock, power_loss, start, wait }
 import ../share/reefer { Range }
 import ./account { joined }
-import ./decisions
 import ./fixtures {
-  accept, cancel, disable, dispatcher, enable, goes_through, offer, post, revise, statuses,
-  take_off, terms,
+  accept, as_accepted, cancel, decline, disable, dispatcher, enable, goes_through, offer, post,
+  revise, statuses, take_off, terms, withdraw,
 }
 import ./main { play }
-import ./offers
 import ./people { invited }
 import ./trips
 
@@ -70,9 +67,9 @@ test "a disabled shipper's load stays on board, and once it's off can only be de
     expect not goes_through(() => accept(dana, [offer(ann, trip, milk)]))
     accept(dana, [offer(ann, trip, terms("Peas", low: -25, high: -18))])
 
-    take_off(dana, made)
+    take_off(dana, as_accepted(made))
     expect accept(dana, [made]) fails e and e.message == refusal_of("Ice cream")
-    dana.send(Server.decisions.decline(Seen.of(made), :other))
+    decline(dana, made, :other)
     expect statuses(dana, trip) == [:declined(:other), :waiting, :accepted]
   })
 }
@@ -186,7 +183,7 @@ test "an offer that doesn't fit is marked too, and none is once it or its trip h
     trip = post(dana)
     accept(dana, [offer(bo, trip, ice_cream)])
     _ = offer(bo, trip, milk)
-    bo.send(Server.offers.withdraw(Seen.of(offer(bo, trip, cheese))))
+    withdraw(bo, offer(bo, trip, cheese))
     disable(dana, bo_id)
     tab = dana.open_tab("/trips/{trip}")
     expect count_marks(tab) == 2 and tab.texts(css("#held h3")) == ["Milk"]

@@ -2,6 +2,7 @@
 import calls { CallError, Edit, ExportCall, Seen }
 import time
 import server/scenarios { TestClient }
+import ../share/declining { Reason }
 import ../share/plans { Place, Plan, Stop, Stops }
 import ../share/reefer { Degrees, Load, Odor, Pallets, PlaceNumber, Range, Stretch, Trailer }
 import ./offers { Journey, Offer, OfferOnTrip, Status, Terms }
@@ -110,10 +111,20 @@ pub fn accept(decider: TestClient, chosen: [Offer]) {
   decider.send(Server.decisions.accept(Seen.of(chosen.map(it => copy it))))
 }
 
-// Takes off a load that has been accepted on the terms of `made`.
-pub fn take_off(decider: TestClient, made: Offer) {
-  decider.send(Server.decisions.take_off(Seen.of(Offer { ..made, status: :accepted })))
+pub fn decline(decider: TestClient, seen: Offer, reason: Reason) {
+  decider.send(Server.decisions.decline(Seen.of(seen), reason))
 }
+
+pub fn take_off(decider: TestClient, seen: Offer) {
+  decider.send(Server.decisions.take_off(Seen.of(seen)))
+}
+
+pub fn withdraw(shipper: TestClient, seen: Offer) {
+  shipper.send(Server.offers.withdraw(Seen.of(seen)))
+}
+
+// Returns an offer as it's seen once it has been accepted.
+pub fn as_accepted(made: Offer) -> Offer { Offer { ..made, status: :accepted } }
 
 // Whoever loses a race has to be told why, so a server's error fails the test.
 pub fn goes_through(call: fn() fails CallError) -> Bool {

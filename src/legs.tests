@@ -1,13 +1,14 @@
 // What rides together on a trip with stops, as the server decides it.
-import calls { Edit, Seen }
+import calls { Edit }
 import tasks
 import server/scenarios { TestClient, move_clock }
 import ../share/plans { Note }
 import ../share/reefer { Pallets, PlaceNumber, Range }
 import ./account { joined }
 import ./fixtures {
-  accept, denver, dispatcher, four_stops, fresno, goes_through, journey, offer, offers_seen_by,
-  plan, plan_via, plan_with_stops, post, reno, revise, riding, salt_lake, statuses, take_off, terms,
+  accept, as_accepted, denver, dispatcher, four_stops, fresno, goes_through, journey, offer,
+  offers_seen_by, plan, plan_via, plan_with_stops, post, reno, revise, riding, salt_lake, statuses,
+  take_off, terms, withdraw,
 }
 import ./main { play }
 import ./offers { Terms }
@@ -44,7 +45,7 @@ test "spaces count on each leg, and a refusal names the first that's short" with
 
     expect set_spaces(dana, trip, 9) fails e
       and e.message == "The accepted loads take 10 spaces from Fresno to Reno. Take one off first."
-    take_off(dana, eggs)
+    take_off(dana, as_accepted(eggs))
     set_spaces(dana, trip, 8)
     expect spaces_left(ann, trip) == [1, 0, 0]
     expect set_spaces(dana, trip, 7) fails e
@@ -88,11 +89,11 @@ test "odors linger, and a refusal says so if the loads never meet" with scenario
       and e.message.ends_with(after_givers)
     early_butter = offer(ann, trip, riding(fresno, reno, butter))
     accept(dana, [early_butter])
-    take_off(dana, early_butter)
+    take_off(dana, as_accepted(early_butter))
 
     accept(dana, [offer(ann, trip, riding(fresno, reno, terms("Apples", odor: :both)))])
     expect accept(dana, [early_butter]) fails e and e.message.ends_with("give them off.")
-    take_off(dana, onions)
+    take_off(dana, as_accepted(onions))
     places: List<PlaceNumber> = [fresno, reno, salt_lake, denver]
     for i, gets_on in places {
       for gets_off in places[i + 1..] {
@@ -224,7 +225,7 @@ test "the whole trip closes when it leaves its origin" with scenarios {
     expect offer(cy, trip, cheese) fails e and e.message == refusal
     expect accept(dana, [waiting]) fails e and e.message == refusal
     for made in offers_seen_by(cy, trip) {
-      expect cy.send(Server.offers.withdraw(Seen.of(made))) fails e and e.message == refusal
+      expect withdraw(cy, made) fails e and e.message == refusal
     }
   })
 }

@@ -1,18 +1,17 @@
 // Takes random steps on one trip, and compares the server with a plain model after each. The model
 // tries every degree, every leg and every pair of loads, and shares no code with the server.
-import calls { Edit, Seen }
+import calls { Edit }
 import random
 import test_tabs { BrowserTab, css }
 import server/scenarios { TestClient, wait }
 import ../share/reefer { Degrees, Load, Odor, Pallets, PlaceNumber, Range, Stretch, Trailer }
 import ./account { joined, signed_in }
-import ./decisions
 import ./fixtures {
-  accept, disable, dispatcher, enable, four_stops, offer, offers_seen_by, plan, plan_via, post,
-  revise, statuses, terms, with_room,
+  accept, decline, disable, dispatcher, enable, four_stops, offer, offers_seen_by, plan, plan_via,
+  post, revise, statuses, take_off, terms, with_room, withdraw,
 }
 import ./main { play }
-import ./offers { Offer, Status, Terms }
+import ./offers { Status, Terms }
 import ./people { invited }
 import ./room_search { Wanted }
 import ./state { Goods, Price }
@@ -163,9 +162,9 @@ fn People.send_step(edit self, trip: Str, step: Step, index: Int) {
   posted = dana.send(Server.trips.one(trip)).trip.plan
   match step {
     :accept => accept(dana, [copy seen])
-    :decline => dana.send(Server.decisions.decline(Seen.of(seen), :fit))
-    :take_off => dana.send(Server.decisions.take_off(Seen.of(seen)))
-    :withdraw => shipper.send(Server.offers.withdraw(Seen.of(seen)))
+    :decline => decline(dana, seen, :fit)
+    :take_off => take_off(dana, seen)
+    :withdraw => withdraw(shipper, seen)
     :revise(load) => revise(shipper, trip, seen, Terms { ..seen.terms, load })
     :refit(trailer) =>
       _ = dana.send(Server.trips.update(trip, Edit.of(posted, Plan { ..posted, trailer })))

@@ -1,11 +1,10 @@
-import calls { Edit, Seen }
+import calls { Edit }
 import test_tabs { css }
 import server/scenarios { TestClient, Checkpoint, checkpoint, last_as_reply, set_peer, wait }
 import ./account { joined }
-import ./decisions
 import ./fixtures {
-  accept, at, cancel, denver, dispatcher, fresno, goes_through, offer, offers_seen_by, plan,
-  plan_with_stops, post, reno, riding, salt_lake, statuses, terms,
+  accept, at, cancel, decline, denver, dispatcher, fresno, goes_through, offer, offers_seen_by,
+  plan, plan_with_stops, post, reno, riding, salt_lake, statuses, take_off, terms, withdraw,
 }
 import ./main { play }
 import ./people { invited }
@@ -31,9 +30,9 @@ test "a shipper is mailed each decision, without their goods or price" with scen
       "https://app.example/trips/{trip}",
     ]
 
-    dana.send(Server.decisions.take_off(Seen.of(offers_seen_by(ann, trip)[0])))
+    take_off(dana, offers_seen_by(ann, trip)[0])
     expect subjects(since, "ann")[1].starts_with("Not on board")
-    dana.send(Server.decisions.decline(Seen.of(offers_seen_by(ann, trip)[0]), :price))
+    decline(dana, offers_seen_by(ann, trip)[0], :price)
     expect subjects(since, "ann")[2].starts_with("Declined") and subjects(since, "bo").is_empty()
     expect last_as_reply(since.outgoing_calls("MAIL ann")).body.lines()[2]
       == "It's declined. The price is too low."
@@ -45,7 +44,7 @@ test "a new time or a cancellation is mailed to those who still have a stake" wi
     (dana, ann, bo, (cy, cy_id)) = (dispatcher(), joined("ann"), joined("bo"), invited("cy"))
     (trip, since) = (post(dana), checkpoint())
     _ = (offer(ann, trip, terms("Milk", pallets: 1)), offer(cy, trip, terms("Ham")))
-    bo.send(Server.offers.withdraw(Seen.of(offer(bo, trip, terms("Eggs")))))
+    withdraw(bo, offer(bo, trip, terms("Eggs")))
     dana.send(Server.people.set_disabled(cy_id, true))
 
     (roomier, later) = (plan(spaces: 12), plan(departs: "2027-03-04T06:00:00Z"))
@@ -69,9 +68,9 @@ test "each shipper is mailed about their own load, and no mail or log has a deal
 
     // This refusal names the goods, for the dispatcher's eyes only.
     expect accept(dana, offers_seen_by(ann, trip)) fails e and e.message.contains("Caviar")
-    dana.send(Server.decisions.take_off(Seen.of(offers_seen_by(ann, trip)[0])))
+    take_off(dana, offers_seen_by(ann, trip)[0])
     expect subjects(since, "ann").size == 2
-    dana.send(Server.decisions.decline(Seen.of(offers_seen_by(ann, trip)[0]), :price))
+    decline(dana, offers_seen_by(ann, trip)[0], :price)
     expect subjects(since, "ann").size == 3
     _ = dana.send(Server.trips.update(trip, Edit.of(plan(), plan(departs: "2027-03-04T06:00:00Z"))))
     cancel(dana, trip)
@@ -136,7 +135,7 @@ test "a waiting load gets one mail for new times, and none for a stop that it on
     _ = offer(ann, trip, riding(fresno, reno, terms("Milk")))
     _ = offer(bo, trip, terms("Wine"))
     _ = offer(cy, trip, riding(salt_lake, denver, terms("Cheese")))
-    cy.send(Server.offers.withdraw(Seen.of(offer(cy, trip, riding(fresno, reno, terms("Ham"))))))
+    withdraw(cy, offer(cy, trip, riding(fresno, reno, terms("Ham"))))
 
     var later = plan_with_stops()
     later.departs += at_fresno
@@ -188,7 +187,7 @@ test "each load gets its own mail, which only gives the last chance if the origi
     trip = post(dana, plan_with_stops())
     accept(dana, [offer(ann, trip, riding(reno, salt_lake, terms("Milk")))])
     _ = offer(ann, trip, riding(reno, denver, terms("Eggs")))
-    dana.send(Server.decisions.decline(Seen.of(offer(ann, trip, terms("Ham"))), :price))
+    decline(dana, offer(ann, trip, terms("Ham")), :price)
     wait(5s)
 
     var later = plan_with_stops()
@@ -240,7 +239,7 @@ test "a late mail doesn't say that a load is waiting once its trip has left" wit
     (trip, since) = (post(dana, plan(departs: "2027-03-01T09:10:00Z")), checkpoint())
     accept(dana, [offer(ann, trip, terms("Milk"))])
     while_relay_is_down(() => {
-      dana.send(Server.decisions.take_off(Seen.of(offers_seen_by(ann, trip)[0])))
+      take_off(dana, offers_seen_by(ann, trip)[0])
       wait(15m)
     })
 
@@ -255,8 +254,8 @@ fn bring_about(event: Event, dana: TestClient, ann: TestClient, trip: Str) {
   (seen, posted) = (offers_seen_by(ann, trip)[0], dana.send(Server.trips.one(trip)).trip.plan)
   match event {
     :accept => accept(dana, [seen])
-    :decline => dana.send(Server.decisions.decline(Seen.of(seen), :price))
-    :withdraw => ann.send(Server.offers.withdraw(Seen.of(seen)))
+    :decline => decline(dana, seen, :price)
+    :withdraw => withdraw(ann, seen)
     :reschedule => {
       later = Plan { ..posted, departs: posted.departs + 1m }
       _ = dana.send(Server.trips.update(trip, Edit.of(posted, later)))

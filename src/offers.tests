@@ -27,9 +27,9 @@ test "a shipper withdraws an offer, and makes it again on new terms" with scenar
   play(() => {
     (trip, ann) = (post(dispatcher()), joined("ann"))
     milk = offer(ann, trip, terms("Milk"))
-    ann.send(Server.offers.withdraw(Seen.of(milk)))
+    fixtures.withdraw(ann, milk)
     expect offers_seen_by(ann, trip)[0].status == :withdrawn
-    expect ann.send(Server.offers.withdraw(Seen.of(offers_seen_by(ann, trip)[0]))) fails e
+    expect fixtures.withdraw(ann, offers_seen_by(ann, trip)[0]) fails e
       and e.message == "That offer is already closed."
 
     cream = terms("Cream", pallets: 3, low: 1, high: 2, odor: :absorbs, price: 612.50)
@@ -37,7 +37,7 @@ test "a shipper withdraws an offer, and makes it again on new terms" with scenar
     expect offers_seen_by(ann, trip) == [Offer { id: milk.id, terms: cream, status: :waiting }]
 
     // These come from a screen that still shows milk.
-    expect ann.send(Server.offers.withdraw(Seen.of(milk))) fails _
+    expect fixtures.withdraw(ann, milk) fails _
     expect fixtures.revise(ann, trip, milk, terms("Eggs")) fails _
     expect offers_seen_by(ann, trip) == [Offer { id: milk.id, terms: cream, status: :waiting }]
   })
@@ -49,7 +49,7 @@ test "nobody else can change or withdraw an offer, even a dispatcher" with scena
     trip = post(dana)
     milk = offer(joined("ann"), trip, terms("Milk"))
     for other in [joined("bo"), dana] {
-      expect other.send(Server.offers.withdraw(Seen.of(milk))) fails e and e.kind is :not_found
+      expect fixtures.withdraw(other, milk) fails e and e.kind is :not_found
       expect fixtures.revise(other, trip, milk, terms("Eggs")) fails e and e.kind is :not_found
     }
   })
@@ -64,7 +64,7 @@ test "a shipper who is made a dispatcher can withdraw an offer, but not change i
     promoted = signed_in("ann")
     expect fixtures.revise(promoted, trip, milk, terms("Eggs")) fails e
       and e.message == "Only shippers can offer loads."
-    promoted.send(Server.offers.withdraw(Seen.of(milk)))
+    fixtures.withdraw(promoted, milk)
     expect offers_seen_by(admin, trip) == [Offer { ..milk, status: :withdrawn }]
   })
 }
@@ -75,7 +75,7 @@ test "offers are closed once the trip has left" with scenarios {
     milk = offer(ann, trip, terms("Milk"))
     move_clock(45h)
     expect offer(ann, trip, terms("Eggs")) fails e and e.message == refusal
-    expect ann.send(Server.offers.withdraw(Seen.of(milk))) fails e and e.message == refusal
+    expect fixtures.withdraw(ann, milk) fails e and e.message == refusal
     expect fixtures.revise(ann, trip, milk, terms("Eggs")) fails e and e.message == refusal
   })
 }
@@ -84,7 +84,7 @@ test "a shipper's twenty offers don't use up anyone else's" with scenarios {
   play(() => {
     (trip, ann) = (post(dispatcher()), joined("ann"))
     for _ in 0..19 { _ = offer(ann, trip, terms("Milk")) }
-    ann.send(Server.offers.withdraw(Seen.of(offer(ann, trip, terms("Milk")))))  // It still counts.
+    fixtures.withdraw(ann, offer(ann, trip, terms("Milk")))  // It still counts.
     expect offer(ann, trip, terms("Milk")) fails e
       and e.message.starts_with("You've made 20 offers")
     expect offer(joined("bo"), trip, terms("Eggs")).status == :waiting

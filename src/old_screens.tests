@@ -1,16 +1,15 @@
 // Someone begins on a screen, something else happens, and then they press the button. If what
 // happened bears on their decision, that press saves nothing, and they can look and press again. If
 // it doesn't, they aren't stopped.
-import calls { Edit, Seen }
+import calls { Edit }
 import test_tabs { BrowserTab }
 import server/scenarios { TestClient, wait }
 import ./account { joined }
-import ./decisions
 import ./fixtures {
-  accept, busy_trip, dispatcher, offer, offers_seen_by, plan, post, revise, terms,
+  accept, busy_trip, decline, dispatcher, offer, offers_seen_by, plan, post, revise, take_off,
+  terms, withdraw,
 }
 import ./main { play }
-import ./offers
 import ./trips { Plan }
 
 // A page that hasn't heard of a change relies on the server to stop it, and one that has stops
@@ -74,16 +73,16 @@ test "a load only goes on offer for the trip, and from the status, that its ship
   play(() => {
     (dana, ann) = (dispatcher(), joined("ann"))
     trip = post(dana)
-    milk = Seen.of(offer(ann, trip, terms("Milk")))
-    if sending is :after_decline { dana.send(Server.decisions.decline(milk, :price)) }
-    if sending is :after_withdrawal { ann.send(Server.offers.withdraw(milk)) }
+    milk = offer(ann, trip, terms("Milk"))
+    if sending is :after_decline { decline(dana, milk, :price) }
+    if sending is :after_withdrawal { withdraw(ann, milk) }
     tab = ann.open_tab("/trips/{trip}")
     begin_offer(tab, sending)
     press(tab, "Send offer", page, () => match news {
       :later => change_plan(dana, trip, plan(departs: "2027-04-09T06:00:00Z"))
       :earlier => change_plan(dana, trip, plan(departs: "2027-03-03T05:59:00Z"))
-      :withdrawn => ann.send(Server.offers.withdraw(milk))
-      :declined => dana.send(Server.decisions.decline(milk, :fit))
+      :withdrawn => withdraw(ann, milk)
+      :declined => decline(dana, milk, :fit)
       :roomier => change_plan(dana, trip, plan(spaces: 12))
       :rival_accepted => accept(dana, [offer(joined("bo"), trip, terms("Wine"))])
     })
@@ -126,7 +125,7 @@ test "a trip is only canceled with the plan and the loads that the dispatcher sa
     tab.click("Cancel trip")
     press(tab, "Yes, cancel it", page, () => {
       if news is :load_off | :load_swapped | :load_repriced {
-        dev.send(Server.decisions.take_off(Seen.of(offers_seen_by(ann, trip)[0])))
+        take_off(dev, offers_seen_by(ann, trip)[0])
       }
 
       match news {

@@ -1,12 +1,11 @@
 // Which trips are found for a load. src/room_search_page.tests has the board.
-import calls { Seen }
 import random
 import server/scenarios { checkpoint, move_clock, wait }
 import ../share/plans { Place, Plan }
 import ./account { joined }
 import ./fixtures {
-  accept, cancel, denver, dispatcher, offer, plan, plan_via, post, reno, riding, salt_lake, stop,
-  take_off, terms, three_trips, wanted, with_room,
+  accept, as_accepted, cancel, dispatcher, offer, plan, plan_via, post, reno, riding, salt_lake,
+  stop, take_off, terms, three_trips, wanted, with_room,
 }
 import ./main { play }
 import ./trips
@@ -110,7 +109,7 @@ test "the odor of a load on board only counts for a dispatcher and for its own s
     expect with_room(dana, after).is_empty() and with_room(ann, after).is_empty()
     expect with_room(bo, after) == [a]
 
-    take_off(dana, onions)
+    take_off(dana, as_accepted(onions))
     for user in [dana, ann, bo] { expect with_room(user, after) == [a] }
   })
 }

@@ -1,14 +1,12 @@
 // "Find room for a load" on the board.
-import calls { Seen }
 import test_tabs { BrowserTab, css }
 import server/scenarios { becomes_true, move_clock, wait }
 import ./account { joined }
 import ./fixtures {
   accept, dispatcher, offer, offers_seen_by, plan, post, reno, riding, salt_lake, terms,
-  three_trips,
+  three_trips, withdraw,
 }
 import ./main { play }
-import ./offers
 
 fn look_for(
   tab: BrowserTab,
@@ -99,7 +97,7 @@ test "the list keeps up as loads and trips come and go" with scenarios, test_tab
     look_for(tab, "Fresno", "Denver", pallets: 4)
     expect listed(tab) == "B"
 
-    ann.send(Server.offers.withdraw(Seen.of(offers_seen_by(ann, a)[0])))
+    withdraw(ann, offers_seen_by(ann, a)[0])
     expect becomes_true(1s, () => listed(tab) == "A B")
     accept(dana, [eggs])
     expect becomes_true(1s, () => listed(tab) == "A")

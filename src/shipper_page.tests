@@ -1,13 +1,13 @@
 // What a shipper does and sees on a trip's screen.
-import calls { Edit, Seen }
+import calls { Edit }
 import test_tabs { BrowserTab, css }
 import server/scenarios { move_clock, wait }
 import ./account { joined }
-import ./decisions
-import ./fixtures { accept, dispatcher, offer, offers_seen_by, plan, post, statuses, terms }
+import ./fixtures {
+  accept, decline, dispatcher, offer, offers_seen_by, plan, post, statuses, terms, withdraw,
+}
 import ./main { play }
 import ./trips { Plan }
-import ./offers
 
 fn fill_in_offer(tab: BrowserTab) {
   tab.click("Offer a load")
@@ -112,7 +112,7 @@ test "a load isn't offered again for a time that its shipper hasn't seen"
   play(() => {
     (dana, ann) = (dispatcher(), joined("ann"))
     trip = post(dana)
-    dana.send(Server.decisions.decline(Seen.of(offer(ann, trip, terms("Milk"))), :price))
+    decline(dana, offer(ann, trip, terms("Milk")), :price)
     tab = ann.open_tab("/trips/{trip}")
     tab.click("Offer again: Milk")
     _ = dana.send(Server.trips.update(trip, Edit.of(plan(), plan(departs: "2027-04-09T06:00:00Z"))))
@@ -129,7 +129,7 @@ test "changing a price doesn't undo a withdrawal that came first" with scenarios
     tab = ann.open_tab("/trips/{trip}")
     tab.click("Change: Milk")
     tab.type("Price for the load ($)", "650")
-    ann.send(Server.offers.withdraw(Seen.of(milk)))
+    withdraw(ann, milk)
     wait(3s)
     tab.click("Send offer")
     expect statuses(ann, trip) == [:withdrawn]
@@ -141,7 +141,7 @@ test "a declined offer is made again, accepted and withdrawn" with scenarios, te
   play(() => {
     (dana, ann) = (dispatcher(), joined("ann"))
     trip = post(dana)
-    dana.send(Server.decisions.decline(Seen.of(offer(ann, trip, terms("Milk"))), :price))
+    decline(dana, offer(ann, trip, terms("Milk")), :price)
     tab = ann.open_tab("/trips/{trip}")
     expect tab.is_visible("Declined") and tab.is_visible("The price is too low.")
     tab.click("Offer again: Milk")

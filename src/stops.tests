@@ -1,11 +1,12 @@
 // Posting and editing a trip that has stops.
-import calls { Edit, ExportCall, Seen }
+import calls { Edit, ExportCall }
 import test_tabs { BrowserTab, css }
 import server/scenarios { TestClient }
-import ../share/plans { Plan, Stop, Stops }
+import ../share/plans { Plan, Stop }
 import ./account { joined }
 import ./fixtures {
   dispatcher, four_stops, journey, offer, plan, plan_via, plan_with_stops, post, stop, terms,
+  withdraw,
 }
 import ./main { play }
 import ./offers
@@ -61,7 +62,7 @@ test "once a trip has had an offer, only the times of its stops can change" with
     (dana, bo) = (dispatcher(), joined("bo"))
     trip = post(dana)
     change_plan(dana, trip, plan_with_stops())
-    bo.send(Server.offers.withdraw(Seen.of(offer(bo, trip, terms("Juice")))))
+    withdraw(bo, offer(bo, trip, terms("Juice")))
 
     [reno, salt_lake] = plan_with_stops().stops else panic("it has two")
     rerouted: List<List<Stop>> = [

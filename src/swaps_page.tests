@@ -1,20 +1,16 @@
 // A shipper swaps their terms just as a dispatcher goes to press Accept.
-import calls { Seen }
 import random
 import test_tabs { BrowserTab, css }
 import server/scenarios { TestClient, wait }
 import ./account { joined }
-import ./decisions
-import ./fixtures { accept, dispatcher, offer, offers_seen_by, plan, post, revise, terms }
+import ./fixtures {
+  accept, decline, dispatcher, offer, offers_seen_by, plan, post, revise, terms, withdraw,
+}
 import ./main { play }
 import ./offers { Offer }
 import ./state { Dollars, Goods, Price }
 
 const cheap_milk = terms("Milk", price: 100)
-
-fn withdraw(shipper: TestClient, made: Offer) {
-  shipper.send(Server.offers.withdraw(Seen.of(made)))
-}
 
 fn withdraw_and_offer_for_less(ann: TestClient, trip: Str, milk: Offer, is_new: Bool) {
   withdraw(ann, milk)
@@ -101,9 +97,7 @@ test "however a cheap load gets under the pointer, the press is stopped for two 
     dear = offer(ann, trip, terms("Cream", pallets: 5, price: 900))
     cheap = terms("Milk", pallets: 6, odor: :absorbs, price: 100)
     if swap is :after_decline | :slid_up | :no_longer_shut_out { _ = offer(ann, trip, cheap) }
-    if swap is :after_decline {
-      dana.send(Server.decisions.decline(Seen.of(newest(ann, trip)), :price))
-    }
+    if swap is :after_decline { decline(dana, newest(ann, trip), :price) }
 
     spare = newest(ann, trip)
     if swap is :no_longer_shut_out {
