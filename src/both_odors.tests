@@ -1,16 +1,14 @@
 // Goods that both give off odors and absorb them, as apples do.
-import calls { Edit }
 import tasks
 import test_tabs { css }
 import server/scenarios { power_loss, start }
 import ../share/reefer { Odor }
 import ./account { joined }
 import ./fixtures {
-  accept, as_accepted, dispatcher, goes_through, grocers_offers, offer, plan, post, statuses,
-  take_off, terms,
+  accept, as_accepted, change_plan, dispatcher, goes_through, grocers_offers, offer, plan, post,
+  saved_plan, statuses, take_off, terms,
 }
 import ./main { play }
-import ./trips
 
 test "only juice can join apples, and anything can go on once they're off" with scenarios {
   play(() => {
@@ -78,11 +76,11 @@ test "a trip's own freight can't take on an odor beside apples, and can beside j
     (with_apples, with_juice) = (post(dana), post(dana))
     accept(dana, [offer(ann, with_apples, terms("Apples", odor: :both))])
     accept(dana, [offer(ann, with_juice, terms("Juice"))])
-    expect dana.send(Server.trips.update(with_apples, Edit.of(plan(), edited))) fails e
+    expect change_plan(dana, with_apples, edited) fails e
       and e.message.starts_with("That temperature range or odor wouldn't suit")
-    _ = dana.send(Server.trips.update(with_juice, Edit.of(plan(), edited)))
-    expect dana.send(Server.trips.one(with_apples)).trip.plan == plan()
-    expect dana.send(Server.trips.one(with_juice)).trip.plan == edited
+    change_plan(dana, with_juice, edited)
+    expect saved_plan(dana, with_apples) == plan()
+    expect saved_plan(dana, with_juice) == edited
   })
 }
 
@@ -144,7 +142,7 @@ test "Both can be chosen for the carrier's own freight, and for a load" with sce
     desk.click("Edit trip")
     desk.click("Both")
     desk.click("Save")
-    expect dana.send(Server.trips.one(trip)).trip.plan == plan(odor: :both)
+    expect saved_plan(dana, trip) == plan(odor: :both)
 
     _ = offer(ann, trip, terms("Apples"))
     dock = ann.open_tab("/trips/{trip}")

@@ -62,6 +62,20 @@ pub fn post(poster: TestClient, posted: Plan = plan()) -> Text {
   poster.send(Server.trips.post(posted))
 }
 
+pub fn saved_plan(user: TestClient, trip_id: Str) -> Plan {
+  user.send(Server.trips.one(trip_id)).trip.plan
+}
+
+// Edits a trip from a screen that's up to date.
+pub fn change_plan(user: TestClient, trip_id: Str, to: Plan) {
+  change_seen_plan(user, trip_id, saved_plan(user, trip_id), to)
+}
+
+// Edits a trip from a screen that shows `seen`, whatever has been saved since.
+pub fn change_seen_plan(user: TestClient, trip_id: Str, seen: Plan, to: Plan) {
+  _ = user.send(Server.trips.update(trip_id, Edit.of(seen, to)))
+}
+
 pub fn terms(
   goods: Goods,
   pallets: Pallets = 2,
@@ -78,7 +92,7 @@ pub fn riding(gets_on: PlaceNumber, gets_off: PlaceNumber, offered: Terms) -> Te
 }
 
 pub fn journey(user: TestClient, trip_id: Str) -> Seen<Journey> {
-  Plan { origin, destination, departs, stops, .. } = user.send(Server.trips.one(trip_id)).trip.plan
+  Plan { origin, destination, departs, stops, .. } = saved_plan(user, trip_id)
   Seen.of(Journey { trip_id, origin, destination, departs, stops })
 }
 
@@ -141,7 +155,7 @@ pub fn statuses(user: TestClient, trip_id: Str) -> List<Status> {
 }
 
 pub fn cancel(decider: TestClient, trip_id: Str) {
-  posted = decider.send(Server.trips.one(trip_id)).trip.plan
+  posted = saved_plan(decider, trip_id)
   aboard = offers_seen_by(decider, trip_id).filter(seen => seen.status is :accepted)
   decider.send(Server.trips.cancel(Seen.of(Commitment { id: trip_id, plan: posted, aboard })))
 }

@@ -1,14 +1,14 @@
 // What rides together on a trip with stops, as the server decides it.
-import calls { Edit }
+import calls
 import tasks
 import server/scenarios { TestClient, move_clock }
 import ../share/plans { Note }
-import ../share/reefer { Pallets, PlaceNumber, Range }
+import ../share/reefer { PlaceNumber, Range }
 import ./account { joined }
 import ./fixtures {
-  accept, as_accepted, denver, dispatcher, four_stops, fresno, goes_through, journey, offer,
-  offers_seen_by, plan, plan_via, plan_with_stops, post, reno, revise, riding, salt_lake, statuses,
-  take_off, terms, withdraw,
+  accept, as_accepted, change_plan, denver, dispatcher, four_stops, fresno, goes_through, journey,
+  offer, offers_seen_by, plan, plan_via, plan_with_stops, post, reno, revise, riding, salt_lake,
+  statuses, take_off, terms, withdraw,
 }
 import ./main { play }
 import ./offers { Terms }
@@ -17,11 +17,6 @@ import ./trips
 
 fn spaces_left(user: TestClient, trip: Str) -> List<Int> {
   user.send(Server.trips.one(trip)).trip.spaces_by_leg
-}
-
-fn set_spaces(dana: TestClient, trip: Str, spaces: Pallets) {
-  posted = dana.send(Server.trips.one(trip)).trip.plan
-  _ = dana.send(Server.trips.update(trip, Edit.of(posted, plan_with_stops(spaces: spaces))))
 }
 
 test "spaces count on each leg, and a refusal names the first that's short" with scenarios {
@@ -43,12 +38,12 @@ test "spaces count on each leg, and a refusal names the first that's short" with
     accept(dana, [eggs])
     expect spaces_left(ann, trip) == [0, 2, 2]
 
-    expect set_spaces(dana, trip, 9) fails e
+    expect change_plan(dana, trip, plan_with_stops(spaces: 9)) fails e
       and e.message == "The accepted loads take 10 spaces from Fresno to Reno. Take one off first."
     take_off(dana, as_accepted(eggs))
-    set_spaces(dana, trip, 8)
+    change_plan(dana, trip, plan_with_stops(spaces: 8))
     expect spaces_left(ann, trip) == [1, 0, 0]
-    expect set_spaces(dana, trip, 7) fails e
+    expect change_plan(dana, trip, plan_with_stops(spaces: 7)) fails e
       and e.message.starts_with("The accepted loads take 8 spaces from Reno to Salt Lake City.")
     expect accept(dana, [offer(ann, trip, riding(salt_lake, denver, terms("Ham")))]) fails e
       and e.message.ends_with("has no spaces left from Salt Lake City to Denver.")
@@ -118,8 +113,7 @@ test "goods that give off odors can't go before others that absorb them" with sc
 
     // The carrier's own freight rides the whole way, so it would meet both.
     for own in [reefer.Odor.gives, :absorbs] {
-      refit = Edit.of(plan_with_stops(), plan_with_stops(odor: own))
-      expect dana.send(Server.trips.update(trip, refit)) fails e
+      expect change_plan(dana, trip, plan_with_stops(odor: own)) fails e
         and e.message.starts_with("That temperature range or odor wouldn't suit")
     }
   })

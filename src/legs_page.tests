@@ -1,10 +1,9 @@
 // What the page shows of a trip with stops.
-import calls { Edit }
 import test_tabs { BrowserTab, css }
 import server/scenarios { move_clock, TestClient, wait }
 import ./account { joined }
 import ./fixtures {
-  accept, cancel, denver, dispatcher, fresno, offer, offers_seen_by, plan, plan_via,
+  accept, cancel, change_plan, denver, dispatcher, fresno, offer, offers_seen_by, plan, plan_via,
   plan_with_stops, post, reno, riding, salt_lake, statuses, terms,
 }
 import ./main { play }
@@ -215,7 +214,7 @@ test "a stop has to be chosen again if the route changes as a shipper types"
     tab = ann.open_tab("/trips/{trip}")
     fill_in_offer(tab)
     tab.type("Gets on at", "Reno")
-    _ = dana.send(Server.trips.update(trip, Edit.of(plan_with_stops(), rerouted)))
+    change_plan(dana, trip, rerouted)
     wait(3s)
     for _ in 0..2 { tab.click("Send offer") }
     expect statuses(ann, trip).is_empty() and tab.value("Gets on at") == ""

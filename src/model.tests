@@ -1,14 +1,13 @@
 // Takes random steps on one trip, and compares the server with a plain model after each. The model
 // tries every degree, every leg and every pair of loads, and shares no code with the server.
-import calls { Edit }
 import random
 import test_tabs { BrowserTab, css }
 import server/scenarios { TestClient, wait }
 import ../share/reefer { Degrees, Load, Odor, Pallets, PlaceNumber, Range, Stretch, Trailer }
 import ./account { joined, signed_in }
 import ./fixtures {
-  accept, decline, disable, dispatcher, enable, four_stops, offer, offers_seen_by, plan, plan_via,
-  post, revise, statuses, take_off, terms, with_room, withdraw,
+  accept, change_plan, decline, disable, dispatcher, enable, four_stops, offer, offers_seen_by,
+  plan, plan_via, post, revise, saved_plan, statuses, take_off, terms, with_room, withdraw,
 }
 import ./main { play }
 import ./offers { Status, Terms }
@@ -159,15 +158,14 @@ fn People.shipper_of(self, index: Int) -> TestClient {
 fn People.send_step(edit self, trip: Str, step: Step, index: Int) {
   (dana, shipper) = (copy @dana, @shipper_of(index))
   seen = offers_seen_by(dana, trip)[index]
-  posted = dana.send(Server.trips.one(trip)).trip.plan
+  posted = saved_plan(dana, trip)
   match step {
     :accept => accept(dana, [copy seen])
     :decline => decline(dana, seen, :fit)
     :take_off => take_off(dana, seen)
     :withdraw => withdraw(shipper, seen)
     :revise(load) => revise(shipper, trip, seen, Terms { ..seen.terms, load })
-    :refit(trailer) =>
-      _ = dana.send(Server.trips.update(trip, Edit.of(posted, Plan { ..posted, trailer })))
+    :refit(trailer) => change_plan(dana, trip, Plan { ..posted, trailer })
     :disable_bo => disable(dana, @bo_id)
     :enable_bo => {
       enable(dana, @bo_id)

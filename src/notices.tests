@@ -1,14 +1,13 @@
-import calls { Edit }
 import test_tabs { css }
 import server/scenarios { TestClient, Checkpoint, checkpoint, last_as_reply, set_peer, wait }
 import ./account { joined }
 import ./fixtures {
-  accept, at, cancel, decline, denver, dispatcher, fresno, goes_through, offer, offers_seen_by,
-  plan, plan_with_stops, post, reno, riding, salt_lake, statuses, take_off, terms, withdraw,
+  accept, at, cancel, change_plan, decline, denver, dispatcher, fresno, goes_through, offer,
+  offers_seen_by, plan, plan_with_stops, post, reno, riding, salt_lake, saved_plan, statuses,
+  take_off, terms, withdraw,
 }
 import ./main { play }
 import ./people { invited }
-import ./trips { Plan }
 import ./offers { Terms }
 
 fn subjects(since: Checkpoint, name: Str) -> List<Text> {
@@ -48,8 +47,8 @@ test "a new time or a cancellation is mailed to those who still have a stake" wi
     dana.send(Server.people.set_disabled(cy_id, true))
 
     (roomier, later) = (plan(spaces: 12), plan(departs: "2027-03-04T06:00:00Z"))
-    _ = dana.send(Server.trips.update(trip, Edit.of(plan(), roomier)))
-    _ = dana.send(Server.trips.update(trip, Edit.of(roomier, later)))
+    change_plan(dana, trip, roomier)
+    change_plan(dana, trip, later)
     expect subjects(since, "ann") == ["New departure time: 1 pallet from Fresno to Denver"]
     cancel(dana, trip)
     expect subjects(since, "ann")[1..] == ["Trip canceled: 1 pallet from Fresno to Denver"]
@@ -72,7 +71,7 @@ test "each shipper is mailed about their own load, and no mail or log has a deal
     expect subjects(since, "ann").size == 2
     decline(dana, offers_seen_by(ann, trip)[0], :price)
     expect subjects(since, "ann").size == 3
-    _ = dana.send(Server.trips.update(trip, Edit.of(plan(), plan(departs: "2027-03-04T06:00:00Z"))))
+    change_plan(dana, trip, plan(departs: "2027-03-04T06:00:00Z"))
     cancel(dana, trip)
     expect subjects(since, "ann").size == 3 and subjects(since, "bo").size == 3
 
@@ -107,7 +106,7 @@ test "a mail gives a load's own places, and a new time goes to those who get on 
     var later = plan_with_stops()
     later.stops[0].departs = at("2027-03-03T16:00:00Z")
     moved = checkpoint()
-    _ = dana.send(Server.trips.update(trip, Edit.of(plan_with_stops(), later)))
+    change_plan(dana, trip, later)
     expect subjects(moved, "ann") == ["New time: 2 pallets from Fresno to Reno"]
     expect last_opening(moved, "ann")
       == "Your offer of 2 pallets from Fresno to Reno, leaving 2027-03-03 at 06:00 UTC and off by 2027-03-03 at 16:00 UTC:"
@@ -141,7 +140,7 @@ test "a waiting load gets one mail for new times, and none for a stop that it on
     later.departs += at_fresno
     later.stops[0].departs += at_reno
     later.stops[1].departs += at_salt_lake
-    _ = dana.send(Server.trips.update(trip, Edit.of(plan_with_stops(), later)))
+    change_plan(dana, trip, later)
     expect ["ann", "bo", "cy"].map(name => subjects(since, name).size) == mail_counts
   })
 }
@@ -162,7 +161,7 @@ test "the origin's new time is mailed as the last chance to withdraw a load that
     expect subjects(since, "ann").size == 1
 
     (earlier, moved) = (leaving_fresno("2027-03-03T05:00:00Z"), checkpoint())
-    _ = dana.send(Server.trips.update(trip, Edit.of(plan_with_stops(), earlier)))
+    change_plan(dana, trip, earlier)
     expect subjects(moved, "ann") == ["New time: 7 pallets from Fresno to Reno"]
     expect last_news(moved, "ann")
       == "It's accepted. For now, the trailer will be kept at 1 to 4 °C."
@@ -174,7 +173,7 @@ test "the origin's new time is mailed as the last chance to withdraw a load that
 
     var later = copy earlier
     later.stops[0].departs += 1h
-    _ = dana.send(Server.trips.update(trip, Edit.of(earlier, later)))
+    change_plan(dana, trip, later)
     expect subjects(moved, "ann").size == 2 and subjects(moved, "bo").size == 1
   })
 }
@@ -194,7 +193,7 @@ test "each load gets its own mail, which only gives the last chance if the origi
     later.departs += at_fresno
     later.stops[0].departs += 1h
     since = checkpoint()
-    _ = dana.send(Server.trips.update(trip, Edit.of(plan_with_stops(), later)))
+    change_plan(dana, trip, later)
     expect subjects(since, "ann").sorted() == [
       "New departure time: 2 pallets from Reno to Denver",
       "New time: 2 pallets from Reno to Salt Lake City",
@@ -222,9 +221,7 @@ test "a late mail doesn't give a new time for a trip that's been canceled" with 
     (trip, since) = (post(dana), checkpoint())
     _ = offer(ann, trip, terms("Milk"))
     while_relay_is_down(() => {
-      _ = dana.send(
-        Server.trips.update(trip, Edit.of(plan(), plan(departs: "2027-04-09T06:00:00Z")))
-      )
+      change_plan(dana, trip, plan(departs: "2027-04-09T06:00:00Z"))
       wait(2m)
       cancel(dana, trip)
     })
@@ -251,14 +248,14 @@ test "a late mail doesn't say that a load is waiting once its trip has left" wit
 type Event = accept | decline | withdraw | reschedule | cancel | depart
 
 fn bring_about(event: Event, dana: TestClient, ann: TestClient, trip: Str) {
-  (seen, posted) = (offers_seen_by(ann, trip)[0], dana.send(Server.trips.one(trip)).trip.plan)
+  (seen, posted) = (offers_seen_by(ann, trip)[0], saved_plan(dana, trip))
   match event {
     :accept => accept(dana, [seen])
     :decline => decline(dana, seen, :price)
     :withdraw => withdraw(ann, seen)
     :reschedule => {
       later = Plan { ..posted, departs: posted.departs + 1m }
-      _ = dana.send(Server.trips.update(trip, Edit.of(posted, later)))
+      change_plan(dana, trip, later)
     }
     :cancel => cancel(dana, trip)
     :depart => wait(40m)
@@ -281,7 +278,7 @@ test "a late mail gives the last chance to withdraw as it is by then, if there s
     _ = offer(ann, trip, riding(reno, denver, terms("Milk")))
     while_relay_is_down(() => {
       sooner = leaving_fresno("2027-03-01T09:30:00Z")
-      _ = dana.send(Server.trips.update(trip, Edit.of(plan_with_stops(), sooner)))
+      change_plan(dana, trip, sooner)
       bring_about(meanwhile, dana, ann, trip)
     })
 

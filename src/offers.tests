@@ -1,9 +1,8 @@
 import server/scenarios { TestClient, move_clock }
 import ./account { joined, signed_in }
-import ./fixtures { dispatcher, journey, offer, offers_seen_by, plan, post, terms }
+import ./fixtures { change_plan, dispatcher, journey, offer, offers_seen_by, plan, post, terms }
 import ./main { play }
 import ./people { invited }
-import ./trips
 
 fn goods_seen_by(user: TestClient, trip: Str) -> List<Text> {
   offers_seen_by(user, trip).map(seen => copy seen.terms.goods)
@@ -97,7 +96,7 @@ test "an offer isn't made for a route or a time that its shipper hasn't seen" wi
     (dana, ann) = (dispatcher(), joined("ann"))
     trip = post(dana)
     seen = journey(ann, trip)
-    _ = dana.send(Server.trips.update(trip, Edit.of(plan(), changed)))
+    change_plan(dana, trip, changed)
     expect ann.send(Server.offers.make(seen, terms("Milk"))) fails e
       and e.message.contains("has changed")
     expect goods_seen_by(dana, trip).is_empty()

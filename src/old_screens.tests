@@ -1,16 +1,15 @@
 // Someone begins on a screen, something else happens, and then they press the button. If what
 // happened bears on their decision, that press saves nothing, and they can look and press again. If
 // it doesn't, they aren't stopped.
-import calls { Edit }
 import test_tabs { BrowserTab }
 import server/scenarios { TestClient, wait }
 import ./account { joined }
 import ./fixtures {
-  accept, busy_trip, decline, dispatcher, offer, offers_seen_by, plan, post, revise, take_off,
-  terms, withdraw,
+  accept, busy_trip, change_plan, decline, dispatcher, offer, offers_seen_by, plan, post, revise,
+  take_off, terms, withdraw,
 }
 import ./main { play }
-import ./trips { Plan }
+import ./trips
 
 // A page that hasn't heard of a change relies on the server to stop it, and one that has stops
 // itself.
@@ -28,10 +27,6 @@ fn press(tab: BrowserTab, button: Str, page: Page, after: fn()) {
     wait(3s)
     tab.click(button)
   }
-}
-
-fn change_plan(dana: TestClient, trip: Str, to: Plan) {
-  _ = dana.send(Server.trips.update(trip, Edit.of(plan(), to)))
 }
 
 // ## A shipper sends an offer

@@ -1,10 +1,10 @@
 // What a shipper does and sees on a trip's screen.
-import calls { Edit }
 import test_tabs { BrowserTab, css }
 import server/scenarios { move_clock, wait }
 import ./account { joined }
 import ./fixtures {
-  accept, decline, dispatcher, offer, offers_seen_by, plan, post, statuses, terms, withdraw,
+  accept, change_plan, decline, dispatcher, offer, offers_seen_by, plan, post, statuses, terms,
+  withdraw,
 }
 import ./main { play }
 import ./trips { Plan }
@@ -98,7 +98,7 @@ test "a shipper is stopped once if the route changes as they type" with scenario
     tab = ann.open_tab("/trips/{trip}")
     fill_in_offer(tab)
     tab.click("Neither")
-    _ = dana.send(Server.trips.update(trip, Edit.of(plan(), plan(destination: "Reno"))))
+    change_plan(dana, trip, plan(destination: "Reno"))
     wait(3s)
     tab.click("Send offer")
     expect statuses(ann, trip).is_empty() and tab.has_text(css("dialog"), "Fresno → Reno")
@@ -115,7 +115,7 @@ test "a load isn't offered again for a time that its shipper hasn't seen"
     decline(dana, offer(ann, trip, terms("Milk")), :price)
     tab = ann.open_tab("/trips/{trip}")
     tab.click("Offer again: Milk")
-    _ = dana.send(Server.trips.update(trip, Edit.of(plan(), plan(departs: "2027-04-09T06:00:00Z"))))
+    change_plan(dana, trip, plan(departs: "2027-04-09T06:00:00Z"))
     wait(3s)
     tab.click("Send offer")
     expect statuses(ann, trip) == [:declined(:price)] and tab.has_text(css("dialog"), "Apr 9")

@@ -1,22 +1,16 @@
 // Posting and editing a trip that has stops.
 import calls { Edit, ExportCall }
 import test_tabs { BrowserTab, css }
-import server/scenarios { TestClient }
+import server/scenarios
 import ../share/plans { Plan, Stop }
 import ./account { joined }
 import ./fixtures {
-  dispatcher, four_stops, journey, offer, plan, plan_via, plan_with_stops, post, stop, terms,
-  withdraw,
+  change_plan, dispatcher, four_stops, journey, offer, plan, plan_via, plan_with_stops, post,
+  saved_plan, stop, terms, withdraw,
 }
 import ./main { play }
 import ./offers
 import ./trips
-
-fn saved_plan(user: TestClient, trip: Str) -> Plan { user.send(Server.trips.one(trip)).trip.plan }
-
-fn change_plan(dana: TestClient, trip: Str, to: Plan) {
-  _ = dana.send(Server.trips.update(trip, Edit.of(saved_plan(dana, trip), to)))
-}
 
 test "a stop needs a place of its own, and a later time than the one before" with scenarios {
   play(() => {

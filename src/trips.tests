@@ -1,7 +1,9 @@
 import tasks
 import server/scenarios { TestClient, anonymous, kill, move_clock, start }
 import ./account { joined }
-import ./fixtures { accept, dispatcher, goes_through, offer, plan, terms }
+import ./fixtures {
+  accept, change_plan, change_seen_plan, dispatcher, goes_through, offer, plan, saved_plan, terms,
+}
 import ./main { play }
 
 fn destinations(user: TestClient) -> List<Text> {
@@ -47,10 +49,6 @@ test "a trip is posted once, even if it's sent again after a restart" with scena
   })
 }
 
-fn change_plan(user: TestClient, trip: Str, to: Plan) {
-  _ = user.send(Server.trips.update(trip, Edit.of(plan(), to)))
-}
-
 test "a trip can't be edited so that its accepted loads no longer fit" with scenarios {
   play(() => {
     (dana, ann) = (dispatcher(), joined("ann"))
@@ -67,6 +65,7 @@ test "a trip can't be edited so that its accepted loads no longer fit" with scen
     }
 
     expect change_plan(ann, trip, plan(spaces: 12)) fails e and e.kind is :forbidden
+    expect saved_plan(dana, trip) == plan()
     change_plan(dana, trip, plan(spaces: 6, low: 4, departs: "2027-03-04T06:00:00Z"))
     card = ann.send(Server.trips.one(trip)).trip
     expect card.spaces_left == 0 and card.range == Range { low: 4, high: 4 }
@@ -78,8 +77,8 @@ test "an edit from an old screen doesn't undo a colleague's" with scenarios {
     (dana, dev) = (dispatcher("dana"), dispatcher("dev"))
     trip = fixtures.post(dana)
     change_plan(dev, trip, plan(odor: :gives))
-    expect change_plan(dana, trip, plan(spaces: 12)) fails e and e.kind is :invalid
-    expect dana.send(Server.trips.one(trip)).trip.plan == plan(odor: :gives)
+    expect change_seen_plan(dana, trip, plan(), plan(spaces: 12)) fails e and e.kind is :invalid
+    expect saved_plan(dana, trip) == plan(odor: :gives)
   })
 }
 
@@ -96,7 +95,7 @@ test "a trip that shrinks as a load is accepted never has one that doesn't fit" 
       only: [],
       () => tasks.all(
         () => goes_through(() => accept(dana, [milk])),
-        () => goes_through(() => change_plan(dev, trip, shrunk)),
+        () => goes_through(() => change_seen_plan(dev, trip, plan(), shrunk)),
       ),
     )
     expect is_accepted != is_shrunk
