@@ -1,24 +1,17 @@
 // The board, and posting, editing and canceling a trip, through the page.
-import test_tabs { BrowserTab, css, open_tab }
+import test_tabs { css, open_tab }
 import server/scenarios { wait }
 import ./account { join_by_form, joined }
 import ./fixtures { accept, dispatcher, offer, offers_seen_by, plan, post, terms, withdraw }
 import ./main { play }
+import ./page_fixtures { fill_in_trip }
 import ./trips
-
-fn fill_in_trip(tab: BrowserTab) {
-  tab.click("Post a trip")
-  tab.type("From", "Fresno")
-  tab.type("To", "Reno")
-  tab.type("Leaves", "2027-03-04T06:30")
-  tab.type("Spare pallet spaces", "8")
-}
 
 test "a dispatcher posts a trip, and a shipper's board shows it at once" with scenarios, test_tabs {
   play(() => {
     (desk, dock) = (dispatcher().open_tab("/"), joined("ann").open_tab("/"))
     expect dock.has_text(css(".empty"), "No trips are open") and not dock.is_visible("Post a trip")
-    fill_in_trip(desk)
+    fill_in_trip(desk, to: "Reno", spaces: 8)
     desk.click("Chilled")
     desk.click("Gives off odors")
     desk.click("Post trip")
@@ -33,7 +26,7 @@ test "a dispatcher posts a trip, and a shipper's board shows it at once" with sc
 test "a trip's mistakes are explained, and what was typed stays" with scenarios, test_tabs {
   play(() => {
     tab = dispatcher().open_tab("/")
-    fill_in_trip(tab)
+    fill_in_trip(tab, to: "Reno")
     tab.type("Lowest (°C)", "5")
     tab.type("Highest (°C)", "4")
     tab.click("Post trip")

@@ -5,15 +5,12 @@ import ./account { joined, mailed_code, signed_in }
 import ./fixtures { accept, busy_trip, dispatcher, offer, post, revise, statuses, terms }
 import ./main { play }
 import ./offers { Terms }
+import ./page_fixtures { shut_out_by }
 import ./people
 import ./reset
 import ./state { Goods, UserName }
 
 fn goods_in(tab: BrowserTab, list: Str) -> List<Text> { tab.texts(css("#{list} h3")) }
-
-fn shut_out_by(tab: BrowserTab, row: Int) -> List<Text> {
-  tab.texts(css("#waiting > ul > :nth-child({row}) .shut-out li"))
-}
 
 fn summary(tab: BrowserTab) -> List<Text> { tab.texts(css(".summary dd:first-of-type")) }
 

@@ -7,12 +7,9 @@ import ./fixtures {
   plan_with_stops, post, reno, riding, salt_lake, statuses, terms,
 }
 import ./main { play }
+import ./page_fixtures { fill_in_offer, shut_out_by }
 import ./trips
 import ../share/reefer
-
-fn shut_out_by(tab: BrowserTab, row: Int) -> List<Text> {
-  tab.texts(css("#waiting > ul > :nth-child({row}) .shut-out li"))
-}
 
 test "what an offer leaves and shuts out, and the mix, go leg by leg" with scenarios, test_tabs {
   play(() => {
@@ -168,15 +165,6 @@ test "the lists of trips show their stops and the spread of spaces, and find a s
 
 // ## A shipper's places
 
-fn fill_in_offer(tab: BrowserTab) {
-  tab.click("Offer a load")
-  tab.type("Goods", "Eggs")
-  tab.type("Pallets", "3")
-  tab.type("Price for the load ($)", "250")
-  tab.click("Chilled")
-  tab.click("Neither")
-}
-
 test "a shipper's form starts with the whole way, and says how other places would fare"
     with scenarios, test_tabs {
   play(() => {
@@ -184,7 +172,7 @@ test "a shipper's form starts with the whole way, and says how other places woul
     trip = post(dana, plan_with_stops())
     accept(dana, [offer(joined("bo"), trip, riding(reno, denver, terms("Juice", pallets: 8)))])
     tab = ann.open_tab("/trips/{trip}")
-    fill_in_offer(tab)
+    fill_in_offer(tab, "Eggs", pallets: 3, price: "250")
     expect tab.texts(css("option"))
       == ["Fresno", "Reno", "Salt Lake City", "Reno", "Salt Lake City", "Denver"]
     expect tab.has_text(css(".verdict"), "has 2 spaces left from Reno to Salt Lake City.")
@@ -212,7 +200,7 @@ test "a stop has to be chosen again if the route changes as a shipper types"
     (dana, ann) = (dispatcher(), joined("ann"))
     trip = post(dana, plan_with_stops())
     tab = ann.open_tab("/trips/{trip}")
-    fill_in_offer(tab)
+    fill_in_offer(tab, "Eggs", pallets: 3, price: "250")
     tab.type("Gets on at", "Reno")
     change_plan(dana, trip, rerouted)
     wait(3s)
@@ -252,10 +240,7 @@ fn onions_on_board(dana: TestClient, ann: TestClient) -> Text {
 
 // Returns what the form said before it was sent.
 fn offer_butter(tab: BrowserTab, gets_on: Str, gets_off: Str) -> Text {
-  fill_in_offer(tab)
-  tab.type("Goods", "Butter")
-  tab.type("Pallets", "2")
-  tab.click("Absorbs odors")
+  fill_in_offer(tab, "Butter", odor: "Absorbs odors")
   tab.type("Gets on at", gets_on)
   tab.type("Gets off at", gets_off)
   said = tab.texts(css("dialog .verdict")).join("")

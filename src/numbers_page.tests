@@ -7,6 +7,7 @@ import ../share/wording
 import ./account { joined }
 import ./fixtures { accept, dispatcher, offer, offers_seen_by, plan, post, terms }
 import ./main { play }
+import ./page_fixtures { fill_in_offer, fill_in_search, fill_in_trip }
 import ./trips
 
 type Entry = typed | pasted
@@ -14,29 +15,6 @@ type Entry = typed | pasted
 fn enter(tab: BrowserTab, label: Str, text: Str, entry: Entry = :pasted) {
   tab.type(label, if entry is :typed { text } else { "" })
   if entry is :pasted { tab.paste(label, text) }
-}
-
-fn begin_ice_cream(tab: BrowserTab) {
-  tab.click("Offer a load")
-  tab.type("Goods", "Ice cream")
-  tab.type("Pallets", "2")
-  tab.type("Price for the load ($)", "500")
-  tab.click("Frozen")
-  tab.click("Neither")
-}
-
-fn begin_trip(tab: BrowserTab) {
-  tab.click("Post a trip")
-  tab.type("From", "Fresno")
-  tab.type("To", "Denver")
-  tab.type("Leaves", "2027-03-04T06:30")
-  tab.type("Spare pallet spaces", "10")
-}
-
-fn begin_search(tab: BrowserTab) {
-  tab.click("Find room for a load")
-  tab.type("Pallets", "2")
-  tab.click("Neither")
 }
 
 test "ice cream stays below zero, however its minus is written" with scenarios, test_tabs {
@@ -47,7 +25,7 @@ test "ice cream stays below zero, however its minus is written" with scenarios, 
     trip = post(dana)
     accept(dana, [offer(joined("bo"), trip, terms("Wine", low: 10, high: 15))])
     tab = ann.open_tab("/trips/{trip}")
-    begin_ice_cream(tab)
+    fill_in_offer(tab, "Ice cream", range: :preset("Frozen"))
     enter(tab, "Highest (°C)", highest, entry: entry)
     tab.click("Send offer")
     expect offers_seen_by(ann, trip).map(made => made.terms.load.range)
@@ -67,7 +45,7 @@ test "what isn't a whole degree Celsius gets a message at its field, and makes n
   play(() => {
     (trip, ann) = (post(dispatcher()), joined("ann"))
     tab = ann.open_tab("/trips/{trip}")
-    begin_ice_cream(tab)
+    fill_in_offer(tab, "Ice cream", range: :preset("Frozen"))
     enter(tab, "Highest (°C)", highest)
     tab.click("Send offer")
     expect offers_seen_by(ann, trip).is_empty()
@@ -81,7 +59,7 @@ test "a temperature can't be left blank, and its field leaves a phone its whole 
   play(() => {
     (trip, ann) = (post(dispatcher()), joined("ann"))
     tab = ann.open_tab("/trips/{trip}")
-    begin_ice_cream(tab)
+    fill_in_offer(tab, "Ice cream", range: :preset("Frozen"))
     tab.type("Highest (°C)", "")
     tab.click("Send offer")
     expect tab.texts(css(".field-error")) == ["This is required."]
@@ -96,13 +74,13 @@ test "a trip is posted below zero, and found there" with scenarios, test_tabs {
     dana = dispatcher()
     _ = post(dana, plan(low: 0, destination: "Boise"))
     tab = dana.open_tab("/")
-    begin_trip(tab)
+    fill_in_trip(tab)
     enter(tab, "Highest (°C)", "−18")
     tab.click("Post trip")
     expect dana.send(Server.trips.upcoming())[1].range == Range { low: -30, high: -18 }
 
     tab.click("Board")
-    begin_search(tab)
+    fill_in_search(tab)
     enter(tab, "Lowest (°C)", "−25")
     enter(tab, "Highest (°C)", "−18")
     tab.click("Find room")
@@ -136,11 +114,11 @@ fn Sitting.new(form: Form) -> Sitting {
 // count and the range that were taken, or none if that field got a message.
 fn Sitting.send(self, label: Str, text: Str, entry: Entry) -> Text? {
   match @form {
-    :offering => begin_ice_cream(@tab)
+    :offering => fill_in_offer(@tab, "Ice cream", range: :preset("Frozen"))
     :changing => @tab.click("Change: Milk")
-    :posting => begin_trip(@tab)
+    :posting => fill_in_trip(@tab)
     :editing => @tab.click("Edit trip")
-    :finding => begin_search(@tab)
+    :finding => fill_in_search(@tab)
   }
 
   @tab.type(@form.count_label, "2")

@@ -9,6 +9,7 @@ import ./fixtures {
   take_off, terms, withdraw,
 }
 import ./main { play }
+import ./page_fixtures { fill_in_offer }
 import ./trips
 
 // A page that hasn't heard of a change relies on the server to stop it, and one that has stops
@@ -44,13 +45,7 @@ table stops_shipper(sending: Sending, news: ShipperNews) -> Bool? {
 
 fn begin_offer(tab: BrowserTab, sending: Sending) {
   match sending {
-    :new => {
-      tab.click("Offer a load")
-      tab.type("Goods", "Cheese")
-      tab.type("Pallets", "3")
-      tab.click("Chilled")
-      tab.click("Neither")
-    }
+    :new => fill_in_offer(tab, "Cheese", pallets: 3)
     :changed => tab.click("Change: Milk")
     :after_decline | :after_withdrawal => tab.click("Offer again: Milk")
   }

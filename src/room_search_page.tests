@@ -7,6 +7,7 @@ import ./fixtures {
   three_trips, withdraw,
 }
 import ./main { play }
+import ./page_fixtures { fill_in_search }
 
 fn look_for(
   tab: BrowserTab,
@@ -17,13 +18,7 @@ fn look_for(
   high: Int = 4,
   odor: Str = "Neither",
 ) {
-  tab.click("Find room for a load")
-  tab.type("From", from)
-  tab.type("To", to)
-  tab.type("Pallets", "{pallets}")
-  tab.type("Lowest (°C)", "{low}")
-  tab.type("Highest (°C)", "{high}")
-  tab.click(odor)
+  fill_in_search(tab, from: from, to: to, pallets: pallets, low: low, high: high, odor: odor)
   tab.click("Find room")
 }
 

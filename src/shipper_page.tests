@@ -1,5 +1,5 @@
 // What a shipper does and sees on a trip's screen.
-import test_tabs { BrowserTab, css }
+import test_tabs { css }
 import server/scenarios { move_clock, wait }
 import ./account { joined }
 import ./fixtures {
@@ -7,16 +7,8 @@ import ./fixtures {
   withdraw,
 }
 import ./main { play }
+import ./page_fixtures { fill_in_offer }
 import ./trips { Plan }
-
-fn fill_in_offer(tab: BrowserTab) {
-  tab.click("Offer a load")
-  tab.type("Goods", "Cheese")
-  tab.type("Pallets", "3")
-  tab.type("Price for the load ($)", "640.50")
-  tab.type("Lowest (°C)", "2")
-  tab.type("Highest (°C)", "8")
-}
 
 test "a shipper offers a load, and watches its trip's range narrow" with scenarios, test_tabs {
   play(() => {
@@ -24,8 +16,14 @@ test "a shipper offers a load, and watches its trip's range narrow" with scenari
     trip = post(dana)
     tab = ann.open_tab("/trips/{trip}")
     expect tab.is_visible("You haven't offered a load for this trip.")
-    fill_in_offer(tab)
-    tab.click("Absorbs odors")
+    fill_in_offer(
+      tab,
+      "Cheese",
+      pallets: 3,
+      price: "640.50",
+      range: :typed("2", "8"),
+      odor: "Absorbs odors",
+    )
     expect tab.is_visible("If it's accepted now, the trailer will be kept at 2 to 8 °C.")
     tab.click("Send offer")
     expect tab.texts(css(".load h3, .standing, .needs > span, .price"))
@@ -50,7 +48,7 @@ test "an offer isn't sent until it says what it does about odors" with scenarios
   play(() => {
     (ann, trip) = (joined("ann"), post(dispatcher()))
     tab = ann.open_tab("/trips/{trip}")
-    fill_in_offer(tab)
+    fill_in_offer(tab, "Cheese", odor: none)
     tab.click("Send offer")
     expect statuses(ann, trip).is_empty() and tab.count(css(".field-error")) == 1
     tab.click("Neither")
@@ -66,8 +64,7 @@ test "a shipper is warned of a clash, and a lost reply makes one offer" with sce
     trip = post(dana)
     accept(dana, [offer(joined("bo"), trip, terms("Peas", pallets: 8, low: -25, high: -18))])
     tab = ann.open_tab("/trips/{trip}")
-    fill_in_offer(tab)
-    tab.click("Neither")
+    fill_in_offer(tab, "Cheese", pallets: 3, range: :typed("2", "8"))
     expect tab.has_text(
       css(".verdict"),
       "It needs 2 to 8 °C, and the trailer has to stay at −25 to −18 °C.",
@@ -85,8 +82,7 @@ test "a shipper is told the trip's note, and warned of its own freight" with sce
     trip = post(dispatcher(), Plan { ..plan(odor: :gives), note: "Loading closes at 5" })
     tab = joined("ann").open_tab("/trips/{trip}")
     expect tab.is_visible("Loading closes at 5") and tab.is_visible("No absorbers")
-    fill_in_offer(tab)
-    tab.click("Absorbs odors")
+    fill_in_offer(tab, "Cheese", odor: "Absorbs odors")
     expect tab.has_text(css(".verdict"), "It absorbs odors, and goods on board give them off.")
   })
 }
@@ -96,8 +92,7 @@ test "a shipper is stopped once if the route changes as they type" with scenario
     (dana, ann) = (dispatcher(), joined("ann"))
     trip = post(dana)
     tab = ann.open_tab("/trips/{trip}")
-    fill_in_offer(tab)
-    tab.click("Neither")
+    fill_in_offer(tab, "Cheese")
     change_plan(dana, trip, plan(destination: "Reno"))
     wait(3s)
     tab.click("Send offer")
