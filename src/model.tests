@@ -144,31 +144,62 @@ fn random_step(edit rng: random.Rng, stop_count: Int) -> Step {
   }
 }
 
-data People { dana: TestClient, ann: TestClient, bo: TestClient, bo_id: Text }
-
-fn People.new() -> People {
-  (bo, bo_id) = invited("bo")
-  People { dana: dispatcher(), ann: joined("ann"), bo, bo_id }
+// A trip on the server, with its people, and the model that it should match.
+data Trial {
+  dana: TestClient,
+  ann: TestClient,
+  bo: TestClient,
+  bo_id: Text,
+  trip: Text,
+  model: Model,
+  rng: random.Rng,
 }
 
-fn People.shipper_of(self, index: Int) -> TestClient {
+// Posts a trip and offers random loads for it. `terms_at` gives each one's goods and price.
+fn Trial.new(seed: Int, spaces: Pallets, offer_count: Int, terms_at: fn(Int) -> Terms) -> Trial {
+  ((bo, bo_id), dana, ann) = (invited("bo"), dispatcher(), joined("ann"))
+  posted = plan_for(seed, spaces)
+  trip = post(dana, posted)
+  model = Model { trailer: posted.trailer, stop_count: posted.stops.size }
+  var trial = Trial { dana, ann, bo, bo_id, trip, model, rng: random.new(u64(seed)) }
+  for index in 0..offer_count {
+    load = random_load(edit trial.rng, model.stop_count)
+    _ = offer(trial.shipper_of(index), trip, Terms { ..terms_at(index), load })
+    trial.model.offers.push((load, :waiting))
+  }
+
+  trial
+}
+
+fn Trial.shipper_of(self, index: Int) -> TestClient {
   if is_bos(index) { @bo } else { @ann }
 }
 
-fn People.send_step(edit self, trip: Str, step: Step, index: Int) {
-  (dana, shipper) = (copy @dana, @shipper_of(index))
-  seen = offers_seen_by(dana, trip)[index]
-  posted = saved_plan(dana, trip)
+// Returns a random step, and the position of the offer that it's for.
+fn Trial.draw_step(edit self) -> (Step, Int) {
+  (random_step(edit @rng, @model.stop_count), @rng.below(@model.offers.size))
+}
+
+// Takes a step in the model and on the server. If the model refuses it, this sends nothing, and
+// returns false.
+fn Trial.take_step(edit self, step: Step, index: Int) -> Bool {
+  @model = @model.after(step, index) else return false
+  @send_step(step, index)
+  true
+}
+
+fn Trial.send_step(edit self, step: Step, index: Int) {
+  (shipper, seen) = (@shipper_of(index), offers_seen_by(@dana, @trip)[index])
   match step {
-    :accept => accept(dana, [copy seen])
-    :decline => decline(dana, seen, :fit)
-    :take_off => take_off(dana, seen)
+    :accept => accept(@dana, [copy seen])
+    :decline => decline(@dana, seen, :fit)
+    :take_off => take_off(@dana, seen)
     :withdraw => withdraw(shipper, seen)
-    :revise(load) => revise(shipper, trip, seen, Terms { ..seen.terms, load })
-    :refit(trailer) => change_plan(dana, trip, Plan { ..posted, trailer })
-    :disable_bo => disable(dana, @bo_id)
+    :revise(load) => revise(shipper, @trip, seen, Terms { ..seen.terms, load })
+    :refit(trailer) => change_plan(@dana, @trip, Plan { ..saved_plan(@dana, @trip), trailer })
+    :disable_bo => disable(@dana, @bo_id)
     :enable_bo => {
-      enable(dana, @bo_id)
+      enable(@dana, @bo_id)
       @bo = signed_in("bo")
     }
   }
@@ -178,27 +209,15 @@ test "the server allows just what the model does, and shows what it has left" wi
   set_time_limit(4m)
   seed = each(0..24)
   play(() => {
-    var cast = People()
-    (dana, ann) = (copy cast.dana, copy cast.ann)
-    posted = plan_for(seed, 6)
-    (trip, stop_count) = (post(dana, posted), posted.stops.size)
-    var rng = random.new(u64(seed)), model = Model { trailer: posted.trailer, stop_count }
-    for index in 0..5 {
-      load = random_load(edit rng, stop_count)
-      _ = offer(cast.shipper_of(index), trip, Terms { ..terms("Milk"), load })
-      model.offers.push((load, :waiting))
-    }
-
+    var trial = Trial(seed, spaces: 6, offer_count: 5, _ => terms("Milk"))
     for _ in 0..60 {
-      (step, index) = (random_step(edit rng, stop_count), rng.below(5))
-      if model.after(step, index) is some(next) {
-        cast.send_step(trip, step, index)
-        model = next
-      } else {
-        expect cast.send_step(trip, step, index) fails e
-          and e.kind == if model.is_signed_out(step, index) { :signed_out } else { :invalid }
+      (step, index) = trial.draw_step()
+      if not trial.take_step(step, index) {
+        expect trial.send_step(step, index) fails e
+          and e.kind == if trial.model.is_signed_out(step, index) { :signed_out } else { :invalid }
       }
 
+      Trial { dana, ann, trip, model, .. } = trial
       card = ann.send(Server.trips.one(trip)).trip
       anns = model.indexes().filter(i => not is_bos(i)).map(i => model.offers[i].1)
       expect statuses(dana, trip) == model.offers.map(((_, status)) => status)
@@ -257,23 +276,13 @@ test "a trip is found just when the model has room, going by the odors that its 
   set_time_limit(4m)
   seed = each(10..24)
   play(() => {
-    var cast = People()
-    (dana, ann) = (copy cast.dana, copy cast.ann)
-    posted = plan_for(seed, 8)
-    (trip, stop_count) = (post(dana, posted), posted.stops.size)
-    var rng = random.new(u64(seed)), model = Model { trailer: posted.trailer, stop_count }
-    for index in 0..5 {
-      load = random_load(edit rng, stop_count)
-      _ = offer(cast.shipper_of(index), trip, Terms { ..terms("Milk"), load })
-      model.offers.push((load, :waiting))
-    }
-
+    var trial = Trial(seed, spaces: 8, offer_count: 5, _ => terms("Milk"))
     for _ in 0..30 {
-      (step, index) = (random_step(edit rng, stop_count), rng.below(5))
-      model = model.after(step, index) else continue
-      cast.send_step(trip, step, index)
+      (step, index) = trial.draw_step()
+      if not trial.take_step(step, index) { continue }
       for _ in 0..4 {
-        wanted = random_wanted(edit rng, stop_count)
+        wanted = random_wanted(edit trial.rng, trial.model.stop_count)
+        Trial { dana, ann, trip, model, .. } = trial
         expect with_room(dana, wanted).has(trip) == model.has_room_for(wanted)
         expect with_room(ann, wanted).has(trip) == model.without_bos_odors().has_room_for(wanted)
       }
@@ -285,6 +294,11 @@ test "a trip is found just when the model has room, going by the odors that its 
 // Each load is named for its position, and its price is a power of two, so no two mixes tie.
 
 fn goods_at(index: Int) -> Goods { Goods.of("Load {index}") else panic("that's short enough") }
+
+fn priced_by_position(index: Int) -> Terms {
+  price = Price.of(state.Dollars.units(100 << index)) else panic("that's within the limit")
+  terms(goods_at(index), price: price)
+}
 
 fn Model.fitting(self) -> List<Int> { @indexes().filter(i => @after(:accept, i) is not none) }
 
@@ -358,40 +372,25 @@ test "a dispatcher's lists follow the model, and the suggested mix goes on board
   set_time_limit(5m)
   seed = each(0..20)
   play(() => {
-    var cast = People()
-    dana = copy cast.dana
-    posted = plan_for(seed, 8)
-    (trip, stop_count) = (post(dana, posted), posted.stops.size)
-    var rng = random.new(u64(seed)), model = Model { trailer: posted.trailer, stop_count }
-    for index in 0..8 {
-      load = random_load(edit rng, stop_count)
-      price = Price.of(state.Dollars.units(100 << index)) else panic("that's within the limit")
-      _ = offer(cast.shipper_of(index), trip, Terms {
-        ..terms(goods_at(index), price: price),
-        load,
-      })
-
-      model.offers.push((load, :waiting))
-    }
-
-    tab = dana.open_tab("/trips/{trip}")
-    check_desk(tab, model)
-    var steps = List.filled_by(3, _ => (random_step(edit rng, stop_count), rng.below(8)))
+    var trial = Trial(seed, spaces: 8, offer_count: 8, priced_by_position)
+    tab = trial.dana.open_tab("/trips/{trial.trip}")
+    check_desk(tab, trial.model)
+    var steps = List.filled_by(3, _ => trial.draw_step())
     if seed % 2 == 0 { steps.insert(1, (:disable_bo, 0)) }
     for (step, index) in steps {
-      model = model.after(step, index) else continue
-      cast.send_step(trip, step, index)
+      if not trial.take_step(step, index) { continue }
       tab.reload()
-      check_desk(tab, model)
+      check_desk(tab, trial.model)
     }
 
+    var model = copy trial.model
     if model.fitting().size > 1 {
       mix = model.best_mix()
       expect names_in(tab, ".suggestion li") == mix.map(i => Text(goods_at(i)))
       for index in mix { model.offers[index].1 = :accepted }
       expect tab.texts(css(".suggestion p")) == ["Would leave {model.room_in_words()}."]
       tab.click("Accept this mix")
-      expect statuses(dana, trip) == model.offers.map(((_, status)) => status)
+      expect statuses(trial.dana, trial.trip) == model.offers.map(((_, status)) => status)
       check_desk(tab, model)
     }
   })
@@ -404,22 +403,13 @@ test "a shipper is reassured just when the model takes her load, leaving aside o
   set_time_limit(4m)
   seed = each(10..20)
   play(() => {
-    var cast = People()
-    posted = plan_for(seed, 12)
-    (trip, stop_count) = (post(cast.dana, posted), posted.stops.size)
-    var rng = random.new(u64(seed)), model = Model { trailer: posted.trailer, stop_count }
-    for index in 0..9 {
-      load = random_load(edit rng, stop_count)
-      _ = offer(cast.shipper_of(index), trip, Terms { ..terms("Milk"), load })
-      model.offers.push((load, :waiting))
-    }
-
-    tab = cast.ann.open_tab("/trips/{trip}")
+    var trial = Trial(seed, spaces: 12, offer_count: 9, _ => terms("Milk"))
+    tab = trial.ann.open_tab("/trips/{trial.trip}")
     for _ in 0..16 {
-      (step, index) = (random_step(edit rng, stop_count), rng.below(9))
-      model = model.after(step, index) else continue
-      cast.send_step(trip, step, index)
+      (step, index) = trial.draw_step()
+      if not trial.take_step(step, index) { continue }
       wait(1s)
+      model = trial.model
       for row, own in model.indexes().filter(i => not is_bos(i)) {
         if model.offers[own].1 is not :waiting { continue }
         said = tab.texts(css(".load:nth-child({row + 1}) .verdict")).join("")
