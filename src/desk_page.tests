@@ -6,7 +6,7 @@ import ./fixtures { accept, busy_trip, dispatcher, offer, post, revise, statuses
 import ./main { play }
 import ./offers { Terms }
 import ./page_fixtures { shut_out_by }
-import ./people
+import ./people { invited }
 import ./reset
 import ./state { Goods, UserName }
 
@@ -241,6 +241,22 @@ test "Accept is stopped once if the price has just changed" with scenarios, test
     expect tab.screen().contains("has changed") and statuses(ann, trip) == [:waiting]
     tab.click("Accept: Milk")
     expect summary(tab)[3] == "$5"
+  })
+}
+
+test "a shipper who is made a dispatcher can accept her own offer, and has no button to change it"
+    with scenarios, test_tabs {
+  play(() => {
+    (trip, (ann, ann_id)) = (post(dispatcher()), invited("ann"))
+    _ = offer(ann, trip, terms("Milk"))
+    signed_in("admin").send(Server.people.set_role(ann_id, :dispatcher))
+    tab = signed_in("ann").open_tab("/trips/{trip}")
+    for button in ["Offer a load", "Change: Milk", "Withdraw: Milk"] {
+      expect not tab.is_visible(button)
+    }
+
+    tab.click("Accept: Milk")
+    expect goods_in(tab, "aboard") == ["Milk"]
   })
 }
 

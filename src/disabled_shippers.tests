@@ -5,8 +5,8 @@ import server/scenarios { checkpoint, move_clock, power_loss, start, wait }
 import ../share/reefer { Range }
 import ./account { joined }
 import ./fixtures {
-  accept, as_accepted, cancel, decline, disable, dispatcher, enable, goes_through, offer, post,
-  revise, statuses, take_off, terms, withdraw,
+  accept, as_accepted, cancel, decline, disable, dispatcher, enable, goes_through, offer, plan_via,
+  post, revise, statuses, stop, take_off, terms, withdraw,
 }
 import ./main { play }
 import ./people { invited }
@@ -71,6 +71,27 @@ test "a disabled shipper's load stays on board, and once it's off can only be de
     expect accept(dana, [made]) fails e and e.message == refusal_of("Ice cream")
     decline(dana, made, :other)
     expect statuses(dana, trip) == [:declined(:other), :waiting, :accepted]
+  })
+}
+
+test "mail that's dropped while a shipper is disabled isn't sent once they're enabled"
+    with scenarios {
+  play(() => {
+    (dana, (bo, bo_id)) = (dispatcher(), invited("bo"))
+
+    // Only the origin's time has to be within a year.
+    (trip, since) = (post(dana, plan_via([stop("Reno", "2030-03-03T06:00:00Z")])), checkpoint())
+    made = offer(bo, trip, terms("Milk"))
+    accept(dana, [made])
+    wait(5s)
+    expect since.outgoing_calls("MAIL bo").size == 1
+
+    disable(dana, bo_id)
+    take_off(dana, as_accepted(made))
+    wait(1m)
+    enable(dana, bo_id)
+    wait(1h)
+    expect since.outgoing_calls("MAIL bo").size == 1
   })
 }
 

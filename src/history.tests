@@ -1,5 +1,6 @@
 import test_tabs { css }
 import server/scenarios { move_clock, wait }
+import ../share/plans { Place }
 import ./account { joined }
 import ./fixtures { accept, cancel, dispatcher, offer, plan, post, terms }
 import ./main { play }
@@ -61,5 +62,25 @@ test "dispatchers can search the trips that have closed, latest first" with scen
     wait(1s)
     expect tab.texts(css(".row-link")) == ["Fresno → Denver"]
     expect ann.open_tab("/past").is_visible("Only dispatchers can see past trips.")
+  })
+}
+
+test "Past trips lists 25 to a page, and keeps its page through a reload"
+    with scenarios, test_tabs {
+  play(() => {
+    dana = dispatcher()
+    for number in 1..=26 {
+      town = Place.of("Town {number}") else panic("that's short enough")
+      _ = post(dana, plan(destination: town, departs: "2027-03-03T06:{number.zero_pad(2)}:00Z"))
+    }
+
+    move_clock(46h)
+    tab = dana.open_tab("/past")
+    expect tab.texts(css(".row-link"))
+      == List.filled_by(25, row => Text("Fresno → Town {26 - row}"))
+    tab.click("Next page")
+    expect tab.texts(css(".row-link")) == ["Fresno → Town 1"]
+    tab.reload()
+    expect tab.texts(css(".row-link")) == ["Fresno → Town 1"]
   })
 }

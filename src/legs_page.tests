@@ -3,12 +3,12 @@ import test_tabs { BrowserTab, css }
 import server/scenarios { move_clock, TestClient, wait }
 import ./account { joined }
 import ./fixtures {
-  accept, cancel, change_plan, denver, dispatcher, fresno, offer, offers_seen_by, plan, plan_via,
-  plan_with_stops, post, reno, riding, salt_lake, statuses, terms,
+  accept, at, cancel, change_plan, denver, dispatcher, fresno, offer, offers_seen_by, plan,
+  plan_via, plan_with_stops, post, reno, riding, salt_lake, statuses, terms,
 }
 import ./main { play }
 import ./page_fixtures { fill_in_offer, shut_out_by }
-import ./trips
+import ./trips { Plan }
 import ../share/reefer
 
 test "what an offer leaves and shuts out, and the mix, go leg by leg" with scenarios, test_tabs {
@@ -163,6 +163,20 @@ test "the lists of trips show their stops and the spread of spaces, and find a s
   })
 }
 
+test "the board sorts a trip by the fewest spaces that it has on any leg"
+    with scenarios, test_tabs {
+  play(() => {
+    (dana, ann) = (dispatcher(), joined("ann"))
+    _ = post(dana, plan(spaces: 6, destination: "Boise", departs: "2027-03-02T06:00:00Z"))
+    trip = post(dana, plan_with_stops())
+    accept(dana, [offer(ann, trip, riding(fresno, reno, terms("Milk", pallets: 7)))])
+    tab = ann.open_tab("/")
+    expect tab.texts(css("tbody td:nth-child(4)")) == ["6 of 6", "3 to 10 of 10"]
+    tab.click("Spaces left")
+    expect tab.texts(css("tbody td:nth-child(4)")) == ["3 to 10 of 10", "6 of 6"]
+  })
+}
+
 // ## A shipper's places
 
 test "a shipper's form starts with the whole way, and says how other places would fare"
@@ -225,6 +239,23 @@ test "My loads gives a load's own places, with their times" with scenarios, test
     expect tab.texts(css("tbody td:nth-child(2)")) == ["Salt Lake City → Denver", "Fresno → Reno"]
     expect tab.texts(css("tbody td:nth-child(3)"))
       == ["Thu, Mar 4, 2027, 2:00 AM", "Wed, Mar 3, 2027, 6:00 AM Off by Wed, Mar 3, 2027, 2:00 PM"]
+  })
+}
+
+test "a load that gets on at a stop is shipped, or not taken, once its trip leaves the origin"
+    with scenarios, test_tabs {
+  play(() => {
+    (dana, ann) = (dispatcher(), joined("ann"))
+    trip = post(dana, plan_with_stops())
+    accept(dana, [offer(ann, trip, riding(salt_lake, denver, terms("Cheese")))])
+    _ = offer(ann, trip, riding(salt_lake, denver, terms("Eggs")))
+    change_plan(dana, trip, Plan { ..plan_with_stops(), departs: at("2027-03-01T09:05:00Z") })
+    wait(10m)
+    tab = ann.open_tab("/loads")
+    expect tab.texts(css("tbody td:is(:nth-child(1), :nth-child(3), :nth-child(4))")) == [
+      "Cheese", "Thu, Mar 4, 2027, 2:00 AM", "Shipped",
+      "Eggs", "Thu, Mar 4, 2027, 2:00 AM", "Not taken",
+    ]
   })
 }
 

@@ -69,6 +69,23 @@ test "a temperature can't be left blank, and its field leaves a phone its whole 
   })
 }
 
+test "a preset replaces temperatures that were refused" with scenarios, test_tabs {
+  play(() => {
+    (trip, ann) = (post(dispatcher()), joined("ann"))
+    tab = ann.open_tab("/trips/{trip}")
+    fill_in_offer(tab, "Wine", range: :typed("abc", ""))
+    tab.click("Send offer")
+    expect tab.texts(css(".fields > :first-child .field-error"))
+      == ["Enter a whole degree from −30 to 30."]
+    expect tab.texts(css(".fields > :last-child .field-error")) == ["This is required."]
+
+    tab.click("Cool")
+    expect tab.value("Lowest (°C)") == "10" and tab.value("Highest (°C)") == "15"
+    tab.click("Send offer")
+    expect tab.texts(css(".load h3, .standing, .range")) == ["Wine", "Waiting", "10 to 15 °C"]
+  })
+}
+
 test "a trip is posted below zero, and found there" with scenarios, test_tabs {
   play(() => {
     dana = dispatcher()

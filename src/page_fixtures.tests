@@ -1,4 +1,4 @@
-// Fills in the page's forms, and reads its lists. Each `fill_in` opens its form, and doesn't send it.
+// Fills in the page's forms, and reads its lists. Each `fill_in` opens a form and leaves it unsent.
 import test_tabs { BrowserTab, css }
 
 // A range is given by pressing a preset's button, or by typing the lowest and the highest.

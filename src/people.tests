@@ -1,6 +1,7 @@
-import test_tabs { open_tab }
-import server/scenarios { TestClient, anonymous, checkpoint }
-import ./account { mailed_code, signed_in }
+import test_tabs { css, open_tab }
+import server/scenarios { TestClient, anonymous, checkpoint, wait }
+import ./account { join_by_form, mailed_code, signed_in }
+import ./fixtures { dispatcher }
 import ./main { play }
 import ./people
 import ./reset
@@ -35,6 +36,31 @@ test "an admin invites a dispatcher, demotes them, and disables them" with scena
     expect ann.send(Server.people.list()) fails e and e.kind is :forbidden
     office.click("Disable ann@example.com")
     expect ann.send(Server.people.list()) fails e and e.kind is :signed_out
+  })
+}
+
+test "deleting an invitation ends its link, and frees its address" with scenarios, test_tabs {
+  play(() => {
+    (office, since) = (dispatcher().open_tab("/people"), checkpoint())
+    office.type("Their name", "cy")
+    office.type("Their email", "cy@example.com")
+    office.click("Invite")
+    expect office.texts(css(".list li"))
+      .any(row => row.starts_with("cy (cy@example.com) shipper, invited"))
+    code = mailed_code("cy", since)
+
+    office.click("Delete cy@example.com")
+    expect not office.screen().contains("cy@example.com")
+    expect anonymous().send(Server.reset.set_password(code, "a-password")) fails e
+      and e.kind is :invalid
+
+    wait(15m)
+    tab = open_tab("/", browser: "cy")
+    join_by_form(tab, "cy")
+    expect tab.is_visible("My loads")
+    office.reload()
+    expect office.texts(css(".list li"))
+      .any(row => row.starts_with("cy (cy@example.com) shipper Disable"))
   })
 }
 

@@ -58,6 +58,30 @@ test "an offer isn't sent until it says what it does about odors" with scenarios
   })
 }
 
+test "the goods, the price and the note can reach their limits, and not pass them"
+    with scenarios, test_tabs {
+  play(() => {
+    (ann, trip) = (joined("ann"), post(dispatcher()))
+    tab = ann.open_tab("/trips/{trip}")
+    fill_in_offer(tab, "g".repeat(61), price: "1000000.01")
+    tab.type("Note for the dispatcher", "n".repeat(501))
+    tab.click("Send offer")
+    expect statuses(ann, trip).is_empty()
+    expect tab.texts(css(".field-error")) == [
+      "Name the goods in up to 60 characters.",
+      "Enter a price from $0.01 to $1,000,000.",
+      "Keep the note to 500 characters.",
+    ]
+
+    tab.type("Goods", "g".repeat(60))
+    tab.type("Price for the load ($)", "1000000")
+    tab.type("Note for the dispatcher", "n".repeat(500))
+    tab.click("Send offer")
+    expect tab.texts(css(".load h3, .standing, .load .note, .price"))
+      == ["g".repeat(60), "Waiting", "n".repeat(500), "$1,000,000"]
+  })
+}
+
 test "a shipper is warned of a clash, and a lost reply makes one offer" with scenarios, test_tabs {
   play(() => {
     (dana, ann) = (dispatcher(), joined("ann"))
