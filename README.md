@@ -62,7 +62,7 @@ The proofs trust Stet's store and sign-in, and say nothing of a call that panics
 | Whoever looks, the server never leaves out an open trip on which the load could ride with what's on board, between two places that match From and To. | src/room_search.stet |
 | A dispatcher gets only those trips. A shipper also gets those that nothing but another shipper's odors rules out, and no more. | src/room_search.stet |
 | **What a shipper is told** | |
-| Counting a shipper's own loads, if their odors can ride together, rules out exactly the loads that would clash with one of them. That the form and the row count the right ones, and give the right reason, is only tested. | share/reefer.stet |
+| Counting a shipper's own loads rules out exactly the loads that would clash with one of them. That the form and the row count the right ones, and give the right reason, is only tested. | share/reefer.stet |
 | **What a dispatcher is told** | |
 | On an open trip, a waiting offer is listed as fitting exactly when its shipper isn't disabled and it can ride with what's on board. Beside it are all the offers in that list that it would shut out, and no others. A disabled shipper's offer is listed as on hold. | site/src/weighing.stet, share/reefer.stet |
 | The suggested mix is taken from the offers that are listed as fitting. It can ride with what's on board, has no offer twice, and its total is their prices added up. That it pays the most is only tested. | site/src/weighing.stet, site/src/best_mix.stet |

@@ -1,5 +1,5 @@
 // A trip as its dispatcher posts it. Every shipper may see all of it.
-import ./reefer { PlaceNumber, Range, Room, Stretch, Trailer }
+import ./reefer { Load, PlaceNumber, Range, Room, Stretch, Trailer }
 
 // A form shows the message that follows each `where`.
 pub type Place = Text
@@ -68,10 +68,11 @@ pub fn Plan.spaces_in(self, room: Room) -> List<Int> {
   List.filled_by(@leg_count(), leg => room.legs[leg].spaces)
 }
 
-// Returns the room that's left, as far as every shipper may know it. Its only odor is that of the
-// carrier's own freight.
-pub fn Plan.public_room(self, range: Range, spaces_by_leg: [Int]) -> Room {
+// Returns the room that's left, as far as a shipper may know it. Their search, their offer form and
+// their rows all go by this. It only has the odors of the carrier's freight and of their own
+// accepted loads, since they could learn other shippers' by trying each odor in turn.
+pub fn Plan.room_for_shipper(self, range: Range, spaces_by_leg: [Int], own_aboard: [Load]) -> Room {
   var room = Room { ..@trailer.empty_room(), range }
   for leg in 0..reefer.max_legs { room.legs[leg].spaces = spaces_by_leg[min(leg, @stops.size)] }
-  room
+  room.with_odors_of(own_aboard)
 }

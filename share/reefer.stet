@@ -66,12 +66,6 @@ pub fn Load.odor_on(self, leg: Int) -> Odor {
   if leg < @stretch.gets_on and @odor is :absorbs | :both { :absorbs } else { :neutral }
 }
 
-pub fn Load.has_odor_clash(self, other: Load) -> Bool {
-  claim result == (taints(self, other) or taints(other, self))
-
-  any leg in 0..max_legs { @odor_on(leg).clashes_with(other.odor_on(leg)) }
-}
-
 // The brief's rule, in its own terms. No code calls this, and the claims below hold the code to it.
 pub spec fn can_ride_together(trailer: Trailer, loads: [Load]) -> Bool {
   (any degree in coldest..=warmest { suits_all(degree, trailer, loads) })
@@ -244,11 +238,9 @@ pub fn Room.after_all(self, loads: [Load]) -> Room? {
 // Returns this room with the odors of these loads counted too. They're on board, so it already
 // allows for their spaces and their ranges.
 pub fn Room.with_odors_of(self, loads: [Load]) -> Room {
-  claim if every leg in 0..max_legs { keeps_odors_apart(leg, @legs[leg].odor, loads) } {
-    every next: Load {
-      result.fits(next)
-        == (@fits(next) and every load in loads { not (taints(load, next) or taints(next, load)) })
-    }
+  claim every next: Load {
+    result.fits(next)
+      == (@fits(next) and every load in loads { not (taints(load, next) or taints(next, load)) })
   }
 
   claim result.range == @range
@@ -260,20 +252,22 @@ pub fn Room.with_odors_of(self, loads: [Load]) -> Room {
 
 fn Leg.with_odors_of(self, leg: Int, loads: [Load]) -> Leg {
   claim result.spaces == @spaces
-  claim if keeps_odors_apart(leg, @odor, loads) {
-    every odor: Odor {
-      result.odor.clashes_with(odor)
-        == (@odor.clashes_with(odor) or any load in loads { load.odor_on(leg).clashes_with(odor) })
-    }
+  claim every odor: Odor {
+    result.odor.clashes_with(odor)
+      == (@odor.clashes_with(odor) or any load in loads { load.odor_on(leg).clashes_with(odor) })
   }
 
   var left = self
   for done, load in loads {
     invariant left.spaces == @spaces
-    invariant (left.odor == @odor and every it in loads[..done] { it.odor_on(leg) is :neutral })
-      or (left.odor is not :neutral and any it in loads[..done] { it.odor_on(leg) == left.odor })
+    invariant every odor: Odor {
+      left.odor.clashes_with(odor)
+        == (@odor.clashes_with(odor)
+          or any it in loads[..done] { it.odor_on(leg).clashes_with(odor) })
+    }
 
-    left = Leg { ..left.after(leg, load), spaces: @spaces }
+    left.odor = left.odor.mixed_with(load.odor_on(leg))
+    if load.stretch.has(leg) { left.riding = left.riding.mixed_with(load.odor) }
   }
 
   left
@@ -371,4 +365,13 @@ pub table Odor.clashes_with(self, other: Odor) -> Bool {
   :gives or :both   | :absorbs or :both => true
   :absorbs or :both | :gives or :both   => true
   _                 | _                 => false
+}
+
+// Returns the odor that clashes with whatever either of these does.
+table Odor.mixed_with(self, other: Odor) -> Odor {
+  :neutral | _        => other
+  _        | :neutral => self
+  :gives   | :gives   => :gives
+  :absorbs | :absorbs => :absorbs
+  _        | _        => :both
 }

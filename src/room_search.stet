@@ -3,7 +3,7 @@ import text_search
 import unicode
 import server/backend { Now, User }
 import ../share/plans { Plan }
-import ../share/reefer { Load, Odor, Pallets, PlaceNumber, Range, Stretch }
+import ../share/reefer { Load, Odor, Pallets, PlaceNumber, Range, Room, Stretch }
 import ./access
 import ./roles { Role }
 import ./state { State, Trip }
@@ -126,21 +126,27 @@ fn fits_on_any(
   proved require every stretch in stretches { trip.plan.goes_by(stretch) }
   claim result == any stretch in stretches { fits_for(db, user, id, trip, wanted.riding(stretch)) }
 
-  loads = stretches.map(stretch => wanted.riding(stretch))
+  room = room_known_to(db, user, id, trip)
+  stretches.any(stretch => room.fits(wanted.riding(stretch)))
+}
+
+fn room_known_to(db: State, user: User, id: Str, trip: Trip) -> Room {
+  claim every load: Load {
+    if trip.plan.goes_by(load.stretch) { result.fits(load) == fits_for(db, user, id, trip, load) }
+  }
+
   if access.room_of(user, trip) is some(room) {
-    prove every load in loads { room.fits(load) == can_join(trip, load) } by {
+    prove every load: Load { room.fits(load) == can_join(trip, load) } by {
       reefer.after_is_exact(room, trip.plan.trailer, trip.aboard.values(), load)
     }
 
-    return loads.any(load => room.fits(load))
+    return room
   }
 
-  // If other shippers' odors counted, a shipper could learn them by looking once with each odor.
-  room = trip.plan.public_room(trip.room().range, trip.spaces_by_leg())
-  own = access.offers_on(db, user, id).filter(((_, offer)) => offer.status is :accepted)
-  loads.any(load => {
-    room.fits(load) and not own.any(((_, offer)) => offer.load.has_odor_clash(load))
-  })
+  own_aboard = access.offers_on(db, user, id)
+    .filter(((_, offer)) => offer.status is :accepted)
+    .map(((_, offer)) => offer.load)
+  trip.plan.room_for_shipper(trip.room().range, trip.spaces_by_leg(), own_aboard)
 }
 
 // ## The rule, in the ticket's terms

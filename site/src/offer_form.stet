@@ -137,11 +137,10 @@ view PlaceChoice(
   </div>
 }
 
-// Tells a shipper how a load that isn't on board would fare. It goes by the odors of the carrier's
-// freight and of their own accepted loads, since they aren't told those of other shippers.
+// Tells a shipper how a load that isn't on board would fare, as far as they may know.
 pub view Prospect(trip: TripCard, others: List<Offer>, load: Load) {
   own_aboard = others.filter(offer => offer.status is :accepted).map(offer => offer.terms.load)
-  room = trip.plan.public_room(trip.range, trip.spaces_by_leg).with_odors_of(own_aboard)
+  room = trip.plan.room_for_shipper(trip.range, trip.spaces_by_leg, own_aboard)
 
   if room.after(load) is some(left) {
     <p class="verdict">
