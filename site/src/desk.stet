@@ -3,7 +3,7 @@ import ../../share/reefer { Room }
 import ../../src/offers { ListedOffer }
 import ../../src/trips { TripCard }
 import ./accepting { Sight }
-import ./desk_rows { AboardRow, BlockedRow, ClosedRow, HeldRow, WaitingRow }
+import ./desk_rows { AboardRow, BlockedRow, ClosedRow, FittingRow, HeldRow }
 import ./load_rows { Chart, ListHeading }
 import ./suggestion { Suggestion }
 import ./weighing
@@ -13,19 +13,19 @@ pub view Desk(trip: TripCard, room: Room, offers: List<ListedOffer>, disabled_id
   var pointed_id: Text? = none
   var accepted_here = 0
   live aboard = weighing.in_group(offers, disabled_ids, :aboard, trip.stage, room)
-  live waiting = weighing.in_group(offers, disabled_ids, :waiting, trip.stage, room)
+  live fitting = weighing.in_group(offers, disabled_ids, :fitting, trip.stage, room)
   live blocked = weighing.in_group(offers, disabled_ids, :blocked, trip.stage, room)
   live held = weighing.in_group(offers, disabled_ids, :held, trip.stage, room)
   live closed = weighing.in_group(offers, disabled_ids, :closed, trip.stage, room)
-  live mix = if @waiting.size > 1 {
-    weighing.propose(room, @waiting, trip.plan.leg_count())
+  live mix = if @fitting.size > 1 {
+    weighing.propose(room, @fitting, trip.plan.leg_count())
   } else {
     none
   }
 
-  live sight = Sight { trip_id: trip.id, offers, fitting: @waiting, mix: @mix?.chosen else [] }
+  live sight = Sight { trip_id: trip.id, offers, fitting: @fitting, mix: @mix?.chosen else [] }
   live pointed =
-    @waiting.first_where(listed => @pointed_id == listed.offer.id).map(listed => copy listed.offer)
+    @fitting.first_where(listed => @pointed_id == listed.offer.id).map(listed => copy listed.offer)
   live chart = Chart {
     ..load_rows.chart_for(offers.map(listed => copy listed.offer), room.range),
     preview: if @pointed is some(offer) { room.after(offer.terms.load)?.range } else { none },
@@ -57,22 +57,22 @@ pub view Desk(trip: TripCard, room: Room, offers: List<ListedOffer>, disabled_id
   // The key starts it over after this dispatcher's own Accept. `deciding_on` would otherwise take
   // the new mix for someone else's change.
   if @mix is some(mix) {
-    <Suggestion key={@accepted_here} plan={trip.plan} mix={mix} fitting_count={@waiting.size}/>
+    <Suggestion key={@accepted_here} plan={trip.plan} mix={mix} fitting_count={@fitting.size}/>
   }
   if trip.stage is :open {
     <LoadList
       id="waiting"
       title="Offers that fit"
-      count={@waiting.size}
+      count={@fitting.size}
       chart={@chart}
       empty="No offers that fit are waiting."
     >
-      for listed in @waiting key listed.offer.id {
-        <WaitingRow
+      for listed in @fitting key listed.offer.id {
+        <FittingRow
           listed={listed}
           plan={trip.plan}
           room={room}
-          candidates={@waiting}
+          fitting={@fitting}
           pointed={@pointed}
           chart={@chart}
           on.point={@pointed_id = if value { some(copy listed.offer.id) } else { none }}

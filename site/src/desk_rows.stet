@@ -46,13 +46,13 @@ pub view AboardRow(listed: ListedOffer, is_shipper_disabled: Bool, trip: TripCar
   </LoadRow>
 }
 
-// `candidates` are all the offers that fit. While one is `pointed` at, those that it would shut out
+// `fitting` has all the offers that fit. While one is `pointed` at, those that it would shut out
 // are dimmed.
-pub view WaitingRow(
+pub view FittingRow(
   listed: ListedOffer,
   plan: Plan,
   room: Room,
-  candidates: List<ListedOffer>,
+  fitting: List<ListedOffer>,
   pointed: Offer?,
   chart: Chart,
   on.point: Bool,
@@ -89,16 +89,16 @@ pub view WaitingRow(
         "Accept"
       </AcceptButton>
     }
-    <Consequences plan={plan} room={room} offer={@offer} candidates={candidates}/>
+    <Consequences plan={plan} room={room} offer={@offer} fitting={fitting}/>
   </LoadRow>
 }
 
 const short_list_size = 4
 
 // What accepting an offer would leave, and which other offers it would shut out.
-view Consequences(plan: Plan, room: Room, offer: Offer, candidates: List<ListedOffer>) {
+view Consequences(plan: Plan, room: Room, offer: Offer, fitting: List<ListedOffer>) {
   var shows_all = false
-  live shut_out = weighing.shut_out_by(room, offer, candidates)
+  live shut_out = weighing.shut_out_by(room, offer, fitting)
 
   left = room.after(offer.terms.load) else return
 

@@ -7,8 +7,9 @@ import ./load_rows
 
 // ## The lists
 
-// A waiting offer is `held` while its shipper is disabled, whether or not it fits.
-pub type Group = aboard | waiting | blocked | held | closed
+// On an open trip, an offer whose status is `waiting` is in one of three lists. It's `held` while
+// its shipper is disabled, and otherwise `fitting` or `blocked`, by whether it can go on board now.
+pub type Group = aboard | fitting | blocked | held | closed
 
 // `disabled_ids` are those of the offers whose shippers are disabled.
 pub fn in_group(
@@ -26,22 +27,30 @@ fn group_of(offer: Offer, disabled_ids: Set<Text>, stage: Stage, room: Room) -> 
     :accepted | :shipped => :aboard
     :canceled if offer.status is :accepted => :aboard
     :waiting if disabled_ids.has(offer.id) => :held
-    :waiting => if room.fits(offer.terms.load) { :waiting } else { :blocked }
+    :waiting => if room.fits(offer.terms.load) { :fitting } else { :blocked }
     else => :closed
   }
 }
 
-// Returns those of the `waiting` group that accepting `chosen` would shut out.
-pub fn shut_out_by(room: Room, chosen: Offer, waiting: [ListedOffer]) -> List<ListedOffer> {
+// Returns why accepting `chosen` would shut out `other`, or nothing if it wouldn't.
+pub fn clashes_after(room: Room, chosen: Offer, other: Offer) -> List<Clash> {
+  if chosen.id == other.id { [] } else { room.shuts_out(chosen.terms.load, other.terms.load) }
+}
+
+// Returns the offers that accepting `chosen` would shut out. Every row asks this about every other,
+// so for speed it doesn't call `clashes_after`, which would work out what's left and build a list
+// for each pair. The claim keeps the two in step.
+pub fn shut_out_by(room: Room, chosen: Offer, fitting: [ListedOffer]) -> List<ListedOffer> {
+  claim every other: ListedOffer {
+    result.has(other)
+      == (fitting.has(other) and not clashes_after(room, chosen, other.offer).is_empty())
+  }
+
   left = room.after(chosen.terms.load) else return []
-  waiting.filter(other => {
+  fitting.filter(other => {
     load = other.offer.terms.load
     not left.fits(load) and room.fits(load) and other.offer.id != chosen.id
   })
-}
-
-pub fn clashes_after(room: Room, chosen: Offer, other: Offer) -> List<Clash> {
-  if chosen.id == other.id { [] } else { room.shuts_out(chosen.terms.load, other.terms.load) }
 }
 
 // On an open trip, a waiting offer is on hold if its shipper is disabled. Any other is listed as
@@ -62,7 +71,7 @@ pub proof fn groups_are_exact(
   spec is_disabled = disabled_ids.has(listed.offer.id)
   claim in_group(offers, disabled_ids, :held, :open, room).has(listed)
     == (is_waiting and is_disabled)
-  claim in_group(offers, disabled_ids, :waiting, :open, room).has(listed)
+  claim in_group(offers, disabled_ids, :fitting, :open, room).has(listed)
     == (is_waiting and not is_disabled and fits)
   claim in_group(offers, disabled_ids, :blocked, :open, room).has(listed)
     == (is_waiting and not is_disabled and not fits)
@@ -85,7 +94,7 @@ pub proof fn shut_out_list_is_exact(
 ) {
   require reefer.is_room_left(room, trailer, aboard)
   require reefer.can_ride_together(trailer, aboard + [chosen.terms.load])
-  claim shut_out_by(room, chosen, in_group(offers, disabled_ids, :waiting, :open, room)).has(other)
+  claim shut_out_by(room, chosen, in_group(offers, disabled_ids, :fitting, :open, room)).has(other)
     == (offers.has(other)
       and other.offer.status is :waiting
       and not disabled_ids.has(other.offer.id)
@@ -109,21 +118,21 @@ pub proof fn shut_out_list_is_exact(
 // `cents` is what the chosen offers pay in all, and `left` is the room once they're on board.
 pub data Proposal { chosen: List<ListedOffer>, cents: Int, left: Room }
 
-// Returns the offers among `waiting` that would pay the most together, or else a good mix.
-pub fn propose(room: Room, waiting: [ListedOffer], leg_count: Int) -> Proposal {
+// Returns the offers among `fitting` that would pay the most together, or else a good mix.
+pub fn propose(room: Room, fitting: [ListedOffer], leg_count: Int) -> Proposal {
   require room.is_within_spaces()
   claim room.can_take(result.chosen.map(listed => listed.offer.terms.load))
-  claim every listed in result.chosen { waiting.has(listed) }
-  claim if has_no_repeats(waiting) { has_no_repeats(result.chosen) }
+  claim every listed in result.chosen { fitting.has(listed) }
+  claim if has_no_repeats(fitting) { has_no_repeats(result.chosen) }
   claim result.cents == result.chosen.sum(listed => listed.offer.terms.price.units)
 
-  bids = waiting.map(listed => Bid {
+  bids = fitting.map(listed => Bid {
     load: listed.offer.terms.load,
     cents: listed.offer.terms.price.units,
   })
 
   mix = best_mix.find(room, bids, leg_count)
-  chosen = mix.chosen.map(position => copy waiting[position])
+  chosen = mix.chosen.map(position => copy fitting[position])
   loads = chosen.map(listed => listed.offer.terms.load)
   prove identical(loads, best_mix.loads_of(mix, bids))
   Proposal { chosen, cents: mix.cents, left: room_after(room, loads) }
