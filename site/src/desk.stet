@@ -2,7 +2,7 @@
 import ../../share/reefer { Room }
 import ../../src/offers { ListedOffer }
 import ../../src/trips { TripCard }
-import ./accepting { Sight }
+import ./accepting { Snapshot }
 import ./desk_rows { AboardRow, BlockedRow, ClosedRow, FittingRow, HeldRow }
 import ./load_rows { Chart, ListHeading }
 import ./suggestion { Suggestion }
@@ -23,7 +23,7 @@ pub view Desk(trip: TripCard, room: Room, offers: List<ListedOffer>, disabled_id
     none
   }
 
-  live sight = Sight { trip_id: trip.id, offers, fitting: @fitting, mix: @mix?.chosen else [] }
+  live snapshot = Snapshot { trip_id: trip.id, offers, fitting: @fitting, mix: @mix?.chosen else [] }
   live pointed =
     @fitting.first_where(listed => @pointed_id == listed.offer.id).map(listed => copy listed.offer)
   live chart = Chart {
@@ -32,9 +32,9 @@ pub view Desk(trip: TripCard, room: Room, offers: List<ListedOffer>, disabled_id
   }
 
   task watch_for_swaps {
-    restart on @sight
+    restart on @snapshot
 
-    accepting.notice(@sight)
+    accepting.start_waits(@snapshot)
   }
 
   <LoadList
