@@ -30,7 +30,8 @@ pub fn find(room: Room, bids: [Bid], leg_count: Int) -> Mix {
   mix_of(room, bids, proposed.chosen)
 }
 
-// Takes each wanted bid that fits. Every answer goes through this, so the searches need no proof.
+// Takes each wanted bid that fits. Every answer goes through this, so a mistake in a search can
+// make a mix pay less, but can't suggest loads that don't ride together.
 fn mix_of(room: Room, bids: [Bid], wanted: [Int]) -> Mix {
   require room.is_within_spaces()
   claim is_mix_of(result, bids) and room.can_take(loads_of(result, bids))
@@ -156,6 +157,9 @@ fn may_join(room: Room, degree: Int, load: Load) -> Bool {
 }
 
 // This is the knapsack problem. It returns the best mix that takes up to n spaces, for each n.
+//
+// Its claims guard what the mix pays. A mix that was too large, or had a bid twice, could beat the
+// best one, and `mix_of` would then cut it down without a word.
 fn fill(spaces: Int, bids: [Bid], is_allowed: fn(Load) -> Bool) -> List<Mix> {
   require spaces >= 0
   claim result.size == spaces + 1
@@ -187,6 +191,21 @@ fn fill(spaces: Int, bids: [Bid], is_allowed: fn(Load) -> Bool) -> List<Mix> {
   best
 }
 
+// Whether it's a mix of allowed loads from the first `count` bids, which takes up to `spaces`.
+spec fn is_packed(
+  mix: Mix,
+  bids: [Bid],
+  count: Int,
+  spaces: Int,
+  is_allowed: fn(Load) -> Bool,
+) -> Bool {
+  is_mix_of(mix, bids)
+    and (every position in mix.chosen { position < count and is_allowed(bids[position].load) })
+    and mix.chosen.sum(position => bids[position].load.pallets) <= spaces
+}
+
+// ## What a mix is, for the claims
+
 // Whether it has no bid twice, and its price is theirs added up.
 pub spec fn is_mix_of(mix: Mix, bids: [Bid]) -> Bool {
   (every position in mix.chosen { 0 <= position < bids.size })
@@ -201,17 +220,4 @@ pub spec fn loads_of(mix: Mix, bids: [Bid]) -> [Load] {
   claim result.size == mix.chosen.size
 
   mix.chosen.map(position => bids[position].load)
-}
-
-// Whether it's a mix of allowed loads from the first `count` bids, which takes up to `spaces`.
-spec fn is_packed(
-  mix: Mix,
-  bids: [Bid],
-  count: Int,
-  spaces: Int,
-  is_allowed: fn(Load) -> Bool,
-) -> Bool {
-  is_mix_of(mix, bids)
-    and (every position in mix.chosen { position < count and is_allowed(bids[position].load) })
-    and mix.chosen.sum(position => bids[position].load.pallets) <= spaces
 }
