@@ -15,9 +15,10 @@ import ./mail_settings { Mailer }
 import ./state { database, Offer, State, Trip }
 import ./trips
 
-// `origin_moved` is a new time at the origin, whether or not the stops have new ones too.
-pub type Cause = decided | canceled | rescheduled | origin_moved
-Cause is Json
+// `stop_moved` is a new time at a stop where the load gets on or off. `origin_moved` is one at the
+// origin, whether or not the stops have new ones too.
+pub type Cause = decided | canceled | stop_moved | origin_moved
+Cause is Json { stop_moved as "rescheduled" }  // That's its name in mail that's already queued.
 
 // Mails may go out late or out of order, so each is written as it's sent, from the offer and its
 // trip as they are by then.
@@ -31,25 +32,40 @@ Notices is jobs.Queue {
   Value = Notice
 }
 
+// ## Who is mailed
+
 pub fn tell_shipper(db: State, edit tx: Tx, offer_id: Str, cause: Cause) {
   offer = db.offers.get(offer_id) else panic("the caller has found it")
   Notices {}.add(edit tx, offer.shipper_id, Notice { offer_id, cause })
 }
 
+pub fn tell_of_cancellation(db: State, edit tx: Tx, trip_id: Str) {
+  tell_trip(db, edit tx, trip_id, :canceled, _ => true)
+}
+
+// Sends at most one mail for each load, however many of the trip's times an edit has changed.
+pub fn tell_of_new_times(db: State, edit tx: Tx, trip_id: Str, before: Plan, after: Plan) {
+  moved = after.places().filter(place => after.time_at(place) != before.time_at(place))
+  if moved.has(reefer.origin) {
+    // That's the last chance to withdraw any load, wherever it gets on.
+    tell_trip(db, edit tx, trip_id, :origin_moved, _ => true)
+  } else if not moved.is_empty() {
+    tell_trip(db, edit tx, trip_id, :stop_moved, stretch => {
+      moved.has(stretch.gets_on) or moved.has(stretch.gets_off)
+    })
+  }
+}
+
 // Tells each shipper whose load is waiting or on board, if the news concerns its two places.
-pub fn tell_trip(
-  db: State,
-  edit tx: Tx,
-  trip_id: Str,
-  cause: Cause,
-  concerns: fn(Stretch) -> Bool,
-) {
+fn tell_trip(db: State, edit tx: Tx, trip_id: Str, cause: Cause, concerns: fn(Stretch) -> Bool) {
   for row in db.offers.all_with_key(it => it.trip, trip_id) {
     if row.value().status is :waiting | :accepted and concerns(row.value().load.stretch) {
       tell_shipper(db, edit tx, row.key(), cause)
     }
   }
 }
+
+// ## Sending
 
 // Sends the notices until the server stops. account_mail logs what's wrong with the settings.
 pub fn send_all() {
@@ -77,6 +93,8 @@ fn send(mailer: Mailer, site_url: Href, notice: Notice) {
   with mail.Transport = mailer.relay { jobs.require_sent(mail.try_send("", message)) }
 }
 
+// ## What a mail says
+
 // `shipper_id` is whom it's for.
 pub data Letter { shipper_id: Text, subject: Text, text: Text }
 
@@ -85,28 +103,45 @@ pub fn write(db: State, now: Moment, site_url: Href, offer_id: Str, cause: Cause
 
   offer = db.offers.get(offer_id) else panic("an offer is never removed")
   trip = db.trips.get(offer.trip_id) else panic("a trip is never removed")
-  (headline, news) = news_of(offer, trip, now)
-  may_still_go = trip.is_open(now) and offer.status is :waiting | :accepted
+  (headline, news) = news_of(cause, offer, trip, now)
   link: Href = "{site_url}/trips/{offer.trip_id}"
   Stretch { gets_on, gets_off } = offer.load.stretch
   load: Text = "{offer.load.pallets.with_noun("pallet", "pallets")} from {trip.plan.name_of(gets_on)} to {trip.plan.name_of(gets_off)}"
-  new_time = if gets_off == reefer.destination { "New departure time" } else { "New time" }
-  has_new_time = cause is :rescheduled | :origin_moved and may_still_go
-  last_chance: Text = if cause is :origin_moved and may_still_go and gets_on != reefer.origin {
-    " The trip now leaves {trip.plan.origin} on {utc_time(trip.plan.departs)}, which is your last chance to withdraw."
-  } else {
-    ""
-  }
-
   Letter {
     shipper_id: offer.shipper_id,
-    subject: "{if has_new_time { new_time } else { headline }}: {load}",
-    text: "Your offer of {load}, {times_of(offer.load.stretch, trip.plan)}:\n\n{news}{last_chance}\n\n{link}\n",
+    subject: "{headline}: {load}",
+    text: "Your offer of {load}, {times_of(offer.load.stretch, trip.plan)}:\n\n{news}\n\n{link}\n",
   }
 }
 
-// Returns a headline, and where the load stands.
-fn news_of(offer: Offer, trip: Trip, now: Moment) -> (Str, Text) {
+// Returns a mail's headline and its news. A new time is only news while the load may still go, so
+// a mail that's held up past that just says where the load stands.
+fn news_of(cause: Cause, offer: Offer, trip: Trip, now: Moment) -> (Str, Text) {
+  (headline, standing) = standing_of(offer, trip, now)
+  may_still_go = trip.is_open(now) and offer.status is :waiting | :accepted
+  stretch = offer.load.stretch
+  match cause {
+    :stop_moved if may_still_go => (new_time_headline(stretch), standing)
+    :origin_moved if may_still_go =>
+      (new_time_headline(stretch), standing + last_chance(stretch, trip.plan))
+    else => (headline, standing)
+  }
+}
+
+// The destination has no time, so a load that rides there only has a departure. One that gets off
+// at a stop also has a time to be off by, and either may be the one that's new.
+fn new_time_headline(stretch: Stretch) -> Str {
+  if stretch.gets_off == reefer.destination { "New departure time" } else { "New time" }
+}
+
+// It's empty for a load that gets on at the origin, since its mail already opens with that time.
+fn last_chance(stretch: Stretch, plan: Plan) -> Text {
+  if stretch.gets_on == reefer.origin { return "" }
+  " The trip now leaves {plan.origin} on {utc_time(plan.departs)}, which is your last chance to withdraw."
+}
+
+// Returns where the load stands, as a headline and in a sentence or two.
+fn standing_of(offer: Offer, trip: Trip, now: Moment) -> (Str, Text) {
   range = wording.range(trip.room().range)
   match (offer.status, trips.stage(trip, now)) {
     (_, :canceled) => ("Trip canceled", "The trip has been canceled, so this load won't go.")

@@ -207,6 +207,18 @@ test "each load gets its own mail, which only gives the last chance if the origi
 
 // ## Mail that's held up
 
+test "each cause is queued under the name that earlier releases gave it" {
+  (name, cause) = each(
+    ("decided", Cause.decided),
+    ("canceled", :canceled),
+    ("rescheduled", :stop_moved),
+    ("origin_moved", :origin_moved),
+  )
+  queued: Text = "\{\"offer_id\":\"a\",\"cause\":\"{name}\"}"
+  expect json.decode<Notice>(queued) == Notice { offer_id: "a", cause }
+  expect json.encode(Notice { offer_id: "a", cause }) == queued
+}
+
 fn while_relay_is_down(steps: fn()) {
   wait(5s)
   set_peer("smtp", :down, optional: true)

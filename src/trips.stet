@@ -114,20 +114,7 @@ export mutation update(
   }
 
   db.trips.put(id, trip.with_plan(plan))
-  moved = plan.places().filter(place => plan.time_at(place) != trip.plan.time_at(place))
-  if moved.has(reefer.origin) {
-    // That's the last chance to withdraw any load, wherever it gets on.
-    notices.tell_trip(db, edit tx, id, :origin_moved, _ => true)
-  } else if not moved.is_empty() {
-    notices.tell_trip(
-      db,
-      edit tx,
-      id,
-      :rescheduled,
-      stretch => moved.has(stretch.gets_on) or moved.has(stretch.gets_off),
-    )
-  }
-
+  notices.tell_of_new_times(db, edit tx, id, trip.plan, plan)
   plan
 }
 
@@ -143,7 +130,7 @@ export mutation cancel(staff: Staff, edit db: State, edit tx: Tx, seen: Seen<Com
     .filter(offer => offer.status is :accepted)
   seen.check_unchanged(Commitment { id, plan: trip.plan, aboard })
   db.trips.put(id, trip.canceled())
-  notices.tell_trip(db, edit tx, id, :canceled, _ => true)
+  notices.tell_of_cancellation(db, edit tx, id)
 }
 
 // `route` is only for naming a leg.

@@ -23,7 +23,13 @@ pub view Desk(trip: TripCard, room: Room, offers: List<ListedOffer>, disabled_id
     none
   }
 
-  live snapshot = Snapshot { trip_id: trip.id, offers, fitting: @fitting, mix: @mix?.chosen else [] }
+  live snapshot = Snapshot {
+    trip_id: trip.id,
+    offers,
+    fitting: @fitting,
+    mix: @mix?.chosen else [],
+  }
+
   live pointed =
     @fitting.first_where(listed => @pointed_id == listed.offer.id).map(listed => copy listed.offer)
   live chart = Chart {
