@@ -1,5 +1,9 @@
 // What can ride together in one refrigerated trailer. The server decides by this file, and the page
-// explains by it.
+// explains by it. The code comes first, and begins at `Room.fits`. The rule that its claims hold it
+// to is at the end, and the lemmas for their proofs are in reefer_lemmas.stet.
+part reefer_lemmas
+
+// ## Trailers and loads
 
 pub const coldest = -30
 pub const warmest = 30
@@ -52,6 +56,61 @@ pub data Room { range: Range, legs: [Leg; max_legs] }
 // A reason why a load can't join those on board.
 pub type Clash = temperature | odor | space
 
+// ## Whether a load can join
+
+// A dispatcher's page asks this about every pair of offers, so it builds nothing.
+pub fn Room.fits(self, load: Load) -> Bool {
+  max(@range.low, load.range.low) <= min(@range.high, load.range.high)
+    and not @has_odor_clash(load)
+    and @first_short_leg(load) is none
+}
+
+// Returns every reason why this load can't join.
+pub fn Room.clashes(self, load: Load) -> List<Clash> {
+  var found = List<Clash>()
+  if @range.shared_with(load.range) is none { found.push(:temperature) }
+  if @has_odor_clash(load) { found.push(:odor) }
+  if @first_short_leg(load) is not none { found.push(:space) }
+  found
+}
+
+// Returns why accepting `chosen` would shut out `other`, or nothing if it wouldn't. A load that
+// already can't join isn't shut out by it.
+pub fn Room.shuts_out(self, chosen: Load, other: Load) -> List<Clash> {
+  left = @after(chosen) else return []
+  if @fits(other) { left.clashes(other) } else { [] }
+}
+
+pub fn Range.shared_with(self, other: Range) -> Range? {
+  (low, high) = (max(@low, other.low), min(@high, other.high))
+  if low <= high { Range { low, high } } else { none }
+}
+
+pub fn Room.first_short_leg(self, load: Load) -> Int? {
+  claim every leg in 0..(result else max_legs) { load.pallets_on(leg) <= @legs[leg].spaces }
+  claim if result is some(leg) {
+    0 <= leg < max_legs and load.pallets_on(leg) > @legs[leg].spaces
+  }
+
+  for leg in 0..max_legs {
+    if load.pallets_on(leg) > @legs[leg].spaces { return leg }
+  }
+
+  none
+}
+
+fn Room.has_odor_clash(self, load: Load) -> Bool {
+  any leg in 0..max_legs { @legs[leg].odor.clashes_with(load.odor_on(leg)) }
+}
+
+pub table Odor.clashes_with(self, other: Odor) -> Bool {
+  :gives or :both   | :absorbs or :both => true
+  :absorbs or :both | :gives or :both   => true
+  _                 | _                 => false
+}
+
+// ## What a load takes from one leg
+
 pub fn Stretch.has(self, leg: Int) -> Bool { @gets_on <= leg < @gets_off }
 
 pub fn Load.pallets_on(self, leg: Int) -> Int {
@@ -66,88 +125,7 @@ pub fn Load.odor_on(self, leg: Int) -> Odor {
   if leg < @stretch.gets_on and @odor is :absorbs | :both { :absorbs } else { :neutral }
 }
 
-// The brief's rule, in its own terms. No code calls this, and the claims below hold the code to it.
-pub spec fn can_ride_together(trailer: Trailer, loads: [Load]) -> Bool {
-  (any degree in coldest..=warmest { suits_all(degree, trailer, loads) })
-    and every leg in 0..max_legs { can_share_leg(leg, trailer.spaces, trailer.odor, loads) }
-}
-
-pub spec fn suits_all(degree: Int, trailer: Trailer, loads: [Load]) -> Bool {
-  trailer.range.low <= degree <= trailer.range.high
-    and every load in loads { load.range.low <= degree <= load.range.high }
-}
-
-// `spaces` and `first` are what the leg had before the loads.
-pub spec fn can_share_leg(leg: Int, spaces: Int, first: Odor, loads: [Load]) -> Bool {
-  loads.sum(load => load.pallets_on(leg)) <= spaces and keeps_odors_apart(leg, first, loads)
-}
-
-// Givers never share a leg with absorbers. Goods that do both count as each, though not toward
-// themselves, so they have to be the only ones that aren't neutral.
-pub spec fn keeps_odors_apart(leg: Int, first: Odor, loads: [Load]) -> Bool {
-  givers = how_many(:gives, leg, first, loads)
-  absorbers = how_many(:absorbs, leg, first, loads)
-  both = how_many(:both, leg, first, loads)
-  if both == 0 { givers == 0 or absorbers == 0 } else { givers + absorbers + both == 1 }
-}
-
-pub spec fn how_many(odor: Odor, leg: Int, first: Odor, loads: [Load]) -> Int {
-  Int(first == odor) + loads.count(load => load.odor_on(leg) == odor)
-}
-
-// Whether `left` has just the spaces that these loads leave on the leg, and the odor of all that
-// aren't neutral there, of which no two do both.
-pub spec fn is_leg_left(left: Leg, leg: Int, spaces: Int, first: Odor, loads: [Load]) -> Bool {
-  left.spaces == spaces - loads.sum(load => load.pallets_on(leg))
-    and left.spaces >= 0
-    and (left.odor == :gives) == (how_many(:gives, leg, first, loads) > 0)
-    and (left.odor == :absorbs) == (how_many(:absorbs, leg, first, loads) > 0)
-    and Int(left.odor == :both) == how_many(:both, leg, first, loads)
-}
-
-// The same rule in the owner's words: goods that absorb odors get off before, or at, the place
-// where other goods that give them off get on.
-pub spec fn taints(source: Load, target: Load) -> Bool {
-  source.odor is :gives | :both
-    and target.odor is :absorbs | :both
-    and target.stretch.gets_off > source.stretch.gets_on
-}
-
-pub spec fn has_no_taint(own: Odor, loads: [Load]) -> Bool {
-  (every load in loads { not own.clashes_with(load.odor) }) and every i in 0..loads.size {
-    every j in 0..loads.size { i == j or not taints(loads[i], loads[j]) }
-  }
-}
-
-// `Load.odor_on` is shared by the code and its claims, so this holds it to those words.
-pub proof fn odors_by_leg_are_exact(own: Odor, loads: [Load]) {
-  claim (every leg in 0..max_legs { keeps_odors_apart(leg, own, loads) })
-    == has_no_taint(own, loads)
-
-  last = loads.last() else return
-  rest = loads[..loads.size - 1]
-  odors_by_leg_are_exact(own, rest)
-  prove every leg in 0..max_legs {
-    keeps_odors_apart(leg, own, loads)
-      == (keeps_odors_apart(leg, own, rest)
-        and not own.clashes_with(last.odor_on(leg))
-        and every other in rest { not other.odor_on(leg).clashes_with(last.odor_on(leg)) })
-  }
-
-  prove every other in rest {
-    (taints(other, last) or taints(last, other))
-      == any leg in 0..max_legs { other.odor_on(leg).clashes_with(last.odor_on(leg)) }
-  } by {
-    clash_is_taint(other, last)
-  }
-
-  prove own.clashes_with(last.odor) == own.clashes_with(last.odor_on(last.stretch.gets_on))
-}
-
-proof fn clash_is_taint(a: Load, b: Load) {
-  claim (taints(a, b) or taints(b, a))
-    == any leg in 0..max_legs { a.odor_on(leg).clashes_with(b.odor_on(leg)) }
-}
+// ## The room that's left
 
 pub fn Trailer.empty_room(self) -> Room {
   Room { range: @range, legs: [Leg { spaces: @spaces, odor: @odor, riding: @odor }; max_legs] }
@@ -159,40 +137,6 @@ pub fn Trailer.room_left(self, loads: [Load]) -> Room? {
   claim if result is some(room) { is_room_left(room, self, loads) }
 
   @empty_room().after_all(loads)
-}
-
-// The range has every degree that suits everything on board, and no other.
-pub spec fn is_room_left(room: Room, trailer: Trailer, loads: [Load]) -> Bool {
-  (every degree: Int {
-    (room.range.low <= degree <= room.range.high) == suits_all(degree, trailer, loads)
-  })
-    and every leg in 0..max_legs {
-      is_leg_left(room.legs[leg], leg, trailer.spaces, trailer.odor, loads)
-    }
-}
-
-// A dispatcher's page asks this about every pair of offers, so it builds nothing.
-pub fn Room.fits(self, load: Load) -> Bool {
-  max(@range.low, load.range.low) <= min(@range.high, load.range.high)
-    and not @has_odor_clash(load)
-    and @first_short_leg(load) is none
-}
-
-fn Room.has_odor_clash(self, load: Load) -> Bool {
-  any leg in 0..max_legs { @legs[leg].odor.clashes_with(load.odor_on(leg)) }
-}
-
-pub fn Room.first_short_leg(self, load: Load) -> Int? {
-  claim every leg in 0..(result else max_legs) { load.pallets_on(leg) <= @legs[leg].spaces }
-  claim if result is some(leg) {
-    0 <= leg < max_legs and load.pallets_on(leg) > @legs[leg].spaces
-  }
-
-  for leg in 0..max_legs {
-    if load.pallets_on(leg) > @legs[leg].spaces { return leg }
-  }
-
-  none
 }
 
 // Returns what's left with this load on board too, or none if it can't join.
@@ -235,6 +179,12 @@ pub fn Room.after_all(self, loads: [Load]) -> Room? {
   room
 }
 
+pub fn Room.is_within_spaces(self) -> Bool {
+  every leg in 0..max_legs { @legs[leg].spaces >= 0 }
+}
+
+// ## Counting odors alone
+
 // Returns this room with the odors of these loads counted too. They're on board, so it already
 // allows for their spaces and their ranges.
 pub fn Room.with_odors_of(self, loads: [Load]) -> Room {
@@ -273,17 +223,82 @@ fn Leg.with_odors_of(self, leg: Int, loads: [Load]) -> Leg {
   left
 }
 
-// If all the loads can be taken, so can the first few.
-proof fn stays_takeable(room: Room, loads: [Load], count: Int) {
-  require 0 <= count <= loads.size
-  claim if room.can_take(loads) { room.can_take(loads[..count]) }
+// Returns the odor that clashes with whatever either of these does.
+table Odor.mixed_with(self, other: Odor) -> Odor {
+  :neutral | _        => other
+  _        | :neutral => self
+  :gives   | :gives   => :gives
+  :absorbs | :absorbs => :absorbs
+  _        | _        => :both
 }
 
-pub fn Room.is_within_spaces(self) -> Bool {
-  every leg in 0..max_legs { @legs[leg].spaces >= 0 }
+// ## The rule, in the brief's terms
+// These never run. The claims above hold the code to them, so don't merge the two.
+
+pub spec fn can_ride_together(trailer: Trailer, loads: [Load]) -> Bool {
+  (any degree in coldest..=warmest { suits_all(degree, trailer, loads) })
+    and every leg in 0..max_legs { can_share_leg(leg, trailer.spaces, trailer.odor, loads) }
 }
 
-// The brief's rule again, for someone who only knows the room that's left.
+pub spec fn suits_all(degree: Int, trailer: Trailer, loads: [Load]) -> Bool {
+  trailer.range.low <= degree <= trailer.range.high
+    and every load in loads { load.range.low <= degree <= load.range.high }
+}
+
+// `spaces` and `first` are what the leg had before the loads.
+pub spec fn can_share_leg(leg: Int, spaces: Int, first: Odor, loads: [Load]) -> Bool {
+  loads.sum(load => load.pallets_on(leg)) <= spaces and keeps_odors_apart(leg, first, loads)
+}
+
+// Givers never share a leg with absorbers. Goods that do both count as each, though not toward
+// themselves, so they have to be the only ones that aren't neutral.
+pub spec fn keeps_odors_apart(leg: Int, first: Odor, loads: [Load]) -> Bool {
+  givers = how_many(:gives, leg, first, loads)
+  absorbers = how_many(:absorbs, leg, first, loads)
+  both = how_many(:both, leg, first, loads)
+  if both == 0 { givers == 0 or absorbers == 0 } else { givers + absorbers + both == 1 }
+}
+
+pub spec fn how_many(odor: Odor, leg: Int, first: Odor, loads: [Load]) -> Int {
+  Int(first == odor) + loads.count(load => load.odor_on(leg) == odor)
+}
+
+// The rule on odors in the owner's words: goods that absorb odors get off before, or at, the place
+// where other goods that give them off get on.
+pub spec fn taints(source: Load, target: Load) -> Bool {
+  source.odor is :gives | :both
+    and target.odor is :absorbs | :both
+    and target.stretch.gets_off > source.stretch.gets_on
+}
+
+pub spec fn has_no_taint(own: Odor, loads: [Load]) -> Bool {
+  (every load in loads { not own.clashes_with(load.odor) }) and every i in 0..loads.size {
+    every j in 0..loads.size { i == j or not taints(loads[i], loads[j]) }
+  }
+}
+
+// The range has every degree that suits everything on board, and no other.
+pub spec fn is_room_left(room: Room, trailer: Trailer, loads: [Load]) -> Bool {
+  (every degree: Int {
+    (room.range.low <= degree <= room.range.high) == suits_all(degree, trailer, loads)
+  })
+    and every leg in 0..max_legs {
+      is_leg_left(room.legs[leg], leg, trailer.spaces, trailer.odor, loads)
+    }
+}
+
+// Whether `left` has just the spaces that these loads leave on the leg, and the odor of all that
+// aren't neutral there, of which no two do both.
+pub spec fn is_leg_left(left: Leg, leg: Int, spaces: Int, first: Odor, loads: [Load]) -> Bool {
+  left.spaces == spaces - loads.sum(load => load.pallets_on(leg))
+    and left.spaces >= 0
+    and (left.odor == :gives) == (how_many(:gives, leg, first, loads) > 0)
+    and (left.odor == :absorbs) == (how_many(:absorbs, leg, first, loads) > 0)
+    and Int(left.odor == :both) == how_many(:both, leg, first, loads)
+}
+
+// ## The rule again, for someone who only knows the room that's left
+
 pub spec fn Room.can_take(self, loads: [Load]) -> Bool {
   (any degree in coldest..=warmest { @suits_with(degree, loads) }) and every leg in 0..max_legs {
     can_share_leg(leg, @legs[leg].spaces, @legs[leg].odor, loads)
@@ -302,76 +317,4 @@ pub spec fn Room.leaves(self, left: Room, loads: [Load]) -> Bool {
     and every leg in 0..max_legs {
       is_leg_left(left.legs[leg], leg, @legs[leg].spaces, @legs[leg].odor, loads)
     }
-}
-
-pub proof fn can_take_is_exact(room: Room, trailer: Trailer, aboard: [Load], loads: [Load]) {
-  require is_room_left(room, trailer, aboard)
-  claim room.can_take(loads) == can_ride_together(trailer, aboard + loads)
-
-  prove every degree in coldest..=warmest {
-    room.suits_with(degree, loads) == suits_all(degree, trailer, aboard + loads)
-  }
-}
-
-// Returns every reason why this load can't join.
-pub fn Room.clashes(self, load: Load) -> List<Clash> {
-  var found = List<Clash>()
-  if @range.shared_with(load.range) is none { found.push(:temperature) }
-  if @has_odor_clash(load) { found.push(:odor) }
-  if @first_short_leg(load) is not none { found.push(:space) }
-  found
-}
-
-// Returns why accepting `chosen` would shut out `other`, or nothing if it wouldn't. A load that
-// already can't join isn't shut out by it.
-pub fn Room.shuts_out(self, chosen: Load, other: Load) -> List<Clash> {
-  left = @after(chosen) else return []
-  if @fits(other) { left.clashes(other) } else { [] }
-}
-
-// One offer is said to shut out another just when either could go on board, but not both.
-pub proof fn shut_out_is_exact(trailer: Trailer, aboard: [Load], chosen: Load, other: Load) {
-  claim if trailer.room_left(aboard) is some(room) {
-    room.shuts_out(chosen, other).is_empty()
-      != (can_ride_together(trailer, aboard + [chosen])
-        and can_ride_together(trailer, aboard + [other])
-        and not can_ride_together(trailer, aboard + [chosen] + [other]))
-  }
-
-  room = trailer.room_left(aboard) else return
-  after_is_exact(room, trailer, aboard, chosen)
-  after_is_exact(room, trailer, aboard, other)
-  if room.after(chosen) is some(left) { after_is_exact(left, trailer, aboard + [chosen], other) }
-}
-
-// A load is let on just when it can ride with those on board.
-pub proof fn after_is_exact(room: Room, trailer: Trailer, aboard: [Load], load: Load) {
-  require is_room_left(room, trailer, aboard)
-  claim (room.after(load) is not none) == can_ride_together(trailer, aboard + [load])
-  claim if room.after(load) is some(left) { is_room_left(left, trailer, aboard + [load]) }
-
-  if room.after(load) is some(left) {
-    prove suits_all(left.range.low, trailer, aboard)
-    prove suits_all(left.range.low, trailer, aboard + [load])
-  }
-}
-
-pub fn Range.shared_with(self, other: Range) -> Range? {
-  (low, high) = (max(@low, other.low), min(@high, other.high))
-  if low <= high { Range { low, high } } else { none }
-}
-
-pub table Odor.clashes_with(self, other: Odor) -> Bool {
-  :gives or :both   | :absorbs or :both => true
-  :absorbs or :both | :gives or :both   => true
-  _                 | _                 => false
-}
-
-// Returns the odor that clashes with whatever either of these does.
-table Odor.mixed_with(self, other: Odor) -> Odor {
-  :neutral | _        => other
-  _        | :neutral => self
-  :gives   | :gives   => :gives
-  :absorbs | :absorbs => :absorbs
-  _        | _        => :both
 }
