@@ -20,6 +20,20 @@ pub data Plan {
   stops: Stops = [],
 }
 
+// What a shipper goes by in making an offer for a trip.
+pub data Journey {
+  key trip_id: Text,
+  origin: Text,
+  destination: Text,
+  departs: Moment,
+  stops: Stops,
+}
+
+pub fn Plan.journey(self, trip_id: Str) -> Journey {
+  Plan { origin, destination, departs, stops, .. } = self
+  Journey { trip_id, origin, destination, departs, stops }
+}
+
 // Whether both have the same places in the same order, whatever their times.
 pub fn Plan.has_route_of(self, other: Plan) -> Bool {
   // The rules and the mutations both call this and `goes_by`, so only their claims would notice a

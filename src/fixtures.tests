@@ -3,9 +3,9 @@ import calls { CallError, Edit, ExportCall, Seen }
 import time
 import server/scenarios { TestClient }
 import ../share/declining { Reason }
-import ../share/plans { Place, Plan, Stop, Stops }
+import ../share/plans { Journey, Place, Plan, Stop, Stops }
 import ../share/reefer { Degrees, Load, Odor, Pallets, PlaceNumber, Range, Stretch, Trailer }
-import ./offers { Journey, Offer, OfferOnTrip, Status, Terms }
+import ./offers { Offer, OfferOnTrip, Status, Terms }
 import ./people { invited }
 import ./room_search { Wanted }
 import ./state { Goods, Price }
@@ -92,8 +92,7 @@ pub fn riding(gets_on: PlaceNumber, gets_off: PlaceNumber, offered: Terms) -> Te
 }
 
 pub fn journey(user: TestClient, trip_id: Str) -> Seen<Journey> {
-  Plan { origin, destination, departs, stops, .. } = saved_plan(user, trip_id)
-  Seen.of(Journey { trip_id, origin, destination, departs, stops })
+  Seen.of(saved_plan(user, trip_id).journey(trip_id))
 }
 
 // Makes an offer, and returns it as its shipper then sees it.

@@ -3,7 +3,7 @@ import calls { Edit, Seen }
 import server/backend { Request, Tx, User }
 import server/members { Members }
 import server/private_rows { Private }
-import ../share/plans { Note, Plan, Stops }
+import ../share/plans { Journey, Note, Plan }
 import ../share/reefer { Load }
 import ./access
 import ./account
@@ -20,15 +20,6 @@ pub data Terms { goods: Goods, price: Price, load: Load, note: Note }
 pub data Offer { key id: Text, terms: Terms, status: Status }
 
 pub data ListedOffer { offer: Offer, shipper: Text, contact: Text }
-
-// What a shipper goes by in making an offer for a trip.
-pub data Journey {
-  key trip_id: Text,
-  origin: Text,
-  destination: Text,
-  departs: Moment,
-  stops: Stops,
-}
 
 // What a shipper goes by in sending an offer again, besides its terms.
 pub data OfferOnTrip { key id: Text, status: Status, journey: Journey }
@@ -124,7 +115,7 @@ export mutation make(user: User, edit db: State, edit tx: Tx, seen: Seen<Journey
   trip_id = seen.value.trip_id
   access.check_may_offer(user)
   trip = access.open_trip(db, trip_id, tx.now)
-  seen.check_unchanged(journey_of(trip_id, trip.plan))
+  seen.check_unchanged(trip.plan.journey(trip_id))
   check_on_route(terms.load, trip.plan)
   if access.offers_on(db, user, trip_id).size >= max_offers_per_trip {
     fail calls.invalid(
@@ -164,7 +155,7 @@ export mutation revise(
     fail calls.invalid("This load has been accepted, so its terms can't change. Withdraw it first.")
   }
 
-  journey = journey_of(saved.trip_id, trip.plan)
+  journey = trip.plan.journey(saved.trip_id)
   seen.check_unchanged(OfferOnTrip { id, status: saved.status, journey })
   terms = change.over(shown(db, user, id, saved).terms)
   check_on_route(terms.load, trip.plan)
@@ -191,11 +182,6 @@ export mutation withdraw(user: User, edit db: State, edit tx: Tx, seen: Seen<Off
 
 fn check_on_route(load: Load, plan: Plan) {
   if not plan.goes_by(load.stretch) { fail calls.invalid("This trip doesn't stop there.") }
-}
-
-fn journey_of(trip_id: Str, plan: Plan) -> Journey {
-  Plan { origin, destination, departs, stops, .. } = plan
-  Journey { trip_id, origin, destination, departs, stops }
 }
 
 fn deal_of(shipper: User, terms: Terms) -> Private<Deal> {

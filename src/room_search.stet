@@ -149,7 +149,7 @@ fn room_known_to(db: State, user: User, id: Str, trip: Trip) -> Room {
   trip.plan.room_for_shipper(trip.room().range, trip.spaces_by_leg(), own_aboard)
 }
 
-// ## The rule, in the ticket's terms
+// ## Which trips should be listed
 
 spec fn should_list(db: State, user: User, id: Str, trip: Trip, wanted: Wanted) -> Bool {
   opaque

@@ -7,11 +7,12 @@ import extra/data_table { Query }
 import server/backend { Now, Tx, User }
 import server/members { Members }
 import ../share/declining { Reason }
+import ../share/plans { Journey }
 import ./access
 import ./decisions
 import ./history
 import ./notices { Cause }
-import ./offers { Journey, OfferOnTrip, Terms }
+import ./offers { OfferOnTrip, Terms }
 import ./roles { Role }
 import ./room_search { Wanted }
 import ./state { Deal, Offer, State, Trip, UserName }

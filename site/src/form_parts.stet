@@ -1,4 +1,4 @@
-// The fields that a trip's form and an offer's form have in common.
+// The fields that the forms for a trip, an offer and a search for room have in common.
 import editing { Draft }
 import ../../share/reefer { Degrees, Odor, Range }
 import ../../share/wording

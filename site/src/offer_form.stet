@@ -4,7 +4,7 @@ import editing { Draft }
 import widgets/dialog
 import ../../share/reefer { Load, PlaceNumber, Stretch }
 import ../../share/wording
-import ../../src/offers { Journey, Offer, OfferOnTrip, Terms }
+import ../../src/offers { Offer, OfferOnTrip, Terms }
 import ../../src/trips { Plan, TripCard }
 import ./form_parts { FormButtons, OdorChoice, RangeFields }
 import ./formats
@@ -14,7 +14,7 @@ import ./names { Route }
 // In this file, `others` are the rest of this shipper's offers on the trip.
 pub view NewOfferDialog(trip: TripCard, others: List<Offer>, on.close) {
   var draft = Draft<Terms>.blank()
-  live decision = calls.deciding_on(journey_of(trip))
+  live decision = calls.deciding_on(trip.plan.journey(trip.id))
 
   <dialog.Dialog class="form-dialog" aria-label="Offer a load" on.close={on.close()}>
     <form
@@ -34,8 +34,11 @@ pub view NewOfferDialog(trip: TripCard, others: List<Offer>, on.close) {
 
 pub view ReviseOfferDialog(trip: TripCard, offer: Offer, others: List<Offer>, on.close) {
   var draft = Draft.of(offer.terms)
-  live decision =
-    calls.deciding_on(OfferOnTrip { id: offer.id, status: offer.status, journey: journey_of(trip) })
+  live decision = calls.deciding_on(OfferOnTrip {
+    id: offer.id,
+    status: offer.status,
+    journey: trip.plan.journey(trip.id),
+  })
 
   <dialog.Dialog class="form-dialog" aria-label="Change your offer" on.close={on.close()}>
     <form
@@ -56,11 +59,6 @@ pub view ReviseOfferDialog(trip: TripCard, offer: Offer, others: List<Offer>, on
       <FormButtons submit="Send offer" on.cancel={on.close()}/>
     </form>
   </dialog.Dialog>
-}
-
-fn journey_of(trip: TripCard) -> Journey {
-  Plan { origin, destination, departs, stops, .. } = trip.plan
-  Journey { trip_id: trip.id, origin, destination, departs, stops }
 }
 
 view TermsFields(trip: TripCard, others: List<Offer>, edit terms: Draft<Terms>) {
