@@ -33,21 +33,22 @@ pub view RangeFields(legend: Str, edit range: Draft<Range>) {
   </fieldset>
 }
 
+// This stands in for text that can't be read as a temperature. The form then refuses it with the
+// message of `Degrees`, and not its own "Enter a whole number."
+const out_of_range = reefer.warmest + 1
+
 // This is a plain text field. One of type "number" drops what it doesn't know, such as a true
 // minus, and an `inputmode` would give some phones a keypad that has no minus.
 view DegreesField(label: Str, edit degrees: Draft<Degrees>) {
-  live is_misfit = @degrees.value() is none and not @degrees.text().is_empty()
-
   <Field
     label={label}
     form-part={edit @degrees}
-    form-problem={if @is_misfit { "Enter a whole degree from −30 to 30." }}
     value={@degrees.text()}
     required
     on.input={match wording.read_degrees(value) {
       some(degree) => editing.enter(edit @degrees, "{degree}", shown: value)
       none if value.is_empty() => editing.enter(edit @degrees, "")
-      none => editing.enter_invalid(edit @degrees, value)
+      none => editing.enter(edit @degrees, "{out_of_range}", shown: value)
     }}
   />
 }
