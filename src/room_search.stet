@@ -146,7 +146,8 @@ fn room_known_to(db: State, user: User, id: Str, trip: Trip) -> Room {
   own_aboard = access.offers_on(db, user, id)
     .filter(((_, offer)) => offer.status is :accepted)
     .map(((_, offer)) => offer.load)
-  trip.plan.room_for_shipper(trip.room().range, trip.spaces_by_leg(), own_aboard)
+  actual = trip.room()
+  trip.plan.room_for_shipper(actual.range, trip.plan.spaces_in(actual), own_aboard)
 }
 
 // ## Which trips should be listed
