@@ -11,7 +11,7 @@ You need Stet, and Node 22.15 or later. Start the app from this folder:
 
 1. Open http://127.0.0.1:8081, and sign in with that email and password. You're an admin, which is a dispatcher who can also give out roles, under People. Admins can demote or disable each other.
 2. Press **Post a trip**. Make it from Fresno to Denver, leaving tomorrow, with 10 spare pallet spaces, and press **Post trip**.
-3. Open the same address in a private window, and press **Create an account**. Enter ann@example.com, a name and a password, and press **Join**. The terminal prints a mail with a code, so enter that and press **Join** again. Everyone who joins is a shipper.
+3. Open the same address in a private window, and press **Create an account**. Enter ann@example.com, a name and a password, and press **Join**. The terminal prints a mail headed "Your code to join", so enter its code and press **Join** again. Everyone who joins is a shipper.
 4. As Ann, open **Fresno → Denver**. For each of these loads, press **Offer a load**, fill it in and press **Send offer**.
 
    | Goods | Pallets | Price | Safe temperature range | Odors |
