@@ -5,10 +5,10 @@
 cd "$(dirname "$0")/.." || exit
 
 # screenshots.mjs removes its profile as soon as Chromium's main process ends. On a busy machine the
-# other processes are still writing there, and it fails with ENOTEMPTY. So test/support/chromium
+# other processes are still writing there, and it fails with ENOTEMPTY. So support/chromium
 # gives Chromium a profile in tmp/ instead, which stays until the next run.
 if PLAY_CHROMIUM=$(command -v chromium); then
-  export PLAY_CHROMIUM PLAY_PROFILE="$PWD/tmp/play-profile" PATH="$PWD/test/support:$PATH"
+  export PLAY_CHROMIUM PLAY_PROFILE="$PWD/tmp/play-profile" PATH="$PWD/support:$PATH"
   rm -rf "$PLAY_PROFILE" && mkdir -p "$PLAY_PROFILE" || exit
 fi
 
